@@ -1,0 +1,19 @@
+# Notes
+
+## Open questions
+SPEC.md is a brief, so these were decided without the owner.
+- **May a product sit off-center to save retouching?** Taken as no. Each shape says where the product's middle and its baseline go, and a photo that's too tight for that needs more background, even if a lopsided crop would fit.
+- **What is a matching scale?** Taken as: the longer side of the product's rectangle fills the same share of the crop in every color, to within 1%. Whole pixels and exact proportions rule out a perfect match.
+- **Which part of the baseline's rectangle counts?** Its lower edge.
+- **What happens to a released set when a shape or its label changes?** It keeps serving, with the shapes and labels that it was approved for, until a new set is released. So the storefront has to take its label positions from the set.
+- **Can a set be taken down?** Not today. It can only be replaced by another release.
+- **Who may fetch released crops?** Anyone, since they describe pictures that a public storefront shows.
+
+## Rules that must always hold
+1. Every crop stays inside its image, shows no excluded area, and has exactly its shape's proportions.
+2. Every crop shows the whole product, and no label covers any of it.
+3. In each shape, all colors of a product have a matching scale and stand in the same place.
+4. When we're asked for more background, it's really needed, and adding that much is enough.
+5. Replacing a photo voids the draft, and a void draft is never released.
+6. The storefront gets only what an art director released, and keeps getting it until the next release.
+7. All colors of a product switch together.
