@@ -1,0 +1,75 @@
+// These tests run the real server on a simulated network, disk and clock.
+import json
+import server/scenarios { Reply, TestClient, anonymous, as_user, kill, start }
+import ./photo { Photo }
+import ./samples { roomy_photo }
+
+with scenarios
+
+const staff_settings: List<Text> = [
+  "RETOUCHER_TOKENS=rita:token-of-rita-0123456789",
+  "DIRECTOR_TOKENS=dana:token-of-dana-0123456789",
+]
+
+fn with_server(scene: fn()) { scenarios.run(main, settings: staff_settings, scene) }
+
+fn signed_in(name: Str) -> TestClient {
+  as_user(name).with_header("authorization", "Bearer token-of-{name}-0123456789")
+}
+
+fn retoucher() -> TestClient { signed_in("rita") }
+fn director() -> TestClient { signed_in("dana") }
+
+fn submit(color: Str, photo: Photo, product: Str = "boot") -> Reply {
+  retoucher().put("/products/{product}/photos/{color}", json.encode(photo))
+}
+
+test "a photo is added and then replaced, even across a crash" {
+  with_server(() => {
+    expect submit("red", roomy_photo()).status() == 201
+    kill()
+    start([])
+    replaced = submit("red", roomy_photo("b.jpg"))
+    expect replaced.status() == 200 and replaced.text_at("photo.image") == "b.jpg"
+    expect submit("blue", roomy_photo()).status() == 201
+  })
+}
+
+test "only staff submit photos" {
+  with_server(() => {
+    (path, body) = ("/products/boot/photos/red", json.encode(roomy_photo()))
+    expect anonymous().put(path, body).status() == 401
+    expect signed_in("eve").put(path, body).status() == 401
+    expect director().put(path, body).status() == 201
+  })
+}
+
+// Each has a part of `roomy_photo`'s JSON, what to put in its place, and the reason to expect.
+const bad_markings: List<(Text, Text, Text)> = [
+  (`"width":4000`, `"width":0`, "width"),
+  (`"width":4000`, `"width":100001`, "width"),
+  (`"width":4000`, `"width":2299`, "the product must be inside the image"),
+  (`"height":3000`, `"height":1749`, "the product must be inside the image"),
+  (`"y":1749`, `"y":1750`, "the baseline must be inside the product"),
+  ("[]", `[{"x":3999,"y":0,"width":2,"height":1}]`, "an excluded area must be inside the image"),
+  ("[]", `[{"x":0,"y":0,"width":1701,"height":1001}]`, "can't overlap the product"),
+  (`"exclude"`, `"excludes"`, "excludes"),
+]
+
+test "impossible markings are refused, with the reason" {
+  with_server(() => {
+    for (good, bad, reason) in bad_markings {
+      body = json.encode(roomy_photo()).replace(good, bad)
+      reply = retoucher().put("/products/boot/photos/red", body)
+      expect reply.status() == 400 and reply.contains(reason)
+    }
+  })
+}
+
+test "a product has at most 100 colors" {
+  with_server(() => {
+    for i in 0..100 { expect submit("c{i}", roomy_photo()).status() == 201 }
+    expect submit("extra", roomy_photo()).text_at("error") == "too_many_colors"
+    expect submit("c0", roomy_photo()).status() == 200
+  })
+}

@@ -1,0 +1,30 @@
+// What a retoucher submits. The service never sees the pixels.
+import json { Json }
+import ./geometry { Length, Rect }
+import ./names { Name }
+
+pub const max_colors = 100
+pub const max_exclusions = 50
+
+// The retailer's own reference to one version of an image file, such as its URL.
+pub type ImageRef = Text where 1 <= it.size <= 1_000
+pub type Exclusions = List<Rect> where it.size <= max_exclusions
+
+pub data Photo {
+  image: ImageRef,
+  width: Length,
+  height: Length,
+  product: Rect,
+  baseline: Rect,  // The part of the product that it stands on. Its lower edge is the line.
+  exclude: Exclusions = [],
+}
+  where product.is_within(width, height), "the product must be inside the image",
+    product.contains(baseline), "the baseline must be inside the product",
+    exclude.all(area => area.is_within(width, height)), "an excluded area must be inside the image",
+    exclude.all(area => not area.overlaps(product)), "an excluded area can't overlap the product"
+
+pub Photo is Json
+
+// One color of a product.
+pub data Colorway { color: Name, photo: Photo }
+pub Colorway is Json

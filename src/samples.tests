@@ -1,0 +1,18 @@
+// Values that the tests of several modules use.
+import ./geometry { Coordinate, Length, Rect }
+import ./photo { Photo }
+
+pub fn rect(x: Coordinate, y: Coordinate, width: Length, height: Length) -> Rect {
+  Rect { x, y, width, height }
+}
+
+// A photo of a product that stands on its own lowest row.
+pub fn photo_of(width: Length, height: Length, product: Rect, image: Str = "a.jpg") -> Photo {
+  baseline = Rect { ..product, y: product.bottom() - 1, height: 1 }
+  Photo { image, width, height, product, baseline }
+}
+
+// It has plenty of background on every side.
+pub fn roomy_photo(image: Str = "a.jpg") -> Photo {
+  photo_of(4000, 3000, rect(1700, 1000, 600, 750), image)
+}

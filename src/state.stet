@@ -1,0 +1,34 @@
+// The stored data, and the rules that every change to it has to follow.
+import error
+import server/saved_state { Tx }
+import server/store
+import ./names { Name }
+import ./photo { Colorway, max_colors }
+
+// The current photo of each color, in the order that the colors were first submitted.
+pub data Product { colorways: List<Colorway> }
+
+pub type State { pub products: store.Table<Text, Product> = store.Table() }
+pub State is store.Tables
+
+pub const database = saved_state.Database<State>.new()
+
+// Adds a color, or replaces its photo. Returns whether the color is new.
+pub fn State.put_photo(edit self, product: Name, colorway: Colorway) -> Bool {
+  var colorways = @products.get(product)?.colorways else []
+  position = colorways.find_where(other => other.color == colorway.color)
+  if position is some(at) {
+    colorways[at] = colorway
+  } else if colorways.size < max_colors {
+    colorways.push(colorway)
+  } else {
+    fail error.conflict("a product has at most {max_colors} colors", code: "too_many_colors")
+  }
+
+  @products.put(product, Product { colorways })
+  position is none
+}
+
+pub State is saved_state.Stored {
+  fn rules(_before: State, after: State, edit _tx: Tx) { State { products: _ } = after }
+}
