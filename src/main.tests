@@ -73,3 +73,30 @@ test "a product has at most 100 colors" {
     expect submit("c0", roomy_photo()).status() == 200
   })
 }
+
+test "a color is removed, and the product goes with its last one" {
+  with_server(() => {
+    for color in ["red", "blue"] { _ = submit(color, roomy_photo("{color}.jpg")) }
+    expect retoucher().delete("/products/boot/photos/red").status() == 204
+    expect retoucher().delete("/products/boot/photos/red").status() == 404
+
+    left = retoucher().get("/products/boot")
+    expect left.int_at("colors.size") == 1
+    expect left.json_at("colors.0.photo") == json.encode(roomy_photo("blue.jpg"))
+
+    expect retoucher().delete("/products/boot/photos/blue").status() == 204
+    expect retoucher().get("/products/boot").status() == 404
+  })
+}
+
+test "products are listed by name, a page at a time" {
+  with_server(() => {
+    for product in ["sock", "boot", "hat"] { _ = submit("red", roomy_photo(), product) }
+    first = retoucher().get("/products?limit=2")
+    expect first.text_at("products.0.product") == "boot" and first.int_at("products.size") == 2
+    expect first.json_at("products.0.colors") == `["red"]`
+
+    second = retoucher().get("/products?limit=2&from={first.text_at("next")}")
+    expect second.text_at("products.0.product") == "sock" and second.json_at("next") == "null"
+  })
+}

@@ -29,6 +29,17 @@ pub fn State.put_photo(edit self, product: Name, colorway: Colorway) -> Bool {
   position is none
 }
 
+// Removes a color, and the product with its last one.
+pub fn State.remove_photo(edit self, product: Name, color: Name) {
+  var colorways = error.found(@products.get(product)).colorways
+  _ = colorways.remove(error.found(colorways.find_where(other => other.color == color)))
+  if colorways.is_empty() {
+    @products.remove(product)
+  } else {
+    @products.put(product, Product { colorways })
+  }
+}
+
 pub State is saved_state.Stored {
   fn rules(_before: State, after: State, edit _tx: Tx) { State { products: _ } = after }
 }
