@@ -8,10 +8,12 @@ import server/http
 import server/saved_state
 import ./access
 import ./product_routes
+import ./shape_routes
 import ./state { database }
 
 fn add_routes(edit router: http.Router<Text>) {
   product_routes.add_routes(edit router)
+  shape_routes.add_routes(edit router)
   router.health("/healthz", () => true)
 }
 
@@ -23,7 +25,7 @@ fn main() {
   http_config = http.Config {
     max_body: 65_536,
     staff_role: access.director_role,
-    logged_params: ["product", "color"],
+    logged_params: ["product", "color", "name"],
   }
 
   // Check the settings first, since opening the data may upgrade it, and that can't be undone.

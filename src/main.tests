@@ -100,3 +100,59 @@ test "products are listed by name, a page at a time" {
     expect second.text_at("products.0.product") == "sock" and second.json_at("next") == "null"
   })
 }
+
+const wide_layout = """
+  \{"ratio":\{"width":1920,"height":1080},"baseline":800,
+  "product_area":\{"left":100,"top":100,"right":600,"bottom":900},
+  "labels":[\{"left":600,"top":0,"right":1000,"bottom":300}]}
+  """
+
+test "an art director adds, replaces and removes shapes" {
+  with_server(() => {
+    expect retoucher().put("/shapes/wide", wide_layout).status() == 403
+    expect retoucher().delete("/shapes/tall").status() == 403
+    expect director().put("/shapes/wide", wide_layout).status() == 201
+    expect director().put("/shapes/wide", wide_layout.replace("800", "850")).status() == 200
+    for name in ["square", "tall", "banner"] {
+      expect director().delete("/shapes/{name}").status() == 204
+    }
+
+    expect director().delete("/shapes/tall").status() == 404
+    expect director().delete("/shapes/wide").text_at("error") == "last_shape"
+
+    kill()
+    start([])
+    listed = retoucher().get("/shapes")
+    expect listed.int_at("shapes.size") == 1 and listed.int_at("shapes.0.layout.baseline") == 850
+    expect listed.json_at("shapes.0.layout.ratio") == `{"width":16,"height":9}`
+  })
+}
+
+// Each has a part of `wide_layout`, what to put in its place, and the reason to expect.
+const bad_layouts: List<(Text, Text, Text)> = [
+  ("1080", "0", "ratio.height"),
+  ("800", "900", "the baseline must be between"),
+  ("800", "100", "the baseline must be between"),
+  (`"left":600`, `"left":599`, "a label can't overlap the product area"),
+  (`"left":100`, `"left":600`, "left < right"),
+]
+
+test "a shape that no product could fit is refused, with the reason" {
+  with_server(() => {
+    for (good, bad, reason) in bad_layouts {
+      reply = director().put("/shapes/wide", wide_layout.replace(good, bad))
+      expect reply.status() == 400 and reply.contains(reason)
+    }
+  })
+}
+
+test "there are at most 20 shapes" {
+  with_server(() => {
+    for i in 3..20 {
+      expect director().put("/shapes/s{i}", wide_layout).status() == 201
+    }
+
+    expect director().put("/shapes/extra", wide_layout).text_at("error") == "too_many_shapes"
+    expect director().put("/shapes/tall", wide_layout).status() == 200
+  })
+}

@@ -1,0 +1,35 @@
+// The routes for the storefront's shapes.
+import json { Json }
+import server/http { Request, Response }
+import server/verbs { Verbs }
+import ./access { Director, Retoucher }
+import ./names { Name }
+import ./shape { Layout, Shape }
+import ./state { database }
+
+pub fn add_routes(edit router: http.Router<Text>) {
+  router.read("GET /shapes", list_shapes)
+  router.write("PUT /shapes/:name", put_shape)
+  router.write("DELETE /shapes/:name", remove_shape)
+}
+
+data ShapeList is Json { shapes: List<Shape> }
+
+fn list_shapes(_: Retoucher, request: Request) -> ShapeList {
+  database.read(request, state => ShapeList { shapes: state.shapes })
+}
+
+fn put_shape(caller: Director, request: Request, name: Name, layout: Layout) -> Response {
+  shape = Shape { name, layout: Layout { ..layout, ratio: layout.ratio.in_lowest_terms() } }
+  database.write(request, caller, (state, _) => {
+    is_new = state.put_shape(shape)
+    http.json_of(if is_new { 201 } else { 200 }, shape)
+  })
+}
+
+fn remove_shape(caller: Director, request: Request, name: Name) -> Response {
+  database.write(request, caller, (state, _) => {
+    state.remove_shape(name)
+    http.empty(204)
+  })
+}
