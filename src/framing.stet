@@ -1,0 +1,97 @@
+// Where a crop goes around one product. A crop's size is counted in steps: one of n steps is n
+// times its ratio's width by n times its ratio's height, so its proportions are always exact.
+import ./geometry { max_image_side }
+import ./photo { Photo }
+import ./shape { Layout, RatioTerm }
+
+// Any product fits any layout at this many steps for each pixel of its longer side: the narrowest
+// product area is one thousandth of the crop, and rounding can take up one more pixel.
+pub const ample_steps_per_pixel = 2000
+
+pub type Steps = Int where 1 <= it <= ample_steps_per_pixel * max_image_side
+
+// A crop that may reach past the edges of its image.
+pub data Frame { x: Int, y: Int, width: Int, height: Int }
+
+// The frame has the layout's proportions. The middle of the product is within half a pixel of the
+// middle of the product area, and its baseline is less than a pixel above the layout's.
+pub spec fn is_in_position(layout: Layout, photo: Photo, frame: Frame) -> Bool {
+  (area, product) = (layout.product_area, photo.product)
+  off_center =
+    1000 * (2 * (product.x - frame.x) + product.width) - frame.width * (area.left + area.right)
+  off_baseline =
+    frame.height * layout.baseline - 1000 * (photo.baseline.y + photo.baseline.height - frame.y)
+  frame.width * layout.ratio.height == frame.height * layout.ratio.width
+    and -1000 < off_center <= 1000
+    and 0 <= off_baseline < 1000
+}
+
+pub fn frame_at(layout: Layout, photo: Photo, steps: Steps) -> Frame {
+  claim is_in_position(layout, photo, result)
+
+  (width, height) = (steps * layout.ratio.width, steps * layout.ratio.height)
+  area = layout.product_area
+  left_of_product =
+    (width * (area.left + area.right) - 1000 * (photo.product.width - 1)).floor_div(2000)
+  above_baseline = height * layout.baseline / 1000
+  Frame {
+    x: photo.product.x - left_of_product,
+    y: photo.baseline.bottom() - above_baseline,
+    width,
+    height,
+  }
+}
+
+// Whether the whole product is inside the product area.
+pub fn fits_at(layout: Layout, photo: Photo, steps: Steps) -> Bool {
+  frame = frame_at(layout, photo, steps)
+  (area, product) = (layout.product_area, photo.product)
+  frame.width * area.left <= 1000 * (product.x - frame.x)
+    and 1000 * (product.right() - frame.x) <= frame.width * area.right
+    and frame.height * area.top <= 1000 * (product.y - frame.y)
+    and 1000 * (product.bottom() - frame.y) <= frame.height * area.bottom
+}
+
+// Returns the fewest steps, from `at_least` up, at which the product fits. With rounding, it can
+// fit at one size and not at the next, so this tries each size that isn't plainly too small.
+pub fn tightest_fit(layout: Layout, photo: Photo, at_least: Steps) -> Steps {
+  claim result >= at_least and fits_at(layout, photo, result)
+  claim every steps: Steps {
+    if at_least <= steps < result { not fits_at(layout, photo, steps) }
+  }
+
+  var steps = max(at_least, fewest_possible_steps(layout, photo))
+  while not fits_at(layout, photo, steps) {
+    invariant every tried: Steps {
+      if at_least <= tried < steps { not fits_at(layout, photo, tried) }
+    }
+
+    steps += 1
+  }
+
+  steps
+}
+
+fn fewest_possible_steps(layout: Layout, photo: Photo) -> Int {
+  claim every steps: Steps {
+    if fits_at(layout, photo, steps) { result <= steps }
+  }
+
+  (area, ratio, product) = (layout.product_area, layout.ratio, photo.product)
+  above = photo.baseline.bottom() - product.y
+  below = product.bottom() - photo.baseline.bottom() - 1  // Rounding can lift it by up to a pixel.
+  for_width = steps_to_span(product.width, ratio.width, area.right - area.left)
+  for_above = steps_to_span(above, ratio.height, layout.baseline - area.top)
+  for_below = steps_to_span(below, ratio.height, area.bottom - layout.baseline)
+  max(for_width, max(for_above, for_below))
+}
+
+// How many steps a crop needs for that many thousandths of one side to span `pixels`.
+fn steps_to_span(pixels: Int, pixels_per_step: RatioTerm, thousandths: Int) -> Int {
+  require thousandths > 0
+  claim every steps: Steps {
+    if 1000 * pixels <= steps * pixels_per_step * thousandths { result <= steps }
+  }
+
+  (1000 * pixels).ceil_div(pixels_per_step * thousandths)
+}
