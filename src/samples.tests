@@ -1,6 +1,6 @@
 // Values that the tests of several modules use.
 import ./geometry { Coordinate, Length, Rect }
-import ./photo { Photo }
+import ./photo { Colorway, Photo }
 import ./shape { Area, Layout, Ratio, starting_shapes }
 
 pub fn rect(x: Coordinate, y: Coordinate, width: Length, height: Length) -> Rect {
@@ -26,4 +26,8 @@ pub fn banner() -> Layout { starting_shapes[2].layout }
 pub fn cramped() -> Layout {
   product_area = Area { left: 0, top: 0, right: 1, bottom: 2 }
   Layout { ratio: Ratio { width: 1, height: 1 }, product_area, baseline: 1 }
+}
+
+pub fn colorways_of(photos: [Photo]) -> List<Colorway> {
+  List.filled_by(photos.size, i => Colorway { color: "c{i}", photo: photos[i] })
 }

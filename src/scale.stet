@@ -1,0 +1,103 @@
+// Choosing crop sizes that show every color of a product at a matching scale. The photos may differ
+// in resolution and in how close the camera was.
+import ./framing { Steps, fits_at, tightest_fit }
+import ./geometry { Length }
+import ./photo { Colorway, Photo }
+import ./shape { Layout }
+
+// The longer side, since a pixel's slip in the marking matters least there.
+fn product_size(photo: Photo) -> Length { max(photo.product.width, photo.product.height) }
+
+// The first product's share of its crop is at most 1% more than the second's. The two crops can be
+// measured in any one unit.
+pub spec fn looks_no_larger(
+  first: Photo,
+  first_crop: Int,
+  second: Photo,
+  second_crop: Int,
+) -> Bool {
+  100 * max(first.product.width, first.product.height) * second_crop
+    <= 101 * max(second.product.width, second.product.height) * first_crop
+}
+
+// With these sizes of crop, each color fits the layout, and they all match.
+pub spec fn are_acceptable(layout: Layout, colorways: [Colorway], steps: [Steps]) -> Bool {
+  steps.size == colorways.size
+    and every i in 0..steps.size { fits_at(layout, colorways[i].photo, steps[i]) }
+    and every i in 0..steps.size {
+      every j in 0..steps.size {
+        looks_no_larger(colorways[i].photo, steps[i], colorways[j].photo, steps[j])
+      }
+    }
+}
+
+// No acceptable choice has a smaller crop for any color.
+pub spec fn are_tightest(layout: Layout, colorways: [Colorway], steps: [Steps]) -> Bool {
+  steps.size == colorways.size and every other: List<Steps> {
+    if are_acceptable(layout, colorways, other) {
+      every i in 0..steps.size { steps[i] <= other[i] }
+    }
+  }
+}
+
+// Returns the size of each color's crop. Each starts as tight as it can be, and only widens as far
+// as another color forces it to. Widening one may overshoot, since steps are whole, so this repeats
+// until none has to.
+pub fn matching_steps(layout: Layout, colorways: [Colorway]) -> List<Steps> {
+  claim are_acceptable(layout, colorways, result)
+  claim are_tightest(layout, colorways, result)
+
+  var steps: List<Steps> = colorways.map(colorway => tightest_fit(layout, colorway.photo, 1))
+  loop {
+    invariant are_tightest(layout, colorways, steps)
+    invariant every i in 0..steps.size { fits_at(layout, colorways[i].photo, steps[i]) }
+
+    widest = find_widest(colorways, steps) else return steps
+    (widest_photo, widest_steps) = (colorways[widest].photo, steps[widest])
+    widened: List<Steps> = List.filled_by(steps.size, i => {
+      photo = colorways[i].photo
+      tightest_fit(layout, photo, max(steps[i], steps_to_match(photo, widest_photo, widest_steps)))
+    })
+
+    if widened == steps { return steps }
+    steps = widened
+  }
+}
+
+// Returns the position of the color whose product looks smallest in its crop.
+fn find_widest(colorways: [Colorway], steps: [Steps]) -> Size? {
+  require steps.size == colorways.size
+  claim (result is none) == steps.is_empty()
+  claim if result is some(widest) {
+    widest < steps.size and every i in 0..steps.size {
+      steps[i] * product_size(colorways[widest].photo)
+        <= steps[widest] * product_size(colorways[i].photo)
+    }
+  }
+
+  if steps.is_empty() { return none }
+  var widest = 0
+  for at in 1..steps.size {
+    invariant 0 <= widest < at
+    invariant every i in 0..at {
+      steps[i] * product_size(colorways[widest].photo)
+        <= steps[widest] * product_size(colorways[i].photo)
+    }
+
+    if steps[at] * product_size(colorways[widest].photo)
+        > steps[widest] * product_size(colorways[at].photo) {
+      widest = at
+    }
+  }
+
+  widest
+}
+
+// The fewest steps at which `photo`'s product looks no more than 1% larger than the other's.
+fn steps_to_match(photo: Photo, other: Photo, other_steps: Steps) -> Int {
+  claim every steps: Steps {
+    looks_no_larger(photo, steps, other, other_steps) == (result <= steps)
+  }
+
+  (100 * product_size(photo) * other_steps).ceil_div(101 * product_size(other))
+}
