@@ -13,6 +13,13 @@ pub type Steps = Int where 1 <= it <= ample_steps_per_pixel * max_image_side
 // A crop that may reach past the edges of its image.
 pub data Frame { x: Int, y: Int, width: Int, height: Int }
 
+pub spec fn Frame.encloses(self, other: Frame) -> Bool {
+  @x <= other.x
+    and other.x + other.width <= @x + @width
+    and @y <= other.y
+    and other.y + other.height <= @y + @height
+}
+
 // The frame has the layout's proportions. The middle of the product is within half a pixel of the
 // middle of the product area, and its baseline is less than a pixel above the layout's.
 pub spec fn is_in_position(layout: Layout, photo: Photo, frame: Frame) -> Bool {
@@ -94,4 +101,18 @@ fn steps_to_span(pixels: Int, pixels_per_step: RatioTerm, thousandths: Int) -> I
   }
 
   (1000 * pixels).ceil_div(pixels_per_step * thousandths)
+}
+
+// A frame of more steps takes in all that one of fewer does.
+pub proof fn frames_nest(layout: Layout, photo: Photo, fewer: Steps, more: Steps) {
+  require fewer <= more
+  claim frame_at(layout, photo, more).encloses(frame_at(layout, photo, fewer))
+
+  across = layout.product_area.left + layout.product_area.right
+  mul_monotonic(fewer, more, layout.ratio.width)
+  mul_monotonic(fewer, more, layout.ratio.height)
+  mul_monotonic(fewer * layout.ratio.width, more * layout.ratio.width, across)
+  mul_monotonic(fewer * layout.ratio.width, more * layout.ratio.width, 2000 - across)
+  mul_monotonic(fewer * layout.ratio.height, more * layout.ratio.height, layout.baseline)
+  mul_monotonic(fewer * layout.ratio.height, more * layout.ratio.height, 1000 - layout.baseline)
 }

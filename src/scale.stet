@@ -20,6 +20,23 @@ pub spec fn looks_no_larger(
     <= 101 * max(second.product.width, second.product.height) * first_crop
 }
 
+pub proof fn matches_in_any_unit(
+  first: Photo,
+  first_crop: Int,
+  second: Photo,
+  second_crop: Int,
+  unit: Int,
+) {
+  require looks_no_larger(first, first_crop, second, second_crop), unit > 0
+  claim looks_no_larger(first, first_crop * unit, second, second_crop * unit)
+
+  mul_monotonic(
+    100 * product_size(first) * second_crop,
+    101 * product_size(second) * first_crop,
+    unit,
+  )
+}
+
 // With these sizes of crop, each color fits the layout, and they all match.
 pub spec fn are_acceptable(layout: Layout, colorways: [Colorway], steps: [Steps]) -> Bool {
   steps.size == colorways.size

@@ -1,0 +1,167 @@
+// The crops of one product: one for each color in each shape. Only `derive` makes a set, and a
+// saved one is tested against the claims below as it's read.
+import server/store
+import ./framing { Frame, Steps, fits_at, frame_at, frames_nest, is_in_position }
+import ./geometry { Rect }
+import ./photo { Colorway, Photo }
+import ./scale { are_acceptable, looks_no_larger, matches_in_any_unit, matching_steps }
+import ./shape { Area, Layout, Shape }
+
+// It keeps the photos and the shapes that it was made from, so it stays true when they're replaced.
+pub type CropSet {
+  pub readonly shapes: List<Shape>,
+  pub readonly colorways: List<Colorway>,
+  pub readonly crops: List<List<Rect>>,  // By shape and then by color, in the order of those lists.
+}
+  claim @crops.size == @shapes.size
+    and every at in 0..@shapes.size { are_sound(@shapes[at].layout, @colorways, @crops[at]) }
+
+pub CropSet is Equal, store.Row
+
+// Each color has a sound crop, and their scales match.
+spec fn are_sound(layout: Layout, colorways: [Colorway], crops: [Rect]) -> Bool {
+  crops.size == colorways.size
+    and every i in 0..crops.size { is_sound(layout, colorways[i].photo, crops[i]) }
+    and every i in 0..crops.size {
+      every j in 0..crops.size {
+        looks_no_larger(colorways[i].photo, crops[i].height, colorways[j].photo, crops[j].height)
+      }
+    }
+}
+
+spec fn is_sound(layout: Layout, photo: Photo, crop: Rect) -> Bool {
+  frame = Frame { x: crop.x, y: crop.y, width: crop.width, height: crop.height }
+  has_background_for(photo, frame)
+    and is_in_position(layout, photo, frame)
+    and shows_whole(crop, photo.product)
+    and every label in layout.labels { is_clear_of(label, crop, photo.product) }
+}
+
+// The frame is inside the image, and takes in no part of an excluded area.
+pub spec fn has_background_for(photo: Photo, frame: Frame) -> Bool {
+  (right, bottom) = (frame.x + frame.width, frame.y + frame.height)
+  frame.x >= 0
+    and frame.y >= 0
+    and right <= photo.width
+    and bottom <= photo.height
+    and every area in photo.exclude {
+      area.x >= right
+        or area.x + area.width <= frame.x
+        or area.y >= bottom
+        or area.y + area.height <= frame.y
+    }
+}
+
+spec fn shows_whole(crop: Rect, product: Rect) -> Bool {
+  crop.x <= product.x
+    and product.x + product.width <= crop.x + crop.width
+    and crop.y <= product.y
+    and product.y + product.height <= crop.y + crop.height
+}
+
+// The label, drawn on this crop without rounding, covers none of the product.
+spec fn is_clear_of(label: Area, crop: Rect, product: Rect) -> Bool {
+  (left, top) = (product.x - crop.x, product.y - crop.y)
+  label.right * crop.width <= 1000 * left
+    or label.left * crop.width >= 1000 * (left + product.width)
+    or label.bottom * crop.height <= 1000 * top
+    or label.top * crop.height >= 1000 * (top + product.height)
+}
+
+// Returns none if any photo has too little background for any shape.
+pub fn derive(shapes: [Shape], colorways: [Colorway]) -> CropSet? {
+  claim if result is some(set) { set.shapes == shapes and set.colorways == colorways }
+  claim if result is none {
+    any shape in shapes { is_impossible(shape.layout, colorways) }
+  }
+
+  var crops = List<List<Rect>>()
+  for at, shape in shapes {
+    invariant crops.size == at
+    invariant every done in 0..at { are_sound(shapes[done].layout, colorways, crops[done]) }
+
+    crops.push(try crops_in(shape.layout, colorways))
+  }
+
+  CropSet { shapes, colorways, crops }
+}
+
+// Every acceptable choice of sizes takes some color's crop off its image or onto an excluded area.
+pub spec fn is_impossible(layout: Layout, colorways: [Colorway]) -> Bool {
+  every steps: List<Steps> {
+    if are_acceptable(layout, colorways, steps) {
+      any i in 0..steps.size {
+        not has_background_for(colorways[i].photo, frame_at(layout, colorways[i].photo, steps[i]))
+      }
+    }
+  }
+}
+
+fn crops_in(layout: Layout, colorways: [Colorway]) -> List<Rect>? {
+  claim if result is some(crops) { are_sound(layout, colorways, crops) }
+  claim if result is none { is_impossible(layout, colorways) }
+
+  steps = matching_steps(layout, colorways)
+  var crops = List<Rect>()
+  for at, colorway in colorways {
+    invariant crops.size == at
+    invariant every done in 0..at { is_sound(layout, colorways[done].photo, crops[done]) }
+    invariant every done in 0..at { crops[done].height == steps[done] * layout.ratio.height }
+
+    crops.push(try crop_at(layout, colorway.photo, steps[at]))
+  }
+
+  prove every i in 0..crops.size {
+    every j in 0..crops.size {
+      looks_no_larger(colorways[i].photo, crops[i].height, colorways[j].photo, crops[j].height)
+    }
+  } by {
+    matches_in_any_unit(
+      colorways[i].photo,
+      steps[i],
+      colorways[j].photo,
+      steps[j],
+      layout.ratio.height,
+    )
+  }
+
+  crops
+}
+
+fn crop_at(layout: Layout, photo: Photo, steps: Steps) -> Rect? {
+  proved require fits_at(layout, photo, steps)
+  claim if result is some(crop) {
+    is_sound(layout, photo, crop) and crop.height == steps * layout.ratio.height
+  }
+
+  claim if result is none {
+    every more: Steps {
+      if more >= steps { not has_background_for(photo, frame_at(layout, photo, more)) }
+    }
+  }
+
+  prove every more: Steps {
+    if more >= steps {
+      frame_at(layout, photo, more).encloses(frame_at(layout, photo, steps))
+    }
+  } by {
+    frames_nest(layout, photo, steps, more)
+  }
+
+  Frame { x, y, width, height } = frame_at(layout, photo, steps)
+  if x < 0 or y < 0 or x + width > photo.width or y + height > photo.height { return none }
+  crop = Rect { x, y, width, height }
+  if photo.exclude.any(area => area.overlaps(crop)) { return none }
+  prove every label in layout.labels { is_clear_of(label, crop, photo.product) } by {
+    scaling_keeps_apart(label, layout.product_area, crop)
+  }
+
+  crop
+}
+
+proof fn scaling_keeps_apart(label: Area, area: Area, crop: Rect) {
+  claim if label.right <= area.left { label.right * crop.width <= crop.width * area.left }
+  claim if label.left >= area.right { label.left * crop.width >= crop.width * area.right }
+  claim if label.bottom <= area.top { label.bottom * crop.height <= crop.height * area.top }
+  claim if label.top >= area.bottom { label.top * crop.height >= crop.height * area.bottom }
+}
