@@ -1,0 +1,140 @@
+import ./crop_set { derive }
+import ./samples { colorways_of, photo_of, rect, roomy_photo }
+import ./shape { Area, Layout, Ratio, starting_shapes }
+
+test "each short side is given for each shape, and for all of them together" {
+  tight = photo_of(1000, 1000, rect(150, 100, 600, 800))
+  roomy = photo_of(4000, 3000, rect(1700, 1000, 600, 800))
+  [need] = needs(starting_shapes, colorways_of([roomy, tight])) else panic("one is short")
+  expect need.color == "c1"
+  expect need.extend == Extension { left: 1050, top: 112, right: 950, bottom: 13 }
+  expect need.shapes.map(one => (one.shape, one.extend)) == [
+    ("square", Extension { left: 50 }),
+    ("tall", Extension { top: 112, bottom: 13 }),
+    ("banner", Extension { left: 1050, right: 950 }),
+  ]
+}
+
+test "only the part of an excluded area that a crop reaches has to be retouched" {
+  exclude = [rect(0, 0, 520, 3000), rect(3500, 0, 500, 3000)]
+  photo = Photo { ..photo_of(4000, 3000, rect(1700, 1000, 600, 800)), exclude }
+  [need] = needs(starting_shapes, colorways_of([photo])) else panic("one is short")
+  expect need.extend == Extension {} and need.shapes.size == 1
+  expect need.shapes[0].shape == "banner" and need.shapes[0].retouch == [rect(500, 900, 20, 1000)]
+}
+
+test "a color is told when it's short only because it has to match another" {
+  snug = photo_of(1000, 1000, rect(200, 100, 600, 800))
+  trailing = Photo { ..roomy_photo(), baseline: rect(1700, 1649, 600, 1) }
+  expect needs(starting_shapes[..1], colorways_of([snug])).is_empty()
+  expect needs(starting_shapes[..1], colorways_of([snug, trailing]))[0].shapes[0].widened_to_match
+  expect not needs(starting_shapes, colorways_of([snug]))[0].shapes[0].widened_to_match
+}
+
+// These keep every generated photo and shape valid, and each extended image under its size limit.
+type Gap = Int where 0 <= it <= 300
+type Side = Int where 20 <= it <= 200
+type Term = Int where 1 <= it <= 4
+type Inset = Int where 0 <= it <= 300
+
+data Shot { gaps: [Gap; 4], width: Side, height: Side, hangs: Gap, has_prop: Bool }
+data Design { terms: [Term; 2], insets: [Inset; 4], baseline_rise: Inset }
+
+fn Shot.photo(self) -> Photo {
+  product = rect(@gaps[0], @gaps[1], @width, @height)
+  plain = photo_of(product.right() + @gaps[2], product.bottom() + @gaps[3], product)
+  baseline = Rect { ..plain.baseline, y: plain.baseline.y - @hangs % (@height / 2) }
+  exclude: List<Rect> = if @has_prop and product.x > 1 {
+    [rect(0, 0, product.x / 2, plain.height)]
+  } else {
+    []
+  }
+
+  Photo { ..plain, baseline, exclude }
+}
+
+fn Design.shape(self) -> Shape {
+  [left, top, right, bottom] = @insets
+  product_area = Area { left, top, right: 1000 - right, bottom: 1000 - bottom }
+  ratio = Ratio { width: @terms[0], height: @terms[1] }
+  baseline = product_area.bottom - 50 - @baseline_rise
+  Shape { name: "any", layout: Layout { ratio, product_area, baseline } }
+}
+
+// Does as a retoucher would: grows the canvas, and paints background over what's listed.
+fn mended(photo: Photo, extend: Extension, retouch: [Rect]) -> Photo {
+  var exclude = List<Rect>()
+  for area in photo.exclude {
+    exclude.extend(remains(area, retouch).map(part => moved(part, extend)))
+  }
+
+  Photo {
+    image: "mended.jpg",
+    width: photo.width + extend.left + extend.right,
+    height: photo.height + extend.top + extend.bottom,
+    product: moved(photo.product, extend),
+    baseline: moved(photo.baseline, extend),
+    exclude,
+  }
+}
+
+fn moved(area: Rect, by: Extension) -> Rect {
+  Rect { ..area, x: area.x + by.left, y: area.y + by.top }
+}
+
+// Returns rectangles that cover what's left of `area` without the holes.
+fn remains(area: Rect, holes: [Rect]) -> List<Rect> {
+  hole = holes.first() else return [area]
+  if not hole.overlaps(area) { return remains(area, holes[1..]) }
+  var parts = List<Rect>()
+  if area.x < hole.x { parts.push(Rect { ..area, width: hole.x - area.x }) }
+  if area.y < hole.y { parts.push(Rect { ..area, height: hole.y - area.y }) }
+  if hole.right() < area.right() {
+    parts.push(Rect { ..area, x: hole.right(), width: area.right() - hole.right() })
+  }
+
+  if hole.bottom() < area.bottom() {
+    parts.push(Rect { ..area, y: hole.bottom(), height: area.bottom() - hole.bottom() })
+  }
+
+  parts.flat_map(part => remains(part, holes[1..]))
+}
+
+fn one_pixel_less(extend: Extension) -> List<Extension> {
+  options: List<Extension> = [
+    Extension { ..extend, left: extend.left - 1 },
+    Extension { ..extend, top: extend.top - 1 },
+    Extension { ..extend, right: extend.right - 1 },
+    Extension { ..extend, bottom: extend.bottom - 1 },
+  ]
+
+  options.filter(less => min(min(less.left, less.top), min(less.right, less.bottom)) >= 0)
+}
+
+test "the background that's asked for is enough, and a pixel less isn't" (
+  shots: [Shot; 3],
+  designs: [Design; 2],
+) {
+  shapes = designs.map(design => design.shape())
+  submitted = colorways_of(shots.map(shot => shot.photo()))
+  asked = needs(shapes, submitted)
+  expect asked.is_empty() == (derive(shapes, submitted) is not none)
+
+  var resubmitted = copy submitted
+  for need in asked {
+    at = submitted.find_where(colorway => colorway.color == need.color) else panic("no such color")
+    resubmitted[at].photo =
+      mended(submitted[at].photo, need.extend, need.shapes.flat_map(one => one.retouch))
+  }
+
+  expect derive(shapes, resubmitted) is not none
+  for need in asked {
+    at = submitted.find_where(colorway => colorway.color == need.color) else panic("no such color")
+    for less in one_pixel_less(need.extend) {
+      var skimped = copy resubmitted
+      skimped[at].photo =
+        mended(submitted[at].photo, less, need.shapes.flat_map(one => one.retouch))
+      expect derive(shapes, skimped) is none
+    }
+  }
+}
