@@ -2,7 +2,7 @@
 import json
 import server/scenarios { Reply, TestClient, anonymous, as_user, kill, start }
 import ./photo { Photo }
-import ./samples { roomy_photo }
+import ./samples { photo_of, rect, roomy_photo }
 
 with scenarios
 
@@ -154,5 +154,84 @@ test "there are at most 20 shapes" {
 
     expect director().put("/shapes/extra", wide_layout).text_at("error") == "too_many_shapes"
     expect director().put("/shapes/tall", wide_layout).status() == 200
+  })
+}
+
+fn make_draft(product: Str = "boot") -> Reply { retoucher().post("/products/{product}/draft", "") }
+
+test "a draft has a crop for each color and shape, and stands until something changes" {
+  with_server(() => {
+    expect make_draft().status() == 404
+    _ = submit("red", photo_of(4000, 3000, rect(1700, 1000, 600, 800), "red.jpg"))
+    _ = submit("blue", photo_of(8000, 3000, rect(3000, 500, 1200, 1600), "blue.jpg"))
+    draft = make_draft()
+    expect draft.status() == 201 and draft.text_at("made_by") == "rita"
+    expect draft.text_at("colors.0.image") == "red.jpg" and draft.int_at("colors.1.width") == 8000
+    expect draft.json_at("colors.0.crops.tall") == json.encode(rect(1625, 788, 750, 1125))
+    expect draft.json_at("colors.1.crops.square") == json.encode(rect(2600, 300, 2000, 2000))
+    expect draft.json_at("colors.1.crops.banner") == json.encode(rect(600, 300, 6000, 2000))
+
+    _ = submit("red", roomy_photo(), product: "hat")
+    kill()
+    start([])
+    again = make_draft()
+    expect again.status() == 200 and again.body == draft.body
+    expect director().get("/products/boot/draft").body == draft.body
+    expect director().get("/drafts").text_at("drafts.0.draft") == draft.text_at("draft")
+  })
+}
+
+test "a photo that's too tight gets an explanation, and no draft" {
+  with_server(() => {
+    _ = submit("red", photo_of(2000, 3000, rect(600, 1000, 600, 800)))
+    refused = make_draft()
+    expect refused.status() == 422 and refused.text_at("error") == "needs_background"
+    expect refused.json_at("colors.0.extend") == `{"left":600,"top":0,"right":400,"bottom":0}`
+    expect refused.text_at("colors.0.shapes.0.shape") == "banner"
+    expect retoucher().get("/products/boot/draft").status() == 404
+
+    _ = submit("red", photo_of(3000, 3000, rect(1200, 1000, 600, 800), "wider.jpg"))
+    expect make_draft().json_at("colors.0.crops.banner") == json.encode(rect(0, 900, 3000, 1000))
+  })
+}
+
+type Upheaval =
+  | replace_photo
+  | resubmit_photo
+  | add_color
+  | remove_color
+  | add_shape
+  | replace_shape
+  | remove_shape
+
+// Call this on a boot that comes in red and blue.
+fn cause(upheaval: Upheaval) {
+  reply = match upheaval {
+    :replace_photo => submit("red", roomy_photo("red-2.jpg"))
+    :resubmit_photo => submit("red", roomy_photo("red-1.jpg"))
+    :add_color => submit("green", roomy_photo("green-1.jpg"))
+    :remove_color => retoucher().delete("/products/boot/photos/blue")
+    :add_shape => director().put("/shapes/wide", wide_layout)
+    :replace_shape => director().put("/shapes/banner", wide_layout)
+    :remove_shape => director().delete("/shapes/tall")
+  }
+
+  expect reply.status() < 300
+}
+
+// Submits that version of the red and the blue photo, and returns the id of their draft.
+fn draft_boot(version: Int) -> Text {
+  for color in ["red", "blue"] { _ = submit(color, roomy_photo("{color}-{version}.jpg")) }
+  make_draft().text_at("draft")
+}
+
+test "any change of photos or shapes voids the draft" {
+  upheaval = each(Upheaval.all)
+  with_server(() => {
+    voided = draft_boot(1)
+    cause(upheaval)
+    expect director().get("/products/boot/draft").status() == 404
+    expect director().get("/drafts").int_at("drafts.size") == 0
+    expect make_draft().text_at("draft") != voided
   })
 }

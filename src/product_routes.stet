@@ -5,6 +5,7 @@ import server/http { Request, Response }
 import server/verbs { Verbs }
 import ./access { Retoucher }
 import ./names { Name }
+import ./paging { PageQuery }
 import ./photo { Colorway, Photo }
 import ./state { database }
 
@@ -43,9 +44,6 @@ fn show_product(_: Retoucher, request: Request, product: Name) -> ProductReply {
     ProductReply { product, colors: error.found(state.products.get(product)).colorways }
   })
 }
-
-type PageSize = Int where 1 <= it <= 200
-data PageQuery is http.Query { from: Text = "", limit: PageSize = 50 }
 
 data ProductSummary { product: Text, colors: List<Name> }
 data ProductPage { products: List<ProductSummary>, next: Text? }

@@ -3,6 +3,8 @@ import error
 import server/saved_state { Tx }
 import server/store
 import ./access { director_role }
+import ./background { ColorNeed }
+import ./crop_set { CropSet }
 import ./names { Name }
 import ./photo { Colorway, max_colors }
 import ./shape { Shape, max_shapes, starting_shapes }
@@ -10,16 +12,22 @@ import ./shape { Shape, max_shapes, starting_shapes }
 // The current photo of each color, in the order that the colors were first submitted.
 pub data Product { colorways: List<Colorway> }
 
+// Crops that are waiting for an art director.
+pub data Draft { id: Text, set: CropSet, made_by: Text, made_at: Moment }
+
+// Each table's key is a product's name.
 pub type State {
   pub readonly shapes: List<Shape> = starting_shapes,
   pub readonly products: store.Table<Text, Product> = store.Table(),
+  pub readonly drafts: store.Table<Text, Draft> = store.Table(),
 }
 
 pub State is store.Tables
 
 pub const database = saved_state.Database<State>.new()
 
-// Adds a color, or replaces its photo. Returns whether the color is new.
+// Adds a color, or replaces its photo. That voids the whole draft, since any one photo can set the
+// scale of the others. Returns whether the color is new.
 pub fn State.put_photo(edit self, product: Name, colorway: Colorway) -> Bool {
   var colorways = @products.get(product)?.colorways else []
   position = colorways.find_where(other => other.color == colorway.color)
@@ -32,13 +40,15 @@ pub fn State.put_photo(edit self, product: Name, colorway: Colorway) -> Bool {
   }
 
   @products.put(product, Product { colorways })
+  @drafts.remove(product)
   position is none
 }
 
-// Removes a color, and the product with its last one.
+// Removes a color, and the product with its last one. That voids the draft too.
 pub fn State.remove_photo(edit self, product: Name, color: Name) {
   var colorways = error.found(@products.get(product)).colorways
   _ = colorways.remove(error.found(colorways.find_where(other => other.color == color)))
+  @drafts.remove(product)
   if colorways.is_empty() {
     @products.remove(product)
   } else {
@@ -69,11 +79,45 @@ pub fn State.remove_shape(edit self, name: Name) {
   _ = @shapes.remove(at)
 }
 
+// Whether the set was made from the product's photos and the shapes as they are now.
+pub fn State.is_up_to_date(self, product: Str, set: CropSet) -> Bool {
+  set.shapes == @shapes and @products.get(product) is some(row) and set.colorways == row.colorways
+}
+
+// A change of shapes affects every product, so the drafts that it voids are passed over here and
+// not removed.
+pub fn State.current_draft(self, product: Str) -> Draft? {
+  draft = try @drafts.get(product)
+  if @is_up_to_date(product, draft.set) { draft } else { none }
+}
+
+pub type Drafting = made(Draft) | short_of_background(List<ColorNeed>)
+
+pub fn State.make_draft(edit self, edit tx: Tx, product: Name) -> Drafting {
+  colorways = error.found(@products.get(product)).colorways
+  set = crop_set.derive(@shapes, colorways)
+    else return :short_of_background(background.needs(@shapes, colorways))
+  draft = Draft { id: tx.new_id(), set, made_by: tx.user_id, made_at: tx.now }
+  @drafts.put(product, draft)
+  :made(draft)
+}
+
 pub State is saved_state.Stored {
   fn rules(before: State, after: State, edit tx: Tx) {
-    State { shapes, products: _ } = after  // A new table won't compile until it's listed here.
+    State { shapes, products, drafts } = after  // A new table won't compile until it's listed here.
     is_director = tx.role >= director_role
 
     tx.guard_rule("only an art director changes the shapes", is_director or shapes == before.shapes)
+
+    voids_draft = products.all_changes(before.products, (product, _, _) => not drafts.has(product))
+    kept_voids_draft = tx.keeps_rule("a change of photos voids the draft", voids_draft)
+    proved require kept_voids_draft
+
+    is_fresh = drafts.all_changes(before.drafts, (product, _, new) => {
+      if new is some(draft) { after.is_up_to_date(product, draft.set) } else { true }
+    })
+
+    kept_is_fresh = tx.keeps_rule("a draft is made from the current photos and shapes", is_fresh)
+    proved require kept_is_fresh
   }
 }

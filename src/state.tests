@@ -1,6 +1,7 @@
 // These tests break each rule in `State.rules` on purpose. The routes never do, so nothing else
 // would notice if a rule were weakened or removed.
 import ./access { retoucher_role }
+import ./samples { roomy_photo }
 
 // Returns the name of the rule that refuses this edit, if any does.
 fn broken_rule(before: State, role: Int, make_edit: fn(edit State)) -> Text? {
@@ -14,4 +15,31 @@ test "only an art director changes the shapes" {
   expect broken_rule(State {}, director_role, state => state.remove_shape("tall")) is none
   expect broken_rule(State {}, retoucher_role, state => state.remove_shape("tall"))
     == "only an art director changes the shapes"
+}
+
+fn red(image: Str) -> Colorway { Colorway { color: "red", photo: roomy_photo(image) } }
+
+fn drafted(image: Str = "a.jpg") -> State {
+  var state = State {}, tx = saved_state.fake_tx("rita", Moment.epoch())
+  _ = state.put_photo("boot", red(image))
+  _ = state.make_draft(edit tx, "boot")
+  state
+}
+
+fn State.boot_draft(self) -> Draft { @drafts.get("boot") else panic("there's no draft") }
+
+test "a change of photos voids the draft" {
+  expect broken_rule(drafted(), retoucher_role, state => {
+    _ = state.put_photo("boot", red("b.jpg"))
+  }) is none
+
+  replaced = Product { colorways: [red("b.jpg")] }
+  expect broken_rule(drafted(), retoucher_role, state => state.products.put("boot", replaced))
+    == "a change of photos voids the draft"
+}
+
+test "a draft is made from the current photos and shapes" {
+  stale = drafted("old.jpg").boot_draft()
+  expect broken_rule(drafted(), retoucher_role, state => state.drafts.put("boot", stale))
+    == "a draft is made from the current photos and shapes"
 }

@@ -1,0 +1,78 @@
+// The routes that work out a product's crops, and show them for review.
+import error
+import json { Json }
+import server/http { Request, Response }
+import server/verbs { Verbs }
+import ./access { Retoucher }
+import ./background { ColorNeed }
+import ./names { Name }
+import ./paging { PageQuery }
+import ./set_view { ColorCrops, crops_by_color }
+import ./shape { Shape }
+import ./state { Draft, database }
+
+pub fn add_routes(edit router: http.Router<Text>) {
+  router.write("POST /products/:product/draft", make_draft)
+  router.read("GET /products/:product/draft", show_draft)
+  router.read("GET /drafts", list_drafts)
+}
+
+data DraftReply is Json {
+  product: Text,
+  draft: Text,
+  made_by: Text,
+  made_at: Moment,
+  shapes: List<Shape>,
+  colors: List<ColorCrops>,
+}
+
+fn draft_reply(product: Str, draft: Draft) -> DraftReply {
+  Draft { id, set, made_by, made_at } = draft
+  DraftReply {
+    product,
+    draft: id,
+    made_by,
+    made_at,
+    shapes: set.shapes,
+    colors: crops_by_color(set),
+  }
+}
+
+data ShortfallReply is Json {
+  error: Text = "needs_background",
+  message: Text = "some photos need more background",
+  colors: List<ColorNeed>,
+}
+
+fn make_draft(caller: Retoucher, request: Request, product: Name) -> Response {
+  database.write(request, caller, (state, tx) => {
+    // A draft that still stands keeps its id, since an art director may be reviewing it.
+    if state.current_draft(product) is some(draft) {
+      return http.json_of(200, draft_reply(product, draft))
+    }
+
+    match state.make_draft(edit tx, product) {
+      :made(draft) => http.json_of(201, draft_reply(product, draft))
+      :short_of_background(colors) => http.json(422, json.encode(ShortfallReply { colors }))
+    }
+  })
+}
+
+fn show_draft(_: Retoucher, request: Request, product: Name) -> DraftReply {
+  database.read(request, state => draft_reply(product, error.found(state.current_draft(product))))
+}
+
+data DraftSummary { product: Text, draft: Text, made_by: Text, made_at: Moment }
+data DraftPage { drafts: List<DraftSummary>, next: Text? }
+DraftPage is Json { writes_null = true }
+
+fn list_drafts(_: Retoucher, request: Request, query: PageQuery) -> DraftPage {
+  database.read(request, state => {
+    page = state.drafts.all().page(query.from, query.limit, (product, _) => {
+      draft = try state.current_draft(product)
+      DraftSummary { product, draft: draft.id, made_by: draft.made_by, made_at: draft.made_at }
+    })
+
+    DraftPage { drafts: page.items, next: page.next }
+  })
+}

@@ -1,0 +1,7 @@
+import server/http
+
+pub type PageSize = Int where 1 <= it <= 200
+
+// `from` is the previous page's `next`.
+pub data PageQuery { from: Text = "", limit: PageSize = 50 }
+pub PageQuery is http.Query
