@@ -9,12 +9,14 @@ import server/saved_state
 import ./access
 import ./draft_routes
 import ./product_routes
+import ./release_routes
 import ./shape_routes
 import ./state { database }
 
 fn add_routes(edit router: http.Router<Text>) {
   product_routes.add_routes(edit router)
   draft_routes.add_routes(edit router)
+  release_routes.add_routes(edit router)
   shape_routes.add_routes(edit router)
   router.health("/healthz", () => true)
 }

@@ -235,3 +235,53 @@ test "any change of photos or shapes voids the draft" {
     expect make_draft().text_at("draft") != voided
   })
 }
+
+fn release(draft: Str, by: TestClient = director(), product: Str = "boot") -> Reply {
+  by.post("/products/{product}/release", json.object().put("draft", draft).finish())
+}
+
+fn storefront() -> Reply { anonymous().get("/storefront/boot") }
+
+test "the storefront gets a draft's crops once an art director releases it" {
+  with_server(() => {
+    id = draft_boot(1)
+    draft = director().get("/products/boot/draft")
+    expect release(id, by: anonymous()).status() == 401
+    expect release(id, by: retoucher()).status() == 403
+    expect release(id, product: "hat").status() == 404
+    expect storefront().status() == 404
+
+    released = release(id)
+    expect released.status() == 200 and released.text_at("release") == id
+    expect released.json_at("colors") == draft.json_at("colors")
+    expect released.json_at("shapes") == draft.json_at("shapes")
+    expect storefront().body == released.body and not released.contains("dana")
+    expect director().get("/drafts").int_at("drafts.size") == 0
+  })
+}
+
+test "a void draft can't be released, and the released set keeps serving" {
+  upheaval = each(Upheaval.all)
+  with_server(() => {
+    served = release(draft_boot(0)).body
+    voided = draft_boot(1)
+    cause(upheaval)
+    expect release(voided).text_at("error") == "void_draft"
+
+    fresh = make_draft().text_at("draft")
+    expect release(voided).status() == 409
+    expect storefront().body == served
+    expect release(fresh).status() == 200 and storefront().text_at("release") == fresh
+  })
+}
+
+test "repeating a release changes nothing, and can't bring an older one back" {
+  with_server(() => {
+    first = draft_boot(1)
+    served = release(first).body
+    second = draft_boot(2)
+    expect release(first).body == served
+    expect release(second).status() == 200
+    expect release(first).status() == 409 and storefront().text_at("release") == second
+  })
+}

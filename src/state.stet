@@ -15,11 +15,16 @@ pub data Product { colorways: List<Colorway> }
 // Crops that are waiting for an art director.
 pub data Draft { id: Text, set: CropSet, made_by: Text, made_at: Moment }
 
+// The crops that the storefront gets. They're one row, so all of the colors switch together. It has
+// the id of the draft that it was.
+pub data Release { id: Text, set: CropSet, released_by: Text, released_at: Moment }
+
 // Each table's key is a product's name.
 pub type State {
   pub readonly shapes: List<Shape> = starting_shapes,
   pub readonly products: store.Table<Text, Product> = store.Table(),
   pub readonly drafts: store.Table<Text, Draft> = store.Table(),
+  pub readonly releases: store.Table<Text, Release> = store.Table(),
 }
 
 pub State is store.Tables
@@ -102,9 +107,33 @@ pub fn State.make_draft(edit self, edit tx: Tx, product: Name) -> Drafting {
   :made(draft)
 }
 
+// Puts that draft in place of the product's release. Asking again for the one that's being served
+// changes nothing.
+pub fn State.release(edit self, tx: Tx, product: Name, draft_id: Str) -> Release {
+  claim if succeeds {
+    result.id == draft_id and @releases.row(product) == some(result)
+  }
+
+  if tx.role < director_role { fail error.forbidden() }
+  if @releases.get(product) is some(serving) and serving.id == draft_id { return serving }
+  if not @products.has(product) { fail error.not_found() }
+  draft = @current_draft(product) else fail void_draft()
+  if draft.id != draft_id { fail void_draft() }
+
+  release = Release { id: draft.id, set: draft.set, released_by: tx.user_id, released_at: tx.now }
+  @releases.put(product, release)
+  @drafts.remove(product)
+  release
+}
+
+fn void_draft() -> error.Error {
+  error.conflict("that isn't the product's current draft", code: "void_draft")
+}
+
 pub State is saved_state.Stored {
   fn rules(before: State, after: State, edit tx: Tx) {
-    State { shapes, products, drafts } = after  // A new table won't compile until it's listed here.
+    // A new table won't compile until it's listed here.
+    State { shapes, products, drafts, releases } = after
     is_director = tx.role >= director_role
 
     tx.guard_rule("only an art director changes the shapes", is_director or shapes == before.shapes)
@@ -119,5 +148,21 @@ pub State is saved_state.Stored {
 
     kept_is_fresh = tx.keeps_rule("a draft is made from the current photos and shapes", is_fresh)
     proved require kept_is_fresh
+
+    by_director = releases.all_changes(before.releases, (_, _, _) => is_director)
+    kept_by_director = tx.keeps_rule("only an art director changes what's served", by_director)
+    proved require kept_by_director
+
+    // This also refuses to remove a release.
+    was_draft = releases.all_changes(before.releases, (product, _, new) => {
+      new is some(release)
+        and before.drafts.get(product) is some(draft)
+        and release.id == draft.id
+        and release.set == draft.set
+        and after.is_up_to_date(product, release.set)
+    })
+
+    kept_was_draft = tx.keeps_rule("a release gives way only to a whole, current draft", was_draft)
+    proved require kept_was_draft
   }
 }

@@ -43,3 +43,33 @@ test "a draft is made from the current photos and shapes" {
   expect broken_rule(drafted(), retoucher_role, state => state.drafts.put("boot", stale))
     == "a draft is made from the current photos and shapes"
 }
+
+fn release_of(draft: Draft) -> Release {
+  Release { id: draft.id, set: draft.set, released_by: "someone", released_at: Moment.epoch() }
+}
+
+test "only an art director changes what's served" {
+  before = drafted()
+  release = release_of(before.boot_draft())
+  expect broken_rule(before, director_role, state => state.releases.put("boot", release)) is none
+  expect broken_rule(before, retoucher_role, state => state.releases.put("boot", release))
+    == "only an art director changes what's served"
+}
+
+test "a release gives way only to a whole, current draft" {
+  rule = "a release gives way only to a whole, current draft"
+  var before = drafted()
+  release = release_of(before.boot_draft())
+  for forged in [
+    Release { ..release, id: "other" },
+    Release { ..release, set: drafted("b.jpg").boot_draft().set },
+  ] {
+    expect broken_rule(before, director_role, state => state.releases.put("boot", forged)) == rule
+  }
+
+  before.remove_shape("tall")
+  expect broken_rule(before, director_role, state => state.releases.put("boot", release)) == rule
+
+  before.releases.put("boot", release)
+  expect broken_rule(before, director_role, state => state.releases.remove("boot")) == rule
+}
