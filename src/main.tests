@@ -285,3 +285,32 @@ test "repeating a release changes nothing, and can't bring an older one back" {
     expect release(first).status() == 409 and storefront().text_at("release") == second
   })
 }
+
+fn boot_status() -> Reply { retoucher().get("/products/boot") }
+
+test "staff see whether a product has a draft, and whether its release is up to date" {
+  with_server(() => {
+    id = draft_boot(1)
+    expect boot_status().json_at("status") == `{"draft":"ID","release":null}`.replace("ID", id)
+
+    _ = release(id)
+    expect boot_status().json_at("status.draft") == "null"
+    expect boot_status().text_at("status.release.released_by") == "dana"
+    expect boot_status().json_at("status.release.is_up_to_date") == "true"
+
+    cause(:replace_shape)
+    expect boot_status().json_at("status.release.is_up_to_date") == "false"
+    expect retoucher().get("/products").json_at("products.0.status")
+      == boot_status().json_at("status")
+  })
+}
+
+test "a released product that loses all of its photos is still served and listed" {
+  with_server(() => {
+    served = release(draft_boot(1)).body
+    for color in ["red", "blue"] { _ = retoucher().delete("/products/boot/photos/{color}") }
+    expect storefront().body == served
+    expect boot_status().int_at("colors.size") == 0
+    expect make_draft().text_at("error") == "no_photos"
+  })
+}

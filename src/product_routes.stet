@@ -7,7 +7,7 @@ import ./access { Retoucher }
 import ./names { Name }
 import ./paging { PageQuery }
 import ./photo { Colorway, Photo }
-import ./state { database }
+import ./state { Release, State, database }
 
 pub fn add_routes(edit router: http.Router<Text>) {
   router.write("PUT /products/:product/photos/:color", put_photo)
@@ -37,22 +37,38 @@ fn remove_photo(caller: Retoucher, request: Request, product: Name, color: Name)
   })
 }
 
-data ProductReply is Json { product: Text, colors: List<Colorway> }
+// `is_up_to_date` is false once the photos or the shapes differ from those that were released.
+data ReleaseStatus { id: Text, released_by: Text, released_at: Moment, is_up_to_date: Bool }
+
+data Status { draft: Text?, release: ReleaseStatus? }
+Status is Json { writes_null = true }
+
+fn status_of(state: State, product: Str) -> Status {
+  release = state.releases.get(product).map((Release { id, set, released_by, released_at }) => {
+    ReleaseStatus { id, released_by, released_at, is_up_to_date: state.is_up_to_date(product, set) }
+  })
+
+  Status { draft: state.current_draft(product)?.id, release }
+}
+
+data ProductReply is Json { product: Text, status: Status, colors: List<Colorway> }
 
 fn show_product(_: Retoucher, request: Request, product: Name) -> ProductReply {
   database.read(request, state => {
-    ProductReply { product, colors: error.found(state.products.get(product)).colorways }
+    colors = error.found(state.products.get(product)).colorways
+    ProductReply { product, status: status_of(state, product), colors }
   })
 }
 
-data ProductSummary { product: Text, colors: List<Name> }
+data ProductSummary { product: Text, status: Status, colors: List<Name> }
 data ProductPage { products: List<ProductSummary>, next: Text? }
 ProductPage is Json { writes_null = true }
 
 fn list_products(_: Retoucher, request: Request, query: PageQuery) -> ProductPage {
   database.read(request, state => {
     page = state.products.all().page(query.from, query.limit, (product, row) => {
-      ProductSummary { product, colors: row.colorways.map(colorway => colorway.color) }
+      colors = row.colorways.map(colorway => colorway.color)
+      ProductSummary { product, status: status_of(state, product), colors }
     })
 
     ProductPage { products: page.items, next: page.next }

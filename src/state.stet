@@ -49,12 +49,13 @@ pub fn State.put_photo(edit self, product: Name, colorway: Colorway) -> Bool {
   position is none
 }
 
-// Removes a color, and the product with its last one. That voids the draft too.
+// Removes a color, which voids the draft too. The product goes with its last one, unless it's being
+// served, since staff would then lose sight of it.
 pub fn State.remove_photo(edit self, product: Name, color: Name) {
   var colorways = error.found(@products.get(product)).colorways
   _ = colorways.remove(error.found(colorways.find_where(other => other.color == color)))
   @drafts.remove(product)
-  if colorways.is_empty() {
+  if colorways.is_empty() and not @releases.has(product) {
     @products.remove(product)
   } else {
     @products.put(product, Product { colorways })
@@ -100,6 +101,10 @@ pub type Drafting = made(Draft) | short_of_background(List<ColorNeed>)
 
 pub fn State.make_draft(edit self, edit tx: Tx, product: Name) -> Drafting {
   colorways = error.found(@products.get(product)).colorways
+  if colorways.is_empty() {
+    fail error.conflict("the product has no photos", code: "no_photos")
+  }
+
   set = crop_set.derive(@shapes, colorways)
     else return :short_of_background(background.needs(@shapes, colorways))
   draft = Draft { id: tx.new_id(), set, made_by: tx.user_id, made_at: tx.now }
