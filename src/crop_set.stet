@@ -18,6 +18,14 @@ pub type CropSet {
 
 pub CropSet is Equal, store.Row
 
+// Whether the photo names one of this set's images, but at another size. If the file had been
+// replaced like that, the set's crops would be cut from the wrong pixels.
+pub fn CropSet.contradicts(self, photo: Photo) -> Bool {
+  @colorways.any((Colorway { photo: known, .. }) => {
+    known.image == photo.image and (known.width, known.height) != (photo.width, photo.height)
+  })
+}
+
 // Each color has a sound crop, and their scales match.
 spec fn are_sound(layout: Layout, colorways: [Colorway], crops: [Rect]) -> Bool {
   crops.size == colorways.size

@@ -314,3 +314,15 @@ test "a released product that loses all of its photos is still served and listed
     expect make_draft().text_at("error") == "no_photos"
   })
 }
+
+test "an image that's being served can be marked again, but not resized" {
+  with_server(() => {
+    _ = release(draft_boot(1))
+    extended = Photo { ..roomy_photo("red-1.jpg"), width: 4100 }
+    expect submit("red", extended).text_at("error") == "image_in_use"
+    expect submit("green", extended).status() == 409
+    expect submit("red", Photo { ..extended, image: "red-2.jpg" }).status() == 200
+    expect submit("red", Photo { ..roomy_photo("red-1.jpg"), exclude: [rect(0, 0, 9, 9)] }).status()
+      == 200
+  })
+}

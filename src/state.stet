@@ -34,6 +34,13 @@ pub const database = saved_state.Database<State>.new()
 // Adds a color, or replaces its photo. That voids the whole draft, since any one photo can set the
 // scale of the others. Returns whether the color is new.
 pub fn State.put_photo(edit self, product: Name, colorway: Colorway) -> Bool {
+  if @releases.get(product) is some(release) and release.set.contradicts(colorway.photo) {
+    fail error.conflict(
+      "that image is being served at another size, so give this one a new reference",
+      code: "image_in_use",
+    )
+  }
+
   var colorways = @products.get(product)?.colorways else []
   position = colorways.find_where(other => other.color == colorway.color)
   if position is some(at) {
