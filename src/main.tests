@@ -1,5 +1,8 @@
 // These tests run the real server on a simulated network, disk and clock.
 import json
+import tasks
+import server/access_test { Customer }
+import server/request_search
 import server/scenarios { Reply, TestClient, anonymous, as_user, kill, start }
 import ./photo { Photo }
 import ./samples { photo_of, rect, roomy_photo }
@@ -324,5 +327,104 @@ test "an image that's being served can be marked again, but not resized" {
     expect submit("red", Photo { ..extended, image: "red-2.jpg" }).status() == 200
     expect submit("red", Photo { ..roomy_photo("red-1.jpg"), exclude: [rect(0, 0, 9, 9)] }).status()
       == 200
+  })
+}
+
+// Returns the version of the photos that a reply serves, which has to be the same for both colors.
+fn version_in(reply: Reply) -> Text {
+  version = reply.text_at("colors.0.image").trim_prefix("red-").trim_suffix(".jpg")
+  expect reply.text_at("colors.1.image") == "blue-{version}.jpg"
+  version
+}
+
+test "when a release races a new photo, the storefront gets one whole, reviewed set" {
+  with_server(() => {
+    _ = release(draft_boot(1))
+    id = draft_boot(2)
+    replies = simulate(only: [], () => tasks.map_index(4, i => match i {
+      0 => release(id)
+      1 => submit("red", roomy_photo("red-3.jpg"))
+      2 => make_draft()
+      else => storefront()
+    }))
+
+    expect replies[0].status() is 200 | 409 and replies[1].status() == 200
+    is_released = replies[0].status() == 200
+    expect version_in(storefront()) == if is_released { "2" } else { "1" }
+    expect version_in(replies[3]) == "1" or (is_released and version_in(replies[3]) == "2")
+
+    draft = director().get("/products/boot/draft")
+    expect draft.status() == 404 or draft.text_at("colors.0.image") == "red-3.jpg"
+  })
+}
+
+test "colors that are submitted at once are all kept, and two requests make one draft" {
+  with_server(() => {
+    drafts = simulate(only: [], () => {
+      _ = tasks.map_index(3, i => submit("c{i}", roomy_photo()))
+      tasks.map_index(2, _ => make_draft())
+    })
+
+    expect drafts.map(draft => draft.status()).sorted() == [200, 201]
+    expect drafts[0].body == drafts[1].body and drafts[0].int_at("colors.size") == 3
+  })
+}
+
+test "whatever fails during a release, a whole set is served, and a retry finishes it" {
+  with_server(() => {
+    _ = release(draft_boot(1))
+    id = draft_boot(2)
+    reply = simulate(() => release(id))
+
+    served = version_in(storefront())
+    expect served == "2" or (served == "1" and reply.end is not :status(200))
+    expect release(id).status() == 200 and version_in(storefront()) == "2"
+  })
+}
+
+test "whatever fails as a photo is replaced, its old draft doesn't outlive it" {
+  with_server(() => {
+    id = draft_boot(1)
+    reply = simulate(() => submit("red", roomy_photo("red-2.jpg")))
+
+    is_replaced = boot_status().text_at("colors.0.photo.image") == "red-2.jpg"
+    expect is_replaced or reply.end is not :status(200)
+    expect release(id).status() == if is_replaced { 409 } else { 200 }
+  })
+}
+
+// There's one retailer, whose staff share everything, so a "customer" is just another product.
+fn set_up_product(name: Str) -> Customer {
+  for color in ["red", "blue"] { _ = submit(color, roomy_photo("{name}-{color}.jpg"), name) }
+  _ = director().put("/shapes/{name}", wide_layout)
+  _ = release(make_draft(name).text_at("draft"), product: name)
+  _ = make_draft(name)
+  Customer {
+    people: [director(), retoucher()],
+    refused: [
+      (retoucher(), "PUT DELETE /shapes/:name"),
+      (retoucher(), "POST /products/:product/release"),
+    ],
+  }
+}
+
+test "each route admits only the roles that it should" {
+  set_time_limit(5m)
+  access_test.run(with_server, set_up_product, [
+    :shared("/*"),
+    :shared_reply("GET /storefront/:product"),
+  ])
+}
+
+test "no sequence of requests breaks a rule" (seed: request_search.Seed) {
+  request_search.run(with_server, seed, set_up_product)
+}
+
+test "only the storefront's route is public" {
+  with_server(() => {
+    _ = set_up_product("boot")
+    for path in ["/products", "/products/boot", "/products/boot/draft", "/drafts", "/shapes"] {
+      expect anonymous().get(path).status() == 401 and retoucher().get(path).status() == 200
+    }
   })
 }
