@@ -1,0 +1,163 @@
+#!/usr/bin/env python3
+# Runs the largest product that the limits allow through the built server, and checks each crop with
+# exact fractions. It starts in an empty folder, with PROGRAM, PORT and URL set.
+import json
+import os
+import random
+import subprocess
+import time
+import urllib.error
+import urllib.request
+from fractions import Fraction
+
+COLORS, SHAPES, EXCLUSIONS, LABELS, SIDE = 100, 20, 50, 10, 100_000
+RETOUCHER, DIRECTOR = "token-of-rita-0123456789", "token-of-dana-0123456789"
+opener = urllib.request.build_opener(urllib.request.ProxyHandler({}))
+rng = random.Random(1)
+
+
+def start():
+    tokens = {"RETOUCHER_TOKENS": f"rita:{RETOUCHER}", "DIRECTOR_TOKENS": f"dana:{DIRECTOR}"}
+    with open("server.log", "a") as log:
+        server = subprocess.Popen(
+            [os.environ["PROGRAM"]], env=os.environ | tokens, stdout=subprocess.PIPE, stderr=log
+        )
+    assert server.stdout.readline(), open("server.log").read()
+    return server
+
+
+def call(status, method, path, token=None, body=None):
+    headers = {"content-type": "application/json"}
+    if token:
+        headers["authorization"] = f"Bearer {token}"
+    data = None if body is None else json.dumps(body).encode()
+    request = urllib.request.Request(os.environ["URL"] + path, data, headers, method=method)
+    began = time.monotonic()
+    try:
+        reply = opener.open(request, timeout=30)
+    except urllib.error.HTTPError as refusal:
+        reply = refusal
+    text = reply.read()
+    assert reply.status == status, (method, path, reply.status, text[:300])
+    if len(text) > 100_000:
+        print(f"{method} {path}: {len(text)} bytes in {time.monotonic() - began:.3f} s")
+    return json.loads(text) if text else None
+
+
+def rect(x, y, width, height):
+    return {"x": x, "y": y, "width": width, "height": height}
+
+
+def area(left, top, right, bottom):
+    return {"left": left, "top": top, "right": right, "bottom": bottom}
+
+
+def put_shapes(status, ratio_of, product_area, baseline):
+    labels = [area(100 * i, 0, 100 * i + 90, 100) for i in range(LABELS)]
+    for i in range(SHAPES):
+        width, height = ratio_of(i)
+        layout = {
+            "ratio": {"width": width, "height": height},
+            "product_area": product_area,
+            "baseline": baseline,
+            "labels": labels,
+        }
+        call(status if i else 200, "PUT", f"/shapes/s{i}", DIRECTOR, layout)
+
+
+def put_photos(product, largest_size):
+    photos = []
+    for i in range(COLORS):
+        width, height = (rng.randint(largest_size // 2, largest_size) for _ in range(2))
+        x, y = rng.randint(45_000, 50_000), rng.randint(55_000, 60_000)
+        photo = {
+            "image": f"{i}".ljust(1000, "x"),
+            "width": SIDE,
+            "height": SIDE,
+            "product": rect(x, y, width, height),
+            "baseline": rect(x, y, width, height - rng.randint(0, height // 20)),
+            "exclude": [rect(2000 * k, 0, 1000, 1000) for k in range(EXCLUSIONS)],
+        }
+        call(201, "PUT", f"/products/{product}/photos/c{i}", RETOUCHER, photo)
+        photos.append(photo)
+    return photos
+
+
+def edges(box):
+    return box["x"], box["y"], box["x"] + box["width"], box["y"] + box["height"]
+
+
+def overlap(a, b):
+    return max(a[0], b[0]) < min(a[2], b[2]) and max(a[1], b[1]) < min(a[3], b[3])
+
+
+def check_crop(layout, photo, crop):
+    left, top, right, bottom = edges(crop)
+    product = edges(photo["product"])
+    assert 0 <= left <= product[0] and product[2] <= right <= photo["width"]
+    assert 0 <= top <= product[1] and product[3] <= bottom <= photo["height"]
+    assert Fraction(crop["width"], crop["height"]) == Fraction(*layout["ratio"].values())
+    assert not any(overlap(edges(crop), edges(excluded)) for excluded in photo["exclude"])
+
+    def in_pixels(box):
+        across, down = Fraction(crop["width"], 1000), Fraction(crop["height"], 1000)
+        return (
+            left + across * box["left"],
+            top + down * box["top"],
+            left + across * box["right"],
+            top + down * box["bottom"],
+        )
+
+    assert not any(overlap(product, in_pixels(label)) for label in layout["labels"])
+    stage = in_pixels(layout["product_area"])
+    assert abs((stage[0] + stage[2]) - (product[0] + product[2])) <= 1
+    line = top + Fraction(crop["height"] * layout["baseline"], 1000)
+    assert abs(line - edges(photo["baseline"])[3]) < 1
+
+
+def check_set(served, photos):
+    assert len(served["shapes"]) == SHAPES and len(served["colors"]) == COLORS
+    for shape in served["shapes"]:
+        scales = []
+        for photo, color in zip(photos, served["colors"]):
+            assert color["image"] == photo["image"]
+            crop = color["crops"][shape["name"]]
+            check_crop(shape["layout"], photo, crop)
+            size = max(photo["product"]["width"], photo["product"]["height"])
+            scales.append(Fraction(size, crop["height"]))
+        assert max(scales) <= min(scales) * Fraction(101, 100)
+
+
+server = start()
+try:
+    plain = {"ratio": {"width": 1, "height": 1}, "product_area": area(0, 0, 9, 9), "baseline": 5}
+    call(201, "PUT", "/shapes/s0", DIRECTOR, plain)
+    for name in ["square", "tall", "banner"]:
+        call(204, "DELETE", f"/shapes/{name}", DIRECTOR)
+    put_shapes(201, lambda i: (16 + i, 9 + 2 * i), area(100, 100, 900, 950), 880)
+
+    photos = put_photos("boot", 4000)
+    draft = call(201, "POST", "/products/boot/draft", RETOUCHER)
+    call(200, "POST", "/products/boot/release", DIRECTOR, {"draft": draft["draft"]})
+    assert len(call(200, "GET", "/products/boot", RETOUCHER)["colors"]) == COLORS
+
+    # The coarsest ratios take the most rounds to match, and their crops reach every excluded area.
+    put_shapes(200, lambda i: (10_000 - i, 9_999 - i), area(100, 100, 900, 950), 880)
+    assert len(call(422, "POST", "/products/boot/draft", RETOUCHER)["colors"]) == COLORS
+
+    # The thinnest product area takes the most tries to fit.
+    put_shapes(200, lambda i: (1, 1), area(101, 997, 102, 999), 998)
+    put_photos("pin", 40_000)
+    assert len(call(422, "POST", "/products/pin/draft", RETOUCHER)["colors"]) == COLORS
+
+    server.kill()
+    server.wait()
+    server = start()
+    served = call(200, "GET", "/storefront/boot")
+    assert served["colors"] == draft["colors"]
+    check_set(served, photos)
+
+    server.terminate()
+    assert server.wait(10) == 0
+finally:
+    server.kill()
