@@ -6,9 +6,12 @@ import ./shape { Layout, RatioTerm }
 
 // Any product fits any layout at this many steps for each pixel of its longer side: the narrowest
 // product area is one thousandth of the crop, and rounding can take up one more pixel.
-pub const ample_steps_per_pixel = 2000
+const ample_steps_per_pixel = 2000
+pub const max_steps = ample_steps_per_pixel * max_image_side
 
-pub type Steps = Int where 1 <= it <= ample_steps_per_pixel * max_image_side
+pub type Steps = Int where 1 <= it <= max_steps
+
+pub spec fn ample_steps(photo: Photo) -> Int { ample_steps_per_pixel * photo.product_size() }
 
 // A crop that may reach past the edges of its image.
 pub data Frame { x: Int, y: Int, width: Int, height: Int }
@@ -62,13 +65,17 @@ pub fn fits_at(layout: Layout, photo: Photo, steps: Steps) -> Bool {
 // Returns the fewest steps, from `at_least` up, at which the product fits. With rounding, it can
 // fit at one size and not at the next, so this tries each size that isn't plainly too small.
 pub fn tightest_fit(layout: Layout, photo: Photo, at_least: Steps) -> Steps {
-  claim result >= at_least and fits_at(layout, photo, result)
+  proved require at_least <= ample_steps(photo)
+  claim at_least <= result <= ample_steps(photo) and fits_at(layout, photo, result)
   claim every steps: Steps {
     if at_least <= steps < result { not fits_at(layout, photo, steps) }
   }
 
+  proof always_fits(layout, photo, ample_steps(photo))
   var steps = max(at_least, fewest_possible_steps(layout, photo))
   while not fits_at(layout, photo, steps) {
+    invariant at_least <= steps <= ample_steps(photo)
+    decreases ample_steps(photo) - steps
     invariant every tried: Steps {
       if at_least <= tried < steps { not fits_at(layout, photo, tried) }
     }
@@ -115,4 +122,17 @@ pub proof fn frames_nest(layout: Layout, photo: Photo, fewer: Steps, more: Steps
   mul_monotonic(fewer * layout.ratio.width, more * layout.ratio.width, 2000 - across)
   mul_monotonic(fewer * layout.ratio.height, more * layout.ratio.height, layout.baseline)
   mul_monotonic(fewer * layout.ratio.height, more * layout.ratio.height, 1000 - layout.baseline)
+}
+
+proof fn always_fits(layout: Layout, photo: Photo, steps: Steps) {
+  require steps == ample_steps(photo)
+  claim fits_at(layout, photo, steps)
+
+  (area, width, height) =
+    (layout.product_area, steps * layout.ratio.width, steps * layout.ratio.height)
+  mul_monotonic(1, layout.ratio.width, steps)
+  mul_monotonic(1, layout.ratio.height, steps)
+  mul_monotonic(1, area.right - area.left, width)
+  mul_monotonic(1, layout.baseline - area.top, height)
+  mul_monotonic(1, area.bottom - layout.baseline, height)
 }

@@ -25,6 +25,9 @@ pub data Photo {
 
 pub Photo is Json
 
+// The product's longer side, since a pixel's slip in the marking matters least there.
+pub fn Photo.product_size(self) -> Length { max(@product.width, @product.height) }
+
 // One color of a product.
 pub data Colorway { color: Name, photo: Photo }
 pub Colorway is Json

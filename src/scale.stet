@@ -1,12 +1,8 @@
 // Choosing crop sizes that show every color of a product at a matching scale. The photos may differ
 // in resolution and in how close the camera was.
-import ./framing { Steps, fits_at, tightest_fit }
-import ./geometry { Length }
+import ./framing { Steps, ample_steps, fits_at, max_steps, tightest_fit }
 import ./photo { Colorway, Photo }
 import ./shape { Layout }
-
-// The longer side, since a pixel's slip in the marking matters least there.
-fn product_size(photo: Photo) -> Length { max(photo.product.width, photo.product.height) }
 
 // The first product's share of its crop is at most 1% more than the second's. The two crops can be
 // measured in any one unit.
@@ -31,8 +27,8 @@ pub proof fn matches_in_any_unit(
   claim looks_no_larger(first, first_crop * unit, second, second_crop * unit)
 
   mul_monotonic(
-    100 * product_size(first) * second_crop,
-    101 * product_size(second) * first_crop,
+    100 * first.product_size() * second_crop,
+    101 * second.product_size() * first_crop,
     unit,
   )
 }
@@ -63,11 +59,15 @@ pub spec fn are_tightest(layout: Layout, colorways: [Colorway], steps: [Steps]) 
 pub fn matching_steps(layout: Layout, colorways: [Colorway]) -> List<Steps> {
   claim are_acceptable(layout, colorways, result)
   claim are_tightest(layout, colorways, result)
+  claim terminates
+  claim never panics
 
   var steps: List<Steps> = colorways.map(colorway => tightest_fit(layout, colorway.photo, 1))
   loop {
     invariant are_tightest(layout, colorways, steps)
+    invariant every i in 0..steps.size { steps[i] <= ample_steps(colorways[i].photo) }
     invariant every i in 0..steps.size { fits_at(layout, colorways[i].photo, steps[i]) }
+    decreases steps.sum(one => max_steps - one)
 
     widest = find_widest(colorways, steps) else return steps
     (widest_photo, widest_steps) = (colorways[widest].photo, steps[widest])
@@ -77,8 +77,17 @@ pub fn matching_steps(layout: Layout, colorways: [Colorway]) -> List<Steps> {
     })
 
     if widened == steps { return steps }
+    proof room_shrinks(steps, widened)
     steps = widened
   }
+}
+
+proof fn room_shrinks(before: [Steps], after: [Steps]) {
+  require before.size == after.size, every i in 0..before.size { before[i] <= after[i] }
+  claim before == after
+    or 0 <= after.sum(one => max_steps - one) < before.sum(one => max_steps - one)
+
+  if before.size > 0 { room_shrinks(before[1..], after[1..]) }
 }
 
 // Returns the position of the color whose product looks smallest in its crop.
@@ -87,8 +96,8 @@ fn find_widest(colorways: [Colorway], steps: [Steps]) -> Size? {
   claim (result is none) == steps.is_empty()
   claim if result is some(widest) {
     widest < steps.size and every i in 0..steps.size {
-      steps[i] * product_size(colorways[widest].photo)
-        <= steps[widest] * product_size(colorways[i].photo)
+      steps[i] * colorways[widest].photo.product_size()
+        <= steps[widest] * colorways[i].photo.product_size()
     }
   }
 
@@ -97,12 +106,12 @@ fn find_widest(colorways: [Colorway], steps: [Steps]) -> Size? {
   for at in 1..steps.size {
     invariant 0 <= widest < at
     invariant every i in 0..at {
-      steps[i] * product_size(colorways[widest].photo)
-        <= steps[widest] * product_size(colorways[i].photo)
+      steps[i] * colorways[widest].photo.product_size()
+        <= steps[widest] * colorways[i].photo.product_size()
     }
 
-    if steps[at] * product_size(colorways[widest].photo)
-        > steps[widest] * product_size(colorways[at].photo) {
+    if steps[at] * colorways[widest].photo.product_size()
+        > steps[widest] * colorways[at].photo.product_size() {
       widest = at
     }
   }
@@ -116,5 +125,7 @@ fn steps_to_match(photo: Photo, other: Photo, other_steps: Steps) -> Int {
     looks_no_larger(photo, steps, other, other_steps) == (result <= steps)
   }
 
-  (100 * product_size(photo) * other_steps).ceil_div(101 * product_size(other))
+  claim if other_steps <= ample_steps(other) { result <= ample_steps(photo) }
+
+  (100 * photo.product_size() * other_steps).ceil_div(101 * other.product_size())
 }

@@ -1,3 +1,4 @@
+import ./geometry { Length }
 import ./samples { colorways_of, cramped, photo_of, rect, square }
 import ./shape { Ratio }
 
