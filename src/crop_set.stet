@@ -84,12 +84,7 @@ pub fn derive(shapes: [Shape], colorways: [Colorway]) -> CropSet? {
   }
 
   var crops = List<List<Rect>>()
-  for at, shape in shapes {
-    invariant crops.size == at
-    invariant every done in 0..at { are_sound(shapes[done].layout, colorways, crops[done]) }
-
-    crops.push(try crops_in(shape.layout, colorways))
-  }
+  for shape in shapes { crops.push(try crops_in(shape.layout, colorways)) }
 
   CropSet { shapes, colorways, crops }
 }
@@ -113,7 +108,6 @@ fn crops_in(layout: Layout, colorways: [Colorway]) -> List<Rect>? {
   var crops = List<Rect>()
   for at, colorway in colorways {
     invariant crops.size == at
-    invariant every done in 0..at { is_sound(layout, colorways[done].photo, crops[done]) }
     invariant every done in 0..at { crops[done].height == steps[done] * layout.ratio.height }
 
     crops.push(try crop_at(layout, colorway.photo, steps[at]))

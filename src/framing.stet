@@ -76,9 +76,6 @@ pub fn tightest_fit(layout: Layout, photo: Photo, at_least: Steps) -> Steps {
   while not fits_at(layout, photo, steps) {
     invariant at_least <= steps <= ample_steps(photo)
     decreases ample_steps(photo) - steps
-    invariant every tried: Steps {
-      if at_least <= tried < steps { not fits_at(layout, photo, tried) }
-    }
 
     steps += 1
   }
@@ -116,11 +113,7 @@ pub proof fn frames_nest(layout: Layout, photo: Photo, fewer: Steps, more: Steps
   claim frame_at(layout, photo, more).encloses(frame_at(layout, photo, fewer))
 
   across = layout.product_area.left + layout.product_area.right
-  mul_monotonic(fewer, more, layout.ratio.width)
-  mul_monotonic(fewer, more, layout.ratio.height)
-  mul_monotonic(fewer * layout.ratio.width, more * layout.ratio.width, across)
   mul_monotonic(fewer * layout.ratio.width, more * layout.ratio.width, 2000 - across)
-  mul_monotonic(fewer * layout.ratio.height, more * layout.ratio.height, layout.baseline)
   mul_monotonic(fewer * layout.ratio.height, more * layout.ratio.height, 1000 - layout.baseline)
 }
 
@@ -128,11 +121,5 @@ proof fn always_fits(layout: Layout, photo: Photo, steps: Steps) {
   require steps == ample_steps(photo)
   claim fits_at(layout, photo, steps)
 
-  (area, width, height) =
-    (layout.product_area, steps * layout.ratio.width, steps * layout.ratio.height)
-  mul_monotonic(1, layout.ratio.width, steps)
   mul_monotonic(1, layout.ratio.height, steps)
-  mul_monotonic(1, area.right - area.left, width)
-  mul_monotonic(1, layout.baseline - area.top, height)
-  mul_monotonic(1, area.bottom - layout.baseline, height)
 }

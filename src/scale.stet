@@ -25,12 +25,6 @@ pub proof fn matches_in_any_unit(
 ) {
   require looks_no_larger(first, first_crop, second, second_crop), unit > 0
   claim looks_no_larger(first, first_crop * unit, second, second_crop * unit)
-
-  mul_monotonic(
-    100 * first.product_size() * second_crop,
-    101 * second.product_size() * first_crop,
-    unit,
-  )
 }
 
 // With these sizes of crop, each color fits the layout, and they all match.
@@ -66,7 +60,6 @@ pub fn matching_steps(layout: Layout, colorways: [Colorway]) -> List<Steps> {
   loop {
     invariant are_tightest(layout, colorways, steps)
     invariant every i in 0..steps.size { steps[i] <= ample_steps(colorways[i].photo) }
-    invariant every i in 0..steps.size { fits_at(layout, colorways[i].photo, steps[i]) }
     decreases steps.sum(one => max_steps - one)
 
     widest = find_widest(colorways, steps) else return steps
@@ -104,7 +97,6 @@ fn find_widest(colorways: [Colorway], steps: [Steps]) -> Size? {
   if steps.is_empty() { return none }
   var widest = 0
   for at in 1..steps.size {
-    invariant 0 <= widest < at
     invariant every i in 0..at {
       steps[i] * colorways[widest].photo.product_size()
         <= steps[widest] * colorways[i].photo.product_size()
