@@ -1,8 +1,8 @@
 // Where a crop goes around one product. A crop's size is counted in steps: one of n steps is n
 // times its ratio's width by n times its ratio's height, so its proportions are always exact.
-import ./geometry { max_image_side }
+import ./geometry { Rect, max_image_side }
 import ./photo { Photo }
-import ./shape { Layout, RatioTerm }
+import ./shape { Area, Layout, RatioTerm }
 
 // Any product fits any layout at this many steps for each pixel of its longer side: the narrowest
 // product area is one thousandth of the crop, and rounding can take up one more pixel.
@@ -52,8 +52,24 @@ pub fn frame_at(layout: Layout, photo: Photo, steps: Steps) -> Frame {
   }
 }
 
-// Whether the whole product is inside the product area.
+// The pixel in that column and row of the image is wholly inside that area of the frame.
+spec fn covers_pixel(area: Area, frame: Frame, x: Int, y: Int) -> Bool {
+  (column, row) = (x - frame.x, y - frame.y)
+  area.left * frame.width <= 1000 * column
+    and 1000 * (column + 1) <= area.right * frame.width
+    and area.top * frame.height <= 1000 * row
+    and 1000 * (row + 1) <= area.bottom * frame.height
+}
+
+// An area is a rectangle, so it covers the product if it covers two opposite corners.
+spec fn covers_product(area: Area, frame: Frame, product: Rect) -> Bool {
+  covers_pixel(area, frame, product.x, product.y)
+    and covers_pixel(area, frame, product.x + product.width - 1, product.y + product.height - 1)
+}
+
 pub fn fits_at(layout: Layout, photo: Photo, steps: Steps) -> Bool {
+  claim result == covers_product(layout.product_area, frame_at(layout, photo, steps), photo.product)
+
   frame = frame_at(layout, photo, steps)
   (area, product) = (layout.product_area, photo.product)
   frame.width * area.left <= 1000 * (product.x - frame.x)
