@@ -17,3 +17,14 @@ SPEC.md is a brief, so these were decided without the owner.
 5. Replacing a photo voids the draft, and a void draft is never released.
 6. The storefront gets only what an art director released, and keeps getting it until the next release.
 7. All colors of a product switch together.
+
+## Other rules
+- Submitting a photo voids the draft even if nothing in it changed.
+- A draft that a change of shapes voided stands again if the shapes are put back exactly as they were.
+- Releasing the draft that's already being served succeeds and changes nothing. An older one can't be released again.
+- A photo is refused (409 `image_in_use`) if the product's released set has the same `image` at another size.
+- An excluded area can't overlap the product's rectangle, since no crop could then be made.
+- A product goes with its last photo, unless it has a release. One with no photos can't have a draft (409 `no_photos`).
+- The last shape can't be removed (409 `last_shape`).
+- A shape's ratio is saved in its lowest terms.
+- The server won't start if a name or a token is in both staff lists.

@@ -1,3 +1,94 @@
 # Product photo crop approval
 
-An HTTP service that works out crops for product photos, and serves those that an art director has released.
+An HTTP service that works out crops for product photos. Retouchers submit each color's image size and markings. The service finds crops that frame every color alike in each storefront shape, or says how much background is missing. An art director releases the set, and the storefront fetches its pixel coordinates. The service never sees the images themselves.
+
+## Running it
+
+    stet build
+    RETOUCHER_TOKENS=rita:example-token-for-rita DIRECTOR_TOKENS=dana:example-token-for-dana tmp/main
+
+For a build to deploy, use `stet release`. Each of those settings is a comma-separated list of `name:token`. Use long random tokens, and restart to change them. `HOST` (127.0.0.1), `PORT` (8080) and `DATA` (data) say where it listens and saves.
+
+    rita='Authorization: Bearer example-token-for-rita'
+    dana='Authorization: Bearer example-token-for-dana'
+
+    curl -X PUT 127.0.0.1:8080/products/boot/photos/red -H "$rita" --json '{
+      "image": "boot-red-1.jpg", "width": 4000, "height": 3000,
+      "product":  {"x": 1700, "y": 1000, "width": 600, "height": 800},
+      "baseline": {"x": 1700, "y": 1790, "width": 600, "height": 10},
+      "exclude": [{"x": 0, "y": 0, "width": 300, "height": 3000}]}'
+
+    draft=$(curl -s -X POST 127.0.0.1:8080/products/boot/draft -H "$rita" |
+      python3 -c 'import json, sys; print(json.load(sys.stdin)["draft"])')
+    curl 127.0.0.1:8080/products/boot/release -H "$dana" --json "{\"draft\": \"$draft\"}"
+    curl 127.0.0.1:8080/storefront/boot
+
+The last reply has the release's id, the `shapes` that it was made for, and:
+
+    "colors": [{"color": "red", "image": "boot-red-1.jpg", "width": 4000, "height": 3000, "crops": {
+      "square": {"x": 1500, "y": 900, "width": 1000, "height": 1000},
+      "tall":   {"x": 1625, "y": 788, "width": 750,  "height": 1125},
+      "banner": {"x": 500,  "y": 900, "width": 3000, "height": 1000}}}]
+
+## Routes
+
+An art director may also do all that a retoucher may. Errors are `{"error": code, "message": text}`. Lists take `limit`, and `from`, which is the last page's `next`.
+
+| Route | Who | What it does |
+|-|-|-|
+| `PUT /products/:product/photos/:color` | Retoucher | Adds or replaces a color's photo, which voids the product's draft |
+| `DELETE /products/:product/photos/:color` | Retoucher | Removes a color, which voids the draft |
+| `GET /products`, `GET /products/:product` | Retoucher | Shows the colors, the draft's id, and whether the release is up to date |
+| `POST /products/:product/draft` | Retoucher | Works out the crops (201), returns the draft that still stands (200), or explains what's missing (422) |
+| `GET /drafts`, `GET /products/:product/draft` | Retoucher | Shows the drafts that await release |
+| `GET /shapes` | Retoucher | Lists the shapes |
+| `PUT /shapes/:name`, `DELETE /shapes/:name` | Art director | Changes the shapes, which voids every draft |
+| `POST /products/:product/release` | Art director | Releases the draft that the body names, or gives 409 `void_draft` |
+| `GET /storefront/:product` | Anyone | Returns the released crops of every color and shape |
+| `GET /healthz` | Anyone | Says that the server is up |
+
+**Photos.** Rectangles are in pixels from the image's top left corner. `baseline` lies inside `product`, and its lower edge is the line that the product stands on. No crop takes in any of `exclude`. `image` is your own reference to the file. Give each edited file a new one and keep the old file, since the released crops still name it.
+
+**Shapes.** A new server has `square`, `tall` and `banner`. Positions are in thousandths of the crop's width or height. The product is made as large as `product_area` allows, centered between its sides, and stood on `baseline`. Labels go outside that area.
+
+    curl -X PUT 127.0.0.1:8080/shapes/wide -H "$dana" --json '{
+      "ratio": {"width": 16, "height": 9}, "baseline": 880,
+      "product_area": {"left": 100, "top": 100, "right": 700, "bottom": 950},
+      "labels": [{"left": 750, "top": 50, "right": 950, "bottom": 250}]}'
+
+**Missing background.** A 422 lists each color that's short. Its `extend` is the pixels to add on each side, and is enough for every shape. `retouch` has the parts of excluded areas that have to become background. Mend the image, and submit it with its rectangles moved by `left` and `top`, and the retouched parts no longer excluded.
+
+    {"error": "needs_background", "message": "some photos need more background", "colors": [
+      {"color": "red", "image": "boot-red-2.jpg",
+       "extend": {"left": 600, "top": 0, "right": 400, "bottom": 0},
+       "shapes": [{"shape": "banner", "extend": {"left": 600, "top": 0, "right": 400, "bottom": 0},
+                   "retouch": [], "widened_to_match": false}]}]}
+
+`widened_to_match` means that the crop had to grow to match another color's scale. Exact proportions in large terms, such as 191:100, allow few sizes, so they can cause a lot of that unless the product has the same size in pixels in each photo.
+
+**Limits.** An image's side is at most 100,000 pixels, with 50 excluded areas. A product has up to 100 colors. There are up to 20 shapes, with 10 labels each and ratio terms up to 10,000. Names are 1 to 64 of `a-z`, `0-9`, `-` and `_`, and a path with any other name gets 404.
+
+## What's checked
+
+**Proved, for every set of crops,** going by the submitted markings:
+- It has a crop for each of its colors in each of its shapes.
+- Each crop is inside its image, takes in no excluded area, and has exactly its shape's proportions.
+- Each crop shows the whole product, and none of its shape's labels covers any of it.
+- The product is centered in the product area to within half a pixel, and within a pixel of the baseline.
+- In each shape, the product's longer side fills the same share of the crop in every color, to within 1%.
+
+**Proved of the calculation:** choosing the crops' sizes always ends with an answer. It reports missing background only if, in some shape, no matching sizes would do with the product in that position. Sizes are whole multiples of the shape's ratio, and that a ratio is put in its lowest terms is only tested.
+
+**Proved of every change to the data,** trusting the store's library, and checked at run time too:
+- A change to a product's photos leaves it with no draft.
+- A new draft is made from the current photos and shapes.
+- Only a caller with the art director's role changes a release. It's never removed, and only gives way to the whole of a draft whose photos and shapes are still current.
+
+**Checked at run time:** only an art director changes the shapes.
+
+**Only tested:**
+- The background that's asked for is enough, and a pixel less on any side isn't.
+- Replies show the stored crops under the right color and shape.
+- Tokens get the right role, and only the storefront's route shows anything without one.
+- Crashes, disk faults and simultaneous requests don't mix two sets or lose an acknowledged release.
+- The built server handles the largest product that the limits allow.
