@@ -82,9 +82,7 @@ An art director may also do all that a retoucher may. Errors are `{"error": code
 **Proved of every change to the data,** trusting the store's library, and checked at run time too:
 - A change to a product's photos leaves it with no draft.
 - A new draft is made from the current photos and shapes.
-- Only a caller with the art director's role changes a release. It's never removed, and only gives way to the whole of a draft whose photos and shapes are still current.
-
-**Checked at run time:** only an art director changes the shapes.
+- Only a caller with the art director's role changes the shapes or a release. A release is never removed, and only gives way to the whole of a draft whose photos and shapes are still current.
 
 **Only tested:**
 - The background that's asked for is enough, and a pixel less on any side isn't.

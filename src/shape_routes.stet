@@ -21,15 +21,15 @@ fn list_shapes(_: Retoucher, request: Request) -> ShapeList {
 
 fn put_shape(caller: Director, request: Request, name: Name, layout: Layout) -> Response {
   shape = Shape { name, layout: Layout { ..layout, ratio: layout.ratio.in_lowest_terms() } }
-  database.write(request, caller, (state, _) => {
-    is_new = state.put_shape(shape)
+  database.write(request, caller, (state, tx) => {
+    is_new = state.put_shape(tx, shape)
     http.json_of(if is_new { 201 } else { 200 }, shape)
   })
 }
 
 fn remove_shape(caller: Director, request: Request, name: Name) -> Response {
-  database.write(request, caller, (state, _) => {
-    state.remove_shape(name)
+  database.write(request, caller, (state, tx) => {
+    state.remove_shape(tx, name)
     http.empty(204)
   })
 }

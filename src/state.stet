@@ -70,7 +70,8 @@ pub fn State.remove_photo(edit self, product: Name, color: Name) {
 }
 
 // Adds a shape, or replaces the one of that name. Returns whether it's new.
-pub fn State.put_shape(edit self, shape: Shape) -> Bool {
+pub fn State.put_shape(edit self, tx: Tx, shape: Shape) -> Bool {
+  check_director(tx)
   position = @shapes.find_where(other => other.name == shape.name)
   if position is some(at) {
     @shapes[at] = shape
@@ -83,7 +84,8 @@ pub fn State.put_shape(edit self, shape: Shape) -> Bool {
   position is none
 }
 
-pub fn State.remove_shape(edit self, name: Name) {
+pub fn State.remove_shape(edit self, tx: Tx, name: Name) {
+  check_director(tx)
   at = error.found(@shapes.find_where(shape => shape.name == name))
   if @shapes.size == 1 {
     fail error.conflict("the last shape can't be removed", code: "last_shape")
@@ -126,7 +128,7 @@ pub fn State.release(edit self, tx: Tx, product: Name, draft_id: Str) -> Release
     result.id == draft_id and @releases.row(product) == some(result)
   }
 
-  if tx.role < director_role { fail error.forbidden() }
+  check_director(tx)
   if @releases.get(product) is some(serving) and serving.id == draft_id { return serving }
   if not @products.has(product) { fail error.not_found() }
   draft = @current_draft(product) else fail void_draft()
@@ -136,6 +138,12 @@ pub fn State.release(edit self, tx: Tx, product: Name, draft_id: Str) -> Release
   @releases.put(product, release)
   @drafts.remove(product)
   release
+}
+
+// A route that takes a Director has already refused anyone else, but the rules' proofs can't see
+// that.
+fn check_director(tx: Tx) {
+  if tx.role < director_role { fail error.forbidden() }
 }
 
 fn void_draft() -> error.Error {
@@ -148,7 +156,9 @@ pub State is saved_state.Stored {
     State { shapes, products, drafts, releases } = after
     is_director = tx.role >= director_role
 
-    tx.guard_rule("only an art director changes the shapes", is_director or shapes == before.shapes)
+    may_reshape = is_director or shapes == before.shapes
+    kept_may_reshape = tx.keeps_rule("only an art director changes the shapes", may_reshape)
+    proved require kept_may_reshape
 
     voids_draft = products.all_changes(before.products, (product, _, _) => not drafts.has(product))
     kept_voids_draft = tx.keeps_rule("a change of photos voids the draft", voids_draft)

@@ -5,16 +5,28 @@ import ./samples { roomy_photo }
 
 // Returns the name of the rule that refuses this edit, if any does.
 fn broken_rule(before: State, role: Int, make_edit: fn(edit State)) -> Text? {
-  var after = copy before, tx = saved_state.fake_tx("someone", Moment.epoch(), role)
+  var after = copy before, tx = tx_as(role)
   make_edit(edit after)
   saved_state.run_rules(before, after, edit tx)
   tx.broken_rule.map(failure => "{failure.text()}")
 }
 
+fn tx_as(role: Int) -> Tx { saved_state.fake_tx("someone", Moment.epoch(), role) }
+
+fn State.remove_tall(edit self) { @remove_shape(tx_as(director_role), "tall") }
+
 test "only an art director changes the shapes" {
-  expect broken_rule(State {}, director_role, state => state.remove_shape("tall")) is none
-  expect broken_rule(State {}, retoucher_role, state => state.remove_shape("tall"))
+  expect broken_rule(State {}, director_role, state => state.remove_tall()) is none
+  expect broken_rule(State {}, retoucher_role, state => state.remove_tall())
     == "only an art director changes the shapes"
+}
+
+test "a retoucher is refused even if a route lets them through" {
+  var state = drafted()
+  (tx, id) = (tx_as(retoucher_role), state.boot_draft().id)
+  expect state.put_shape(tx, starting_shapes[0]) fails error.Error { status: 403, .. }
+  expect state.remove_shape(tx, "tall") fails error.Error { status: 403, .. }
+  expect state.release(tx, "boot", id) fails error.Error { status: 403, .. }
 }
 
 fn red(image: Str) -> Colorway { Colorway { color: "red", photo: roomy_photo(image) } }
@@ -67,7 +79,7 @@ test "a release gives way only to a whole, current draft" {
     expect broken_rule(before, director_role, state => state.releases.put("boot", forged)) == rule
   }
 
-  before.remove_shape("tall")
+  before.remove_tall()
   expect broken_rule(before, director_role, state => state.releases.put("boot", release)) == rule
 
   before.releases.put("boot", release)
