@@ -77,7 +77,7 @@ An art director may also do all that a retoucher may. Errors are `{"error": code
 - The product is centered in the product area to within half a pixel, and within a pixel of the baseline.
 - In each shape, the product's longer side fills the same share of the crop in every color, to within 1%.
 
-**Proved of the calculation:** choosing the crops' sizes always ends with an answer. It reports missing background only if, in some shape, no matching sizes would do with the product in that position. Sizes are whole multiples of the shape's ratio, and that a ratio is put in its lowest terms is only tested.
+**Proved of the calculation:** choosing the crops' sizes always ends with an answer. It reports missing background only if, in some shape, no matching sizes would do with the product in that position. Sizes are whole multiples of the shape's ratio. That misses none, since every shape's ratio is in its lowest terms.
 
 **Proved of every change to the data,** trusting the store's library, and checked at run time too:
 - A change to a product's photos leaves it with no draft.

@@ -58,7 +58,7 @@ fn Design.shape(self) -> Shape {
   product_area = Area { left, top, right: 1000 - right, bottom: 1000 - bottom }
   ratio = Ratio { width: @terms[0], height: @terms[1] }
   baseline = product_area.bottom - 50 - @baseline_rise
-  Shape { name: "any", layout: Layout { ratio, product_area, baseline } }
+  Shape("any", Layout { ratio, product_area, baseline })
 }
 
 // Does as a retoucher would: grows the canvas, and paints background over what's listed.

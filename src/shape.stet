@@ -1,6 +1,7 @@
 // The shapes that the storefront shows a photo in. Positions are in thousandths of the crop's width
 // or height, so that they hold at any size.
 import json { Json }
+import server/store
 import ./names { Name }
 
 pub const max_shapes = 20
@@ -11,12 +12,48 @@ pub type RatioTerm = Int where 1 <= it <= 10_000
 
 pub data Ratio { width: RatioTerm, height: RatioTerm }
 
+pub spec fn Ratio.is_in_lowest_terms(self) -> Bool { @width.gcd(@height) == 1 }
+
 // A crop's sides are whole multiples of its ratio's terms, so lowest terms allow the most sizes.
 pub fn Ratio.in_lowest_terms(self) -> Ratio {
   claim result.width * @height == result.height * @width
+  claim result.is_in_lowest_terms()
 
   divisor = @width.gcd(@height)
-  Ratio { width: @width / divisor, height: @height / divisor }
+  lowest = Ratio { width: @width / divisor, height: @height / divisor }
+  spec common = lowest.width.gcd(lowest.height)
+  proof scaling_keeps_divisor(lowest.width, common, divisor)
+  proof scaling_keeps_divisor(lowest.height, common, divisor)
+  prove lowest.width * divisor == @width and lowest.height * divisor == @height
+  prove divisor % (common * divisor) == 0
+  lowest
+}
+
+proof fn scaling_keeps_divisor(number: Int, divisor: Int, factor: Int) {
+  require number > 0, divisor > 0, factor > 0, number % divisor == 0
+  claim (number * factor) % (divisor * factor) == 0
+
+  division_is_unique(number * factor, divisor * factor, number / divisor, 0)
+}
+
+// So counting a crop's size in multiples of its ratio misses no size that has exact proportions.
+pub proof fn exact_sizes_are_multiples(ratio: Ratio, width: Int, height: Int) {
+  require ratio.is_in_lowest_terms(), width * ratio.height == height * ratio.width
+  claim width == width / ratio.width * ratio.width
+  claim height == width / ratio.width * ratio.height
+
+  spec steps = common_multiplier(ratio.width, ratio.height, width, height)
+}
+
+// Finds it by Euclid's algorithm.
+spec fn common_multiplier(a: RatioTerm, b: RatioTerm, width: Int, height: Int) -> Int {
+  require a.gcd(b) == 1, width * b == height * a
+  claim width == result * a and height == result * b
+  decreases a + b
+
+  if a == b { return width }
+  if a < b { return common_multiplier(a, b - a, width, height - width) }
+  common_multiplier(a - b, b, width - height, height)
 }
 
 pub data Area { left: Thousandths, top: Thousandths, right: Thousandths, bottom: Thousandths }
@@ -40,8 +77,18 @@ pub data Layout {
 
 pub Layout is Json
 
-pub data Shape { name: Name, layout: Layout }
-pub Shape is Json
+pub type Shape { pub readonly name: Name, pub readonly layout: Layout }
+  claim @layout.ratio.is_in_lowest_terms()
+
+pub Shape is Equal, Json, store.Row
+
+pub fn Shape.new(name: Name, layout: Layout) -> Shape {
+  claim result.name == name and result.layout == Layout { ..layout, ratio: result.layout.ratio }
+  claim result.layout.ratio.width * layout.ratio.height
+    == result.layout.ratio.height * layout.ratio.width
+
+  Shape { name, layout: Layout { ..layout, ratio: layout.ratio.in_lowest_terms() } }
+}
 
 // A new store begins with these. Changing them would change the shapes of any store that hasn't
 // saved its own.
@@ -75,3 +122,11 @@ pub const starting_shapes: List<Shape> = [
 ]
 
 expect Ratio { width: 1920, height: 1080 }.in_lowest_terms() == Ratio { width: 16, height: 9 }
+
+test "a shape is made in lowest terms, and can't be read in any others" {
+  shape =
+    Shape("wide", Layout { ..starting_shapes[0].layout, ratio: Ratio { width: 10, height: 4 } })
+  text = json.encode(shape)
+  expect text.contains(`"ratio":{"width":5,"height":2}`) and json.try_decode<Shape>(text) == shape
+  expect json.try_decode<Shape>(text.replace(`"height":2`, `"height":10`)) is none
+}

@@ -20,7 +20,7 @@ fn list_shapes(_: Retoucher, request: Request) -> ShapeList {
 }
 
 fn put_shape(caller: Director, request: Request, name: Name, layout: Layout) -> Response {
-  shape = Shape { name, layout: Layout { ..layout, ratio: layout.ratio.in_lowest_terms() } }
+  shape = Shape(name, layout)
   database.write(request, caller, (state, tx) => {
     is_new = state.put_shape(tx, shape)
     http.json_of(if is_new { 201 } else { 200 }, shape)
