@@ -74,10 +74,10 @@ An art director may also do all that a retoucher may. Errors are `{"error": code
 - It has a crop for each of its colors in each of its shapes.
 - Each crop is inside its image, takes in no excluded area, and has exactly its shape's proportions.
 - Each crop shows the whole product, and none of its shape's labels covers any of it.
-- The product is centered in the product area to within half a pixel, and within a pixel of the baseline.
+- The product is wholly inside the product area, centered between its sides to within half a pixel, and within a pixel of the baseline.
 - In each shape, the product's longer side fills the same share of the crop in every color, to within 1%.
 
-**Proved of the calculation:** choosing the crops' sizes always ends with an answer. It reports missing background only if, in some shape, no matching sizes would do with the product in that position. Sizes are whole multiples of the shape's ratio. That misses none, since every shape's ratio is in its lowest terms.
+**Proved of the calculation:** choosing the crops' sizes always ends with an answer. No other crops that meet the rules above show any color's product larger. It finds no set only if, in some shape, no crops at all meet those rules. Every shape's ratio is in its lowest terms.
 
 **Proved of every change to the data,** trusting the store's library, and checked at run time too:
 - A change to a product's photos leaves it with no draft.

@@ -1,10 +1,16 @@
 // The crops of one product: one for each color in each shape. Only `derive` makes a set, and a
 // saved one is tested against the claims below as it's read.
+part proofs/crop_set
+
 import server/store
-import ./framing { Frame, Steps, fits_at, frame_at, frames_nest, is_in_position }
+import ./framing {
+  Frame, Steps, covers_product, fits_at, frame_at, frames_nest, is_in_position, no_frame_is_missed,
+}
 import ./geometry { Rect }
 import ./photo { Colorway, Photo }
-import ./scale { are_acceptable, looks_no_larger, matches_in_any_unit, matching_steps }
+import ./scale {
+  are_acceptable, are_tightest, looks_no_larger, matches_in_any_unit, matching_steps,
+}
 import ./shape { Area, Layout, Shape }
 
 // It keeps the photos and the shapes that it was made from, so it stays true when they're replaced.
@@ -37,10 +43,15 @@ spec fn are_sound(layout: Layout, colorways: [Colorway], crops: [Rect]) -> Bool 
     }
 }
 
+spec fn frame_of(crop: Rect) -> Frame {
+  Frame { x: crop.x, y: crop.y, width: crop.width, height: crop.height }
+}
+
 spec fn is_sound(layout: Layout, photo: Photo, crop: Rect) -> Bool {
-  frame = Frame { x: crop.x, y: crop.y, width: crop.width, height: crop.height }
+  frame = frame_of(crop)
   has_background_for(photo, frame)
     and is_in_position(layout, photo, frame)
+    and covers_product(layout.product_area, frame, photo.product)
     and shows_whole(crop, photo.product)
     and every label in layout.labels { is_clear_of(label, crop, photo.product) }
 }
@@ -78,9 +89,13 @@ spec fn is_clear_of(label: Area, crop: Rect, product: Rect) -> Bool {
 
 // Returns none if any photo has too little background for any shape.
 pub fn derive(shapes: [Shape], colorways: [Colorway]) -> CropSet? {
-  claim if result is some(set) { set.shapes == shapes and set.colorways == colorways }
+  claim if result is some(set) {
+    set.shapes == shapes and set.colorways == colorways and set.is_tightest()
+  }
+
+  claim (result is none) == any shape in shapes { is_impossible(shape.layout, colorways) }
   claim if result is none {
-    any shape in shapes { is_impossible(shape.layout, colorways) }
+    any shape in shapes { has_no_sound_crops(shape.layout, colorways) }
   }
 
   var crops = List<List<Rect>>()
@@ -89,20 +104,51 @@ pub fn derive(shapes: [Shape], colorways: [Colorway]) -> CropSet? {
   CropSet { shapes, colorways, crops }
 }
 
-// Every acceptable choice of sizes takes some color's crop off its image or onto an excluded area.
-pub spec fn is_impossible(layout: Layout, colorways: [Colorway]) -> Bool {
-  every steps: List<Steps> {
-    if are_acceptable(layout, colorways, steps) {
-      any i in 0..steps.size {
-        not has_background_for(colorways[i].photo, frame_at(layout, colorways[i].photo, steps[i]))
-      }
+// This can't be a claim on the type, since there's no testing it as a saved set is read.
+pub spec fn CropSet.is_tightest(self) -> Bool {
+  every at in 0..@shapes.size { are_smallest(@shapes[at].layout, @colorways, @crops[at]) }
+}
+
+// No sound crops, however they were found, show any color's product larger than these do.
+spec fn are_smallest(layout: Layout, colorways: [Colorway], crops: [Rect]) -> Bool {
+  crops.size == colorways.size and every other: List<Rect> {
+    if are_sound(layout, colorways, other) {
+      every i in 0..crops.size { crops[i].height <= other[i].height }
     }
   }
 }
 
+spec fn has_no_sound_crops(layout: Layout, colorways: [Colorway]) -> Bool {
+  every crops: List<Rect> { not are_sound(layout, colorways, crops) }
+}
+
+// Every acceptable choice of sizes takes some color's crop off its image or onto an excluded area.
+pub spec fn is_impossible(layout: Layout, colorways: [Colorway]) -> Bool {
+  every steps: List<Steps> {
+    if are_acceptable(layout, colorways, steps) { not have_background_at(layout, colorways, steps) }
+  }
+}
+
+pub spec fn have_background_at(layout: Layout, colorways: [Colorway], steps: [Steps]) -> Bool {
+  steps.size == colorways.size and every i in 0..steps.size {
+    has_background_for(colorways[i].photo, frame_at(layout, colorways[i].photo, steps[i]))
+  }
+}
+
 fn crops_in(layout: Layout, colorways: [Colorway]) -> List<Rect>? {
-  claim if result is some(crops) { are_sound(layout, colorways, crops) }
-  claim if result is none { is_impossible(layout, colorways) }
+  proved require layout.ratio.is_in_lowest_terms()
+  claim if result is some(crops) {
+    are_sound(layout, colorways, crops) and are_smallest(layout, colorways, crops)
+  }
+
+  claim (result is none) == is_impossible(layout, colorways)
+  claim if result is none { has_no_sound_crops(layout, colorways) }
+
+  prove every other: List<Rect> {
+    if is_impossible(layout, colorways) { not are_sound(layout, colorways, other) }
+  } by {
+    impossible_has_no_crops(layout, colorways, other)
+  }
 
   steps = matching_steps(layout, colorways)
   var crops = List<Rect>()
@@ -125,6 +171,15 @@ fn crops_in(layout: Layout, colorways: [Colorway]) -> List<Rect>? {
       steps[j],
       layout.ratio.height,
     )
+  }
+
+  prove are_sound(layout, colorways, crops)
+  prove every other: List<Rect> {
+    if are_sound(layout, colorways, other) {
+      every i in 0..crops.size { crops[i].height <= other[i].height }
+    }
+  } by {
+    tightest_is_smallest(layout, colorways, steps, other)
   }
 
   crops

@@ -2,7 +2,7 @@
 // times its ratio's width by n times its ratio's height, so its proportions are always exact.
 import ./geometry { Rect, max_image_side }
 import ./photo { Photo }
-import ./shape { Area, Layout, RatioTerm }
+import ./shape { Area, Layout, RatioTerm, exact_sizes_are_multiples }
 
 // Any product fits any layout at this many steps for each pixel of its longer side: the narrowest
 // product area is one thousandth of the crop, and rounding can take up one more pixel.
@@ -52,6 +52,20 @@ pub fn frame_at(layout: Layout, photo: Photo, steps: Steps) -> Frame {
   }
 }
 
+// How many steps a frame has, if it has the layout's proportions.
+pub spec fn Frame.steps(self, layout: Layout) -> Int { @width / layout.ratio.width }
+
+// So trying each number of steps tries every crop that's in position.
+pub proof fn no_frame_is_missed(layout: Layout, photo: Photo, frame: Frame) {
+  require layout.ratio.is_in_lowest_terms(), is_in_position(layout, photo, frame)
+  require 1 <= frame.width <= max_image_side
+  claim 1 <= frame.steps(layout) <= max_steps
+  claim frame.height == frame.steps(layout) * layout.ratio.height
+  claim frame == frame_at(layout, photo, frame.steps(layout))
+
+  exact_sizes_are_multiples(layout.ratio, frame.width, frame.height)
+}
+
 // The pixel in that column and row of the image is wholly inside that area of the frame.
 spec fn covers_pixel(area: Area, frame: Frame, x: Int, y: Int) -> Bool {
   (column, row) = (x - frame.x, y - frame.y)
@@ -62,7 +76,7 @@ spec fn covers_pixel(area: Area, frame: Frame, x: Int, y: Int) -> Bool {
 }
 
 // An area is a rectangle, so it covers the product if it covers two opposite corners.
-spec fn covers_product(area: Area, frame: Frame, product: Rect) -> Bool {
+pub spec fn covers_product(area: Area, frame: Frame, product: Rect) -> Bool {
   covers_pixel(area, frame, product.x, product.y)
     and covers_pixel(area, frame, product.x + product.width - 1, product.y + product.height - 1)
 }

@@ -23,8 +23,9 @@ pub proof fn matches_in_any_unit(
   second_crop: Int,
   unit: Int,
 ) {
-  require looks_no_larger(first, first_crop, second, second_crop), unit > 0
+  require unit > 0
   claim looks_no_larger(first, first_crop * unit, second, second_crop * unit)
+    == looks_no_larger(first, first_crop, second, second_crop)
 }
 
 // With these sizes of crop, each color fits the layout, and they all match.

@@ -110,6 +110,8 @@ def check_crop(layout, photo, crop):
 
     assert not any(overlap(product, in_pixels(label)) for label in layout["labels"])
     stage = in_pixels(layout["product_area"])
+    assert stage[0] <= product[0] and product[2] <= stage[2]
+    assert stage[1] <= product[1] and product[3] <= stage[3]
     assert abs((stage[0] + stage[2]) - (product[0] + product[2])) <= 1
     line = top + Fraction(crop["height"] * layout["baseline"], 1000)
     assert abs(line - edges(photo["baseline"])[3]) < 1
