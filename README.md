@@ -71,7 +71,7 @@ An art director may also do all that a retoucher may. Errors are `{"error": code
 ## What's checked
 
 **Proved, for every set of crops,** going by the submitted markings:
-- It has a crop for each of its colors in each of its shapes.
+- It has a crop for each of its colors in each of its shapes, and no two colors or shapes have the same name.
 - Each crop is inside its image, takes in no excluded area, and has exactly its shape's proportions.
 - Each crop shows the whole product, and none of its shape's labels covers any of it.
 - The product is wholly inside the product area, centered between its sides to within half a pixel, and within a pixel of the baseline.
@@ -80,6 +80,7 @@ An art director may also do all that a retoucher may. Errors are `{"error": code
 **Proved of the calculation:** choosing the crops' sizes always ends with an answer. No other crops that meet the rules above show any color's product larger. It finds no set only if, in some shape, no crops at all meet those rules. Every shape's ratio is in its lowest terms.
 
 **Proved of every change to the data,** trusting the store's library, and checked at run time too:
+- No two shapes get the same name, and nor do two colors of a product.
 - A change to a product's photos leaves it with no draft.
 - A new draft is made from the current photos and shapes.
 - Only a caller with the art director's role changes the shapes or a release. A release is never removed, and only gives way to the whole of a draft whose photos and shapes are still current.

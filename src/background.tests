@@ -53,12 +53,12 @@ fn Shot.photo(self) -> Photo {
   Photo { ..plain, baseline, exclude }
 }
 
-fn Design.shape(self) -> Shape {
+fn Design.shape(self, name: Name) -> Shape {
   [left, top, right, bottom] = @insets
   product_area = Area { left, top, right: 1000 - right, bottom: 1000 - bottom }
   ratio = Ratio { width: @terms[0], height: @terms[1] }
   baseline = product_area.bottom - 50 - @baseline_rise
-  Shape("any", Layout { ratio, product_area, baseline })
+  Shape(name, Layout { ratio, product_area, baseline })
 }
 
 // Does as a retoucher would: grows the canvas, and paints background over what's listed.
@@ -115,7 +115,7 @@ test "the background that's asked for is enough, and a pixel less isn't" (
   shots: [Shot; 3],
   designs: [Design; 2],
 ) {
-  shapes = designs.map(design => design.shape())
+  shapes = [designs[0].shape("first"), designs[1].shape("second")]
   submitted = colorways_of(shots.map(shot => shot.photo()))
   asked = needs(shapes, submitted)
   expect asked.is_empty() == (derive(shapes, submitted) is not none)

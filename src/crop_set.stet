@@ -7,11 +7,11 @@ import ./framing {
   Frame, Steps, covers_product, fits_at, frame_at, frames_nest, is_in_position, no_frame_is_missed,
 }
 import ./geometry { Rect }
-import ./photo { Colorway, Photo }
+import ./photo { Colorway, Photo, have_distinct_colors }
 import ./scale {
   are_acceptable, are_tightest, looks_no_larger, matches_in_any_unit, matching_steps,
 }
-import ./shape { Area, Layout, Shape }
+import ./shape { Area, Layout, Shape, have_distinct_names }
 
 // It keeps the photos and the shapes that it was made from, so it stays true when they're replaced.
 pub type CropSet {
@@ -21,6 +21,8 @@ pub type CropSet {
 }
   claim @crops.size == @shapes.size
     and every at in 0..@shapes.size { are_sound(@shapes[at].layout, @colorways, @crops[at]) }
+  // allow(slow-guard): there are at most 20 shapes and 100 colors.
+  claim have_distinct_names(@shapes) and have_distinct_colors(@colorways)
 
 pub CropSet is Equal, store.Row
 
@@ -89,6 +91,8 @@ spec fn is_clear_of(label: Area, crop: Rect, product: Rect) -> Bool {
 
 // Returns none if any photo has too little background for any shape.
 pub fn derive(shapes: [Shape], colorways: [Colorway]) -> CropSet? {
+  require have_distinct_names(shapes)  // `State.rules` keeps this true of the stored shapes.
+  proved require have_distinct_colors(colorways)
   claim if result is some(set) {
     set.shapes == shapes and set.colorways == colorways and set.is_tightest()
   }

@@ -31,3 +31,10 @@ pub fn Photo.product_size(self) -> Length { max(@product.width, @product.height)
 // One color of a product.
 pub data Colorway { color: Name, photo: Photo }
 pub Colorway is Json
+
+// Requests and replies pick a color by its name.
+pub spec fn have_distinct_colors(colorways: [Colorway]) -> Bool {
+  every i in 0..colorways.size {
+    every j in 0..i { colorways[i].color != colorways[j].color }
+  }
+}

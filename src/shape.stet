@@ -90,6 +90,13 @@ pub fn Shape.new(name: Name, layout: Layout) -> Shape {
   Shape { name, layout: Layout { ..layout, ratio: layout.ratio.in_lowest_terms() } }
 }
 
+// Requests and replies pick a shape by its name.
+pub fn have_distinct_names(shapes: [Shape]) -> Bool {
+  every i in 0..shapes.size {
+    every j in 0..i { shapes[i].name != shapes[j].name }
+  }
+}
+
 // A new store begins with these. Changing them would change the shapes of any store that hasn't
 // saved its own.
 pub const starting_shapes: List<Shape> = [

@@ -6,11 +6,15 @@ import ./access { director_role }
 import ./background { ColorNeed }
 import ./crop_set { CropSet }
 import ./names { Name }
-import ./photo { Colorway, max_colors }
-import ./shape { Shape, max_shapes, starting_shapes }
+import ./photo { Colorway, have_distinct_colors, max_colors }
+import ./shape { Shape, have_distinct_names, max_shapes, starting_shapes }
 
 // The current photo of each color, in the order that the colors were first submitted.
-pub data Product { colorways: List<Colorway> }
+pub type Product { pub readonly colorways: List<Colorway> }
+  // allow(slow-guard): there are at most 100 colors.
+  claim have_distinct_colors(@colorways)
+
+pub Product is Equal, store.Row
 
 // Crops that are waiting for an art director.
 pub data Draft { id: Text, set: CropSet, made_by: Text, made_at: Moment }
@@ -160,6 +164,11 @@ pub State is saved_state.Stored {
     kept_may_reshape = tx.keeps_rule("only an art director changes the shapes", may_reshape)
     proved require kept_may_reshape
 
+    // A proof starts from any stored shapes, so `new_state_has_distinct_names` completes this one.
+    stay_distinct = have_distinct_names(shapes) or not have_distinct_names(before.shapes)
+    kept_stay_distinct = tx.keeps_rule("no two shapes have the same name", stay_distinct)
+    proved require kept_stay_distinct
+
     voids_draft = products.all_changes(before.products, (product, _, _) => not drafts.has(product))
     kept_voids_draft = tx.keeps_rule("a change of photos voids the draft", voids_draft)
     proved require kept_voids_draft
@@ -188,3 +197,5 @@ pub State is saved_state.Stored {
     proved require kept_was_draft
   }
 }
+
+pub proof fn new_state_has_distinct_names() { claim have_distinct_names(State {}.shapes) }

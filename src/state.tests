@@ -29,6 +29,11 @@ test "a retoucher is refused even if a route lets them through" {
   expect state.release(tx, "boot", id) fails error.Error { status: 403, .. }
 }
 
+test "no two shapes have the same name" {
+  expect broken_rule(State {}, director_role, state => state.shapes.push(starting_shapes[1]))
+    == "no two shapes have the same name"
+}
+
 fn red(image: Str) -> Colorway { Colorway { color: "red", photo: roomy_photo(image) } }
 
 fn drafted(image: Str = "a.jpg") -> State {
