@@ -7,7 +7,7 @@ import ./access { Retoucher }
 import ./background { ColorNeed }
 import ./names { Name }
 import ./paging { PageQuery }
-import ./set_view { ColorCrops, crops_by_color }
+import ./set_view { ColorCrops, crops_by_color, shows_set }
 import ./shape { Shape }
 import ./state { Draft, database }
 
@@ -27,6 +27,9 @@ data DraftReply is Json {
 }
 
 fn draft_reply(product: Str, draft: Draft) -> DraftReply {
+  claim result.product == product and result.draft == draft.id
+  claim result.shapes == draft.set.shapes and shows_set(result.colors, draft.set)
+
   Draft { id, set, made_by, made_at } = draft
   DraftReply {
     product,

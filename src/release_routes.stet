@@ -5,9 +5,9 @@ import server/http { Anyone, Request, Response }
 import server/verbs { Verbs }
 import ./access { Director }
 import ./names { Name }
-import ./set_view { ColorCrops, crops_by_color }
+import ./set_view { ColorCrops, crops_by_color, shows_set }
 import ./shape { Shape }
-import ./state { Release, database }
+import ./state { Release, State, database }
 
 // There's no route for one color, since a page that made several requests could mix two releases.
 pub fn add_routes(edit router: http.Router<Text>) {
@@ -24,7 +24,15 @@ data ReleaseReply is Json {
   colors: List<ColorCrops>,
 }
 
+spec fn ReleaseReply.shows(self, product: Str, release: Release) -> Bool {
+  (@product, @release, @released_at) == (product, release.id, release.released_at)
+    and @shapes == release.set.shapes
+    and shows_set(@colors, release.set)
+}
+
 fn release_reply(product: Str, release: Release) -> ReleaseReply {
+  claim result.shows(product, release)
+
   Release { id, set, released_at, .. } = release
   ReleaseReply {
     product,
@@ -50,5 +58,25 @@ fn release_draft(
 }
 
 fn show_release(_: Anyone, request: Request, product: Name) -> ReleaseReply {
-  database.read(request, state => release_reply(product, error.found(state.releases.get(product))))
+  claim if succeeds {
+    any storefront_reply(_, asked) returned reply { asked == product and reply == result }
+  }
+
+  database.read(request, state => storefront_reply(state, product))
+}
+
+fn storefront_reply(state: State, product: Str) -> ReleaseReply {
+  claim if state.releases.row(product) is some(release) {
+    succeeds and result.shows(product, release)
+  } else {
+    fails error.Error { status: 404, .. }
+  }
+
+  release_reply(product, error.found(state.releases.get(product)))
+}
+
+// The route sends its handler's result as JSON, so this carries those claims to what the storefront
+// reads.
+pub proof fn json_loses_nothing(reply: ReleaseReply) {
+  claim json.try_decode<ReleaseReply>(json.encode(reply)) == reply
 }

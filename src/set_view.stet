@@ -3,7 +3,7 @@
 import ./crop_set { CropSet }
 import ./geometry { Length, Rect }
 import ./names { Name }
-import ./photo { ImageRef }
+import ./photo { Colorway, ImageRef }
 
 pub data ColorCrops {
   color: Name,
@@ -13,12 +13,45 @@ pub data ColorCrops {
   crops: Map<Text, Rect>,  // By the name of the shape.
 }
 
-pub fn crops_by_color(set: CropSet) -> List<ColorCrops> {
-  List.filled_by(set.colorways.size, color_at => {
-    var crops = Map<Text, Rect>()
-    for shape_at, shape in set.shapes { crops[shape.name] = set.crops[shape_at][color_at] }
+// Each of the set's colors is there once, with its own image, and with its own crop under each
+// shape's name and no other.
+pub spec fn shows_set(colors: [ColorCrops], set: CropSet) -> Bool {
+  colors.size == set.colorways.size
+    and every color_at in 0..colors.size { shows_color(colors[color_at], set, color_at) }
+}
 
-    (color, photo) = (set.colorways[color_at].color, set.colorways[color_at].photo)
-    ColorCrops { color, image: photo.image, width: photo.width, height: photo.height, crops }
-  })
+spec fn shows_color(shown: ColorCrops, set: CropSet, color_at: Int) -> Bool {
+  Colorway { color, photo } = set.colorways.get(color_at) else return false
+  shown.color == color
+    and (shown.image, shown.width, shown.height) == (photo.image, photo.width, photo.height)
+    and shown.crops.size == set.shapes.size
+    and every shape_at, shape in set.shapes {
+      shown.crops.get(shape.name) == set.crops[shape_at][color_at]
+    }
+}
+
+pub fn crops_by_color(set: CropSet) -> List<ColorCrops> {
+  claim shows_set(result, set)
+
+  List.filled_by(set.colorways.size, color_at => crops_of_color(set, color_at))
+}
+
+fn crops_of_color(set: CropSet, color_at: Size) -> ColorCrops {
+  require color_at < set.colorways.size
+  claim shows_color(result, set, color_at)
+
+  var crops = Map<Text, Rect>()
+  for shape_at, shape in set.shapes {
+    invariant crops.size == shape_at
+    invariant every done in 0..shape_at {
+      crops.get(set.shapes[done].name) == set.crops[done][color_at]
+    }
+
+    invariant every left in shape_at..set.shapes.size { not crops.has(set.shapes[left].name) }
+
+    crops[shape.name] = set.crops[shape_at][color_at]
+  }
+
+  Colorway { color, photo } = set.colorways[color_at]
+  ColorCrops { color, image: photo.image, width: photo.width, height: photo.height, crops }
 }
