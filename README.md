@@ -85,7 +85,7 @@ An art director may also do all that a retoucher may. Errors are `{"error": code
 - A new draft is made from the current photos and shapes.
 - Only a caller with the art director's role changes the shapes or a release. A release is never removed, and only gives way to the whole of a draft whose photos and shapes are still current.
 
-**Proved of the storefront's reply:** it's a 404 if the product has no release. Otherwise it has that release's shapes and each of its colors, with that color's own image, and its own crop under each shape's name. Its JSON reads back as the same reply. A draft is shown in the same way.
+**Proved of the storefront's reply:** it's a 404 if the product has no release. Otherwise it has that release's shapes and each of its colors, with that color's own image, and its own crop under each shape's name. Its JSON reads back as the same reply. A draft is shown in the same way. Neither the storefront's reply nor its refusal depends on the photos, drafts or shapes that haven't been released.
 
 **Only tested:**
 - The background that's asked for is enough, and a pixel less on any side isn't.

@@ -4,6 +4,7 @@ import tasks
 import server/access_test { Customer }
 import server/request_search
 import server/scenarios { Reply, TestClient, anonymous, as_user, kill, start }
+import server/two_worlds
 import ./photo { Photo }
 import ./samples { photo_of, rect, roomy_photo }
 
@@ -426,5 +427,19 @@ test "only the storefront's route is public" {
     for path in ["/products", "/products/boot", "/products/boot/draft", "/drafts", "/shapes"] {
       expect anonymous().get(path).status() == 401 and retoucher().get(path).status() == 200
     }
+  })
+}
+
+test "the public can't tell what staff are working on" {
+  two_worlds.run(with_server, worlds => {
+    _ = release(draft_boot(1))
+    _ = worlds.secretly(owner: director(), outsiders: [anonymous(), signed_in("eve")], () => {
+      cause(:replace_shape)
+      _ = draft_boot(2)
+      _ = submit("red", roomy_photo(), product: "hat")
+      make_draft("hat")
+    })
+
+    worlds.also_get(["/storefront/boot", "/storefront/hat"])
   })
 }

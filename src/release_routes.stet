@@ -80,3 +80,16 @@ fn storefront_reply(state: State, product: Str) -> ReleaseReply {
 pub proof fn json_loses_nothing(reply: ReleaseReply) {
   claim json.try_decode<ReleaseReply>(json.encode(reply)) == reply
 }
+
+type Outcome = replied(ReleaseReply) | refused(error.Error)
+
+fn storefront_outcome(state: State, product: Str) -> Outcome {
+  :replied(storefront_reply(state, product) catch refusal { return :refused(refusal) })
+}
+
+// Neither a reply nor a refusal tells the public anything of the photos, drafts or shapes that
+// staff are working on.
+pub proof fn hides_unreleased_work(first: State, second: State, product: Str) {
+  require identical(first.releases, second.releases)
+  claim identical(storefront_outcome(first, product), storefront_outcome(second, product))
+}
