@@ -79,6 +79,8 @@ An art director may also do all that a retoucher may. Errors are `{"error": code
 
 **Proved of the calculation:** choosing the crops' sizes always ends with an answer. No other crops that meet the rules above show any color's product larger. It finds no set only if, in some shape, no crops at all meet those rules. Every shape's ratio is in its lowest terms.
 
+**Proved of missing background:** a refused draft lists at least one color. It lists just the colors whose photos are short, in some shape, at every size that fits and matches the others.
+
 **Proved of every change to the data,** trusting the store's library, and checked at run time too:
 - No two shapes get the same name, and nor do two colors of a product.
 - A change to a product's photos leaves it with no draft.

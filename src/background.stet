@@ -1,12 +1,14 @@
 // Explaining how much background a product's photos lack.
+part proofs/background
+
 import json { Json }
-import ./crop_set { has_background_for }
-import ./framing { Frame, frame_at, tightest_fit }
+import ./crop_set { has_background_for, have_background_at, is_impossible }
+import ./framing { Frame, Steps, frame_at, frames_nest, tightest_fit }
 import ./geometry { Rect }
 import ./names { Name }
-import ./photo { Colorway, ImageRef, Photo }
-import ./scale { matching_steps }
-import ./shape { Shape }
+import ./photo { Colorway, ImageRef, Photo, have_distinct_colors }
+import ./scale { are_acceptable, are_tightest, matching_steps }
+import ./shape { Layout, Shape }
 
 // Pixels to add on each side of an image.
 pub data Extension { left: Int = 0, top: Int = 0, right: Int = 0, bottom: Int = 0 }
@@ -25,23 +27,86 @@ pub ColorNeed is Json
 
 // Lists only the colors, and the shapes, that lack something.
 pub fn needs(shapes: [Shape], colorways: [Colorway]) -> List<ColorNeed> {
-  var colors = colorways.map((Colorway { color, photo }) => {
-    ColorNeed { color, image: photo.image, extend: Extension {}, shapes: [] }
-  })
+  proved require have_distinct_colors(colorways)
+  claim result.is_empty() == can_be_cropped(shapes, colorways)
+  claim every at, colorway in colorways {
+    (any need in result { need.color == colorway.color })
+      == any shape in shapes { is_short(shape.layout, colorways, at) }
+  }
 
-  for shape in shapes {
-    for at, steps in matching_steps(shape.layout, colorways) {
-      photo = colorways[at].photo
-      frame = frame_at(shape.layout, photo, steps)
-      (extend, retouch) = lack(photo, frame) else continue
-      widened_to_match = steps > tightest_fit(shape.layout, photo, 1)
-      colors[at].extend = colors[at].extend.covering(extend)
-      colors[at].shapes.push(ShapeNeed { shape: shape.name, extend, retouch, widened_to_match })
+  claim every need in result {
+    any colorway in colorways {
+      need.color == colorway.color and need.image == colorway.photo.image
     }
   }
 
-  colors.retain(color => not color.shapes.is_empty())
-  colors
+  steps_by_shape = shapes.map(shape => matching_steps(shape.layout, colorways))
+  colors = List.filled_by(colorways.size, at => {
+    color_need(shapes, colorways[at], steps_by_shape.map(steps => steps[at]))
+  })
+
+  prove every shape_at, shape in shapes {
+    every at in 0..colorways.size {
+      is_short(shape.layout, colorways, at)
+        == not has_background_at(shape.layout, colorways[at].photo, steps_by_shape[shape_at][at])
+    }
+  } by {
+    tightest_decides(shape.layout, colorways, steps_by_shape[shape_at])
+  }
+
+  prove every shape_at, shape in shapes {
+    is_impossible(shape.layout, colorways)
+      == not have_background_at(shape.layout, colorways, steps_by_shape[shape_at])
+  } by {
+    tightest_decides(shape.layout, colorways, steps_by_shape[shape_at])
+  }
+
+  prove every at in 0..colorways.size {
+    colors[at].shapes.is_empty() == every shape_at, shape in shapes {
+      has_background_at(shape.layout, colorways[at].photo, steps_by_shape[shape_at][at])
+    }
+  }
+
+  colors.filter(color => not color.shapes.is_empty())
+}
+
+pub spec fn can_be_cropped(shapes: [Shape], colorways: [Colorway]) -> Bool {
+  every shape in shapes { not is_impossible(shape.layout, colorways) }
+}
+
+// That color's photo lacks background at every size that fits the layout and matches the others.
+spec fn is_short(layout: Layout, colorways: [Colorway], at: Int) -> Bool {
+  0 <= at < colorways.size and every steps: List<Steps> {
+    if are_acceptable(layout, colorways, steps) {
+      not has_background_at(layout, colorways[at].photo, steps[at])
+    }
+  }
+}
+
+spec fn has_background_at(layout: Layout, photo: Photo, steps: Steps) -> Bool {
+  has_background_for(photo, frame_at(layout, photo, steps))
+}
+
+// `steps` has the size of this color's crop in each shape.
+fn color_need(shapes: [Shape], colorway: Colorway, steps: [Steps]) -> ColorNeed {
+  require steps.size == shapes.size
+  claim result.color == colorway.color and result.image == colorway.photo.image
+  claim result.shapes.is_empty()
+    == every at, shape in shapes { has_background_at(shape.layout, colorway.photo, steps[at]) }
+
+  Colorway { color, photo } = colorway
+  var need = ColorNeed { color, image: photo.image, extend: Extension {}, shapes: [] }
+  for at, shape in shapes {
+    invariant need.shapes.is_empty()
+      == every done in 0..at { has_background_at(shapes[done].layout, photo, steps[done]) }
+
+    (extend, retouch) = lack(photo, frame_at(shape.layout, photo, steps[at])) else continue
+    widened_to_match = steps[at] > tightest_fit(shape.layout, photo, 1)
+    need.extend = need.extend.covering(extend)
+    need.shapes.push(ShapeNeed { shape: shape.name, extend, retouch, widened_to_match })
+  }
+
+  need
 }
 
 // Returns what to add to the photo and what to retouch in it, or none if it has all that this frame

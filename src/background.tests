@@ -15,6 +15,14 @@ test "each short side is given for each shape, and for all of them together" {
   ]
 }
 
+test "colors that are short in different shapes are both listed, and a roomy one isn't" {
+  narrow = photo_of(2000, 3000, rect(700, 1000, 600, 800))
+  low = photo_of(4000, 1000, rect(1700, 100, 600, 800))
+  asked = needs(starting_shapes, colorways_of([narrow, roomy_photo(), low]))
+  expect asked.map(need => (need.color, need.shapes.map(one => one.shape)))
+    == [("c0", ["banner"]), ("c2", ["tall"])]
+}
+
 test "only the part of an excluded area that a crop reaches has to be retouched" {
   exclude = [rect(0, 0, 520, 3000), rect(3500, 0, 500, 3000)]
   photo = Photo { ..photo_of(4000, 3000, rect(1700, 1000, 600, 800)), exclude }

@@ -113,6 +113,8 @@ pub fn State.current_draft(self, product: Str) -> Draft? {
 pub type Drafting = made(Draft) | short_of_background(List<ColorNeed>)
 
 pub fn State.make_draft(edit self, edit tx: Tx, product: Name) -> Drafting {
+  claim if succeeds and result is :short_of_background(colors) { not colors.is_empty() }
+
   colorways = error.found(@products.get(product)).colorways
   if colorways.is_empty() {
     fail error.conflict("the product has no photos", code: "no_photos")
