@@ -7,6 +7,7 @@ SPEC.md is a brief, so these were decided without the owner.
 - **Which part of the baseline's rectangle counts?** Its lower edge.
 - **What happens to a released set when a shape or its label changes?** It keeps serving, with the shapes and labels that it was approved for, until a new set is released. So the storefront has to take its label positions from the set.
 - **Can a set be taken down?** Not today. It can only be replaced by another release.
+- **What if the background that's needed would take a photo past the limits?** The 422 still asks for it, though an image of over 100,000 pixels a side, or one whose retouching leaves over 50 excluded areas, is then refused. The way out is a smaller image, fewer areas or another shape.
 - **Who may fetch released crops?** Anyone, since they describe pictures that a public storefront shows.
 
 ## Rules that must always hold

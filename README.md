@@ -79,7 +79,7 @@ An art director may also do all that a retoucher may. Errors are `{"error": code
 
 **Proved of the calculation:** choosing the crops' sizes always ends with an answer. No other crops that meet the rules above show any color's product larger. It finds no set only if, in some shape, no crops at all meet those rules. Every shape's ratio is in its lowest terms.
 
-**Proved of missing background:** a refused draft lists at least one color. It lists just the colors whose photos are short, in some shape, at every size that fits and matches the others.
+**Proved of missing background:** a refused draft lists at least one color. It lists just the colors whose photos are short, in some shape, at every size that fits and matches the others. Once the photos are mended, a set can be made if each listed color has gained its `extend` and has none of its `retouch` excluded, and can't if a pixel of either is missing.
 
 **Proved of every change to the data,** trusting the store's library, and checked at run time too:
 - No two shapes get the same name, and nor do two colors of a product.
@@ -90,7 +90,7 @@ An art director may also do all that a retoucher may. Errors are `{"error": code
 **Proved of the storefront's reply:** it's a 404 if the product has no release. Otherwise it has that release's shapes and each of its colors, with that color's own image, and its own crop under each shape's name. Its JSON reads back as the same reply. A draft is shown in the same way. Neither the storefront's reply nor its refusal depends on the photos, drafts or shapes that haven't been released.
 
 **Only tested:**
-- The background that's asked for is enough, and a pixel less on any side isn't.
+- A 422's `extend` for each single shape, and `widened_to_match`.
 - Tokens get the right role, and only the storefront's route shows anything without one.
 - Crashes, disk faults and simultaneous requests don't mix two sets or lose an acknowledged release.
 - The built server handles the largest product that the limits allow.

@@ -5,6 +5,7 @@ import json { Json }
 import ./crop_set { has_background_for, have_background_at, is_impossible }
 import ./framing { Frame, Steps, frame_at, frames_nest, tightest_fit }
 import ./geometry { Rect }
+import ./mending { are_mended, are_met, is_extended, is_mended, is_met, is_retouched }
 import ./names { Name }
 import ./photo { Colorway, ImageRef, Photo, have_distinct_colors }
 import ./scale { are_acceptable, are_tightest, matching_steps }
@@ -40,37 +41,58 @@ pub fn needs(shapes: [Shape], colorways: [Colorway]) -> List<ColorNeed> {
     }
   }
 
+  // Doing all that's asked is enough, and doing any less isn't.
+  claim every mended: List<Colorway> {
+    if are_mended(colorways, mended) {
+      can_be_cropped(shapes, mended) == are_met(result, colorways, mended)
+    }
+  }
+
   steps_by_shape = shapes.map(shape => matching_steps(shape.layout, colorways))
   colors = List.filled_by(colorways.size, at => {
     color_need(shapes, colorways[at], steps_by_shape.map(steps => steps[at]))
   })
 
+  asked = colors.filter(color => not color.shapes.is_empty())
   prove every shape_at, shape in shapes {
-    every at in 0..colorways.size {
+    every at, colorway in colorways {
       is_short(shape.layout, colorways, at)
-        == not has_background_at(shape.layout, colorways[at].photo, steps_by_shape[shape_at][at])
+        == not has_background_at(shape.layout, colorway.photo, steps_by_shape[shape_at][at])
     }
   } by {
     tightest_decides(shape.layout, colorways, steps_by_shape[shape_at])
   }
 
-  prove every shape_at, shape in shapes {
-    is_impossible(shape.layout, colorways)
-      == not have_background_at(shape.layout, colorways, steps_by_shape[shape_at])
-  } by {
-    tightest_decides(shape.layout, colorways, steps_by_shape[shape_at])
+  prove are_all_tightest(shapes, colorways, steps_by_shape)
+  proof tightest_decide_all(shapes, colorways, steps_by_shape, colorways)
+  prove every at, colorway in colorways {
+    colors[at].shapes.is_empty() == has_room(shapes, steps_by_shape, at, colorway.photo)
   }
 
-  prove every at in 0..colorways.size {
-    colors[at].shapes.is_empty() == every shape_at, shape in shapes {
-      has_background_at(shape.layout, colorways[at].photo, steps_by_shape[shape_at][at])
+  prove every at, colorway in colorways {
+    every mended: Photo {
+      if is_mended(colorway.photo, mended) {
+        is_met(colors[at], colorway.photo, mended) == has_room(shapes, steps_by_shape, at, mended)
+      }
     }
   }
 
-  colors.filter(color => not color.shapes.is_empty())
+  prove every mended: List<Colorway> {
+    if are_mended(colorways, mended) {
+      can_be_cropped(shapes, mended) == are_met(asked, colorways, mended)
+    }
+  } by {
+    tightest_decide_all(shapes, colorways, steps_by_shape, mended)
+    prove can_be_cropped(shapes, mended)
+      == every at, colorway in colorways { is_met(colors[at], colorway.photo, mended[at].photo) }
+    only_listed_needs_count(colorways, colors, mended)
+  }
+
+  asked
 }
 
-pub spec fn can_be_cropped(shapes: [Shape], colorways: [Colorway]) -> Bool {
+// `derive` makes a set just when this is true.
+spec fn can_be_cropped(shapes: [Shape], colorways: [Colorway]) -> Bool {
   every shape in shapes { not is_impossible(shape.layout, colorways) }
 }
 
@@ -91,34 +113,59 @@ spec fn has_background_at(layout: Layout, photo: Photo, steps: Steps) -> Bool {
 fn color_need(shapes: [Shape], colorway: Colorway, steps: [Steps]) -> ColorNeed {
   require steps.size == shapes.size
   claim result.color == colorway.color and result.image == colorway.photo.image
-  claim result.shapes.is_empty()
-    == every at, shape in shapes { has_background_at(shape.layout, colorway.photo, steps[at]) }
+  claim result.shapes.is_empty() == has_background_in_all(shapes, colorway.photo, steps)
+  claim if result.shapes.is_empty() { result.extend == Extension {} }
+  claim every mended: Photo {
+    if is_mended(colorway.photo, mended) {
+      is_met(result, colorway.photo, mended) == has_background_in_all(shapes, mended, steps)
+    }
+  }
 
   Colorway { color, photo } = colorway
   var need = ColorNeed { color, image: photo.image, extend: Extension {}, shapes: [] }
   for at, shape in shapes {
     invariant need.shapes.is_empty()
       == every done in 0..at { has_background_at(shapes[done].layout, photo, steps[done]) }
+    invariant every mended: Photo {
+      if is_mended(photo, mended) {
+        is_met(need, photo, mended)
+          == every done in 0..at { has_background_at(shapes[done].layout, mended, steps[done]) }
+      }
+    }
 
-    (extend, retouch) = lack(photo, frame_at(shape.layout, photo, steps[at])) else continue
-    widened_to_match = steps[at] > tightest_fit(shape.layout, photo, 1)
-    need.extend = need.extend.covering(extend)
-    need.shapes.push(ShapeNeed { shape: shape.name, extend, retouch, widened_to_match })
+    one = shape_need(shape, photo, steps[at]) else continue
+    need.extend = need.extend.covering(one.extend)
+    need.shapes.push(one)
   }
 
   need
 }
 
-// Returns what to add to the photo and what to retouch in it, or none if it has all that this frame
-// needs.
-fn lack(photo: Photo, frame: Frame) -> (Extension, List<Rect>)? {
-  require frame.width > 0, frame.height > 0
-  claim (result is none) == has_background_for(photo, frame)
+spec fn has_background_in_all(shapes: [Shape], photo: Photo, steps: [Steps]) -> Bool {
+  steps.size == shapes.size
+    and every at, shape in shapes { has_background_at(shape.layout, photo, steps[at]) }
+}
 
+// Returns none if the photo has all that a crop of this size needs.
+fn shape_need(shape: Shape, photo: Photo, steps: Steps) -> ShapeNeed? {
+  claim (result is none) == has_background_at(shape.layout, photo, steps)
+  claim if result is some(need) { need.shape == shape.name }
+  claim every mended: Photo {
+    if is_mended(photo, mended) {
+      has_background_at(shape.layout, mended, steps) == match result {
+        none => true
+        some(need) =>
+          is_extended(photo, mended, need.extend) and is_retouched(photo, mended, need.retouch)
+      }
+    }
+  }
+
+  frame = frame_at(shape.layout, photo, steps)
   extend = overhang(photo, frame)
   retouch = photo.exclude.filter_map(area => part_in_frame(area, frame))
   if extend == Extension {} and retouch.is_empty() { return none }
-  (extend, retouch)
+  widened_to_match = steps > tightest_fit(shape.layout, photo, 1)
+  ShapeNeed { shape: shape.name, extend, retouch, widened_to_match }
 }
 
 fn overhang(photo: Photo, frame: Frame) -> Extension {

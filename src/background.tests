@@ -146,3 +146,36 @@ test "the background that's asked for is enough, and a pixel less isn't" (
     }
   }
 }
+
+test "each shape's part of a need is what that shape alone would ask for" (
+  shots: [Shot; 3],
+  designs: [Design; 2],
+) {
+  shapes = [designs[0].shape("first"), designs[1].shape("second")]
+  submitted = colorways_of(shots.map(shot => shot.photo()))
+  asked = needs(shapes, submitted)
+  for shape in shapes {
+    parts = asked.filter_map(need => {
+      one = try need.shapes.first_where(one => one.shape == shape.name)
+      ColorNeed { ..need, extend: one.extend, shapes: [one] }
+    })
+
+    expect parts == needs([shape], submitted)
+  }
+}
+
+test "an excluded area that's retouched all but a pixel still stops the set" {
+  photo = Photo {
+    ..photo_of(4000, 3000, rect(1700, 1000, 600, 800)),
+    exclude: [rect(0, 0, 520, 3000)],
+  }
+
+  [need] = needs(starting_shapes, colorways_of([photo])) else panic("one is short")
+  [part] = need.shapes[0].retouch else panic("one area is reached")
+  done = mended(photo, need.extend, [part])
+  expect derive(starting_shapes, colorways_of([done])) is not none
+
+  (x, y) = (each(part.x, part.right() - 1), each(part.y, part.bottom() - 1))
+  skimped = Photo { ..done, exclude: done.exclude + [rect(x, y, 1, 1)] }
+  expect derive(starting_shapes, colorways_of([skimped])) is none
+}
