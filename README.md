@@ -89,6 +89,12 @@ An art director may also do all that a retoucher may. Errors are `{"error": code
 
 **Proved of the storefront's reply:** it's a 404 if the product has no release. Otherwise it has that release's shapes and each of its colors, with that color's own image, and its own crop under each shape's name. Its JSON reads back as the same reply. A draft is shown in the same way. Neither the storefront's reply nor its refusal depends on the photos, drafts or shapes that haven't been released.
 
+**Proved of each action,** so that a server which refused everything wouldn't pass:
+- A photo is saved unless it's one color too many or resizes an image that's being served. Saving or removing one always removes the draft, and leaves the other colors, the other products and every release alone.
+- A shape is saved or removed for an art director, within the limits, and the others stay.
+- Drafting a product that has photos gives the tightest set, or the background that's missing.
+- An art director's release succeeds just when it names the current draft or the one that's being served. It leaves the other products' releases alone.
+
 **Only tested:**
 - A 422's `extend` for each single shape, and `widened_to_match`.
 - Tokens get the right role, and only the storefront's route shows anything without one.

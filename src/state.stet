@@ -6,7 +6,7 @@ import ./access { director_role }
 import ./background { ColorNeed }
 import ./crop_set { CropSet }
 import ./names { Name }
-import ./photo { Colorway, have_distinct_colors, max_colors }
+import ./photo { Colorway, Photo, have_distinct_colors, max_colors }
 import ./shape { Shape, have_distinct_names, max_shapes, starting_shapes }
 
 // The current photo of each color, in the order that the colors were first submitted.
@@ -35,9 +35,38 @@ pub State is store.Tables
 
 pub const database = saved_state.Database<State>.new()
 
+spec fn State.colorways_of(self, product: Str) -> [Colorway] {
+  @products.row(product)?.colorways else []
+}
+
+spec fn State.photo_of(self, product: Str, color: Str) -> Photo? {
+  @colorways_of(product).first_where(colorway => colorway.color == color)?.photo
+}
+
+// The product's other colors, the other products and all of the releases are as they were.
+spec fn State.differs_only_in_color(self, was: State, product: Str, color: Str) -> Bool {
+  every other: Colorway {
+    other.color == color
+      or @colorways_of(product).has(other) == was.colorways_of(product).has(other)
+  }
+    and @products.differs_only_at(was.products, product)
+    and @drafts.differs_only_at(was.drafts, product)
+    and identical(@releases, was.releases)
+}
+
 // Adds a color, or replaces its photo. That voids the whole draft, since any one photo can set the
 // scale of the others. Returns whether the color is new.
 pub fn State.put_photo(edit self, product: Name, colorway: Colorway) -> Bool {
+  claim fails
+    == (((old @releases).row(product) is some(release) and release.set.contradicts(colorway.photo))
+      or ((old self).colorways_of(product).size >= max_colors
+        and (old self).photo_of(product, colorway.color) is none))
+  claim if succeeds {
+    @photo_of(product, colorway.color) == colorway.photo and @drafts.row(product) is none
+  }
+
+  claim if succeeds { @differs_only_in_color(old self, product, colorway.color) }
+
   if @releases.get(product) is some(release) and release.set.contradicts(colorway.photo) {
     fail error.conflict(
       "that image is being served at another size, so give this one a new reference",
@@ -63,6 +92,13 @@ pub fn State.put_photo(edit self, product: Name, colorway: Colorway) -> Bool {
 // Removes a color, which voids the draft too. The product goes with its last one, unless it's being
 // served, since staff would then lose sight of it.
 pub fn State.remove_photo(edit self, product: Name, color: Name) {
+  claim fails == ((old self).photo_of(product, color) is none)
+  claim if succeeds {
+    @photo_of(product, color) is none and @drafts.row(product) is none
+  }
+
+  claim if succeeds { @differs_only_in_color(old self, product, color) }
+
   var colorways = error.found(@products.get(product)).colorways
   _ = colorways.remove(error.found(colorways.find_where(other => other.color == color)))
   @drafts.remove(product)
@@ -75,6 +111,12 @@ pub fn State.remove_photo(edit self, product: Name, color: Name) {
 
 // Adds a shape, or replaces the one of that name. Returns whether it's new.
 pub fn State.put_shape(edit self, tx: Tx, shape: Shape) -> Bool {
+  claim succeeds
+    == (tx.role >= director_role
+      and ((old @shapes).size < max_shapes or (old @shapes).any(other => other.name == shape.name)))
+  claim if succeeds { @shapes.has(shape) }
+  claim every other in old @shapes { other.name == shape.name or @shapes.has(other) }
+
   check_director(tx)
   position = @shapes.find_where(other => other.name == shape.name)
   if position is some(at) {
@@ -89,6 +131,13 @@ pub fn State.put_shape(edit self, tx: Tx, shape: Shape) -> Bool {
 }
 
 pub fn State.remove_shape(edit self, tx: Tx, name: Name) {
+  claim succeeds
+    == (tx.role >= director_role
+      and (old @shapes).size > 1
+      and (old @shapes).any(shape => shape.name == name))
+  claim if succeeds { @shapes.size == (old @shapes).size - 1 }
+  claim every other in old @shapes { other.name == name or @shapes.has(other) }
+
   check_director(tx)
   at = error.found(@shapes.find_where(shape => shape.name == name))
   if @shapes.size == 1 {
@@ -100,6 +149,12 @@ pub fn State.remove_shape(edit self, tx: Tx, name: Name) {
 
 // Whether the set was made from the product's photos and the shapes as they are now.
 pub fn State.is_up_to_date(self, product: Str, set: CropSet) -> Bool {
+  // The rules rest on this function, so a slip here would loosen them unnoticed.
+  claim result
+    == (set.shapes == @shapes
+      and @products.row(product) is some(row)
+      and set.colorways == row.colorways)
+
   set.shapes == @shapes and @products.get(product) is some(row) and set.colorways == row.colorways
 }
 
@@ -113,7 +168,14 @@ pub fn State.current_draft(self, product: Str) -> Draft? {
 pub type Drafting = made(Draft) | short_of_background(List<ColorNeed>)
 
 pub fn State.make_draft(edit self, edit tx: Tx, product: Name) -> Drafting {
-  claim if succeeds and result is :short_of_background(colors) { not colors.is_empty() }
+  claim fails == (old self).colorways_of(product).is_empty()
+  claim if succeeds {
+    match result {
+      :made(draft) => @drafts.row(product) == draft and draft.set.is_tightest()
+      :short_of_background(colors) =>
+        not colors.is_empty() and colors == background.needs(@shapes, @colorways_of(product))
+    }
+  }
 
   colorways = error.found(@products.get(product)).colorways
   if colorways.is_empty() {
@@ -134,6 +196,9 @@ pub fn State.release(edit self, tx: Tx, product: Name, draft_id: Str) -> Release
     result.id == draft_id and @releases.row(product) == some(result)
   }
 
+  claim succeeds == (tx.role >= director_role and (old self).can_release(product, draft_id))
+  claim @releases.differs_only_at(old @releases, product) or identical(@releases, old @releases)
+
   check_director(tx)
   if @releases.get(product) is some(serving) and serving.id == draft_id { return serving }
   if not @products.has(product) { fail error.not_found() }
@@ -144,6 +209,17 @@ pub fn State.release(edit self, tx: Tx, product: Name, draft_id: Str) -> Release
   @releases.put(product, release)
   @drafts.remove(product)
   release
+}
+
+// It's the draft that's being served, or one that was made from the photos and shapes as they are
+// now.
+spec fn State.can_release(self, product: Str, draft_id: Str) -> Bool {
+  (@releases.row(product) is some(serving) and serving.id == draft_id)
+    or (@drafts.row(product) is some(draft)
+      and draft.id == draft_id
+      and draft.set.shapes == @shapes
+      and @products.row(product) is some(row)
+      and draft.set.colorways == row.colorways)
 }
 
 // A route that takes a Director has already refused anyone else, but the rules' proofs can't see
