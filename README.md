@@ -97,6 +97,7 @@ An art director may also do all that a retoucher may. Errors are `{"error": code
 
 **Only tested:**
 - A 422's `extend` for each single shape, and `widened_to_match`.
+- Each route passes its request to the right action, and sends back its answer. Random sequences of requests are compared with a plain model.
 - Tokens get the right role, and only the storefront's route shows anything without one.
 - Crashes, disk faults and simultaneous requests don't mix two sets or lose an acknowledged release.
 - The built server handles the largest product that the limits allow.

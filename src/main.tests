@@ -443,3 +443,219 @@ test "the public can't tell what staff are working on" {
     worlds.also_get(["/storefront/boot", "/storefront/hat"])
   })
 }
+
+// The model below is written from SPEC.md and NOTES.md, and shares no code with the server. There
+// are few names, so that actions often meet, and every photo and shape gives a different crop.
+type Item = boot | hat
+type Hue = red | blue | green
+type Slot = square | banner | wide
+type Zoom = Int where 1 <= it <= 2
+type Stretch = Int where 1 <= it <= 3
+
+type Action =
+  | submit(Item, Hue, Zoom)
+  | submit_cramped(Item, Hue)
+  | withdraw(Item, Hue)
+  | reshape(Slot, Stretch)
+  | drop_shape(Slot)
+  | draft(Item)
+  | release_latest(Item)
+  | release_first(Item)
+  | crash
+
+type Actions = List<Action> where it.size <= 16
+
+// The product is 600 by 800 pixels times `zoom`, and `x` is how far it is from the left.
+data ModelPhoto { color: Text, x: Int, zoom: Int }
+
+// The size of a crop around a product of 600 by 800. `is_starting` tells two layouts of one size
+// apart.
+data ModelShape { name: Text, width: Int, height: Int, is_starting: Bool = true }
+data ModelSet { id: Text, photos: List<ModelPhoto>, shapes: List<ModelShape> }
+
+data ModelProduct {
+  photos: List<ModelPhoto> = [],
+  draft: ModelSet? = none,
+  release: ModelSet? = none,
+  draft_ids: List<Text> = [],
+}
+
+data Model {
+  shapes: List<ModelShape> = [
+    ModelShape { name: "square", width: 1000, height: 1000 },
+    ModelShape { name: "tall", width: 750, height: 1125 },
+    ModelShape { name: "banner", width: 3000, height: 1000 },
+  ],
+  products: List<ModelProduct> = [ModelProduct {}, ModelProduct {}],
+  submissions: Int = 0,
+}
+
+fn Model.standing_draft(self, item: Item) -> ModelSet? {
+  draft = try @products[Int(item)].draft
+  if draft.shapes == @shapes { draft } else { none }
+}
+
+fn Model.submit(edit self, item: Item, new: ModelPhoto) {
+  photo = photo_of(9000, 3000, rect(new.x, 500, 600 * new.zoom, 800 * new.zoom), "{new.x}.jpg")
+  edit product = @products[Int(item)]
+  at = product.photos.find_where(known => known.color == new.color)
+  expect submit(new.color, photo, item.name).status() == if at is none { 201 } else { 200 }
+  if at is some(index) { product.photos[index] = new } else { product.photos.push(new) }
+  product.draft = none
+  @submissions += 1
+}
+
+fn Model.withdraw(edit self, item: Item, color: Str) {
+  edit product = @products[Int(item)]
+  is_known = product.photos.any(photo => photo.color == color)
+  expect retoucher().delete("/products/{item.name}/photos/{color}").status()
+    == if is_known { 204 } else { 404 }
+  product.photos.retain(photo => photo.color != color)
+  if is_known { product.draft = none }
+}
+
+fn Model.reshape(edit self, name: Str, stretch: Int) {
+  layout = """
+    \{"ratio":\{"width":{2 * stretch},"height":2},"baseline":900,
+    "product_area":\{"left":50,"top":100,"right":950,"bottom":950}}
+    """
+  new = ModelShape { name, width: 1000 * stretch, height: 1000, is_starting: false }
+  at = @shapes.find_where(shape => shape.name == name)
+  expect director().put("/shapes/{name}", layout).status() == if at is none { 201 } else { 200 }
+  if at is some(index) { @shapes[index] = new } else { @shapes.push(new) }
+}
+
+fn Model.drop_shape(edit self, name: Str) {
+  is_known = @shapes.any(shape => shape.name == name)
+  expect director().delete("/shapes/{name}").status() == if is_known { 204 } else { 404 }
+  @shapes.retain(shape => shape.name != name)
+}
+
+fn Model.draft(edit self, item: Item) {
+  (reply, standing) = (make_draft(item.name), @standing_draft(item))
+  edit product = @products[Int(item)]
+  cramped = product.photos.filter(photo => photo.x < 75)
+  if standing is some(draft) {
+    expect reply.status() == 200 and reply.text_at("draft") == draft.id
+  } else if product.photos.is_empty() {
+    expect reply.status() == if product.release is none { 404 } else { 409 }
+  } else if not cramped.is_empty() {
+    expect reply.status() == 422 and reply.int_at("colors.size") == cramped.size
+    for at, photo in cramped { expect reply.text_at("colors.{at}.color") == photo.color }
+  } else {
+    id = reply.text_at("draft")
+    expect reply.status() == 201 and not product.draft_ids.has(id)
+    product.draft = ModelSet { id, photos: product.photos, shapes: @shapes }
+    product.draft_ids.push(id)
+  }
+}
+
+fn Model.release(edit self, item: Item, id: Str) {
+  (status, standing) = (release(id, product: item.name).status(), @standing_draft(item))
+  edit product = @products[Int(item)]
+  if product.release is some(serving) and serving.id == id {
+    expect status == 200
+  } else if standing is some(draft) and draft.id == id {
+    expect status == 200
+    product.release = draft
+    product.draft = none
+  } else {
+    expect status == if product.photos.is_empty() and product.release is none { 404 } else { 409 }
+  }
+}
+
+fn Model.act(edit self, action: Action) {
+  match action {
+    :submit(item, hue, zoom) =>
+      @submit(item, ModelPhoto { color: hue.name, x: 3000 + @submissions, zoom })
+    :submit_cramped(item, hue) =>
+      @submit(item, ModelPhoto { color: hue.name, x: @submissions, zoom: 1 })
+    :withdraw(item, hue) => @withdraw(item, hue.name)
+    :reshape(slot, stretch) => @reshape(slot.name, stretch)
+    :drop_shape(slot) => @drop_shape(slot.name)
+    :draft(item) => @draft(item)
+    :release_latest(item) =>
+      @release(item, copy @products[Int(item)].draft_ids.last() else "unknown")
+    :release_first(item) =>
+      @release(item, copy @products[Int(item)].draft_ids.first() else "unknown")
+    :crash => {
+      kill()
+      start([])
+    }
+  }
+}
+
+fn expect_shows(reply: Reply, id_field: Str, expected: ModelSet?) {
+  expect reply.status() == if expected is none { 404 } else { 200 }
+  set = expected else return
+  expect reply.text_at(id_field) == set.id
+  expect reply.int_at("colors.size") == set.photos.size
+    and reply.int_at("shapes.size") == set.shapes.size
+  for at, ModelPhoto { color, x, zoom } in set.photos {
+    expect reply.text_at("colors.{at}.color") == color
+      and reply.text_at("colors.{at}.image") == "{x}.jpg"
+    for shape in set.shapes {
+      (width, height) = (shape.width * zoom, shape.height * zoom)
+      crop = rect(x + 300 * zoom - width / 2, 500 + 800 * zoom - height * 9 / 10, width, height)
+      expect reply.json_at("colors.{at}.crops.{shape.name}") == json.encode(crop)
+    }
+  }
+}
+
+// The boot starts with a release and a newer draft, since few short runs would get that far.
+const opening: List<Action> = [
+  :submit(:boot, :red, 1),
+  :submit(:boot, :blue, 2),
+  :draft(:boot),
+  :release_latest(:boot),
+  :submit(:boot, :red, 2),
+  :draft(:boot),
+  :submit(:hat, :red, 1),
+]
+
+fn expect_agreement(actions: [Action]) {
+  with_server(() => {
+    var model = Model {}
+    for action in opening { model.act(action) }
+    for action in actions {
+      model.act(action)
+      for item in Item.all {
+        expect_shows(
+          director().get("/products/{item.name}/draft"),
+          "draft",
+          model.standing_draft(item),
+        )
+        expect_shows(
+          anonymous().get("/storefront/{item.name}"),
+          "release",
+          model.products[Int(item)].release,
+        )
+      }
+    }
+  })
+}
+
+test "drafts and releases agree with a plain model" (actions: Actions) {
+  set_time_limit(120s)
+  expect_agreement(actions)
+}
+
+test "a draft stands again once the shapes are put back" {
+  expect_agreement([
+    :reshape(:wide, 2),
+    :release_latest(:boot),
+    :drop_shape(:wide),
+    :release_latest(:boot),
+  ])
+}
+
+test "crops keep to their names when earlier shapes and colors are removed" {
+  expect_agreement([
+    :submit(:boot, :green, 1),
+    :withdraw(:boot, :red),
+    :reshape(:wide, 2),
+    :drop_shape(:square),
+    :draft(:boot),
+    :release_latest(:boot),
+  ])
+}
