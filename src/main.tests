@@ -48,6 +48,24 @@ test "only staff submit photos" {
   })
 }
 
+test "the server won't start if a name or a token is in both staff lists" {
+  directors = each("rita:token-of-dana-0123456789", "dana:token-of-rita-0123456789")
+  settings = [staff_settings[0], "DIRECTOR_TOKENS={directors}"]
+  scenarios.run(main, autostart: false, settings: settings, () => {
+    ended = scenarios.run_command("")
+    expect ended.exit_code == 2 and ended.stderr.contains("can't share a name or a token")
+    expect not ended.stderr.contains("0123456789")
+  })
+}
+
+test "a name with a capital can't become a second color or shape" {
+  with_server(() => {
+    expect submit("red", roomy_photo()).status() == 201
+    expect submit("Red", roomy_photo()).status() == 404
+    expect director().put("/shapes/Tall", wide_layout).status() == 404
+  })
+}
+
 // Each has a part of `roomy_photo`'s JSON, what to put in its place, and the reason to expect.
 const bad_markings: List<(Text, Text, Text)> = [
   (`"width":4000`, `"width":0`, "width"),
@@ -240,6 +258,23 @@ test "any change of photos or shapes voids the draft" {
   })
 }
 
+test "drafts are listed a page at a time, without the void ones" {
+  with_server(() => {
+    for product in ["boot", "cap", "hat", "sock"] {
+      _ = submit("red", roomy_photo(), product)
+      expect make_draft(product).status() == 201
+    }
+
+    cause(:add_shape)
+    for product in ["cap", "sock"] { expect make_draft(product).status() == 201 }
+    first = director().get("/drafts?limit=1")
+    expect first.int_at("drafts.size") == 1 and first.text_at("drafts.0.product") == "cap"
+
+    second = director().get("/drafts?limit=1&from={first.text_at("next")}")
+    expect second.int_at("drafts.size") == 1 and second.text_at("drafts.0.product") == "sock"
+  })
+}
+
 fn release(draft: Str, by: TestClient = director(), product: Str = "boot") -> Reply {
   by.post("/products/{product}/release", json.object().put("draft", draft).finish())
 }
@@ -356,6 +391,30 @@ test "when a release races a new photo, the storefront gets one whole, reviewed 
 
     draft = director().get("/products/boot/draft")
     expect draft.status() == 404 or draft.text_at("colors.0.image") == "red-3.jpg"
+  })
+}
+
+test "when a release races a change of shapes, the storefront gets the shapes that were reviewed" {
+  with_server(() => {
+    id = draft_boot(1)
+    reviewed = director().get("/products/boot/draft")
+    replies = simulate(only: [], () => tasks.map_index(3, i => match i {
+      0 => release(id)
+      1 => director().put("/shapes/banner", wide_layout)
+      else => make_draft()
+    }))
+
+    expect replies[0].status() is 200 | 409 and replies[1].status() == 200
+    if replies[0].status() == 200 {
+      expect storefront().json_at("shapes") == reviewed.json_at("shapes")
+      expect storefront().json_at("colors") == reviewed.json_at("colors")
+    } else {
+      expect storefront().status() == 404
+    }
+
+    draft = director().get("/products/boot/draft")
+    expect draft.status() == 404
+      or draft.json_at("shapes") == director().get("/shapes").json_at("shapes")
   })
 }
 
