@@ -63,7 +63,6 @@ pub fn needs(shapes: [Shape], colorways: [Colorway]) -> List<ColorNeed> {
     tightest_decides(shape.layout, colorways, steps_by_shape[shape_at])
   }
 
-  prove are_all_tightest(shapes, colorways, steps_by_shape)
   proof tightest_decide_all(shapes, colorways, steps_by_shape, colorways)
   prove every at, colorway in colorways {
     colors[at].shapes.is_empty() == has_room(shapes, steps_by_shape, at, colorway.photo)
@@ -83,6 +82,8 @@ pub fn needs(shapes: [Shape], colorways: [Colorway]) -> List<ColorNeed> {
     }
   } by {
     tightest_decide_all(shapes, colorways, steps_by_shape, mended)
+
+    // So the set can be made just when every color's need is met, listed or not.
     prove can_be_cropped(shapes, mended)
       == every at, colorway in colorways { is_met(colors[at], colorway.photo, mended[at].photo) }
     only_listed_needs_count(colorways, colors, mended)

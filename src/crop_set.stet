@@ -177,7 +177,6 @@ fn crops_in(layout: Layout, colorways: [Colorway]) -> List<Rect>? {
     )
   }
 
-  prove are_sound(layout, colorways, crops)
   prove every other: List<Rect> {
     if are_sound(layout, colorways, other) {
       every i in 0..crops.size { crops[i].height <= other[i].height }

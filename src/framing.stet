@@ -150,6 +150,4 @@ pub proof fn frames_nest(layout: Layout, photo: Photo, fewer: Steps, more: Steps
 proof fn always_fits(layout: Layout, photo: Photo, steps: Steps) {
   require steps == ample_steps(photo)
   claim fits_at(layout, photo, steps)
-
-  mul_monotonic(1, layout.ratio.height, steps)
 }

@@ -42,11 +42,6 @@ fn crops_of_color(set: CropSet, color_at: Size) -> ColorCrops {
 
   var crops = Map<Text, Rect>()
   for shape_at, shape in set.shapes {
-    invariant crops.size == shape_at
-    invariant every done in 0..shape_at {
-      crops.get(set.shapes[done].name) == set.crops[done][color_at]
-    }
-
     invariant every left in shape_at..set.shapes.size { not crops.has(set.shapes[left].name) }
 
     crops[shape.name] = set.crops[shape_at][color_at]

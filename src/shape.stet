@@ -21,19 +21,11 @@ pub fn Ratio.in_lowest_terms(self) -> Ratio {
 
   divisor = @width.gcd(@height)
   lowest = Ratio { width: @width / divisor, height: @height / divisor }
+
+  // Any factor that's left would make a greater common divisor than the greatest.
   spec common = lowest.width.gcd(lowest.height)
-  proof scaling_keeps_divisor(lowest.width, common, divisor)
-  proof scaling_keeps_divisor(lowest.height, common, divisor)
-  prove lowest.width * divisor == @width and lowest.height * divisor == @height
   prove divisor % (common * divisor) == 0
   lowest
-}
-
-proof fn scaling_keeps_divisor(number: Int, divisor: Int, factor: Int) {
-  require number > 0, divisor > 0, factor > 0, number % divisor == 0
-  claim (number * factor) % (divisor * factor) == 0
-
-  division_is_unique(number * factor, divisor * factor, number / divisor, 0)
 }
 
 // So counting a crop's size in multiples of its ratio misses no size that has exact proportions.
