@@ -77,27 +77,41 @@ An art director may also do all that a retoucher may. Errors are `{"error": code
 - The product is wholly inside the product area, centered between its sides to within half a pixel, and within a pixel of the baseline.
 - In each shape, the product's longer side fills the same share of the crop in every color, to within 1%.
 
-**Proved of the calculation:** choosing the crops' sizes always ends with an answer. No other crops that meet the rules above show any color's product larger. It finds no set only if, in some shape, no crops at all meet those rules. Every shape's ratio is in its lowest terms.
+**Proved of the calculation:**
+- Choosing the crops' sizes always ends with an answer.
+- No other crops that meet the rules above show any color's product larger.
+- It finds no set only if, in some shape, no crops at all meet those rules.
+- Every shape's ratio is in its lowest terms.
 
-**Proved of missing background:** a refused draft lists at least one color. It lists just the colors whose photos are short, in some shape, at every size that fits and matches the others. Once the photos are mended, a set can be made if each listed color has gained its `extend` and has none of its `retouch` excluded, and can't if a pixel of either is missing.
+**Proved of missing background:**
+- A 422 lists at least one color. It lists just those whose photos are short, in some shape, at every size that fits and matches the other colors.
+- Once the photos are mended, a set can be made if each listed color has gained its `extend` and has none of its `retouch` excluded. It can't if a pixel of either is missing. Mending means growing the canvas and excluding less, with the product and its baseline moved along. The mended photo still has to be within the limits above.
 
 **Proved of every change to the data,** trusting the store's library, and checked at run time too:
-- No two shapes get the same name, and nor do two colors of a product.
+- No two shapes get the same name.
 - A change to a product's photos leaves it with no draft.
 - A new draft is made from the current photos and shapes.
-- Only a caller with the art director's role changes the shapes or a release. A release is never removed, and only gives way to the whole of a draft whose photos and shapes are still current.
+- Only a caller with the art director's role changes the shapes or a release.
+- A release is never removed, and only gives way to the whole of a draft whose photos and shapes are still current.
 
-**Proved of the storefront's reply:** it's a 404 if the product has no release. Otherwise it has that release's shapes and each of its colors, with that color's own image, and its own crop under each shape's name. Its JSON reads back as the same reply. A draft is shown in the same way. Neither the storefront's reply nor its refusal depends on the photos, drafts or shapes that haven't been released.
-
-**Proved of each action,** so that a server which refused everything wouldn't pass:
-- A photo is saved unless it's one color too many or resizes an image that's being served. Saving or removing one always removes the draft, and leaves the other colors, the other products and every release alone.
-- A shape is saved or removed for an art director, within the limits, and the others stay.
-- Drafting a product that has photos gives the tightest set, or the background that's missing.
+**Proved of each action,** once a route has called it:
+- A photo is saved unless it's one color too many, or is found to resize an image that's being served. It replaces any photo of that color, so no color is there twice. Saving or removing one always removes the draft, and leaves the other colors, the other products and every release alone.
+- An art director can save or remove a shape, within the limits, and the other shapes stay.
+- Drafting a product that has photos gives the tightest set, or else the background that's missing.
 - An art director's release succeeds just when it names the current draft or the one that's being served. It leaves the other products' releases alone.
 
+**Proved of the storefront's reply,** trusting the library to send what the handler returns:
+- It's a 404 if the product has no release.
+- Otherwise it has that release's shapes and each of its colors, with that color's own image, and its own crop under each shape's name. Its JSON reads back as the same reply.
+- Neither the reply nor the 404 depends on photos, drafts or shapes that haven't been released. That leaves out how long it takes.
+- The replies that show a draft, or confirm a release, lay a set out in the same way.
+
+**Checked at run time:** a photo's markings and a shape's layout make sense, or the request gets 400. A saved set is tested against the first list above as it's read.
+
 **Only tested:**
-- A 422's `extend` for each single shape, and `widened_to_match`.
-- Each route passes its request to the right action, and sends back its answer. Random sequences of requests are compared with a plain model.
+- The staff routes pass each request to the right action, and send back its answer, including the 422's JSON. Random sequences of requests are compared with a plain model.
+- A 422's list of shapes for a color, each one's own `extend`, and `widened_to_match`.
+- Finding that a photo resizes a served image, and the values of the limits.
 - Tokens get the right role, and only the storefront's route shows anything without one.
 - Crashes, disk faults and simultaneous requests don't mix two sets or lose an acknowledged release.
 - The built server handles the largest product that the limits allow.
