@@ -366,6 +366,24 @@ test "an image that's being served can be marked again, but not resized" {
   })
 }
 
+test "colors can share an image, but get no draft while they disagree about its size" {
+  with_server(() => {
+    red = photo_of(4000, 3000, rect(1700, 1000, 600, 800), "pair.jpg")
+    blue = photo_of(9000, 3000, rect(6000, 1000, 600, 800), "pair.jpg")
+    expect submit("green", roomy_photo("green.jpg")).status() == 201
+    expect submit("red", red).status() == 201 and submit("blue", blue).status() == 201
+    refused = make_draft()
+    expect refused.status() == 409 and refused.text_at("error") == "mixed_image_sizes"
+    expect refused.text_at("message") == "red and blue give the same image different sizes"
+
+    expect submit("red", Photo { ..red, width: 9000, height: 3001 }).status() == 200
+    expect make_draft().status() == 409
+
+    expect submit("red", Photo { ..red, width: 9000 }).status() == 200
+    expect release(make_draft().text_at("draft")).status() == 200
+  })
+}
+
 // Returns the version of the photos that a reply serves, which has to be the same for both colors.
 fn version_in(reply: Reply) -> Text {
   version = reply.text_at("colors.0.image").trim_prefix("red-").trim_suffix(".jpg")
