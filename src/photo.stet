@@ -38,3 +38,14 @@ pub spec fn have_distinct_colors(colorways: [Colorway]) -> Bool {
     every j in 0..i { colorways[i].color != colorways[j].color }
   }
 }
+
+// Colors may share an image. But a file has one size, so if they disagree about that, some of their
+// crops would be cut from the wrong pixels.
+pub fn have_one_size_per_image(colorways: [Colorway]) -> Bool {
+  colorways.all(one => {
+    colorways.all(other => {
+      (one.photo.width == other.photo.width and one.photo.height == other.photo.height)
+        or one.photo.image != other.photo.image
+    })
+  })
+}

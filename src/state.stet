@@ -6,7 +6,7 @@ import ./access { director_role }
 import ./background { ColorNeed }
 import ./crop_set { CropSet }
 import ./names { Name }
-import ./photo { Colorway, Photo, have_distinct_colors, max_colors }
+import ./photo { Colorway, Photo, have_distinct_colors, have_one_size_per_image, max_colors }
 import ./shape { Shape, have_distinct_names, max_shapes, starting_shapes }
 
 // The current photo of each color, in the order that the colors were first submitted.
@@ -273,6 +273,14 @@ pub State is saved_state.Stored {
 
     kept_was_draft = tx.keeps_rule("a release gives way only to a whole, current draft", was_draft)
     proved require kept_was_draft
+
+    // This isn't a claim on CropSet, since a saved release that broke it would stop being served.
+    sizes_agree = releases.all_changes(before.releases, (_, _, new) => {
+      if new is some(release) { have_one_size_per_image(release.set.colorways) } else { true }
+    })
+
+    kept_sizes_agree = tx.keeps_rule("a release gives each image one size", sizes_agree)
+    proved require kept_sizes_agree
   }
 }
 

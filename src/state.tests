@@ -90,3 +90,21 @@ test "a release gives way only to a whole, current draft" {
   before.releases.put("boot", release)
   expect broken_rule(before, director_role, state => state.releases.remove("boot")) == rule
 }
+
+// The boot's red and blue share an image but disagree about its size, and yet it has a draft.
+fn drafted_at_two_sizes() -> State {
+  var state = drafted()
+  draft = copy state.boot_draft()
+  wider = Colorway { color: "blue", photo: Photo { ..roomy_photo(), width: 4100 } }
+  _ = state.put_photo("boot", wider)
+  set = crop_set.derive(state.shapes, [red("a.jpg"), wider]) else panic("there's room")
+  state.drafts.put("boot", Draft { ..draft, set })
+  state
+}
+
+test "a release gives each image one size" {
+  before = drafted_at_two_sizes()
+  release = release_of(before.boot_draft())
+  expect broken_rule(before, director_role, state => state.releases.put("boot", release))
+    == "a release gives each image one size"
+}
