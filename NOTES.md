@@ -19,6 +19,7 @@ SPEC.md is a brief, so these were decided without the owner.
 6. The storefront gets only what an art director released, and keeps getting it until the next release.
 7. All colors of a product switch together.
 8. A name picks one shape, or one color of a product, and the storefront gets each crop under the names that it was made for.
+9. A release gives each of its images one size.
 
 ## Other rules
 - Submitting a photo voids the draft even if nothing in it changed.

@@ -47,7 +47,7 @@ An art director may also do all that a retoucher may. Errors are `{"error": code
 | `GET /storefront/:product` | Anyone | Returns the released crops of every color and shape |
 | `GET /healthz` | Anyone | Says that the server is up |
 
-**Photos.** Rectangles are in pixels from the image's top left corner. `baseline` lies inside `product`, and its lower edge is the line that the product stands on. No crop takes in any of `exclude`. `image` is your own reference to the file. Give each edited file a new one and keep the old file, since the released crops still name it.
+**Photos.** Rectangles are in pixels from the image's top left corner. `baseline` lies inside `product`, and its lower edge is the line that the product stands on. No crop takes in any of `exclude`. `image` is your own reference to the file. Give each edited file a new one and keep the old file, since the released crops still name it. Colors may share an image, but there's no draft (409 `mixed_image_sizes`) while they give it different sizes.
 
 **Shapes.** A new server has `square`, `tall` and `banner`. Positions are in thousandths of the crop's width or height. The product is made as large as `product_area` allows, centered between its sides, and stood on `baseline`. Labels go outside that area.
 
@@ -93,12 +93,13 @@ An art director may also do all that a retoucher may. Errors are `{"error": code
 - A new draft is made from the current photos and shapes.
 - Only a caller with the art director's role changes the shapes or a release.
 - A release is never removed, and only gives way to the whole of a draft whose photos and shapes are still current.
+- A new release gives each of its images one size, even if several colors share it.
 
 **Proved of each action,** once a route has called it:
 - A photo is saved unless it's one color too many, or is found to resize an image that's being served. It replaces any photo of that color, so no color is there twice. Saving or removing one always removes the draft, and leaves the other colors, the other products and every release alone.
 - An art director can save or remove a shape, within the limits, and the other shapes stay.
-- Drafting a product that has photos gives the tightest set, or else the background that's missing.
-- An art director's release succeeds just when it names the current draft or the one that's being served. It leaves the other products' releases alone.
+- Drafting a product that has photos, with one size for each image, gives the tightest set, or else the background that's missing.
+- An art director's release succeeds just when it names the draft that's being served, or a current one with one size for each image. It leaves the other products' releases alone.
 
 **Proved of the storefront's reply,** trusting the library to send what the handler returns:
 - It's a 404 if the product has no release.

@@ -374,7 +374,7 @@ test "colors can share an image, but get no draft while they disagree about its 
     expect submit("red", red).status() == 201 and submit("blue", blue).status() == 201
     refused = make_draft()
     expect refused.status() == 409 and refused.text_at("error") == "mixed_image_sizes"
-    expect refused.text_at("message") == "red and blue give the same image different sizes"
+    expect refused.text_at("message") == "two colors give the same image different sizes"
 
     expect submit("red", Photo { ..red, width: 9000, height: 3001 }).status() == 200
     expect make_draft().status() == 409

@@ -168,7 +168,9 @@ pub fn State.current_draft(self, product: Str) -> Draft? {
 pub type Drafting = made(Draft) | short_of_background(List<ColorNeed>)
 
 pub fn State.make_draft(edit self, edit tx: Tx, product: Name) -> Drafting {
-  claim fails == (old self).colorways_of(product).is_empty()
+  claim fails
+    == ((old self).colorways_of(product).is_empty()
+      or not have_one_size_per_image((old self).colorways_of(product)))
   claim if succeeds {
     match result {
       :made(draft) => @drafts.row(product) == draft and draft.set.is_tightest()
@@ -182,6 +184,7 @@ pub fn State.make_draft(edit self, edit tx: Tx, product: Name) -> Drafting {
     fail error.conflict("the product has no photos", code: "no_photos")
   }
 
+  check_image_sizes(colorways)
   set = crop_set.derive(@shapes, colorways)
     else return :short_of_background(background.needs(@shapes, colorways))
   draft = Draft { id: tx.new_id(), set, made_by: tx.user_id, made_at: tx.now }
@@ -204,6 +207,7 @@ pub fn State.release(edit self, tx: Tx, product: Name, draft_id: Str) -> Release
   if not @products.has(product) { fail error.not_found() }
   draft = @current_draft(product) else fail void_draft()
   if draft.id != draft_id { fail void_draft() }
+  check_image_sizes(draft.set.colorways)  // A saved draft may be older than this rule.
 
   release = Release { id: draft.id, set: draft.set, released_by: tx.user_id, released_at: tx.now }
   @releases.put(product, release)
@@ -212,14 +216,22 @@ pub fn State.release(edit self, tx: Tx, product: Name, draft_id: Str) -> Release
 }
 
 // It's the draft that's being served, or one that was made from the photos and shapes as they are
-// now.
+// now and gives each image one size.
 spec fn State.can_release(self, product: Str, draft_id: Str) -> Bool {
   (@releases.row(product) is some(serving) and serving.id == draft_id)
     or (@drafts.row(product) is some(draft)
       and draft.id == draft_id
       and draft.set.shapes == @shapes
       and @products.row(product) is some(row)
-      and draft.set.colorways == row.colorways)
+      and draft.set.colorways == row.colorways
+      and have_one_size_per_image(row.colorways))
+}
+
+// Colors are submitted one at a time, so they're free to disagree until they're drafted.
+fn check_image_sizes(colorways: [Colorway]) {
+  if not have_one_size_per_image(colorways) {
+    fail error.conflict("two colors give the same image different sizes", code: "mixed_image_sizes")
+  }
 }
 
 // A route that takes a Director has already refused anyone else, but the rules' proofs can't see

@@ -108,3 +108,9 @@ test "a release gives each image one size" {
   expect broken_rule(before, director_role, state => state.releases.put("boot", release))
     == "a release gives each image one size"
 }
+
+test "a saved draft that gives an image two sizes is refused" {
+  var state = drafted_at_two_sizes()
+  id = state.boot_draft().id
+  expect state.release(tx_as(director_role), "boot", id) fails error.Error { status: 409, .. }
+}
