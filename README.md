@@ -98,12 +98,12 @@ An art director may also do all that a retoucher may. Errors are `{"error": code
 **Proved of each action,** once a route has called it:
 - A photo is saved unless it's one color too many, or is found to resize an image that's being served. It replaces any photo of that color, so no color is there twice. Saving or removing one always removes the draft, and leaves the other colors, the other products and every release alone.
 - An art director can save or remove a shape, within the limits, and the other shapes stay.
-- Drafting a product that has photos, with one size for each image, gives the tightest set, or else the background that's missing.
+- Drafting a product that has photos, with one size for each image, gives the tightest set, or else the background that's missing. Each draft gets a new id from the store's library, which is trusted not to repeat one.
 - An art director's release succeeds just when it names the draft that's being served, or a current one with one size for each image. It leaves the other products' releases alone.
 
 **Proved of the storefront's reply,** trusting the library to send what the handler returns:
 - It's a 404 if the product has no release.
-- Otherwise it has that release's shapes and each of its colors, with that color's own image, and its own crop under each shape's name. Its JSON reads back as the same reply.
+- Otherwise, unless the store can't be read, it has that release's shapes and each of its colors, with that color's own image, and its own crop under each shape's name. Its JSON reads back as the same reply.
 - Neither the reply nor the 404 depends on photos, drafts or shapes that haven't been released. That leaves out how long it takes.
 - The replies that show a draft, or confirm a release, lay a set out in the same way.
 

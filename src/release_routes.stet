@@ -2,6 +2,7 @@
 import error
 import json { Json }
 import server/http { Anyone, Request, Response }
+import server/saved_state
 import server/verbs { Verbs }
 import ./access { Director }
 import ./names { Name }
@@ -62,7 +63,19 @@ fn show_release(_: Anyone, request: Request, product: Name) -> ReleaseReply {
     any storefront_reply(_, asked) returned reply { asked == product and reply == result }
   }
 
-  database.read(request, state => storefront_reply(state, product))
+  // Only a missing release, or the store itself, can stop a reply.
+  claim if fails { saved_state.Database.read failed _ }
+  claim saved_state.Database.read.calls.size <= 1
+
+  database.read(request, state => {
+    claim if state.releases.row(product) is some(release) {
+      succeeds and result.shows(product, release)
+    } else {
+      fails error.Error { status: 404, .. }
+    }
+
+    storefront_reply(state, product)
+  })
 }
 
 fn storefront_reply(state: State, product: Str) -> ReleaseReply {

@@ -179,6 +179,11 @@ pub fn State.make_draft(edit self, edit tx: Tx, product: Name) -> Drafting {
     }
   }
 
+  // A release names its draft by this id, so using one again would release crops that nobody saw.
+  claim if succeeds and result is :made(draft) {
+    any Tx.new_id(_) returned id { id == draft.id }
+  }
+
   colorways = error.found(@products.get(product)).colorways
   if colorways.is_empty() {
     fail error.conflict("the product has no photos", code: "no_photos")
