@@ -2,7 +2,7 @@
 
 ## Open questions
 SPEC.md is a brief, so these were decided without the owner.
-- **May a product sit off-center to save retouching?** Taken as no. Each shape says where the product's middle and its baseline go, and a photo that's too tight for that needs more background, even if a lopsided crop would fit.
+- **May a product sit off-center to save retouching?** Taken as no. Each shape says where the product's middle and its baseline go, and a photo that's too tight for that needs more background, even if a lopsided crop would fit. That goes for rounding too: it always goes the same way, so a photo can be asked for one more pixel when its mirror image wouldn't be.
 - **What is a matching scale?** Taken as: the longer side of the product's rectangle fills the same share of the crop in every color, to within 1%. Whole pixels and exact proportions rule out a perfect match.
 - **Which part of the baseline's rectangle counts?** Its lower edge.
 - **What happens to a released set when a shape or its label changes?** It keeps serving, with the shapes and labels that it was approved for, until a new set is released. So the storefront has to take its label positions from the set.

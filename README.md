@@ -74,7 +74,7 @@ An art director may also do all that a retoucher may. Errors are `{"error": code
 - It has a crop for each of its colors in each of its shapes, and no two colors or shapes have the same name.
 - Each crop is inside its image, takes in no excluded area, and has exactly its shape's proportions.
 - Each crop shows the whole product, and none of its shape's labels covers any of it.
-- The product is wholly inside the product area, centered between its sides to within half a pixel, and within a pixel of the baseline.
+- The product is wholly inside the product area. It's centered between its sides to the nearest pixel, with a tie putting it to the right, and stands on the baseline or less than a pixel above it.
 - In each shape, the product's longer side fills the same share of the crop in every color, to within 1%.
 
 **Proved of the calculation:**

@@ -21,6 +21,11 @@ test "a crop may use the whole image, and not a pixel more" {
   expect square_crop(photo_of(1000, 1000, rect(x, y, 600, 800))) is none
 }
 
+test "a product that can't be exactly centered goes half a pixel to the right, never the left" {
+  expect square_crop(photo_of(1000, 1000, rect(200, 100, 601, 800))) == rect(0, 0, 1000, 1000)
+  expect square_crop(photo_of(1000, 1000, rect(199, 100, 601, 800))) is none
+}
+
 test "a crop may touch an excluded area, and not enter it" {
   photo = photo_of(4000, 3000, rect(1700, 1000, 600, 800))
   expect square_crop(Photo { ..photo, exclude: [rect(0, 0, 1500, 3000)] }) is not none

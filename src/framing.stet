@@ -23,8 +23,9 @@ pub spec fn Frame.encloses(self, other: Frame) -> Bool {
     and other.y + other.height <= @y + @height
 }
 
-// The frame has the layout's proportions. The middle of the product is within half a pixel of the
-// middle of the product area, and its baseline is less than a pixel above the layout's.
+// The frame has the layout's proportions. The middle of the product is as near as it can be to the
+// middle of the product area, or to its right in a tie, and its baseline is less than a pixel above
+// the layout's. So each size of frame has just one position.
 pub spec fn is_in_position(layout: Layout, photo: Photo, frame: Frame) -> Bool {
   (area, product) = (layout.product_area, photo.product)
   off_center =
