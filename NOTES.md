@@ -23,7 +23,8 @@ SPEC.md is a brief, so these were decided without the owner.
 
 ## Other rules
 - Submitting a photo voids the draft even if nothing in it changed.
-- A draft that a change of shapes voided stands again if the shapes are put back exactly as they were.
+- A draft that a change of shapes voided stands again if the shapes are put back exactly as they were, in the same order.
+- A shape or a color that's removed and added again goes last. If that changes their order, a release no longer counts as up to date, though it keeps serving.
 - Releasing the draft that's already being served succeeds and changes nothing. An older one can't be released again.
 - A photo is refused (409 `image_in_use`) if the product's released set has the same `image` at another size.
 - An excluded area can't overlap the product's rectangle, since no crop could then be made.

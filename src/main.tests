@@ -726,6 +726,18 @@ test "a draft stands again once the shapes are put back" {
   ])
 }
 
+test "a draft stays void if the shapes are put back in another order" {
+  with_server(() => {
+    served = release(draft_boot(0)).body
+    id = draft_boot(0)
+    layout = director().get("/shapes").json_at("shapes.0.layout")
+    expect director().delete("/shapes/square").status() == 204
+    expect director().put("/shapes/square", layout).status() == 201
+    expect release(id).text_at("error") == "void_draft" and storefront().body == served
+    expect boot_status().json_at("status.release.is_up_to_date") == "false"
+  })
+}
+
 test "crops keep to their names when earlier shapes and colors are removed" {
   expect_agreement([
     :submit(:boot, :green, 1),
