@@ -4,17 +4,19 @@
 SPEC.md is a brief, so these were decided without the owner.
 - **May a product sit off-center to save retouching?** Taken as no. Each shape says where the product's middle and its baseline go, and a photo that's too tight for that needs more background, even if a lopsided crop would fit. That goes for rounding too: it always goes the same way, so a photo can be asked for one more pixel when its mirror image wouldn't be.
 - **What is a matching scale?** Taken as: the longer side of the product's rectangle fills the same share of the crop in every color, to within 1%. Whole pixels and exact proportions rule out a perfect match.
+- **Should the 1% give way for a ratio in large terms?** Taken as no. But five colors whose products are 777 to 851 pixels tall then need crops 15,900 pixels wide at 1200:628, and 1,900 at 19:10. The alternatives are a looser match, or refusing such ratios.
 - **Which part of the baseline's rectangle counts?** Its lower edge.
 - **What happens to a released set when a shape or its label changes?** It keeps serving, with the shapes and labels that it was approved for, until a new set is released. So the storefront has to take its label positions from the set.
 - **Can a set be taken down?** Not today. It can only be replaced by another release.
-- **What if the background that's needed would take a photo past the limits?** The 422 still asks for it, though an image of over 100,000 pixels a side, or one whose retouching leaves over 50 excluded areas, is then refused. The way out is a smaller image, fewer areas or another shape.
-- **Who may fetch released crops?** Anyone, since they describe pictures that a public storefront shows.
+- **What if the background that's needed would take a photo past the limits?** The 422 still asks for it, though an image of over 100,000 pixels a side, or one whose retouching leaves over 50 excluded areas, is then refused. The way out is a smaller image, fewer areas or another shape. The alternative is an error of its own for that case, or higher limits.
+- **Who may fetch released crops?** Anyone, since they describe pictures that a public storefront shows. No CORS headers are sent, so a script on another site's page can't fetch them directly.
+- **Does one `image` mean the same file in every product?** Taken as no, so sizes are only compared within a product. If a file shows two products and is resized for one, nothing notices that the other's released crops are now wrong.
 
 ## Rules that must always hold
 1. Every crop stays inside its image, shows no excluded area, and has exactly its shape's proportions.
 2. Every crop shows the whole product, and no label covers any of it.
 3. In each shape, all colors of a product have a matching scale and stand in the same place.
-4. When we're asked for more background, it's really needed, and adding that much is enough.
+4. When we're asked for more background, it's really needed, and adding that much is enough, if the photo stays within the limits.
 5. Replacing a photo voids the draft, and a void draft is never released.
 6. The storefront gets only what an art director released, and keeps getting it until the next release.
 7. All colors of a product switch together.
