@@ -33,4 +33,5 @@ SPEC.md is a brief, so these were decided without the owner.
 - A product goes with its last photo, unless it has a release. One with no photos can't have a draft (409 `no_photos`).
 - The last shape can't be removed (409 `last_shape`).
 - A shape's ratio is saved in its lowest terms.
+- A write that gets 500 `unsure` may still take effect, even after a read has shown the old data.
 - The server won't start if a name or a token is in both staff lists.

@@ -460,14 +460,41 @@ test "whatever fails during a release, a whole set is served, and a retry finish
   })
 }
 
+fn shows_replacement(product: Reply) -> Bool {
+  product.text_at("colors.0.photo.image") == "red-2.jpg"
+}
+
+// Call this with the reply to replacing the red photo, and the id of the draft from before that.
+fn expect_draft_goes_with_photo(reply: Reply, id: Str) {
+  seen = boot_status()
+  expect shows_replacement(seen) or reply.end is not :status(200)
+  expect (seen.json_at("status.draft") == "null") == shows_replacement(seen)
+
+  // A write whose outcome is unknown may show up late, but not after a later write.
+  status = release(id).status()
+  is_replaced = shows_replacement(boot_status())
+  expect is_replaced or not shows_replacement(seen)
+  expect status == if is_replaced { 409 } else { 200 }
+}
+
 test "whatever fails as a photo is replaced, its old draft doesn't outlive it" {
   with_server(() => {
     id = draft_boot(1)
-    reply = simulate(() => submit("red", roomy_photo("red-2.jpg")))
+    expect_draft_goes_with_photo(simulate(() => submit("red", roomy_photo("red-2.jpg"))), id)
+  })
+}
 
-    is_replaced = boot_status().text_at("colors.0.photo.image") == "red-2.jpg"
-    expect is_replaced or reply.end is not :status(200)
-    expect release(id).status() == if is_replaced { 409 } else { 200 }
+test "a photo that's saved after its request has failed still voids the draft" {
+  with_server(() => {
+    id = draft_boot(1)
+    reply = simulate(
+      replay: "task_panic(Disk.sync_yielding, 1), cancel(Disk.sync_yielding, 2)",
+      () => submit("red", roomy_photo("red-2.jpg")),
+    )
+
+    expect reply.text_at("error") == "unsure"
+    expect_draft_goes_with_photo(reply, id)
+    expect shows_replacement(boot_status())
   })
 }
 
