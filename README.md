@@ -85,7 +85,7 @@ An art director may also do all that a retoucher may. Errors are `{"error": code
 
 **Proved of missing background:**
 - A 422 lists at least one color. It lists just those whose photos are short, in some shape, at every size that fits and matches the other colors.
-- Once the photos are mended, a set can be made if each listed color has gained its `extend` and has none of its `retouch` excluded. It can't if a pixel of either is missing. Mending means growing the canvas and excluding less, with the product and its baseline moved along. The mended photo still has to be within the limits above.
+- Once the photos are mended, a set can be made if each listed color has gained its `extend` and has none of its `retouch` excluded. It can't if a pixel of either is missing. Mending means growing the canvas and excluding less, with the product and its baseline moved along. The mended photo still has to be within the limits above, and agree on its size with any color that shares its image.
 
 **Proved of every change to the data,** trusting the store's library, and checked at run time too:
 - No two shapes get the same name.

@@ -29,9 +29,7 @@ pub CropSet is Equal, store.Row
 // Whether the photo names one of this set's images, but at another size. If the file had been
 // replaced like that, the set's crops would be cut from the wrong pixels.
 pub fn CropSet.contradicts(self, photo: Photo) -> Bool {
-  @colorways.any((Colorway { photo: known, .. }) => {
-    known.image == photo.image and (known.width, known.height) != (photo.width, photo.height)
-  })
+  @colorways.any(known => known.photo.contradicts(photo))
 }
 
 // Each color has a sound crop, and their scales match.

@@ -28,6 +28,11 @@ pub Photo is Json
 // The product's longer side, since a pixel's slip in the marking matters least there.
 pub fn Photo.product_size(self) -> Length { max(@product.width, @product.height) }
 
+// Whether the two name the same image, but at different sizes.
+pub fn Photo.contradicts(self, other: Photo) -> Bool {
+  (@width, @height) != (other.width, other.height) and @image == other.image
+}
+
 // One color of a product.
 pub data Colorway { color: Name, photo: Photo }
 pub Colorway is Json

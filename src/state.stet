@@ -234,7 +234,9 @@ spec fn State.can_release(self, product: Str, draft_id: Str) -> Bool {
 
 // Colors are submitted one at a time, so they're free to disagree until they're drafted.
 fn check_image_sizes(colorways: [Colorway]) {
-  if not have_one_size_per_image(colorways) {
+  claim succeeds == have_one_size_per_image(colorways)
+
+  if colorways.any(one => colorways.any(other => one.photo.contradicts(other.photo))) {
     fail error.conflict("two colors give the same image different sizes", code: "mixed_image_sizes")
   }
 }
