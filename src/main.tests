@@ -5,6 +5,7 @@ import server/access_test { Customer }
 import server/request_search
 import server/scenarios { Reply, TestClient, anonymous, as_user, kill, start }
 import server/two_worlds
+import ./geometry { Length, Rect }
 import ./photo { Photo }
 import ./samples { photo_of, rect, roomy_photo }
 
@@ -381,6 +382,57 @@ test "colors can share an image, but get no draft while they disagree about its 
 
     expect submit("red", Photo { ..red, width: 9000 }).status() == 200
     expect release(make_draft().text_at("draft")).status() == 200
+  })
+}
+
+fn ratio_json(width: Int, height: Int) -> Text {
+  json.object().put("width", width).put("height", height).finish()
+}
+
+fn put_social(width: Int, height: Int, by: TestClient = director()) -> Reply {
+  layout = """
+    \{"ratio":{ratio_json(width, height)},"baseline":900,
+    "product_area":\{"left":100,"top":100,"right":900,"bottom":950}}
+    """
+  by.put("/shapes/social", layout)
+}
+
+test "a ratio that's too fine is refused, and changes nothing" {
+  with_server(() => {
+    id = draft_boot(1)
+    shapes = director().get("/shapes").body
+    refused = put_social(1200, 628)
+    expect refused.status() == 422 and refused.text_at("error") == "ratio_too_fine"
+    expect refused.json_at("nearest") == ratio_json(21, 11)
+    expect put_social(1200, 628, by: retoucher()).status() == 403
+
+    fine_layout = wide_layout.replace("1080", "1081")
+    expect director().put("/shapes/banner", fine_layout).text_at("error") == "ratio_too_fine"
+    expect director().put("/shapes/banner", fine_layout.replace("800", "900")).status() == 400
+    expect director().get("/shapes").body == shapes and release(id).status() == 200
+  })
+}
+
+// The baseline is the bottom 10 pixels of the product.
+fn standing_photo(width: Length, height: Length, product: Rect, image: Str) -> Photo {
+  baseline = Rect { ..product, y: product.bottom() - 10, height: 10 }
+  Photo { image, width, height, product, baseline }
+}
+
+test "ordinary photos need no more background at the ratio that's offered for 1200:628" {
+  with_server(() => {
+    offered = put_social(1200, 628)
+    expect put_social(offered.int_at("nearest.width"), offered.int_at("nearest.height")).status()
+      == 201
+    for height in [777, 796, 814, 833, 851] {
+      photo = standing_photo(6000, 4000, rect(2700, 1600, 600, height), "{height}.jpg")
+      expect submit("c{height}", photo).status() == 201
+    }
+
+    draft = make_draft()
+    expect draft.status() == 201
+    expect List.filled_by(5, at => draft.int_at("colors.{at}.crops.social.width"))
+      == [1869, 1911, 1953, 1995, 2037]
   })
 }
 
