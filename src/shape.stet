@@ -6,6 +6,7 @@ import ./names { Name }
 
 pub const max_shapes = 20
 pub const max_labels = 10
+pub const max_shorter_term = 25
 
 pub type Thousandths = Int where 0 <= it <= 1000
 pub type RatioTerm = Int where 1 <= it <= 10_000

@@ -7,7 +7,7 @@ import ./background { ColorNeed }
 import ./crop_set { CropSet }
 import ./names { Name }
 import ./photo { Colorway, Photo, have_distinct_colors, have_one_size_per_image, max_colors }
-import ./shape { Shape, have_distinct_names, max_shapes, starting_shapes }
+import ./shape { Shape, have_distinct_names, max_shapes, max_shorter_term, starting_shapes }
 
 // The current photo of each color, in the order that the colors were first submitted.
 pub type Product { pub readonly colorways: List<Colorway> }
@@ -265,6 +265,18 @@ pub State is saved_state.Stored {
     stay_distinct = have_distinct_names(shapes) or not have_distinct_names(before.shapes)
     kept_stay_distinct = tx.keeps_rule("no two shapes have the same name", stay_distinct)
     proved require kept_stay_distinct
+
+    // This isn't a claim on Shape, since a saved one that broke it would stop the data from
+    // opening.
+    are_usable = shapes.all(shape => {
+      ratio = shape.layout.ratio
+      ratio.width <= max_shorter_term
+        or ratio.height <= max_shorter_term
+        or before.shapes.has(shape)
+    })
+
+    kept_are_usable = tx.keeps_rule("no new shape's ratio is too fine", are_usable)
+    proved require kept_are_usable
 
     voids_draft = products.all_changes(before.products, (product, _, _) => not drafts.has(product))
     kept_voids_draft = tx.keeps_rule("a change of photos voids the draft", voids_draft)

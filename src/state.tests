@@ -1,7 +1,9 @@
 // These tests break each rule in `State.rules` on purpose. The routes never do, so nothing else
 // would notice if a rule were weakened or removed.
 import ./access { retoucher_role }
-import ./samples { roomy_photo }
+import ./samples { colorways_of, photo_of, rect, roomy_photo, square }
+import ./scale { matching_steps }
+import ./shape { Layout, Ratio }
 
 // Returns the name of the rule that refuses this edit, if any does.
 fn broken_rule(before: State, role: Int, make_edit: fn(edit State)) -> Text? {
@@ -32,6 +34,37 @@ test "a retoucher is refused even if a route lets them through" {
 test "no two shapes have the same name" {
   expect broken_rule(State {}, director_role, state => state.shapes.push(starting_shapes[1]))
     == "no two shapes have the same name"
+}
+
+fn social(ratio: Ratio) -> Shape { Shape("social", Layout { ..square(), ratio }) }
+
+test "no new shape's ratio is too fine" {
+  rule = "no new shape's ratio is too fine"
+  fine = social(Ratio { width: 27, height: 26 })
+  var before = State {}
+  expect broken_rule(before, director_role, state => state.shapes.push(fine)) == rule
+  expect broken_rule(before, director_role, state => state.shapes[0] = fine) == rule
+
+  before.shapes.push(fine)
+  expect broken_rule(before, director_role, state => state.remove_tall()) is none
+}
+
+type BootHeight = Int where 777 <= it <= 851
+
+// Colors can always match once the smallest crop has 100 steps, since a step is then 1% of it. The
+// tallest of these would then have 110, which is 2,750 pixels at 25 to a step.
+test "no ratio that's accepted blows up the crops of ordinary photos" (
+  ratio: Ratio,
+  heights: [BootHeight; 8],
+) {
+  var state = State {}
+  _ = state.put_shape(tx_as(director_role), social(ratio)) catch _ {}
+  boots = colorways_of(heights.map(height => photo_of(6000, 4000, rect(2700, 1600, 600, height))))
+  for Shape { layout, .. } in state.shapes {
+    for steps in matching_steps(layout, boots) {
+      expect steps * min(layout.ratio.width, layout.ratio.height) <= 2750
+    }
+  }
 }
 
 fn red(image: Str) -> Colorway { Colorway { color: "red", photo: roomy_photo(image) } }
