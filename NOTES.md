@@ -4,7 +4,6 @@
 SPEC.md is a brief, so these were decided without the owner.
 - **May a product sit off-center to save retouching?** Taken as no. Each shape says where the product's middle and its baseline go, and a photo that's too tight for that needs more background, even if a lopsided crop would fit. That goes for rounding too: it always goes the same way, so a photo can be asked for one more pixel when its mirror image wouldn't be.
 - **What is a matching scale?** Taken as: the longer side of the product's rectangle fills the same share of the crop in every color, to within 1%. Whole pixels and exact proportions rule out a perfect match.
-- **Should the 1% give way for a ratio in large terms?** Taken as no. But five colors whose products are 777 to 851 pixels tall then need crops 15,900 pixels wide at 1200:628, and 1,900 at 19:10. The alternatives are a looser match, or refusing such ratios.
 - **Which part of the baseline's rectangle counts?** Its lower edge.
 - **What happens to a released set when a shape or its label changes?** It keeps serving, with the shapes and labels that it was approved for, until a new set is released. So the storefront has to take its label positions from the set.
 - **Can a set be taken down?** Not today. It can only be replaced by another release.
@@ -22,6 +21,7 @@ SPEC.md is a brief, so these were decided without the owner.
 7. All colors of a product switch together.
 8. A name picks one shape, or one color of a product, and the storefront gets each crop under the names that it was made for.
 9. A release gives each of its images one size.
+10. No shape is added or replaced with a ratio whose lowest terms are both over 25, and a ratio that's offered as `nearest` is accepted.
 
 ## Other rules
 - Submitting a photo voids the draft even if nothing in it changed.
@@ -33,5 +33,6 @@ SPEC.md is a brief, so these were decided without the owner.
 - A product goes with its last photo, unless it has a release. One with no photos can't have a draft (409 `no_photos`).
 - The last shape can't be removed (409 `last_shape`).
 - A shape's ratio is saved in its lowest terms.
+- A shape that would be one too many, and whose ratio is too fine as well, gets `ratio_too_fine`.
 - A write that gets 500 `unsure` may still take effect, even after a read has shown the old data.
 - The server won't start if a name or a token is in both staff lists.

@@ -56,6 +56,13 @@ An art director may also do all that a retoucher may. Errors are `{"error": code
       "product_area": {"left": 100, "top": 100, "right": 700, "bottom": 950},
       "labels": [{"left": 750, "top": 50, "right": 950, "bottom": 250}]}'
 
+**Ratios.** One of a ratio's terms has to be 25 or less, once it's in lowest terms. Otherwise saving the shape gets 422 `ratio_too_fine`, and changes nothing. The reply's `nearest` is the allowed ratio whose longer side divided by its shorter is closest, turned the same way, with a tie going to the smaller terms. For 1200:628, it's:
+
+    {"error": "ratio_too_fine", "message": "in its lowest terms, a ratio must have a term of 25 or less",
+     "nearest": {"width": 21, "height": 11}}
+
+Exact proportions allow only some sizes of crop, so small products can still be widened somewhat under this limit to match each other. A finer shape that's already saved keeps working, and can be removed, or replaced by one within the limit.
+
 **Missing background.** A 422 lists each color that's short. Its `extend` is the pixels to add on each side, and is enough for every shape. `retouch` has the parts of excluded areas that have to become background. Mend the image, and submit it with its rectangles moved by `left` and `top`, and the retouched parts no longer excluded.
 
     {"error": "needs_background", "message": "some photos need more background", "colors": [
@@ -64,9 +71,9 @@ An art director may also do all that a retoucher may. Errors are `{"error": code
        "shapes": [{"shape": "banner", "extend": {"left": 600, "top": 0, "right": 400, "bottom": 0},
                    "retouch": [], "widened_to_match": false}]}]}
 
-`widened_to_match` means that the crop had to grow to match another color's scale. Exact proportions in large terms, such as 191:100, allow few sizes, so they can cause a lot of that unless the product has the same size in pixels in each photo.
+`widened_to_match` means that the crop had to grow to match another color's scale. A ratio in smaller terms causes less of that.
 
-**Limits.** An image's side is at most 100,000 pixels, with 50 excluded areas. A product has up to 100 colors. There are up to 20 shapes, with 10 labels each and ratio terms up to 10,000. Names are 1 to 64 of `a-z`, `0-9`, `-` and `_`, and a path with any other name gets 404.
+**Limits.** An image's side is at most 100,000 pixels, with 50 excluded areas. A product has up to 100 colors. There are up to 20 shapes, with 10 labels each and ratio terms up to 10,000, of which the shorter is at most 25 in lowest terms. Names are 1 to 64 of `a-z`, `0-9`, `-` and `_`, and a path with any other name gets 404.
 
 ## What's checked
 
@@ -82,6 +89,7 @@ An art director may also do all that a retoucher may. Errors are `{"error": code
 - No other crops that meet the rules above show any color's product larger.
 - It finds no set only if, in some shape, no crops at all meet those rules.
 - Every shape's ratio is in its lowest terms.
+- The ratio that's offered as `nearest` is within the limits, in lowest terms and turned the same way. No allowed ratio is closer, or as close in smaller terms.
 
 **Proved of missing background:**
 - A 422 lists at least one color. It lists just those whose photos are short, in some shape, at every size that fits and matches the other colors.
@@ -89,6 +97,7 @@ An art director may also do all that a retoucher may. Errors are `{"error": code
 
 **Proved of every change to the data,** trusting the store's library, and checked at run time too:
 - No two shapes get the same name.
+- No shape is added or replaced with a ratio that's too fine.
 - A change to a product's photos leaves it with no draft.
 - A new draft is made from the current photos and shapes.
 - Only a caller with the art director's role changes the shapes or a release.
@@ -97,7 +106,7 @@ An art director may also do all that a retoucher may. Errors are `{"error": code
 
 **Proved of each action,** once a route has called it:
 - A photo is saved unless it's one color too many, or is found to resize an image that's being served. It replaces any photo of that color, so no color is there twice. Saving or removing one always removes the draft, and leaves the other colors, the other products and every release alone.
-- An art director can save or remove a shape, within the limits, and the other shapes stay.
+- An art director can save or remove a shape, within the limits, and the other shapes stay. A ratio that's too fine is refused with the nearest one, and changes nothing.
 - Drafting a product that has photos, with one size for each image, gives the tightest set, or else the background that's missing. Each draft gets a new id from the store's library, which is trusted not to repeat one.
 - An art director's release succeeds just when it names the draft that's being served, or a current one with one size for each image. It leaves the other products' releases alone.
 
@@ -110,8 +119,9 @@ An art director may also do all that a retoucher may. Errors are `{"error": code
 **Checked at run time:** a photo's markings and a shape's layout make sense, or the request gets 400. A saved set is tested against the first list above as it's read.
 
 **Only tested:**
-- The staff routes pass each request to the right action, and send back its answer, including the 422's JSON. Random sequences of requests are compared with a plain model.
+- The staff routes pass each request to the right action, and send back its answer, including the JSON of each 422. Random sequences of requests are compared with a plain model.
 - A 422's list of shapes for a color, each one's own `extend`, and `widened_to_match`.
+- An accepted ratio keeps the crops of ordinary photos an ordinary size.
 - Finding that a photo resizes a served image, and the values of the limits.
 - Tokens get the right role, and only the storefront's route shows anything without one.
 - Crashes, disk faults and simultaneous requests don't mix two sets or lose an acknowledged release.

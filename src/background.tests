@@ -39,6 +39,16 @@ test "a color is told when it's short only because it has to match another" {
   expect not needs(starting_shapes, colorways_of([snug]))[0].shapes[0].widened_to_match
 }
 
+test "the most colors are matched at the finest ratios, which older data may have" {
+  shapes = List.filled_by(20, i => {
+    ratio = Ratio { width: 10_000 - i, height: 9_999 - i }
+    Shape("s{i}", Layout { ..starting_shapes[0].layout, ratio })
+  })
+
+  photos = List.filled_by(100, i => photo_of(9000, 9000, rect(3000, 3000, 2000, 2000 + 20 * i)))
+  expect needs(shapes, colorways_of(photos)).size == 100
+}
+
 // These keep every generated photo and shape valid, and each extended image under its size limit.
 type Gap = Int where 0 <= it <= 300
 type Side = Int where 20 <= it <= 200

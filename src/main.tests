@@ -176,6 +176,7 @@ test "there are at most 20 shapes" {
     }
 
     expect director().put("/shapes/extra", wide_layout).text_at("error") == "too_many_shapes"
+    expect put_social(1200, 628).text_at("error") == "ratio_too_fine"
     expect director().put("/shapes/tall", wide_layout).status() == 200
   })
 }
@@ -410,6 +411,43 @@ test "a ratio that's too fine is refused, and changes nothing" {
     expect director().put("/shapes/banner", fine_layout).text_at("error") == "ratio_too_fine"
     expect director().put("/shapes/banner", fine_layout.replace("800", "900")).status() == 400
     expect director().get("/shapes").body == shapes and release(id).status() == 200
+  })
+}
+
+// Each has the ratio that's asked for, and the one that's offered in its place.
+const fine_ratios: List<((Int, Int), (Int, Int))> = [
+  ((628, 1200), (11, 21)),
+  ((728, 90), (186, 23)),
+  ((27, 26), (26, 25)),
+  ((51, 50), (1, 1)),  // 26:25 is just as close.
+  ((10_000, 27), (7037, 19)),
+]
+
+test "the nearest ratio is offered, and is then accepted" {
+  with_server(() => {
+    _ = put_social(2, 1)
+    for (asked, nearest) in fine_ratios {
+      refused = put_social(asked.0, asked.1)
+      expect refused.status() == 422 and refused.text_at("error") == "ratio_too_fine"
+      expect refused.json_at("nearest") == ratio_json(nearest.0, nearest.1)
+      expect put_social(nearest.0, nearest.1).status() == 200
+    }
+  })
+}
+
+test "a ratio is saved if one of its lowest terms is 25 or less" {
+  (asked, saved) = each(
+    ((1920, 1080), (16, 9)),
+    ((1200, 630), (40, 21)),
+    ((970, 250), (97, 25)),
+    ((25, 26), (25, 26)),
+    ((10_000, 1), (10_000, 1)),
+  )
+
+  with_server(() => {
+    expect put_social(asked.0, asked.1).status() == 201
+    expect director().get("/shapes").json_at("shapes.3.layout.ratio")
+      == ratio_json(saved.0, saved.1)
   })
 }
 

@@ -1,5 +1,7 @@
 // The shapes that the storefront shows a photo in. Positions are in thousandths of the crop's width
 // or height, so that they hold at any size.
+part proofs/shape
+
 import json { Json }
 import server/store
 import ./names { Name }
@@ -47,6 +49,80 @@ spec fn common_multiplier(a: RatioTerm, b: RatioTerm, width: Int, height: Int) -
   if a == b { return width }
   if a < b { return common_multiplier(a, b - a, width, height - width) }
   common_multiplier(a - b, b, width - height, height)
+}
+
+pub fn Ratio.shorter(self) -> RatioTerm { min(@width, @height) }
+pub fn Ratio.longer(self) -> RatioTerm { max(@width, @height) }
+
+// Large terms leave so few sizes of crop that colors only match once their crops are huge.
+pub fn Ratio.is_too_fine(self) -> Bool {
+  proved require @is_in_lowest_terms()
+
+  @shorter() > max_shorter_term
+}
+
+// Returns the closest ratio that isn't too fine, going by the longer side over the shorter.
+pub fn Ratio.nearest_allowed(self) -> Ratio {
+  proved require @shorter() > max_shorter_term
+  claim result.is_in_lowest_terms() and not result.is_too_fine()
+  claim if @width >= @height {
+    result.width >= result.height
+  } else {
+    result.width <= result.height
+  }
+
+  claim every other: Ratio {
+    if other.width <= max_shorter_term or other.height <= max_shorter_term {
+      is_preferred(self, result, other)
+    }
+  }
+
+  var nearest = @rounded_to(1)
+  for shorter in 2..max_shorter_term + 1 {
+    invariant nearest.shorter() < shorter and nearest == @rounded_to(nearest.shorter())
+    invariant every other: Ratio {
+      if other.shorter() < shorter { is_preferred(self, nearest, other) }
+    }
+
+    candidate = @rounded_to(shorter)
+    proof preference_is_transitive(self, candidate, nearest)
+    proof preference_is_transitive(self, nearest, candidate)
+    if @miss(candidate) * nearest.shorter() < @miss(nearest) * shorter { nearest = candidate }
+  }
+
+  proof lowest_terms_are_preferred(self, nearest)
+  nearest
+}
+
+// The closest ratio with that shorter term, turned the same way. A half is rounded down.
+fn Ratio.rounded_to(self, shorter: RatioTerm) -> Ratio {
+  proved require shorter <= @shorter()
+  claim result.shorter() == shorter
+  claim every other: Ratio {
+    if other.shorter() == shorter { is_preferred(self, result, other) }
+  }
+
+  longer = (2 * @longer() * shorter + @shorter() - 1) / (2 * @shorter())
+  if @width >= @height {
+    Ratio { width: longer, height: shorter }
+  } else {
+    Ratio { width: shorter, height: longer }
+  }
+}
+
+// How far apart the two are, times both of their shorter terms.
+fn Ratio.miss(self, other: Ratio) -> Int {
+  (@longer() * other.shorter() - other.longer() * @shorter()).abs()
+}
+
+// `first` is closer than `second` to what was asked for, or is as close and has no larger terms.
+spec fn is_preferred(asked: Ratio, first: Ratio, second: Ratio) -> Bool {
+  (long, short) = (max(asked.width, asked.height), min(asked.width, asked.height))
+  (first_long, first_short) = (max(first.width, first.height), min(first.width, first.height))
+  (second_long, second_short) = (max(second.width, second.height), min(second.width, second.height))
+  first_off = (long * first_short - first_long * short).abs() * second_short
+  second_off = (long * second_short - second_long * short).abs() * first_short
+  (first_off, first_short, first_long) <= (second_off, second_short, second_long)
 }
 
 pub data Area { left: Thousandths, top: Thousandths, right: Thousandths, bottom: Thousandths }

@@ -4,8 +4,8 @@ import server/http { Request, Response }
 import server/verbs { Verbs }
 import ./access { Director, Retoucher }
 import ./names { Name }
-import ./shape { Layout, Shape }
-import ./state { database }
+import ./shape { Layout, Ratio, Shape, max_shorter_term }
+import ./state { RatioTooFine, database }
 
 pub fn add_routes(edit router: http.Router<Text>) {
   router.read("GET /shapes", list_shapes)
@@ -19,10 +19,19 @@ fn list_shapes(_: Retoucher, request: Request) -> ShapeList {
   database.read(request, state => ShapeList { shapes: state.shapes })
 }
 
+data TooFineReply is Json {
+  error: Text = "ratio_too_fine",
+  message: Text = "in its lowest terms, a ratio must have a term of {max_shorter_term} or less",
+  nearest: Ratio,
+}
+
 fn put_shape(caller: Director, request: Request, name: Name, layout: Layout) -> Response {
   shape = Shape(name, layout)
   database.write(request, caller, (state, tx) => {
-    is_new = state.put_shape(tx, shape)
+    is_new = state.put_shape(tx, shape) catch RatioTooFine(refusal) {
+      return http.json(422, json.encode(TooFineReply { nearest: refusal.nearest }))
+    }
+
     http.json_of(if is_new { 201 } else { 200 }, shape)
   })
 }

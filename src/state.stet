@@ -7,7 +7,7 @@ import ./background { ColorNeed }
 import ./crop_set { CropSet }
 import ./names { Name }
 import ./photo { Colorway, Photo, have_distinct_colors, have_one_size_per_image, max_colors }
-import ./shape { Shape, have_distinct_names, max_shapes, max_shorter_term, starting_shapes }
+import ./shape { Ratio, Shape, have_distinct_names, max_shapes, max_shorter_term, starting_shapes }
 
 // The current photo of each color, in the order that the colors were first submitted.
 pub type Product { pub readonly colorways: List<Colorway> }
@@ -109,15 +109,25 @@ pub fn State.remove_photo(edit self, product: Name, color: Name) {
   }
 }
 
+pub data RatioTooFine { nearest: Ratio }
+
 // Adds a shape, or replaces the one of that name. Returns whether it's new.
 pub fn State.put_shape(edit self, tx: Tx, shape: Shape) -> Bool {
   claim succeeds
     == (tx.role >= director_role
+      and not shape.layout.ratio.is_too_fine()
       and ((old @shapes).size < max_shapes or (old @shapes).any(other => other.name == shape.name)))
   claim if succeeds { @shapes.has(shape) }
   claim every other in old @shapes { other.name == shape.name or @shapes.has(other) }
+  claim if fails { identical(self, old self) }
+  claim if tx.role >= director_role and shape.layout.ratio.is_too_fine() {
+    fails RatioTooFine { nearest } and nearest == shape.layout.ratio.nearest_allowed()
+  }
 
   check_director(tx)
+  ratio = shape.layout.ratio
+  if ratio.is_too_fine() { fail RatioTooFine { nearest: ratio.nearest_allowed() } }
+
   position = @shapes.find_where(other => other.name == shape.name)
   if position is some(at) {
     @shapes[at] = shape

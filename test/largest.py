@@ -136,15 +136,15 @@ try:
     call(201, "PUT", "/shapes/s0", DIRECTOR, plain)
     for name in ["square", "tall", "banner"]:
         call(204, "DELETE", f"/shapes/{name}", DIRECTOR)
-    put_shapes(201, lambda i: (16 + i, 9 + 2 * i), area(100, 100, 900, 950), 880)
+    put_shapes(201, lambda i: (6 + i, 3 + 2 * i), area(100, 100, 900, 950), 880)
 
     photos = put_photos("boot", 4000)
     draft = call(201, "POST", "/products/boot/draft", RETOUCHER)
     call(200, "POST", "/products/boot/release", DIRECTOR, {"draft": draft["draft"]})
     assert len(call(200, "GET", "/products/boot", RETOUCHER)["colors"]) == COLORS
 
-    # The coarsest ratios take the most rounds to match, and their crops reach every excluded area.
-    put_shapes(200, lambda i: (10_000 - i, 9_999 - i), area(100, 100, 900, 950), 880)
+    # The largest terms take the most rounds to match.
+    put_shapes(200, lambda i: (9_999 - 5 * i, 25), area(100, 100, 900, 950), 880)
     assert len(call(422, "POST", "/products/boot/draft", RETOUCHER)["colors"]) == COLORS
 
     # The thinnest product area takes the most tries to fit.
