@@ -122,6 +122,7 @@ Exact proportions allow only some sizes of crop, so small products can still be 
 - The staff routes pass each request to the right action, and send back its answer, including the JSON of each 422. Random sequences of requests are compared with a plain model.
 - A 422's list of shapes for a color, each one's own `extend`, and `widened_to_match`.
 - An accepted ratio keeps the crops of ordinary photos an ordinary size.
+- Data that was saved with a finer ratio still opens, drafts, releases and serves.
 - Finding that a photo resizes a served image, and the values of the limits.
 - Tokens get the right role, and only the storefront's route shows anything without one.
 - Crashes, disk faults and simultaneous requests don't mix two sets or lose an acknowledged release.

@@ -474,6 +474,34 @@ test "ordinary photos need no more background at the ratio that's offered for 12
   })
 }
 
+// A build from before the limit on ratios saved this data, and sent this reply. It has `social` at
+// 1200:628, a release of the boot, and a draft of its next photo.
+const old_files = embed "../test/old_build/"
+const old_storefront: [u8] = embed "../test/old_build/storefront.json"
+
+test "a saved shape that's too fine still works, and can be replaced or removed" {
+  is_replaced = each(true, false)
+  scenarios.run(main, settings: staff_settings, files: old_files, () => {
+    expect storefront().bytes() == old_storefront
+    crops = storefront().json_at("colors.0.crops")
+    expect release(director().get("/products/boot/draft").text_at("draft")).status() == 200
+    expect storefront().text_at("colors.0.image") == "red-2.jpg"
+
+    _ = submit("red", standing_photo(6000, 4000, rect(2700, 1600, 600, 800), "red-3.jpg"))
+    draft = make_draft()
+    expect draft.status() == 201 and draft.json_at("colors.0.crops") == crops
+    expect director().put("/shapes/wide", wide_layout).status() == 201
+    expect put_social(1200, 628).status() == 422
+    if is_replaced {
+      expect put_social(21, 11).status() == 200
+    } else {
+      expect director().delete("/shapes/social").status() == 204
+    }
+
+    expect storefront().json_at("colors.0.crops") == crops
+  })
+}
+
 // Returns the version of the photos that a reply serves, which has to be the same for both colors.
 fn version_in(reply: Reply) -> Text {
   version = reply.text_at("colors.0.image").trim_prefix("red-").trim_suffix(".jpg")
