@@ -502,6 +502,46 @@ test "a saved shape that's too fine still works, and can be replaced or removed"
   })
 }
 
+fn expect_too_large(color: Str, image: Str, width: Int, height: Int) {
+  refused = make_draft()
+  expect refused.status() == 422 and refused.text_at("error") == "too_large"
+  needed = json.object().put("color", color).put("image", image)
+  expect refused.json_at("colors")
+    == "[{needed.put("width", width).put("height", height).finish()}]"
+  expect retoucher().get("/products/boot/draft").status() == 404
+}
+
+fn expect_needs_600_on_left(color: Str) {
+  refused = make_draft()
+  expect refused.status() == 422 and refused.text_at("error") == "needs_background"
+  expect refused.int_at("colors.size") == 1 and refused.text_at("colors.0.color") == color
+  expect refused.json_at("colors.0.extend") == `{"left":600,"top":0,"right":0,"bottom":0}`
+}
+
+test "no background is asked for while any color's image would be too large with it" {
+  with_server(() => {
+    _ = submit("red", standing_photo(60_000, 60_000, rect(20_000, 15_000, 20_000, 30_000), "r.jpg"))
+    _ = submit("blue", standing_photo(4000, 3000, rect(600, 1000, 600, 800), "b.jpg"))
+    expect_too_large("red", "r.jpg", 112_500, 60_000)
+
+    expect retoucher().delete("/products/boot/photos/red").status() == 204
+    expect_needs_600_on_left("blue")
+  })
+}
+
+test "an image may be extended to just the limit" {
+  with_server(() => {
+    _ = submit("red", standing_photo(99_401, 3000, rect(600, 1000, 600, 800), "a.jpg"))
+    expect_too_large("red", "a.jpg", 100_001, 3000)
+
+    _ = submit("red", standing_photo(99_400, 3000, rect(600, 1000, 600, 800), "b.jpg"))
+    expect_needs_600_on_left("red")
+
+    mended = standing_photo(100_000, 3000, rect(1200, 1000, 600, 800), "c.jpg")
+    expect submit("red", mended).status() == 200 and make_draft().status() == 201
+  })
+}
+
 // Returns the version of the photos that a reply serves, which has to be the same for both colors.
 fn version_in(reply: Reply) -> Text {
   version = reply.text_at("colors.0.image").trim_prefix("red-").trim_suffix(".jpg")
