@@ -66,3 +66,16 @@ pub spec fn are_met(asked: [ColorNeed], colorways: [Colorway], mended: [Colorway
     }
   }
 }
+
+// Some photo that could be submitted, and so is within all of the limits, does as the need asks.
+pub spec fn can_be_met(need: ColorNeed, photo: Photo) -> Bool {
+  any mended: Photo { is_mended(photo, mended) and is_met(need, photo, mended) }
+}
+
+pub spec fn can_all_be_met(asked: [ColorNeed], colorways: [Colorway]) -> Bool {
+  every need in asked {
+    every colorway in colorways {
+      if colorway.color == need.color { can_be_met(need, colorway.photo) }
+    }
+  }
+}

@@ -5,6 +5,7 @@ import server/store
 import ./access { director_role }
 import ./background { ColorNeed }
 import ./crop_set { CropSet }
+import ./mending { can_all_be_met }
 import ./names { Name }
 import ./photo { Colorway, Photo, have_distinct_colors, have_one_size_per_image, max_colors }
 import ./shape { Ratio, Shape, have_distinct_names, max_shapes, max_shorter_term, starting_shapes }
@@ -187,6 +188,11 @@ pub fn State.make_draft(edit self, edit tx: Tx, product: Name) -> Drafting {
       :short_of_background(colors) =>
         not colors.is_empty() and colors == background.needs(@shapes, @colorways_of(product))
     }
+  }
+
+  // Nobody is asked for background that they couldn't supply.
+  claim if succeeds and result is :short_of_background(colors) {
+    can_all_be_met(colors, @colorways_of(product))
   }
 
   // A release names its draft by this id, so using one again would release crops that nobody saw.
