@@ -7,7 +7,7 @@ SPEC.md is a brief, so these were decided without the owner.
 - **Which part of the baseline's rectangle counts?** Its lower edge.
 - **What happens to a released set when a shape or its label changes?** It keeps serving, with the shapes and labels that it was approved for, until a new set is released. So the storefront has to take its label positions from the set.
 - **Can a set be taken down?** Not today. It can only be replaced by another release.
-- **What if the background that's needed would take a photo past the limits?** The 422 still asks for it, though an image of over 100,000 pixels a side, or one whose retouching leaves over 50 excluded areas, is then refused. The way out is a smaller image, fewer areas or another shape. The alternative is an error of its own for that case, or higher limits.
+- **Should colors that share an image be judged together for `too_large`?** Taken as no, since the rule goes by each color's own `extend`. If two colors in a 99,400 pixel image each need 600 on opposite sides, one file with both would be too wide, so each has to extend its own copy under a new `image`.
 - **Who may fetch released crops?** Anyone, since they describe pictures that a public storefront shows. No CORS headers are sent, so a script on another site's page can't fetch them directly.
 - **Does one `image` mean the same file in every product?** Taken as no, so sizes are only compared within a product. If a file shows two products and is resized for one, nothing notices that the other's released crops are now wrong.
 
@@ -15,7 +15,7 @@ SPEC.md is a brief, so these were decided without the owner.
 1. Every crop stays inside its image, shows no excluded area, and has exactly its shape's proportions.
 2. Every crop shows the whole product, and no label covers any of it.
 3. In each shape, all colors of a product have a matching scale and stand in the same place.
-4. When we're asked for more background, it's really needed, and adding that much is enough, if the photo stays within the limits.
+4. When we're asked for more background, it's really needed, adding that much is enough, and the extended image is never too large to submit.
 5. Replacing a photo voids the draft, and a void draft is never released.
 6. The storefront gets only what an art director released, and keeps getting it until the next release.
 7. All colors of a product switch together.

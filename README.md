@@ -63,7 +63,7 @@ An art director may also do all that a retoucher may. Errors are `{"error": code
 
 Exact proportions allow only some sizes of crop, so small products can still be widened somewhat under this limit to match each other. A finer shape that's already saved keeps working, and can be removed, or replaced by one within the limit.
 
-**Missing background.** A 422 lists each color that's short. Its `extend` is the pixels to add on each side, and is enough for every shape. `retouch` has the parts of excluded areas that have to become background. Mend the image, and submit it with its rectangles moved by `left` and `top`, and the retouched parts no longer excluded.
+**Missing background.** A 422 `needs_background` lists each color that's short. Its `extend` is the pixels to add on each side, and is enough for every shape. `retouch` has the parts of excluded areas that have to become background. Mend the image, and submit it with its rectangles moved by `left` and `top`, and the retouched parts no longer excluded. If the leftover pieces would pass the limit of 50 excluded areas, retouch the whole of an area, which is always enough.
 
     {"error": "needs_background", "message": "some photos need more background", "colors": [
       {"color": "red", "image": "boot-red-2.jpg",
@@ -72,6 +72,11 @@ Exact proportions allow only some sizes of crop, so small products can still be 
                    "retouch": [], "widened_to_match": false}]}]}
 
 `widened_to_match` means that the crop had to grow to match another color's scale. A ratio in smaller terms causes less of that.
+
+**Too large.** If any color's image, with its `extend`, would have a side over 100,000 pixels, the 422 is `too_large` instead. It lists just those colors, in the product's order, with the size that each image would need. Replace or remove them, or change the shapes. Each color is judged alone, so colors that share an image may each have to extend their own copy of it.
+
+    {"error": "too_large", "message": "some images would be too large with the background that they need",
+     "colors": [{"color": "red", "image": "rug-red-1.jpg", "width": 112500, "height": 60000}]}
 
 **Limits.** An image's side is at most 100,000 pixels, with 50 excluded areas. A product has up to 100 colors. There are up to 20 shapes, with 10 labels each and ratio terms up to 10,000, of which the shorter is at most 25 in lowest terms. Names are 1 to 64 of `a-z`, `0-9`, `-` and `_`, and a path with any other name gets 404.
 
@@ -92,8 +97,10 @@ Exact proportions allow only some sizes of crop, so small products can still be 
 - The ratio that's offered as `nearest` is within the limits, in lowest terms and turned the same way. No allowed ratio is closer, or as close in smaller terms.
 
 **Proved of missing background:**
-- A 422 lists at least one color. It lists just those whose photos are short, in some shape, at every size that fits and matches the other colors.
-- Once the photos are mended, a set can be made if each listed color has gained its `extend` and has none of its `retouch` excluded. It can't if a pixel of either is missing. Mending means growing the canvas and excluding less, with the product and its baseline moved along. The mended photo still has to be within the limits above, and agree on its size with any color that shares its image.
+- A `needs_background` lists at least one color. It lists just those whose photos are short, in some shape, at every size that fits and matches the other colors.
+- Once the photos are mended, a set can be made if each listed color has gained its `extend` and has none of its `retouch` excluded. It can't if a pixel of either is missing. Mending means growing the canvas and excluding less, with the product and its baseline moved along. Colors that still share an image have to agree on its size.
+- Each color that's asked for background can be mended within a photo's limits on its sides and its excluded areas.
+- A `too_large` lists at least one color. It lists just those that can't be mended within the limits, each with the size that its `extend` would give.
 
 **Proved of every change to the data,** trusting the store's library, and checked at run time too:
 - No two shapes get the same name.
@@ -107,7 +114,7 @@ Exact proportions allow only some sizes of crop, so small products can still be 
 **Proved of each action,** once a route has called it:
 - A photo is saved unless it's one color too many, or is found to resize an image that's being served. It replaces any photo of that color, so no color is there twice. Saving or removing one always removes the draft, and leaves the other colors, the other products and every release alone.
 - An art director can save or remove a shape, within the limits, and the other shapes stay. A ratio that's too fine is refused with the nearest one, and changes nothing.
-- Drafting a product that has photos, with one size for each image, gives the tightest set, or else the background that's missing. Each draft gets a new id from the store's library, which is trusted not to repeat one.
+- Drafting a product that has photos, with one size for each image, gives the tightest set, or else changes nothing and gives the background that's missing or the images that would be too large. Each draft gets a new id from the store's library, which is trusted not to repeat one.
 - An art director's release succeeds just when it names the draft that's being served, or a current one with one size for each image. It leaves the other products' releases alone.
 
 **Proved of the storefront's reply,** trusting the library to send what the handler returns:
@@ -120,7 +127,8 @@ Exact proportions allow only some sizes of crop, so small products can still be 
 
 **Only tested:**
 - The staff routes pass each request to the right action, and send back its answer, including the JSON of each 422. Random sequences of requests are compared with a plain model.
-- A 422's list of shapes for a color, each one's own `extend`, and `widened_to_match`.
+- The order of a 422's colors, and that none is listed twice.
+- A `needs_background`'s list of shapes for a color, each one's own `extend`, and `widened_to_match`.
 - An accepted ratio keeps the crops of ordinary photos an ordinary size.
 - Data that was saved with a finer ratio still opens, drafts, releases and serves.
 - Finding that a photo resizes a served image, and the values of the limits.

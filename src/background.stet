@@ -14,6 +14,10 @@ import ./shape { Layout, Shape }
 // Pixels to add on each side of an image.
 pub data Extension { left: Int = 0, top: Int = 0, right: Int = 0, bottom: Int = 0 }
 
+pub spec fn Extension.only_adds(self) -> Bool {
+  @left >= 0 and @top >= 0 and @right >= 0 and @bottom >= 0
+}
+
 // What one photo lacks for one shape.
 pub data ShapeNeed {
   shape: Name,
@@ -40,6 +44,8 @@ pub fn needs(shapes: [Shape], colorways: [Colorway]) -> List<ColorNeed> {
       need.color == colorway.color and need.image == colorway.photo.image
     }
   }
+
+  claim every need in result { need.extend.only_adds() }
 
   // Doing all that's asked is enough, and doing any less isn't.
   claim every mended: List<Colorway> {
@@ -115,6 +121,7 @@ fn color_need(shapes: [Shape], colorway: Colorway, steps: [Steps]) -> ColorNeed 
   require steps.size == shapes.size
   claim result.color == colorway.color and result.image == colorway.photo.image
   claim result.shapes.is_empty() == has_background_in_all(shapes, colorway.photo, steps)
+  claim result.extend.only_adds()
   claim if result.shapes.is_empty() { result.extend == Extension {} }
   claim every mended: Photo {
     if is_mended(colorway.photo, mended) {

@@ -6,6 +6,7 @@ import server/verbs { Verbs }
 import ./access { Retoucher }
 import ./background { ColorNeed }
 import ./names { Name }
+import ./oversize { Oversize }
 import ./paging { PageQuery }
 import ./set_view { ColorCrops, crops_by_color, shows_set }
 import ./shape { Shape }
@@ -47,6 +48,12 @@ data ShortfallReply is Json {
   colors: List<ColorNeed>,
 }
 
+data TooLargeReply is Json {
+  error: Text = "too_large",
+  message: Text = "some images would be too large with the background that they need",
+  colors: List<Oversize>,
+}
+
 fn make_draft(caller: Retoucher, request: Request, product: Name) -> Response {
   database.write(request, caller, (state, tx) => {
     // A draft that still stands keeps its id, since an art director may be reviewing it.
@@ -57,6 +64,7 @@ fn make_draft(caller: Retoucher, request: Request, product: Name) -> Response {
     match state.make_draft(edit tx, product) {
       :made(draft) => http.json_of(201, draft_reply(product, draft))
       :short_of_background(colors) => http.json(422, json.encode(ShortfallReply { colors }))
+      :too_large(colors) => http.json(422, json.encode(TooLargeReply { colors }))
     }
   })
 }

@@ -542,6 +542,47 @@ test "an image may be extended to just the limit" {
   })
 }
 
+test "the colors that are too large are listed in the product's order, whichever side it is" {
+  with_server(() => {
+    _ = submit("white", standing_photo(4000, 100_000, rect(1700, 0, 600, 800), "w.jpg"))
+    _ = submit("blue", standing_photo(4000, 3000, rect(600, 1000, 600, 800), "b.jpg"))
+    _ = submit("amber", standing_photo(100_000, 3000, rect(99_400, 1000, 600, 800), "a.jpg"))
+    refused = make_draft()
+    expect refused.text_at("error") == "too_large" and refused.int_at("colors.size") == 2
+    expect refused.json_at("colors.0")
+      == `{"color":"white","image":"w.jpg","width":4000,"height":100212}`
+    expect refused.json_at("colors.1")
+      == `{"color":"amber","image":"a.jpg","width":101200,"height":3000}`
+  })
+}
+
+test "retouching a whole area is enough where its pieces would be too many" {
+  with_server(() => {
+    specks = List.filled_by(49, i => rect(10 * i, 2990, 5, 5))
+    photo = standing_photo(4000, 3000, rect(1700, 1000, 600, 800), "a.jpg")
+    _ = submit("red", Photo { ..photo, exclude: specks + [rect(0, 0, 520, 2900)] })
+    expect make_draft().json_at("colors.0.shapes.0.retouch")
+      == json.encode([rect(500, 900, 20, 1000)])
+
+    _ = submit("red", Photo { ..photo, image: "b.jpg", exclude: specks })
+    expect make_draft().status() == 201
+  })
+}
+
+test "colors that share an image and need opposite sides can each extend their own copy" {
+  with_server(() => {
+    _ = submit("red", standing_photo(99_400, 3000, rect(600, 1000, 600, 800), "pair.jpg"))
+    _ = submit("blue", standing_photo(99_400, 3000, rect(98_200, 1000, 600, 800), "pair.jpg"))
+    asked = make_draft()
+    expect asked.int_at("colors.0.extend.left") == 600
+      and asked.int_at("colors.1.extend.right") == 600
+
+    _ = submit("red", standing_photo(100_000, 3000, rect(1200, 1000, 600, 800), "left.jpg"))
+    _ = submit("blue", standing_photo(100_000, 3000, rect(98_200, 1000, 600, 800), "right.jpg"))
+    expect make_draft().status() == 201
+  })
+}
+
 // Returns the version of the photos that a reply serves, which has to be the same for both colors.
 fn version_in(reply: Reply) -> Text {
   version = reply.text_at("colors.0.image").trim_prefix("red-").trim_suffix(".jpg")

@@ -7,6 +7,7 @@ import ./background { ColorNeed }
 import ./crop_set { CropSet }
 import ./mending { can_all_be_met }
 import ./names { Name }
+import ./oversize { Oversize, lists_unmet, oversized }
 import ./photo { Colorway, Photo, have_distinct_colors, have_one_size_per_image, max_colors }
 import ./shape { Ratio, Shape, have_distinct_names, max_shapes, max_shorter_term, starting_shapes }
 
@@ -176,7 +177,7 @@ pub fn State.current_draft(self, product: Str) -> Draft? {
   if @is_up_to_date(product, draft.set) { draft } else { none }
 }
 
-pub type Drafting = made(Draft) | short_of_background(List<ColorNeed>)
+pub type Drafting = made(Draft) | short_of_background(List<ColorNeed>) | too_large(List<Oversize>)
 
 pub fn State.make_draft(edit self, edit tx: Tx, product: Name) -> Drafting {
   claim fails
@@ -187,8 +188,16 @@ pub fn State.make_draft(edit self, edit tx: Tx, product: Name) -> Drafting {
       :made(draft) => @drafts.row(product) == draft and draft.set.is_tightest()
       :short_of_background(colors) =>
         not colors.is_empty() and colors == background.needs(@shapes, @colorways_of(product))
+      :too_large(colors) => not colors.is_empty()
+        and lists_unmet(
+          colors,
+          background.needs(@shapes, @colorways_of(product)),
+          @colorways_of(product),
+        )
     }
   }
+
+  claim if succeeds and result is not :made(_) { identical(self, old self) }
 
   // Nobody is asked for background that they couldn't supply.
   claim if succeeds and result is :short_of_background(colors) {
@@ -206,8 +215,12 @@ pub fn State.make_draft(edit self, edit tx: Tx, product: Name) -> Drafting {
   }
 
   check_image_sizes(colorways)
-  set = crop_set.derive(@shapes, colorways)
-    else return :short_of_background(background.needs(@shapes, colorways))
+  set = crop_set.derive(@shapes, colorways) else {
+    asked = background.needs(@shapes, colorways)
+    too_large = oversized(asked, colorways)
+    return if too_large.is_empty() { :short_of_background(asked) } else { :too_large(too_large) }
+  }
+
   draft = Draft { id: tx.new_id(), set, made_by: tx.user_id, made_at: tx.now }
   @drafts.put(product, draft)
   :made(draft)

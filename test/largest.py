@@ -65,22 +65,31 @@ def put_shapes(status, ratio_of, product_area, baseline):
         call(status if i else 200, "PUT", f"/shapes/s{i}", DIRECTOR, layout)
 
 
-def put_photos(product, largest_size):
+def put_photos(product, largest_size, is_crowded=False):
     photos = []
     for i in range(COLORS):
         width, height = (rng.randint(largest_size // 2, largest_size) for _ in range(2))
         x, y = rng.randint(45_000, 50_000), rng.randint(55_000, 60_000)
+        far = [rect(2000 * k, 0, 1000, 1000) for k in range(EXCLUSIONS)]
+        near = [rect(x + 10 * k, y - 20, 5, 10) for k in range(EXCLUSIONS)]
         photo = {
             "image": f"{i}".ljust(1000, "x"),
             "width": SIDE,
             "height": SIDE,
             "product": rect(x, y, width, height),
             "baseline": rect(x, y, width, height - rng.randint(0, height // 20)),
-            "exclude": [rect(2000 * k, 0, 1000, 1000) for k in range(EXCLUSIONS)],
+            "exclude": near if is_crowded else far,
         }
         call(201, "PUT", f"/products/{product}/photos/c{i}", RETOUCHER, photo)
         photos.append(photo)
     return photos
+
+
+def refused_colors(product, error):
+    refusal = call(422, "POST", f"/products/{product}/draft", RETOUCHER)
+    assert refusal["error"] == error
+    assert [color["color"] for color in refusal["colors"]] == [f"c{i}" for i in range(COLORS)]
+    return refusal["colors"]
 
 
 def edges(box):
@@ -143,14 +152,19 @@ try:
     call(200, "POST", "/products/boot/release", DIRECTOR, {"draft": draft["draft"]})
     assert len(call(200, "GET", "/products/boot", RETOUCHER)["colors"]) == COLORS
 
+    # The longest reply has every excluded area, for every shape and color.
+    put_photos("rug", 4000, is_crowded=True)
+    for color in refused_colors("rug", "needs_background"):
+        assert [len(shape["retouch"]) for shape in color["shapes"]] == [EXCLUSIONS] * SHAPES
+
     # The largest terms take the most rounds to match.
     put_shapes(200, lambda i: (9_999 - 5 * i, 25), area(100, 100, 900, 950), 880)
-    assert len(call(422, "POST", "/products/boot/draft", RETOUCHER)["colors"]) == COLORS
+    refused_colors("boot", "too_large")
 
     # The thinnest product area takes the most tries to fit.
     put_shapes(200, lambda i: (1, 1), area(101, 997, 102, 999), 998)
     put_photos("pin", 40_000)
-    assert len(call(422, "POST", "/products/pin/draft", RETOUCHER)["colors"]) == COLORS
+    refused_colors("pin", "too_large")
 
     server.kill()
     server.wait()
