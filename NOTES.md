@@ -8,7 +8,7 @@ SPEC.md is a brief, so these were decided without the owner.
 - **What happens to a released set when a shape or its label changes?** It keeps serving, with the shapes and labels that it was approved for, until a new set is released. So the storefront has to take its label positions from the set.
 - **Can a set be taken down?** Not today. It can only be replaced by another release.
 - **Should colors that share an image be judged together for `too_large`?** Taken as no, since the rule goes by each color's own `extend`. If two colors in a 99,400 pixel image each need 600 on opposite sides, one file with both would be too wide, so each has to extend its own copy under a new `image`.
-- **Who may fetch released crops?** Anyone, since they describe pictures that a public storefront shows. No CORS headers are sent, so a script on another site's page can't fetch them directly.
+- **Who may fetch released crops?** Anyone, since they describe pictures that a public storefront shows.
 - **Does one `image` mean the same file in every product?** Taken as no, so sizes are only compared within a product. If a file shows two products and is resized for one, nothing notices that the other's released crops are now wrong.
 
 ## Rules that must always hold
@@ -22,6 +22,7 @@ SPEC.md is a brief, so these were decided without the owner.
 8. A name picks one shape, or one color of a product, and the storefront gets each crop under the names that it was made for.
 9. A release gives each of its images one size.
 10. No shape is added or replaced with a ratio whose lowest terms are both over 25, and a ratio that's offered as `nearest` is accepted.
+11. Only the storefront's reply is open to scripts on other sites.
 
 ## Other rules
 - Submitting a photo voids the draft even if nothing in it changed.

@@ -47,6 +47,8 @@ An art director may also do all that a retoucher may. Errors are `{"error": code
 | `GET /storefront/:product` | Anyone | Returns the released crops of every color and shape |
 | `GET /healthz` | Anyone | Says that the server is up |
 
+A script on any site may read the storefront's reply, whether a release or the 404, since both carry `Access-Control-Allow-Origin: *`. No other route allows that.
+
 **Photos.** Rectangles are in pixels from the image's top left corner. `baseline` lies inside `product`, and its lower edge is the line that the product stands on. No crop takes in any of `exclude`. `image` is your own reference to the file. Give each edited file a new one and keep the old file, since the released crops still name it. Colors may share an image, but there's no draft (409 `mixed_image_sizes`) while they give it different sizes.
 
 **Shapes.** A new server has `square`, `tall` and `banner`. Positions are in thousandths of the crop's width or height. The product is made as large as `product_area` allows, centered between its sides, and stood on `baseline`. Labels go outside that area.
@@ -121,6 +123,7 @@ Exact proportions allow only some sizes of crop, so small products can still be 
 - It's a 404 if the product has no release.
 - Otherwise, unless the store can't be read, it has that release's shapes and each of its colors, with that color's own image, and its own crop under each shape's name. Its JSON reads back as the same reply.
 - Neither the reply nor the 404 depends on photos, drafts or shapes that haven't been released. That leaves out how long it takes.
+- No other route is in the library's group that's open to any site.
 - The replies that show a draft, or confirm a release, lay a set out in the same way.
 
 **Checked at run time:** a photo's markings and a shape's layout make sense, or the request gets 400. A saved set is tested against the first list above as it's read.
@@ -133,5 +136,6 @@ Exact proportions allow only some sizes of crop, so small products can still be 
 - Data that was saved with a finer ratio still opens, drafts, releases and serves.
 - Finding that a photo resizes a served image, and the values of the limits.
 - Tokens get the right role, and only the storefront's route shows anything without one.
+- The storefront's replies carry `Access-Control-Allow-Origin`, and no other route's do.
 - Crashes, disk faults and simultaneous requests don't mix two sets or lose an acknowledged release.
 - The built server handles the largest product that the limits allow.

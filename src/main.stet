@@ -13,6 +13,9 @@ import ./release_routes
 import ./shape_routes
 import ./state { database }
 
+// Only the storefront's route is open to scripts on other sites.
+claim never uses http.Router.any_origin except [release_routes.add_cross_site_routes]
+
 fn add_routes(edit router: http.Router<Text>) {
   product_routes.add_routes(edit router)
   draft_routes.add_routes(edit router)

@@ -733,6 +733,53 @@ test "only the storefront's route is public" {
   })
 }
 
+fn from_shop(client: TestClient) -> TestClient {
+  client.with_header("origin", "https://shop.example")
+}
+
+fn allows_other_sites(reply: Reply) -> Bool { reply.contains("access-control-allow") }
+
+test "a script on any site can read the storefront's release, or its 404" {
+  with_server(() => {
+    _ = release(draft_boot(1))
+
+    // A cache may hand a script the reply to a request that named no origin.
+    for client in [from_shop(anonymous()), anonymous().with_header("origin", "null"), anonymous()] {
+      for (product, status) in [("boot", 200), ("hat", 404), ("Boot", 404)] {
+        reply = client.get("/storefront/{product}")
+        expect reply.status() == status and reply.header("access-control-allow-origin") == "*"
+      }
+    }
+  })
+}
+
+test "no other route is open to scripts on other sites" {
+  with_server(() => {
+    id = draft_boot(1)
+    expect allows_other_sites(from_shop(anonymous()).get("/storefront/boot"))
+    for client in [anonymous(), retoucher(), director()].map(from_shop) {
+      for (method, path, body) in [
+        ("GET", "/healthz", ""),
+        ("GET", "/products", ""),
+        ("GET", "/products/boot", ""),
+        ("GET", "/products/boot/draft", ""),
+        ("GET", "/drafts", ""),
+        ("GET", "/shapes", ""),
+        ("POST", "/products/boot/draft", ""),
+        ("POST", "/products/boot/release", json.object().put("draft", id).finish()),
+        ("PUT", "/products/hat/photos/red", json.encode(roomy_photo())),
+        ("DELETE", "/products/hat/photos/red", ""),
+        ("PUT", "/shapes/wide", wide_layout),
+        ("DELETE", "/shapes/wide", ""),
+      ] {
+        preflight = client.with_header("access-control-request-method", method)
+        expect not allows_other_sites(preflight.call("OPTIONS", path, ""))
+        expect not allows_other_sites(client.call(method, path, body))
+      }
+    }
+  })
+}
+
 test "the public can't tell what staff are working on" {
   two_worlds.run(with_server, worlds => {
     _ = release(draft_boot(1))

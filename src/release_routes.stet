@@ -13,7 +13,14 @@ import ./state { Release, State, database }
 // There's no route for one color, since a page that made several requests could mix two releases.
 pub fn add_routes(edit router: http.Router<Text>) {
   router.write("POST /products/:product/release", release_draft)
-  router.read("GET /storefront/:product", show_release)
+  add_cross_site_routes(edit router)
+}
+
+// A script on any site can read these routes' replies, including their errors.
+pub fn add_cross_site_routes(edit router: http.Router<Text>) {
+  claim before http.Router.adds(_, route, _) { route.text == "GET /storefront/:product" }
+
+  router.any_origin(group => group.read("GET /storefront/:product", show_release))
 }
 
 // Anyone can read this, so it names no staff.
