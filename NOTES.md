@@ -1,15 +1,7 @@
 # Notes
 
 ## Open questions
-SPEC.md is a brief, so these were decided without the owner.
-- **May a product sit off-center to save retouching?** Taken as no. Each shape says where the product's middle and its baseline go, and a photo that's too tight for that needs more background, even if a lopsided crop would fit. That goes for rounding too: it always goes the same way, so a photo can be asked for one more pixel when its mirror image wouldn't be.
-- **What is a matching scale?** Taken as: the longer side of the product's rectangle fills the same share of the crop in every color, to within 1%. Whole pixels and exact proportions rule out a perfect match.
-- **Which part of the baseline's rectangle counts?** Its lower edge.
-- **What happens to a released set when a shape or its label changes?** It keeps serving, with the shapes and labels that it was approved for, until a new set is released. So the storefront has to take its label positions from the set.
-- **Can a set be taken down?** Not today. It can only be replaced by another release.
 - **Should colors that share an image be judged together for `too_large`?** Taken as no, since the rule goes by each color's own `extend`. If two colors in a 99,400 pixel image each need 600 on opposite sides, one file with both would be too wide, so each has to extend its own copy under a new `image`.
-- **Who may fetch released crops?** Anyone, since they describe pictures that a public storefront shows.
-- **Does one `image` mean the same file in every product?** Taken as no, so sizes are only compared within a product. If a file shows two products and is resized for one, nothing notices that the other's released crops are now wrong.
 
 ## Rules that must always hold
 1. Every crop stays inside its image, shows no excluded area, and has exactly its shape's proportions.
@@ -25,6 +17,17 @@ SPEC.md is a brief, so these were decided without the owner.
 11. Only the storefront's reply is open to scripts on other sites.
 
 ## Other rules
+The owner decided these:
+- The product stays centered. Each shape says where its middle and its baseline go, and a photo that's too tight for that needs more background, even if a lopsided crop would fit.
+- Rounding always goes the same way, so a photo can be asked for one more pixel when its mirror image wouldn't be.
+- Scale goes by the longer side of the product's rectangle, which fills the same share of the crop in every color, to within 1%.
+- The baseline is its rectangle's lower edge.
+- A released set keeps the shapes and labels that it was approved for, so the storefront has to take its label positions from the set.
+- A set can't be taken down for now. It can only be replaced by another release.
+- Anyone may fetch released crops.
+- An `image` names a file only within its product. If a file shows two products and is resized for one, nothing notices that the other's released crops are now wrong.
+
+These fill in the details:
 - Submitting a photo voids the draft even if nothing in it changed.
 - A draft that a change of shapes voided stands again if the shapes are put back exactly as they were, in the same order.
 - A shape or a color that's removed and added again goes last. If that changes their order, a release no longer counts as up to date, though it keeps serving.
