@@ -21,5 +21,7 @@ proof fn lowest_terms_are_preferred(asked: Ratio, ratio: Ratio) {
   prove ratio.shorter() == divisor * lowest.shorter()
     and ratio.longer() == divisor * lowest.longer()
   prove asked.miss(ratio) == divisor * asked.miss(lowest)
+
+  // The two are just as close, so `ratio` can only be preferred if its terms are no larger.
   prove is_preferred(asked, ratio, lowest)
 }
