@@ -63,7 +63,7 @@ A script on any site may read the storefront's reply, whether a release or the 4
     {"error": "ratio_too_fine", "message": "in its lowest terms, a ratio must have a term of 25 or less",
      "nearest": {"width": 21, "height": 11}}
 
-Exact proportions allow only some sizes of crop, so small products can still be widened somewhat under this limit to match each other. A finer shape that's already saved keeps working, and can be removed, or replaced by one within the limit.
+Exact proportions allow only some sizes of crop, so small products can still be widened somewhat under this limit to match each other. In a bad case, five colors that are 790 to 843 pixels tall get crops up to 1,950 pixels tall at 26:25, where a square's are about 1,050. A finer shape that's already saved keeps working, and can be removed, or replaced by one within the limit.
 
 **Missing background.** A 422 `needs_background` lists each color that's short. Its `extend` is the pixels to add on each side, and is enough for every shape. `retouch` has the parts of excluded areas that have to become background. Mend the image, and submit it with its rectangles moved by `left` and `top`, and the retouched parts no longer excluded. If the leftover pieces would pass the limit of 50 excluded areas, retouch the whole of an area, which is always enough.
 
@@ -73,7 +73,7 @@ Exact proportions allow only some sizes of crop, so small products can still be 
        "shapes": [{"shape": "banner", "extend": {"left": 600, "top": 0, "right": 400, "bottom": 0},
                    "retouch": [], "widened_to_match": false}]}]}
 
-`widened_to_match` means that the crop had to grow to match another color's scale. A ratio in smaller terms causes less of that.
+`widened_to_match` means that the crop had to grow to match another color's scale. A ratio in smaller terms usually causes less of that.
 
 **Too large.** If any color's image, with its `extend`, would have a side over 100,000 pixels, the 422 is `too_large` instead. It lists just those colors, in the product's order, with the size that each image would need. Replace or remove them, or change the shapes. Each color is judged alone, so colors that share an image may each have to extend their own copy of it.
 

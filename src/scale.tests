@@ -24,6 +24,13 @@ test "coarse steps widen the crops only until they match" {
   expect steps_for(layout, [(600, 800), (600, 840)]) == [17, 18]
 }
 
+test "an allowed ratio can still widen small products" {
+  sizes: List<(Length, Length)> = [(600, 790), (600, 793), (600, 796), (600, 799), (600, 843)]
+  layout = Layout { ..square(), ratio: Ratio { width: 26, height: 25 } }
+  expect steps_for(layout, sizes).max() == 1950 / 25
+  expect steps_for(square(), sizes).max() == 1055
+}
+
 test "the most unequal photos match in the smallest area" {
   expect steps_for(cramped(), [(1, 1), (100_000, 100_000)]) == [1000, 100_000_000]
 }
