@@ -1,7 +1,7 @@
 # Notes
 
 ## Open questions
-- **Should colors that share an image be judged together for `too_large`?** Taken as no, since the rule goes by each color's own `extend`. If two colors in a 99,400 pixel image each need 600 on opposite sides, one file with both would be too wide, so each has to extend its own copy under a new `image`.
+- **Should a reply's requests for background be judged together for `too_large`?** Taken as no, since an entry in `left_out` is what drafting would give if that were the only shape. So rules 4 and 14 hold of each request alone. If a 99,400 pixel image needs 600 on the left for one shape and 600 on the right for an optional one, both are asked for, though one file with both would be too wide. Once one is supplied, the other is `too_large`.
 
 ## Rules that must always hold
 1. Every crop stays inside its image, shows no excluded area, and has exactly its shape's proportions.
@@ -15,6 +15,10 @@
 9. A release gives each of its images one size.
 10. No shape is added or replaced with a ratio whose lowest terms are both over 25, and a ratio that's offered as `nearest` is accepted.
 11. Only the storefront's reply is open to scripts on other sites.
+12. A draft leaves a shape out only if it's optional and really can't be made, and then for every color. No set is released without a shape that's required at that moment.
+13. A live product never loses a shape, unless an art director named it in `drop` or removed it.
+14. Doing what a `needs_background` entry in `left_out` asks is enough to get that shape.
+15. At least one shape is required.
 
 ## Other rules
 The owner decided these:
@@ -26,16 +30,22 @@ The owner decided these:
 - A set can't be taken down for now. It can only be replaced by another release.
 - Anyone may fetch released crops.
 - An `image` names a file only within its product. If a file shows two products and is resized for one, nothing notices that the other's released crops are now wrong.
+- Each color is judged alone for `too_large`, even if colors share an image.
 
 These fill in the details:
 - Submitting a photo voids the draft even if nothing in it changed.
-- A draft that a change of shapes voided stands again if the shapes are put back exactly as they were, in the same order.
+- A draft that a change of shapes voided stands again if the shapes are put back exactly as they were, in the same order, and any that it left out are optional.
+- A shape that was left out still counts as one that the set was made from. Changing or removing it voids the draft, and puts the release out of date.
+- A release's `left_out` names the shapes that its draft left out, even if they've since been removed.
+- `drop` goes by name. A served shape that was removed, added again and then left out has to be named. Text that couldn't be a name is ignored like any other name.
+- The retouching list goes by background alone, so colors that give an image different sizes don't put a product on it.
 - A shape or a color that's removed and added again goes last. If that changes their order, a release no longer counts as up to date, though it keeps serving.
 - Releasing the draft that's already being served succeeds and changes nothing. An older one can't be released again.
 - A photo is refused (409 `image_in_use`) if the product's released set has the same `image` at another size.
 - An excluded area can't overlap the product's rectangle, since no crop could then be made.
 - A product goes with its last photo, unless it has a release. One with no photos can't have a draft (409 `no_photos`).
-- The last shape can't be removed (409 `last_shape`).
+- The last shape can't be removed (409 `last_shape`). Making it optional gets `last_required_shape`.
+- Only `GET /shapes` and the reply to changing the setting show `optional`.
 - A shape's ratio is saved in its lowest terms.
 - A shape that would be one too many, and whose ratio is too fine as well, gets `ratio_too_fine`.
 - A write that gets 500 `unsure` may still take effect, even after a read has shown the old data.
