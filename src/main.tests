@@ -583,6 +583,69 @@ test "colors that share an image and need opposite sides can each extend their o
   })
 }
 
+fn set_optional(shape: Str, is_optional: Bool, by: TestClient = director()) -> Reply {
+  by.put("/shapes/{shape}/optional", json.object().put("optional", is_optional).finish())
+}
+
+// Returns that field of each item in one of the reply's lists.
+fn column(reply: Reply, list: Str, field: Str) -> List<Text> {
+  List.filled_by(reply.int_at("{list}.size"), at => reply.text_at("{list}.{at}.{field}"))
+}
+
+fn optional_settings() -> List<Text> { column(retoucher().get("/shapes"), "shapes", "optional") }
+
+test "an art director makes a shape optional, which lasts until it's removed" {
+  with_server(() => {
+    expect optional_settings() == ["false", "false", "false"]
+    changed = set_optional("banner", true)
+    expect changed.status() == 200 and changed.text_at("name") == "banner"
+    expect changed.body == director().get("/shapes").json_at("shapes.2")
+    expect set_optional("banner", true).body == changed.body
+    expect optional_settings() == ["false", "false", "true"]
+
+    expect set_optional("banner", true, by: retoucher()).status() == 403
+    expect set_optional("poster", true).status() == 404
+    expect director().put("/shapes/banner/optional", "\{}").status() == 400
+
+    expect director().put("/shapes/banner", wide_layout).status() == 200
+    kill()
+    start([])
+    expect optional_settings() == ["false", "false", "true"]
+
+    expect set_optional("tall", true).status() == 200
+    for refused in [set_optional("square", true), director().delete("/shapes/square")] {
+      expect refused.status() == 409 and refused.text_at("error") == "last_required_shape"
+    }
+
+    expect director().delete("/shapes/banner").status() == 204
+    expect director().put("/shapes/banner", wide_layout).status() == 201
+    expect optional_settings() == ["false", "true", "false"]
+    expect set_optional("tall", false).json_at("optional") == "false"
+  })
+}
+
+test "the only shape can't be removed or made optional" {
+  with_server(() => {
+    for name in ["tall", "banner"] { _ = director().delete("/shapes/{name}") }
+    expect director().delete("/shapes/square").text_at("error") == "last_shape"
+    expect set_optional("square", true).text_at("error") == "last_required_shape"
+    expect set_optional("square", false).status() == 200
+  })
+}
+
+test "when art directors act at once, one shape stays required" {
+  with_server(() => {
+    replies = simulate(only: [], () => tasks.map_index(3, i => match i {
+      0 => set_optional("square", true)
+      1 => set_optional("tall", true)
+      else => director().delete("/shapes/banner")
+    }))
+
+    expect replies.count(reply => reply.status() == 409) == 1
+    expect optional_settings().count(setting => setting == "false") == 1
+  })
+}
+
 // Returns the version of the photos that a reply serves, which has to be the same for both colors.
 fn version_in(reply: Reply) -> Text {
   version = reply.text_at("colors.0.image").trim_prefix("red-").trim_suffix(".jpg")
@@ -630,8 +693,8 @@ test "when a release races a change of shapes, the storefront gets the shapes th
     }
 
     draft = director().get("/products/boot/draft")
-    expect draft.status() == 404
-      or draft.json_at("shapes") == director().get("/shapes").json_at("shapes")
+    current = director().get("/shapes").json_at("shapes").replace(`"optional":false,`, "")
+    expect draft.status() == 404 or draft.json_at("shapes") == current
   })
 }
 
@@ -707,6 +770,7 @@ fn set_up_product(name: Str) -> Customer {
     people: [director(), retoucher()],
     refused: [
       (retoucher(), "PUT DELETE /shapes/:name"),
+      (retoucher(), "PUT /shapes/:name/optional"),
       (retoucher(), "POST /products/:product/release"),
     ],
   }
@@ -770,6 +834,7 @@ test "no other route is open to scripts on other sites" {
         ("PUT", "/products/hat/photos/red", json.encode(roomy_photo())),
         ("DELETE", "/products/hat/photos/red", ""),
         ("PUT", "/shapes/wide", wide_layout),
+        ("PUT", "/shapes/wide/optional", `{"optional":true}`),
         ("DELETE", "/shapes/wide", ""),
       ] {
         preflight = client.with_header("access-control-request-method", method)

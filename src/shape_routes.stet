@@ -5,18 +5,27 @@ import server/verbs { Verbs }
 import ./access { Director, Retoucher }
 import ./names { Name }
 import ./shape { Layout, Ratio, Shape, max_shorter_term }
-import ./state { RatioTooFine, database }
+import ./state { RatioTooFine, State, database }
 
 pub fn add_routes(edit router: http.Router<Text>) {
   router.read("GET /shapes", list_shapes)
   router.write("PUT /shapes/:name", put_shape)
+  router.write("PUT /shapes/:name/optional", set_optional)
   router.write("DELETE /shapes/:name", remove_shape)
 }
 
-data ShapeList is Json { shapes: List<Shape> }
+data ShapeReply is Json { name: Name, optional: Bool, layout: Layout }
+
+fn shape_reply(state: State, shape: Shape) -> ShapeReply {
+  ShapeReply { name: shape.name, optional: state.is_optional(shape), layout: shape.layout }
+}
+
+data ShapeList is Json { shapes: List<ShapeReply> }
 
 fn list_shapes(_: Retoucher, request: Request) -> ShapeList {
-  database.read(request, state => ShapeList { shapes: state.shapes })
+  database.read(request, state => {
+    ShapeList { shapes: state.shapes.map(shape => shape_reply(state, shape)) }
+  })
 }
 
 data TooFineReply is Json {
@@ -33,6 +42,15 @@ fn put_shape(caller: Director, request: Request, name: Name, layout: Layout) -> 
     }
 
     http.json_of(if is_new { 201 } else { 200 }, shape)
+  })
+}
+
+data Setting is Json { optional: Bool }
+
+fn set_optional(caller: Director, request: Request, name: Name, setting: Setting) -> Response {
+  database.write(request, caller, (state, tx) => {
+    shape = state.set_optional(tx, name, setting.optional)
+    http.json_of(200, shape_reply(state, shape))
   })
 }
 

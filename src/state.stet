@@ -28,6 +28,9 @@ pub data Release { id: Text, set: CropSet, released_by: Text, released_at: Momen
 // Each table's key is a product's name.
 pub type State {
   pub readonly shapes: List<Shape> = starting_shapes,
+  // The shapes that a set may do without. This isn't part of a Shape, since changing one of those
+  // voids every draft, and the storefront is sent them.
+  pub readonly optional: List<Name> = [],
   pub readonly products: store.Table<Text, Product> = store.Table(),
   pub readonly drafts: store.Table<Text, Draft> = store.Table(),
   pub readonly releases: store.Table<Text, Release> = store.Table(),
@@ -111,6 +114,15 @@ pub fn State.remove_photo(edit self, product: Name, color: Name) {
   }
 }
 
+pub fn State.is_optional(self, shape: Shape) -> Bool { @optional.has(shape.name) }
+
+// Whether a shape with some other name is required.
+fn State.requires_another(self, name: Name) -> Bool {
+  claim result == any other in @shapes { other.name != name and not @optional.has(other.name) }
+
+  @shapes.any(other => other.name != name and not @is_optional(other))
+}
+
 pub data RatioTooFine { nearest: Ratio }
 
 // Adds a shape, or replaces the one of that name. Returns whether it's new.
@@ -121,6 +133,7 @@ pub fn State.put_shape(edit self, tx: Tx, shape: Shape) -> Bool {
       and ((old @shapes).size < max_shapes or (old @shapes).any(other => other.name == shape.name)))
   claim if succeeds { @shapes.has(shape) }
   claim every other in old @shapes { other.name == shape.name or @shapes.has(other) }
+  claim @optional == old @optional
   claim if fails { identical(self, old self) }
   claim if tx.role >= director_role and shape.layout.ratio.is_too_fine() {
     fails RatioTooFine { nearest } and nearest == shape.layout.ratio.nearest_allowed()
@@ -145,10 +158,11 @@ pub fn State.put_shape(edit self, tx: Tx, shape: Shape) -> Bool {
 pub fn State.remove_shape(edit self, tx: Tx, name: Name) {
   claim succeeds
     == (tx.role >= director_role
-      and (old @shapes).size > 1
+      and (old self).requires_another(name)
       and (old @shapes).any(shape => shape.name == name))
   claim if succeeds { @shapes.size == (old @shapes).size - 1 }
   claim every other in old @shapes { other.name == name or @shapes.has(other) }
+  claim if succeeds { @optional == (old @optional).filter(other => other != name) }
 
   check_director(tx)
   at = error.found(@shapes.find_where(shape => shape.name == name))
@@ -156,7 +170,37 @@ pub fn State.remove_shape(edit self, tx: Tx, name: Name) {
     fail error.conflict("the last shape can't be removed", code: "last_shape")
   }
 
+  if not @requires_another(name) { fail last_required_shape() }
   _ = @shapes.remove(at)
+  @optional.retain(other => other != name)
+}
+
+// Makes a shape optional or required, and returns it.
+pub fn State.set_optional(edit self, tx: Tx, name: Name, is_optional: Bool) -> Shape {
+  claim succeeds
+    == (tx.role >= director_role
+      and (old @shapes).any(shape => shape.name == name)
+      and (not is_optional or (old self).requires_another(name)))
+  claim if succeeds {
+    result.name == name and @shapes.has(result) and @optional.has(name) == is_optional
+  }
+
+  claim every other: Name {
+    other == name or @optional.has(other) == (old @optional).has(other)
+  }
+
+  claim identical(self, State { ..old self, optional: @optional })
+
+  check_director(tx)
+  shape = error.found(@shapes.first_where(other => other.name == name))
+  if is_optional {
+    if not @requires_another(name) { fail last_required_shape() }
+    @optional.push_unique(name)
+  } else {
+    @optional.retain(other => other != name)
+  }
+
+  shape
 }
 
 // Whether the set was made from the product's photos and the shapes as they are now.
@@ -280,20 +324,33 @@ fn void_draft() -> error.Error {
   error.conflict("that isn't the product's current draft", code: "void_draft")
 }
 
+fn last_required_shape() -> error.Error {
+  error.conflict("at least one shape has to be required", code: "last_required_shape")
+}
+
 pub State is saved_state.Stored {
   fn rules(before: State, after: State, edit tx: Tx) {
     // A new table won't compile until it's listed here.
-    State { shapes, products, drafts, releases } = after
+    State { shapes, optional, products, drafts, releases } = after
     is_director = tx.role >= director_role
 
-    may_reshape = is_director or shapes == before.shapes
+    may_reshape = is_director or (shapes == before.shapes and optional == before.optional)
     kept_may_reshape = tx.keeps_rule("only an art director changes the shapes", may_reshape)
     proved require kept_may_reshape
 
-    // A proof starts from any stored shapes, so `new_state_has_distinct_names` completes this one.
+    // A proof starts from any stored shapes, so `new_state_is_valid` completes the next three.
     stay_distinct = have_distinct_names(shapes) or not have_distinct_names(before.shapes)
     kept_stay_distinct = tx.keeps_rule("no two shapes have the same name", stay_distinct)
     proved require kept_stay_distinct
+
+    one_required = after.has_required_shape() or not before.has_required_shape()
+    kept_one_required = tx.keeps_rule("at least one shape is required", one_required)
+    proved require kept_one_required
+
+    // So a shape that's added is required, even if an optional one once had its name.
+    forgets = after.has_each_optional_shape() or not before.has_each_optional_shape()
+    kept_forgets = tx.keeps_rule("only a current shape is optional", forgets)
+    proved require kept_forgets
 
     // This isn't a claim on Shape, since a saved one that broke it would stop the data from
     // opening.
@@ -344,4 +401,13 @@ pub State is saved_state.Stored {
   }
 }
 
-pub proof fn new_state_has_distinct_names() { claim have_distinct_names(State {}.shapes) }
+fn State.has_required_shape(self) -> Bool { @shapes.any(shape => not @optional.has(shape.name)) }
+
+fn State.has_each_optional_shape(self) -> Bool {
+  @optional.all(name => @shapes.any(shape => shape.name == name))
+}
+
+pub proof fn new_state_is_valid() {
+  claim have_distinct_names(State {}.shapes)
+  claim State {}.has_required_shape() and State {}.has_each_optional_shape()
+}

@@ -23,11 +23,33 @@ test "only an art director changes the shapes" {
     == "only an art director changes the shapes"
 }
 
+test "only an art director makes a shape optional" {
+  expect broken_rule(State {}, director_role, state => state.optional.push("tall")) is none
+  expect broken_rule(State {}, retoucher_role, state => state.optional.push("tall"))
+    == "only an art director changes the shapes"
+}
+
+test "at least one shape is required" {
+  rule = "at least one shape is required"
+  before = State { optional: ["tall", "banner"] }
+  expect broken_rule(before, director_role, state => state.optional.push("square")) == rule
+  expect broken_rule(before, director_role, state => { _ = state.shapes.remove(0) }) == rule
+}
+
+test "only a current shape is optional" {
+  rule = "only a current shape is optional"
+  before = State { optional: ["tall"] }
+  expect broken_rule(before, director_role, state => state.remove_tall()) is none
+  expect broken_rule(before, director_role, state => { _ = state.shapes.remove(1) }) == rule
+  expect broken_rule(before, director_role, state => state.optional.push("poster")) == rule
+}
+
 test "a retoucher is refused even if a route lets them through" {
   var state = drafted()
   (tx, id) = (tx_as(retoucher_role), state.boot_draft().id)
   expect state.put_shape(tx, starting_shapes[0]) fails error.Error { status: 403, .. }
   expect state.remove_shape(tx, "tall") fails error.Error { status: 403, .. }
+  expect state.set_optional(tx, "tall", true) fails error.Error { status: 403, .. }
   expect state.release(tx, "boot", id) fails error.Error { status: 403, .. }
 }
 
