@@ -10,6 +10,7 @@ import ./oversize { Oversize }
 import ./paging { PageQuery }
 import ./set_view { ColorCrops, crops_by_color, shows_set }
 import ./shape { Shape }
+import ./shortfall { Listed, Shortfall }
 import ./state { Draft, database }
 
 pub fn add_routes(edit router: http.Router<Text>) {
@@ -54,6 +55,13 @@ data TooLargeReply is Json {
   colors: List<Oversize>,
 }
 
+fn refusal_json(shortfall: Shortfall) -> Text {
+  match shortfall {
+    :needs_background(Listed { colors }) => json.encode(ShortfallReply { colors })
+    :too_large(Listed { colors }) => json.encode(TooLargeReply { colors })
+  }
+}
+
 fn make_draft(caller: Retoucher, request: Request, product: Name) -> Response {
   database.write(request, caller, (state, tx) => {
     // A draft that still stands keeps its id, since an art director may be reviewing it.
@@ -63,8 +71,7 @@ fn make_draft(caller: Retoucher, request: Request, product: Name) -> Response {
 
     match state.make_draft(edit tx, product) {
       :made(draft) => http.json_of(201, draft_reply(product, draft))
-      :short_of_background(colors) => http.json(422, json.encode(ShortfallReply { colors }))
-      :too_large(colors) => http.json(422, json.encode(TooLargeReply { colors }))
+      :refused(shortfall) => http.json(422, refusal_json(shortfall))
     }
   })
 }

@@ -3,13 +3,11 @@ import error
 import server/saved_state { Tx }
 import server/store
 import ./access { director_role }
-import ./background { ColorNeed }
 import ./crop_set { CropSet }
-import ./mending { can_all_be_met }
 import ./names { Name }
-import ./oversize { Oversize, lists_unmet, oversized }
 import ./photo { Colorway, Photo, have_distinct_colors, have_one_size_per_image, max_colors }
 import ./shape { Ratio, Shape, have_distinct_names, max_shapes, max_shorter_term, starting_shapes }
+import ./shortfall { Shortfall, shortfall_in }
 
 // The current photo of each color, in the order that the colors were first submitted.
 pub type Product { pub readonly colorways: List<Colorway> }
@@ -221,7 +219,7 @@ pub fn State.current_draft(self, product: Str) -> Draft? {
   if @is_up_to_date(product, draft.set) { draft } else { none }
 }
 
-pub type Drafting = made(Draft) | short_of_background(List<ColorNeed>) | too_large(List<Oversize>)
+pub type Drafting = made(Draft) | refused(Shortfall)
 
 pub fn State.make_draft(edit self, edit tx: Tx, product: Name) -> Drafting {
   claim fails
@@ -230,23 +228,11 @@ pub fn State.make_draft(edit self, edit tx: Tx, product: Name) -> Drafting {
   claim if succeeds {
     match result {
       :made(draft) => @drafts.row(product) == draft and draft.set.is_tightest()
-      :short_of_background(colors) =>
-        not colors.is_empty() and colors == background.needs(@shapes, @colorways_of(product))
-      :too_large(colors) => not colors.is_empty()
-        and lists_unmet(
-          colors,
-          background.needs(@shapes, @colorways_of(product)),
-          @colorways_of(product),
-        )
+      :refused(shortfall) => shortfall.explains(@shapes, @colorways_of(product))
     }
   }
 
   claim if succeeds and result is not :made(_) { identical(self, old self) }
-
-  // Nobody is asked for background that they couldn't supply.
-  claim if succeeds and result is :short_of_background(colors) {
-    can_all_be_met(colors, @colorways_of(product))
-  }
 
   // A release names its draft by this id, so using one again would release crops that nobody saw.
   claim if succeeds and result is :made(draft) {
@@ -259,11 +245,8 @@ pub fn State.make_draft(edit self, edit tx: Tx, product: Name) -> Drafting {
   }
 
   check_image_sizes(colorways)
-  set = crop_set.derive(@shapes, colorways) else {
-    asked = background.needs(@shapes, colorways)
-    too_large = oversized(asked, colorways)
-    return if too_large.is_empty() { :short_of_background(asked) } else { :too_large(too_large) }
-  }
+  set = crop_set.derive(@shapes, colorways)
+    else return :refused(shortfall_in(@shapes, colorways) else panic("some shape is short"))
 
   draft = Draft { id: tx.new_id(), set, made_by: tx.user_id, made_at: tx.now }
   @drafts.put(product, draft)
