@@ -7,6 +7,7 @@ import ./framing {
   Frame, Steps, covers_product, fits_at, frame_at, frames_nest, is_in_position, no_frame_is_missed,
 }
 import ./geometry { Rect }
+import ./names { Name }
 import ./photo { Colorway, Photo, have_distinct_colors }
 import ./scale {
   are_acceptable, are_tightest, looks_no_larger, matches_in_any_unit, matching_steps,
@@ -18,6 +19,7 @@ pub type CropSet {
   pub readonly shapes: List<Shape>,
   pub readonly colorways: List<Colorway>,
   pub readonly crops: List<List<Rect>>,  // By shape and then by color, in the order of those lists.
+  tried: List<Shape>? = none,  // If any shape was left out, this has all of them in their order.
 }
   claim @crops.size == @shapes.size
     and every at in 0..@shapes.size { are_sound(@shapes[at].layout, @colorways, @crops[at]) }
@@ -25,6 +27,15 @@ pub type CropSet {
   claim have_distinct_names(@shapes) and have_distinct_colors(@colorways)
 
 pub CropSet is Equal, store.Row
+
+// The shapes that it was made from, including any that it left out.
+pub fn CropSet.tried_shapes(self) -> [Shape] { @tried else @shapes }
+
+pub fn CropSet.has_shape(self, name: Str) -> Bool { @shapes.any(shape => shape.name == name) }
+
+pub fn CropSet.left_out(self) -> List<Shape> {
+  @tried_shapes().filter(shape => not @shapes.has(shape))
+}
 
 // Whether the photo names one of this set's images, but at another size. If the file had been
 // replaced like that, the set's crops would be cut from the wrong pixels.
@@ -87,23 +98,48 @@ spec fn is_clear_of(label: Area, crop: Rect, product: Rect) -> Bool {
     or label.top * crop.height >= 1000 * (top + product.height)
 }
 
-// Returns none if any photo has too little background for any shape.
-pub fn derive(shapes: [Shape], colorways: [Colorway]) -> CropSet? {
+// A shape that any photo has too little background for is left out if it's optional. Otherwise this
+// returns none.
+pub fn derive(shapes: [Shape], colorways: [Colorway], optional: [Name] = []) -> CropSet? {
   require have_distinct_names(shapes)  // `State.rules` keeps this true of the stored shapes.
   proved require have_distinct_colors(colorways)
   claim if result is some(set) {
-    set.shapes == shapes and set.colorways == colorways and set.is_tightest()
+    set.tried_shapes() == shapes
+      and set.colorways == colorways
+      and set.is_tightest()
+      and set.has_all_it_could()
   }
 
-  claim (result is none) == any shape in shapes { is_impossible(shape.layout, colorways) }
+  claim (result is none) == any shape in shapes {
+    not optional.has(shape.name) and is_impossible(shape.layout, colorways)
+  }
+
   claim if result is none {
-    any shape in shapes { has_no_sound_crops(shape.layout, colorways) }
+    any shape in shapes {
+      not optional.has(shape.name) and has_no_sound_crops(shape.layout, colorways)
+    }
   }
 
-  var crops = List<List<Rect>>()
-  for shape in shapes { crops.push(try crops_in(shape.layout, colorways)) }
+  var made = List<Shape>(), crops = List<List<Rect>>()
+  for shape in shapes {
+    if crops_in(shape.layout, colorways) is some(found) {
+      made.push(shape)
+      crops.push(found)
+    } else if not optional.has(shape.name) {
+      return none
+    }
+  }
 
-  CropSet { shapes, colorways, crops }
+  CropSet { shapes: made, colorways, crops, tried: if made == shapes { none } else { shapes } }
+}
+
+// It has just the shapes that can be made, in their order, and no crops at all would do for the
+// rest.
+pub spec fn CropSet.has_all_it_could(self) -> Bool {
+  @shapes == @tried_shapes().filter(shape => not is_impossible(shape.layout, @colorways))
+    and every shape in @tried_shapes() {
+      @shapes.has(shape) or has_no_sound_crops(shape.layout, @colorways)
+    }
 }
 
 // This can't be a claim on the type, since there's no testing it as a saved set is read.

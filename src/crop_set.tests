@@ -32,6 +32,17 @@ test "a crop may touch an excluded area, and not enter it" {
   expect square_crop(Photo { ..photo, exclude: [rect(0, 0, 1501, 901)] }) is none
 }
 
+test "an optional shape that one color is short in is left out for all of them" {
+  low = photo_of(4000, 1000, rect(1700, 100, 600, 800))
+  colorways = colorways_of([roomy_photo(), low])
+  set = derive(starting_shapes, colorways, ["tall", "banner"]) else panic("the square fits")
+  expect set.left_out() == [starting_shapes[1]] and set.tried_shapes() == starting_shapes
+
+  rest = derive([starting_shapes[0], starting_shapes[2]], colorways) else panic("those fit")
+  expect set.shapes == rest.shapes and set.crops == rest.crops
+  expect derive(starting_shapes, colorways, ["square", "banner"]) is none
+}
+
 test "one color that's short in one shape stops the whole set" {
   narrow = photo_of(2000, 3000, rect(700, 1000, 600, 800))
   expect derive(starting_shapes[..2], colorways_of([roomy_photo(), narrow])) is not none

@@ -646,6 +646,112 @@ test "when art directors act at once, one shape stays required" {
   })
 }
 
+// With the starting shapes, a tight photo is short for the banner, and a high one for tall as well.
+fn roomy(image: Str) -> Photo {
+  standing_photo(4000, 3000, rect(1700, 1000, 600, 800), image)
+}
+
+fn tight(image: Str) -> Photo { standing_photo(4000, 3000, rect(600, 1000, 600, 800), image) }
+fn high(image: Str) -> Photo { standing_photo(4000, 3000, rect(600, 150, 600, 800), image) }
+
+fn with_optional_banner(scene: fn()) {
+  with_server(() => {
+    expect set_optional("banner", true).status() == 200
+    scene()
+  })
+}
+
+// The reply has just those shapes, and each color has a crop in just those.
+fn expect_shapes(reply: Reply, names: List<Text>) {
+  expect column(reply, "shapes", "name") == names
+  for at in 0..reply.int_at("colors.size") {
+    expect json.decode<Map<Text, Rect>>(reply.json_at("colors.{at}.crops")).keys() == names
+  }
+}
+
+fn is_up_to_date(product: Str = "boot") -> Bool {
+  retoucher().get("/products/{product}").json_at("status.release.is_up_to_date") == "true"
+}
+
+test "a product goes live without its banner, and gains it later" {
+  with_optional_banner(() => {
+    _ = submit("red", roomy("red.jpg"))
+    _ = submit("blue", tight("blue.jpg"))
+    draft = make_draft()
+    expect draft.status() == 201
+    expect_shapes(draft, ["square", "tall"])
+    expect draft.json_at("colors.1.crops.square") == json.encode(rect(400, 900, 1000, 1000))
+
+    kill()
+    start([])
+    again = make_draft()
+    expect again.status() == 200 and again.body == draft.body
+    expect director().get("/products/boot/draft").body == draft.body
+
+    expect release(draft.text_at("draft")).body == storefront().body
+    expect_shapes(storefront(), ["square", "tall"])
+    for word in ["left_out", "optional", "banner"] { expect not storefront().contains(word) }
+    expect is_up_to_date() and boot_status().json_at("status.release.left_out") == `["banner"]`
+
+    _ = submit("blue", standing_photo(4600, 3000, rect(1200, 1000, 600, 800), "blue-2.jpg"))
+    whole = make_draft()
+    expect whole.json_at("colors.1.crops.banner") == json.encode(rect(0, 900, 3000, 1000))
+    expect release(whole.text_at("draft")).status() == 200
+    expect_shapes(storefront(), ["square", "tall", "banner"])
+    expect boot_status().json_at("status.release.left_out") == "[]"
+  })
+}
+
+test "a set that left a shape out is only void, or out of date, while that shape is required" {
+  with_optional_banner(() => {
+    _ = submit("red", roomy("bag.jpg"), "bag")
+    for product in ["boot", "belt"] { _ = submit("red", tight("{product}.jpg"), product) }
+    (bag, boot) = (make_draft("bag").body, make_draft().text_at("draft"))
+    belt = release(make_draft("belt").text_at("draft"), product: "belt").body
+
+    _ = set_optional("banner", false)
+    expect director().get("/products/bag/draft").body == bag
+    refused = release(boot)
+    expect refused.status() == 409 and refused.text_at("error") == "void_draft"
+    expect column(director().get("/drafts"), "drafts", "product") == ["bag"]
+    expect make_draft().status() == 422
+    expect anonymous().get("/storefront/belt").body == belt and not is_up_to_date("belt")
+
+    _ = set_optional("banner", true)
+    expect release(boot).status() == 200 and is_up_to_date("belt")
+  })
+}
+
+test "changing or removing a shape that was left out voids the draft, and outdates the release" {
+  upheaval = each(Upheaval.replace_shape, Upheaval.remove_shape)
+  with_optional_banner(() => {
+    _ = set_optional("tall", true)
+    _ = submit("red", high("red.jpg"))
+    served = release(make_draft().text_at("draft")).body
+    id = make_draft().text_at("draft")
+    cause(upheaval)
+    expect release(id).text_at("error") == "void_draft"
+    expect storefront().body == served and not is_up_to_date()
+    expect boot_status().json_at("status.release.left_out") == `["tall","banner"]`
+  })
+}
+
+test "a shape that was left out has to be put back in its place for the draft to stand" {
+  (name, at, status) = each(("tall", 1, 409), ("banner", 2, 200))
+  with_optional_banner(() => {
+    _ = set_optional("tall", true)
+    _ = submit("red", high("red.jpg"))
+    id = make_draft().text_at("draft")
+    layout = director().get("/shapes").json_at("shapes.{at}.layout")
+    _ = director().delete("/shapes/{name}")
+    _ = director().put("/shapes/{name}", layout)
+    expect release(id).status() == 409
+
+    _ = set_optional(name, true)
+    expect release(id).status() == status
+  })
+}
+
 // Returns the version of the photos that a reply serves, which has to be the same for both colors.
 fn version_in(reply: Reply) -> Text {
   version = reply.text_at("colors.0.image").trim_prefix("red-").trim_suffix(".jpg")

@@ -114,6 +114,8 @@ pub fn State.remove_photo(edit self, product: Name, color: Name) {
 
 pub fn State.is_optional(self, shape: Shape) -> Bool { @optional.has(shape.name) }
 
+fn State.required_shapes(self) -> List<Shape> { @shapes.filter(shape => not @is_optional(shape)) }
+
 // Whether a shape with some other name is required.
 fn State.requires_another(self, name: Name) -> Bool {
   claim result == any other in @shapes { other.name != name and not @optional.has(other.name) }
@@ -201,15 +203,23 @@ pub fn State.set_optional(edit self, tx: Tx, name: Name, is_optional: Bool) -> S
   shape
 }
 
-// Whether the set was made from the product's photos and the shapes as they are now.
+// Whether the set was made from the product's photos and the shapes as they are now, and has each
+// one that's required.
 pub fn State.is_up_to_date(self, product: Str, set: CropSet) -> Bool {
   // The rules rest on this function, so a slip here would loosen them unnoticed.
-  claim result
-    == (set.shapes == @shapes
-      and @products.row(product) is some(row)
-      and set.colorways == row.colorways)
+  claim result == @is_current(product, set)
 
-  set.shapes == @shapes and @products.get(product) is some(row) and set.colorways == row.colorways
+  set.tried_shapes() == @shapes
+    and set.left_out().all(shape => @is_optional(shape))
+    and @products.get(product) is some(row)
+    and set.colorways == row.colorways
+}
+
+spec fn State.is_current(self, product: Str, set: CropSet) -> Bool {
+  set.tried_shapes() == @shapes
+    and every shape in @shapes { set.shapes.has(shape) or @optional.has(shape.name) }
+    and @products.row(product) is some(row)
+    and set.colorways == row.colorways
 }
 
 // A change of shapes affects every product, so the drafts that it voids are passed over here and
@@ -227,8 +237,12 @@ pub fn State.make_draft(edit self, edit tx: Tx, product: Name) -> Drafting {
       or not have_one_size_per_image((old self).colorways_of(product)))
   claim if succeeds {
     match result {
-      :made(draft) => @drafts.row(product) == draft and draft.set.is_tightest()
-      :refused(shortfall) => shortfall.explains(@shapes, @colorways_of(product))
+      :made(draft) =>
+        @drafts.row(product) == draft and draft.set.is_tightest() and draft.set.has_all_it_could()
+      :refused(shortfall) => shortfall.explains(
+        @shapes.filter(shape => not @optional.has(shape.name)),
+        @colorways_of(product),
+      )
     }
   }
 
@@ -245,8 +259,10 @@ pub fn State.make_draft(edit self, edit tx: Tx, product: Name) -> Drafting {
   }
 
   check_image_sizes(colorways)
-  set = crop_set.derive(@shapes, colorways)
-    else return :refused(shortfall_in(@shapes, colorways) else panic("some shape is short"))
+  set = crop_set.derive(@shapes, colorways, @optional) else {
+    shortfall = shortfall_in(@required_shapes(), colorways) else panic("a required shape is short")
+    return :refused(shortfall)
+  }
 
   draft = Draft { id: tx.new_id(), set, made_by: tx.user_id, made_at: tx.now }
   @drafts.put(product, draft)
@@ -276,16 +292,13 @@ pub fn State.release(edit self, tx: Tx, product: Name, draft_id: Str) -> Release
   release
 }
 
-// It's the draft that's being served, or one that was made from the photos and shapes as they are
-// now and gives each image one size.
+// It's the draft that's being served, or a current one that gives each image one size.
 spec fn State.can_release(self, product: Str, draft_id: Str) -> Bool {
   (@releases.row(product) is some(serving) and serving.id == draft_id)
     or (@drafts.row(product) is some(draft)
       and draft.id == draft_id
-      and draft.set.shapes == @shapes
-      and @products.row(product) is some(row)
-      and draft.set.colorways == row.colorways
-      and have_one_size_per_image(row.colorways))
+      and @is_current(product, draft.set)
+      and have_one_size_per_image(draft.set.colorways))
 }
 
 // Colors are submitted one at a time, so they're free to disagree until they're drafted.
@@ -361,6 +374,17 @@ pub State is saved_state.Stored {
     by_director = releases.all_changes(before.releases, (_, _, _) => is_director)
     kept_by_director = tx.keeps_rule("only an art director changes what's served", by_director)
     proved require kept_by_director
+
+    is_complete = releases.all_changes(before.releases, (_, _, new) => {
+      if new is some(release) {
+        shapes.all(shape => optional.has(shape.name) or release.set.shapes.has(shape))
+      } else {
+        true
+      }
+    })
+
+    kept_is_complete = tx.keeps_rule("a release has every required shape", is_complete)
+    proved require kept_is_complete
 
     // This also refuses to remove a release.
     was_draft = releases.all_changes(before.releases, (product, _, new) => {

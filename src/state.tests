@@ -146,6 +146,23 @@ test "a release gives way only to a whole, current draft" {
   expect broken_rule(before, director_role, state => state.releases.remove("boot")) == rule
 }
 
+test "a set can only do without a shape while it's optional" {
+  var before = State { optional: ["banner"] }, tx = tx_as(retoucher_role)
+  tight = photo_of(4000, 3000, rect(600, 1000, 600, 800))
+  _ = before.put_photo("boot", Colorway { color: "red", photo: tight })
+  _ = before.make_draft(edit tx, "boot")
+  draft = copy before.boot_draft()
+  release = release_of(draft)
+  expect broken_rule(before, director_role, state => state.releases.put("boot", release)) is none
+
+  before.optional.clear()
+  expect broken_rule(before, director_role, state => state.releases.put("boot", release))
+    == "a release has every required shape"
+  expect broken_rule(before, director_role, state => {
+    state.drafts.put("boot", Draft { ..draft, id: "other" })
+  }) == "a draft is made from the current photos and shapes"
+}
+
 // The boot's red and blue share an image but disagree about its size, and yet it has a draft.
 fn drafted_at_two_sizes() -> State {
   var state = drafted()
