@@ -752,6 +752,90 @@ test "a shape that was left out has to be put back in its place for the draft to
   })
 }
 
+fn release_dropping(draft: Str, drop: List<Text>, product: Str = "boot") -> Reply {
+  body = json.object().put("draft", draft).put("drop", drop).finish()
+  director().post("/products/{product}/release", body)
+}
+
+fn expect_would_drop(reply: Reply, shapes: List<Text>) {
+  expect reply.status() == 409 and reply.text_at("error") == "would_drop_shapes"
+  expect reply.json_at("shapes") == json.encode(shapes)
+}
+
+// Returns what the storefront then gets.
+fn release_roomy_boot() -> Text {
+  _ = submit("red", roomy("red.jpg"))
+  expect_shapes(release(make_draft().text_at("draft")), ["square", "tall", "banner"])
+  storefront().body
+}
+
+test "a live product only loses its banner if the release names it" {
+  with_server(() => {
+    served = release_roomy_boot()
+    _ = set_optional("banner", true)
+    _ = submit("blue", tight("blue.jpg"))
+    id = make_draft().text_at("draft")
+    expect_would_drop(release(id), ["banner"])
+    expect_would_drop(release_dropping(id, ["tall"]), ["banner"])
+    expect release("other").text_at("error") == "void_draft"
+    expect release(storefront().text_at("release")).body == served
+    expect storefront().body == served and boot_status().text_at("status.draft") == id
+
+    released = release_dropping(id, ["banner", "poster"])
+    expect released.status() == 200 and storefront().body == released.body
+    expect column(released, "colors", "color") == ["red", "blue"]
+    expect_shapes(released, ["square", "tall"])
+    expect release(id).body == released.body
+
+    // The banner isn't being served any more, so there's nothing to name.
+    expect release(make_draft().text_at("draft")).status() == 200
+  })
+}
+
+test "every shape that would be lost is listed, in the order that the shapes have now" {
+  with_server(() => {
+    _ = release_roomy_boot()
+    layout = director().get("/shapes").json_at("shapes.1.layout")
+    _ = director().delete("/shapes/tall")
+    _ = director().put("/shapes/tall", layout.replace(`"baseline":900`, `"baseline":910`))
+    for name in ["tall", "banner"] { _ = set_optional(name, true) }
+    _ = submit("red", high("red-2.jpg"))
+    id = make_draft().text_at("draft")
+    expect_would_drop(release_dropping(id, ["banner", "Tall"]), ["banner", "tall"])
+    expect_shapes(release_dropping(id, ["tall", "square", "banner", ""]), ["square"])
+  })
+}
+
+test "a shape that has been removed needs no naming" {
+  with_optional_banner(() => {
+    _ = release_roomy_boot()
+    _ = director().delete("/shapes/banner")
+    _ = submit("blue", tight("blue.jpg"))
+    expect_shapes(release(make_draft().text_at("draft")), ["square", "tall"])
+  })
+}
+
+test "when a release races making its missing shape required, one of them comes first" {
+  with_optional_banner(() => {
+    served = release_roomy_boot()
+    _ = submit("blue", tight("blue.jpg"))
+    id = make_draft().text_at("draft")
+    replies = simulate(only: [], () => tasks.map_index(2, i => {
+      if i == 0 { return release_dropping(id, ["banner"]) }
+      expect set_optional("banner", false).status() == 200
+      storefront()
+    }))
+
+    // Nothing changes on the storefront once the banner is required.
+    expect storefront().body == replies[1].body and not is_up_to_date()
+    if replies[0].status() == 200 {
+      expect_shapes(storefront(), ["square", "tall"])
+    } else {
+      expect replies[0].text_at("error") == "void_draft" and storefront().body == served
+    }
+  })
+}
+
 // Returns the version of the photos that a reply serves, which has to be the same for both colors.
 fn version_in(reply: Reply) -> Text {
   version = reply.text_at("colors.0.image").trim_prefix("red-").trim_suffix(".jpg")

@@ -8,7 +8,7 @@ import ./access { Director }
 import ./names { Name }
 import ./set_view { ColorCrops, crops_by_color, shows_set }
 import ./shape { Shape }
-import ./state { Release, State, database }
+import ./state { Release, State, WouldDropShapes, database }
 
 // There's no route for one color, since a page that made several requests could mix two releases.
 pub fn add_routes(edit router: http.Router<Text>) {
@@ -52,7 +52,13 @@ fn release_reply(product: Str, release: Release) -> ReleaseReply {
 }
 
 // It names the draft, so that the art director can't release one that they haven't seen.
-data Approval is Json { draft: Text }
+data Approval is Json { draft: Text, drop: List<Text> = [] }
+
+data WouldDropReply is Json {
+  error: Text = "would_drop_shapes",
+  message: Text = "the draft leaves out shapes that are being served, so name them all in drop",
+  shapes: List<Name>,
+}
 
 fn release_draft(
   caller: Director,
@@ -61,7 +67,13 @@ fn release_draft(
   approval: Approval,
 ) -> Response {
   database.write(request, caller, (state, tx) => {
-    http.json_of(200, release_reply(product, state.release(tx, product, approval.draft)))
+    release = state.release(
+      tx, product, approval.draft, approval.drop,
+    ) catch WouldDropShapes(refusal) {
+      return http.json(409, json.encode(WouldDropReply { shapes: refusal.shapes }))
+    }
+
+    http.json_of(200, release_reply(product, release))
   })
 }
 

@@ -269,14 +269,36 @@ pub fn State.make_draft(edit self, edit tx: Tx, product: Name) -> Drafting {
   :made(draft)
 }
 
-// Puts that draft in place of the product's release. Asking again for the one that's being served
-// changes nothing.
-pub fn State.release(edit self, tx: Tx, product: Name, draft_id: Str) -> Release {
+pub data WouldDropShapes { shapes: List<Name> }
+
+// Puts that draft in place of the product's release. `drop` has to name each served shape that the
+// draft leaves out. Asking again for the one that's being served changes nothing.
+pub fn State.release(
+  edit self,
+  tx: Tx,
+  product: Name,
+  draft_id: Str,
+  drop: [Text] = [],
+) -> Release {
   claim if succeeds {
     result.id == draft_id and @releases.row(product) == some(result)
   }
 
-  claim succeeds == (tx.role >= director_role and (old self).can_release(product, draft_id))
+  claim succeeds
+    == (tx.role >= director_role
+      and (old self).can_release(product, draft_id)
+      and (old self).names_each_loss(product, draft_id, drop))
+  claim if fails { identical(self, old self) }
+
+  // A live product loses no shape, unless it was named or has been removed.
+  claim if (old @releases).row(product) is some(was) {
+    @releases.row(product) is some(now) and every served in was.set.shapes {
+      now.set.has_shape(served.name)
+        or drop.has(served.name)
+        or every shape in @shapes { shape.name != served.name }
+    }
+  }
+
   claim @releases.differs_only_at(old @releases, product) or identical(@releases, old @releases)
 
   check_director(tx)
@@ -285,6 +307,11 @@ pub fn State.release(edit self, tx: Tx, product: Name, draft_id: Str) -> Release
   draft = @current_draft(product) else fail void_draft()
   if draft.id != draft_id { fail void_draft() }
   check_image_sizes(draft.set.colorways)  // A saved draft may be older than this rule.
+
+  if @releases.get(product) is some(serving) {
+    lost = draft.set.left_out().map(shape => shape.name).filter(name => serving.set.has_shape(name))
+    if not lost.all(name => drop.has(name)) { fail WouldDropShapes { shapes: lost } }
+  }
 
   release = Release { id: draft.id, set: draft.set, released_by: tx.user_id, released_at: tx.now }
   @releases.put(product, release)
@@ -299,6 +326,17 @@ spec fn State.can_release(self, product: Str, draft_id: Str) -> Bool {
       and draft.id == draft_id
       and @is_current(product, draft.set)
       and have_one_size_per_image(draft.set.colorways))
+}
+
+// `drop` has each served shape that this draft would take off the storefront.
+spec fn State.names_each_loss(self, product: Str, draft_id: Str, drop: [Text]) -> Bool {
+  serving = @releases.row(product) else return true
+  draft = @drafts.row(product) else return true
+  serving.id == draft_id or every shape in @shapes {
+    draft.set.shapes.has(shape)
+      or drop.has(shape.name)
+      or every served in serving.set.shapes { served.name != shape.name }
+  }
 }
 
 // Colors are submitted one at a time, so they're free to disagree until they're drafted.
