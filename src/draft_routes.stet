@@ -10,7 +10,7 @@ import ./oversize { Oversize }
 import ./paging { PageQuery }
 import ./set_view { ColorCrops, crops_by_color, shows_set }
 import ./shape { Shape }
-import ./shortfall { Listed, Shortfall }
+import ./shortfall { LeftOut, Listed, Shortfall, explain_each, explains_each }
 import ./state { Draft, database }
 
 pub fn add_routes(edit router: http.Router<Text>) {
@@ -26,11 +26,13 @@ data DraftReply is Json {
   made_at: Moment,
   shapes: List<Shape>,
   colors: List<ColorCrops>,
+  left_out: List<LeftOut>,
 }
 
 fn draft_reply(product: Str, draft: Draft) -> DraftReply {
   claim result.product == product and result.draft == draft.id
   claim result.shapes == draft.set.shapes and shows_set(result.colors, draft.set)
+  claim explains_each(result.left_out, draft.set.left_out(), draft.set.colorways)
 
   Draft { id, set, made_by, made_at } = draft
   DraftReply {
@@ -40,6 +42,7 @@ fn draft_reply(product: Str, draft: Draft) -> DraftReply {
     made_at,
     shapes: set.shapes,
     colors: crops_by_color(set),
+    left_out: explain_each(set.left_out(), set.colorways),
   }
 }
 
@@ -47,18 +50,20 @@ data ShortfallReply is Json {
   error: Text = "needs_background",
   message: Text = "some photos need more background",
   colors: List<ColorNeed>,
+  left_out: List<LeftOut>,
 }
 
 data TooLargeReply is Json {
   error: Text = "too_large",
   message: Text = "some images would be too large with the background that they need",
   colors: List<Oversize>,
+  left_out: List<LeftOut>,
 }
 
-fn refusal_json(shortfall: Shortfall) -> Text {
+fn refusal_json(shortfall: Shortfall, left_out: [LeftOut]) -> Text {
   match shortfall {
-    :needs_background(Listed { colors }) => json.encode(ShortfallReply { colors })
-    :too_large(Listed { colors }) => json.encode(TooLargeReply { colors })
+    :needs_background(Listed { colors }) => json.encode(ShortfallReply { colors, left_out })
+    :too_large(Listed { colors }) => json.encode(TooLargeReply { colors, left_out })
   }
 }
 
@@ -71,7 +76,7 @@ fn make_draft(caller: Retoucher, request: Request, product: Name) -> Response {
 
     match state.make_draft(edit tx, product) {
       :made(draft) => http.json_of(201, draft_reply(product, draft))
-      :refused(shortfall) => http.json(422, refusal_json(shortfall))
+      :refused(shortfall, left_out) => http.json(422, refusal_json(shortfall, left_out))
     }
   })
 }

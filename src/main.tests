@@ -673,6 +673,15 @@ fn is_up_to_date(product: Str = "boot") -> Bool {
   retoucher().get("/products/{product}").json_at("status.release.is_up_to_date") == "true"
 }
 
+// The reply leaves out just the banner, for which just that color needs 600 more on the left.
+fn expect_banner_needs_600(reply: Reply, color: Str) {
+  extend = `{"left":600,"top":0,"right":0,"bottom":0}`
+  expect column(reply, "left_out", "shape") == ["banner"]
+  expect reply.text_at("left_out.0.reason") == "needs_background"
+  expect column(reply, "left_out.0.colors", "color") == [color]
+  expect reply.json_at("left_out.0.colors.0.extend") == extend
+}
+
 test "a product goes live without its banner, and gains it later" {
   with_optional_banner(() => {
     _ = submit("red", roomy("red.jpg"))
@@ -681,6 +690,7 @@ test "a product goes live without its banner, and gains it later" {
     expect draft.status() == 201
     expect_shapes(draft, ["square", "tall"])
     expect draft.json_at("colors.1.crops.square") == json.encode(rect(400, 900, 1000, 1000))
+    expect_banner_needs_600(draft, "blue")
 
     kill()
     start([])
@@ -695,10 +705,90 @@ test "a product goes live without its banner, and gains it later" {
 
     _ = submit("blue", standing_photo(4600, 3000, rect(1200, 1000, 600, 800), "blue-2.jpg"))
     whole = make_draft()
+    expect whole.json_at("left_out") == "[]"
     expect whole.json_at("colors.1.crops.banner") == json.encode(rect(0, 900, 3000, 1000))
     expect release(whole.text_at("draft")).status() == 200
     expect_shapes(storefront(), ["square", "tall", "banner"])
     expect boot_status().json_at("status.release.left_out") == "[]"
+  })
+}
+
+test "a refusal goes by the required shapes, and lists the optional ones apart" {
+  with_optional_banner(() => {
+    _ = submit("red", high("hat.jpg"), "hat")
+    refused = make_draft("hat")
+    expect refused.status() == 422 and refused.text_at("error") == "needs_background"
+    expect refused.json_at("colors.0.extend") == `{"left":0,"top":62,"right":0,"bottom":0}`
+    expect column(refused, "colors.0.shapes", "shape") == ["tall"]
+    expect_banner_needs_600(refused, "red")
+
+    _ = submit("red", standing_photo(4000, 3062, rect(600, 212, 600, 800), "hat-2.jpg"), "hat")
+    draft = make_draft("hat")
+    expect draft.status() == 201
+    expect_shapes(draft, ["square", "tall"])
+  })
+}
+
+fn rug_photo() -> Photo {
+  standing_photo(60_000, 60_000, rect(20_000, 15_000, 20_000, 30_000), "rug.jpg")
+}
+
+test "a shape is left out as too large if any color's image would be" {
+  with_optional_banner(() => {
+    _ = submit("red", rug_photo(), "rug")
+    _ = submit("blue", tight("blue.jpg"), "rug")
+    draft = make_draft("rug")
+    expect draft.status() == 201
+    expect draft.json_at("left_out")
+      == `[{"reason":"too_large","shape":"banner","colors":[`
+        + `{"color":"red","image":"rug.jpg","width":112500,"height":60000}]}]`
+  })
+}
+
+test "each entry in left_out is what drafting gives if that's the only shape" {
+  (at, name) = each((0, "tall"), (1, "banner"))
+  with_optional_banner(() => {
+    _ = set_optional("tall", true)
+    _ = submit("red", high("red.jpg"))
+    _ = submit("blue", rug_photo())
+    draft = make_draft()
+    expect column(draft, "left_out", "shape") == ["tall", "banner"]
+
+    _ = set_optional(name, false)
+    for other in ["square", "tall", "banner"] {
+      if other != name { expect director().delete("/shapes/{other}").status() == 204 }
+    }
+
+    alone = make_draft()
+    expect alone.text_at("error") == draft.text_at("left_out.{at}.reason")
+    expect alone.json_at("colors") == draft.json_at("left_out.{at}.colors")
+    expect alone.json_at("left_out") == "[]"
+  })
+}
+
+// This is the open question in NOTES.md.
+test "each shape's background is asked for, even if one image couldn't hold it all" {
+  with_server(() => {
+    for name in ["tall", "banner"] { _ = director().delete("/shapes/{name}") }
+    for (name, left, right) in [("to-right", 970, 1000), ("to-left", 0, 30)] {
+      _ = director().put(
+        "/shapes/{name}",
+        """
+          \{"ratio":\{"width":51,"height":1},"baseline":900,
+          "product_area":\{"left":{left},"top":100,"right":{right},"bottom":950}}
+          """,
+      )
+    }
+
+    _ = set_optional("to-left", true)
+    _ = submit("red", standing_photo(99_100, 3000, rect(49_250, 1000, 600, 800), "a.jpg"))
+    asked = make_draft()
+    expect asked.int_at("colors.0.extend.left") == 685
+    expect asked.int_at("left_out.0.colors.0.extend.right") == 685
+
+    _ = submit("red", standing_photo(99_785, 3000, rect(49_935, 1000, 600, 800), "b.jpg"))
+    draft = make_draft()
+    expect draft.status() == 201 and draft.text_at("left_out.0.reason") == "too_large"
   })
 }
 

@@ -1,13 +1,17 @@
 // Why some shapes can't be made from a product's photos.
+import format { Flat }
+import json { Json }
 import ./background { ColorNeed, needs }
 import ./crop_set { is_impossible }
-import ./mending { can_all_be_met }
+import ./mending { are_mended, are_met, can_all_be_met }
+import ./names { Name }
 import ./oversize { Oversize, lists_unmet, oversized }
 import ./photo { Colorway, have_distinct_colors }
 import ./shape { Shape }
 
 pub type Shortfall = needs_background(Listed<ColorNeed>) | too_large(Listed<Oversize>)
 pub data Listed<T> { colors: List<T> }
+pub Shortfall is Json { tag = :member("reason") }
 
 pub spec fn Shortfall.explains(self, shapes: [Shape], colorways: [Colorway]) -> Bool {
   have_distinct_colors(colorways) and match self {
@@ -31,4 +35,42 @@ pub fn shortfall_in(shapes: [Shape], colorways: [Colorway]) -> Shortfall? {
   too_large = oversized(asked, colorways)
   if too_large.is_empty() { return :needs_background(Listed { colors: asked }) }
   :too_large(Listed { colors: too_large })
+}
+
+// A shape that can't be made, and what drafting would say if it were the only one.
+pub data LeftOut { shape: Name, shortfall: Flat<Shortfall> }
+pub LeftOut is Json
+
+// It has an entry for each of the shapes that can't be made, in their order, and no others.
+pub spec fn explains_each(entries: [LeftOut], shapes: [Shape], colorways: [Colorway]) -> Bool {
+  unmade = shapes.filter(shape => is_impossible(shape.layout, colorways))
+  entries.size == unmade.size and every at, shape in unmade {
+    entries[at].shape == shape.name and entries[at].shortfall.value.explains([shape], colorways)
+  }
+}
+
+pub fn explain_each(shapes: [Shape], colorways: [Colorway]) -> List<LeftOut> {
+  proved require have_distinct_colors(colorways)
+  claim explains_each(result, shapes, colorways)
+
+  shapes.filter_map(shape => {
+    LeftOut { shape: shape.name, shortfall: Flat(try shortfall_in([shape], colorways)) }
+  })
+}
+
+// Doing what an entry asks gets its shape, and doesn't cost any other.
+pub proof fn mending_gets_shape(
+  shortfall: Shortfall,
+  shape: Shape,
+  other: Shape,
+  colorways: [Colorway],
+  mended: List<Colorway>,
+) {
+  require shortfall.explains([shape], colorways), are_mended(colorways, mended)
+  require shortfall is :needs_background(asked) and are_met(asked.colors, colorways, mended)
+  claim not is_impossible(shape.layout, mended)
+  claim is_impossible(other.layout, colorways) or not is_impossible(other.layout, mended)
+
+  prove are_met(needs([other], colorways), colorways, mended)
+    or is_impossible(other.layout, colorways)
 }

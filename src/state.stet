@@ -7,7 +7,7 @@ import ./crop_set { CropSet }
 import ./names { Name }
 import ./photo { Colorway, Photo, have_distinct_colors, have_one_size_per_image, max_colors }
 import ./shape { Ratio, Shape, have_distinct_names, max_shapes, max_shorter_term, starting_shapes }
-import ./shortfall { Shortfall, shortfall_in }
+import ./shortfall { LeftOut, Shortfall, explain_each, explains_each, shortfall_in }
 
 // The current photo of each color, in the order that the colors were first submitted.
 pub type Product { pub readonly colorways: List<Colorway> }
@@ -114,6 +114,7 @@ pub fn State.remove_photo(edit self, product: Name, color: Name) {
 
 pub fn State.is_optional(self, shape: Shape) -> Bool { @optional.has(shape.name) }
 
+fn State.optional_shapes(self) -> List<Shape> { @shapes.filter(shape => @is_optional(shape)) }
 fn State.required_shapes(self) -> List<Shape> { @shapes.filter(shape => not @is_optional(shape)) }
 
 // Whether a shape with some other name is required.
@@ -229,7 +230,8 @@ pub fn State.current_draft(self, product: Str) -> Draft? {
   if @is_up_to_date(product, draft.set) { draft } else { none }
 }
 
-pub type Drafting = made(Draft) | refused(Shortfall)
+// A refusal's shortfall goes by the required shapes, and its list by the optional ones.
+pub type Drafting = made(Draft) | refused(Shortfall, List<LeftOut>)
 
 pub fn State.make_draft(edit self, edit tx: Tx, product: Name) -> Drafting {
   claim fails
@@ -239,10 +241,15 @@ pub fn State.make_draft(edit self, edit tx: Tx, product: Name) -> Drafting {
     match result {
       :made(draft) =>
         @drafts.row(product) == draft and draft.set.is_tightest() and draft.set.has_all_it_could()
-      :refused(shortfall) => shortfall.explains(
-        @shapes.filter(shape => not @optional.has(shape.name)),
+      :refused(shortfall, left_out) => explains_each(
+        left_out,
+        @shapes.filter(shape => @optional.has(shape.name)),
         @colorways_of(product),
       )
+        and shortfall.explains(
+          @shapes.filter(shape => not @optional.has(shape.name)),
+          @colorways_of(product),
+        )
     }
   }
 
@@ -261,7 +268,7 @@ pub fn State.make_draft(edit self, edit tx: Tx, product: Name) -> Drafting {
   check_image_sizes(colorways)
   set = crop_set.derive(@shapes, colorways, @optional) else {
     shortfall = shortfall_in(@required_shapes(), colorways) else panic("a required shape is short")
-    return :refused(shortfall)
+    return :refused(shortfall, explain_each(@optional_shapes(), colorways))
   }
 
   draft = Draft { id: tx.new_id(), set, made_by: tx.user_id, made_at: tx.now }
