@@ -142,6 +142,12 @@ pub spec fn CropSet.has_all_it_could(self) -> Bool {
     }
 }
 
+pub fn can_be_made(shape: Shape, colorways: [Colorway]) -> Bool {
+  claim result == not is_impossible(shape.layout, colorways)
+
+  crops_in(shape.layout, colorways) is not none
+}
+
 // This can't be a claim on the type, since there's no testing it as a saved set is read.
 pub spec fn CropSet.is_tightest(self) -> Bool {
   every at in 0..@shapes.size { are_smallest(@shapes[at].layout, @colorways, @crops[at]) }

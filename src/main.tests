@@ -926,6 +926,63 @@ test "when a release races making its missing shape required, one of them comes 
   })
 }
 
+fn retouching(query: Str = "") -> Reply { retoucher().get("/retouching{query}") }
+
+fn expect_retouching(reply: Reply, entries: List<(Text, List<Text>, Bool)>) {
+  listed = entries.map(((product, shapes, is_blocked)) => {
+    json.object()
+      .put("product", product)
+      .put("shapes", shapes)
+      .put("is_blocked", is_blocked)
+      .finish()
+  })
+
+  expect reply.json_at("products") == "[{listed.join(",")}]"
+}
+
+test "the retouching list has each product that's short for some shape" {
+  with_optional_banner(() => {
+    _ = submit("red", high("hat.jpg"), "hat")
+    _ = submit("red", roomy("bag.jpg"), "bag")
+    _ = submit("red", tight("boot.jpg"))
+    expect_retouching(retouching(), [
+      ("boot", ["banner"], false),
+      ("hat", ["tall", "banner"], true),
+    ])
+
+    first = retouching("?limit=1")
+    expect_retouching(first, [("boot", ["banner"], false)])
+    second = retouching("?limit=1&from={first.text_at("next")}")
+    expect_retouching(second, [("hat", ["tall", "banner"], true)])
+    expect second.json_at("next") == "null" and director().get("/drafts").int_at("drafts.size") == 0
+
+    _ = set_optional("banner", false)
+    expect_retouching(retouching(), [("boot", ["banner"], true), ("hat", ["tall", "banner"], true)])
+    _ = director().delete("/shapes/banner")
+    expect_retouching(retouching(), [("hat", ["tall"], true)])
+    expect anonymous().get("/retouching").status() == 401
+  })
+}
+
+test "the retouching list goes by the photos as they stand, whatever was released" {
+  with_optional_banner(() => {
+    _ = submit("red", tight("red.jpg"))
+    _ = release(make_draft().text_at("draft"))
+    expect_retouching(retouching(), [("boot", ["banner"], false)])
+
+    _ = retoucher().delete("/products/boot/photos/red")
+    expect_retouching(retouching(), [])
+
+    _ = submit("red", roomy("pair.jpg"))
+    _ = submit("blue", Photo { ..roomy("pair.jpg"), width: 4100 })
+    expect make_draft().text_at("error") == "mixed_image_sizes"
+    expect_retouching(retouching(), [])
+
+    _ = submit("green", rug_photo())
+    expect_retouching(retouching(), [("boot", ["banner"], false)])
+  })
+}
+
 // Returns the version of the photos that a reply serves, which has to be the same for both colors.
 fn version_in(reply: Reply) -> Text {
   version = reply.text_at("colors.0.image").trim_prefix("red-").trim_suffix(".jpg")
@@ -1071,7 +1128,9 @@ test "no sequence of requests breaks a rule" (seed: request_search.Seed) {
 test "only the storefront's route is public" {
   with_server(() => {
     _ = set_up_product("boot")
-    for path in ["/products", "/products/boot", "/products/boot/draft", "/drafts", "/shapes"] {
+    for path in [
+      "/products", "/products/boot", "/products/boot/draft", "/drafts", "/shapes", "/retouching",
+    ] {
       expect anonymous().get(path).status() == 401 and retoucher().get(path).status() == 200
     }
   })
@@ -1109,6 +1168,7 @@ test "no other route is open to scripts on other sites" {
         ("GET", "/products/boot/draft", ""),
         ("GET", "/drafts", ""),
         ("GET", "/shapes", ""),
+        ("GET", "/retouching", ""),
         ("POST", "/products/boot/draft", ""),
         ("POST", "/products/boot/release", json.object().put("draft", id).finish()),
         ("PUT", "/products/hat/photos/red", json.encode(roomy_photo())),

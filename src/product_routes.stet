@@ -4,6 +4,7 @@ import json { Json }
 import server/http { Request, Response }
 import server/verbs { Verbs }
 import ./access { Retoucher }
+import ./crop_set { can_be_made, is_impossible }
 import ./names { Name }
 import ./paging { PageQuery }
 import ./photo { Colorway, Photo }
@@ -14,6 +15,7 @@ pub fn add_routes(edit router: http.Router<Text>) {
   router.write("DELETE /products/:product/photos/:color", remove_photo)
   router.read("GET /products/:product", show_product)
   router.read("GET /products", list_products)
+  router.read("GET /retouching", list_retouching)
 }
 
 fn put_photo(
@@ -81,5 +83,36 @@ fn list_products(_: Retoucher, request: Request, query: PageQuery) -> ProductPag
     })
 
     ProductPage { products: page.items, next: page.next }
+  })
+}
+
+// `shapes` are those that can't be made, and `is_blocked` says whether one of them is required.
+data RetouchingEntry { product: Text, shapes: List<Name>, is_blocked: Bool }
+data RetouchingPage { products: List<RetouchingEntry>, next: Text? }
+RetouchingPage is Json { writes_null = true }
+
+// Returns none if every shape can be made.
+fn retouching_entry(state: State, product: Str, colorways: [Colorway]) -> RetouchingEntry? {
+  spec short = state.shapes.filter(shape => is_impossible(shape.layout, colorways))
+  claim (result is none) == short.is_empty()
+  claim if result is some(entry) {
+    entry.product == product
+      and entry.shapes == short.map(shape => shape.name)
+      and entry.is_blocked == any shape in short { not state.optional.has(shape.name) }
+  }
+
+  unmade = state.shapes.filter(shape => not can_be_made(shape, colorways))
+  if unmade.is_empty() { return none }
+  is_blocked = unmade.any(shape => not state.is_optional(shape))
+  RetouchingEntry { product, shapes: unmade.map(shape => shape.name), is_blocked }
+}
+
+fn list_retouching(_: Retoucher, request: Request, query: PageQuery) -> RetouchingPage {
+  database.read(request, state => {
+    page = state.products.all().page(query.from, query.limit, (product, row) => {
+      retouching_entry(state, product, row.colorways)
+    })
+
+    RetouchingPage { products: page.items, next: page.next }
   })
 }
