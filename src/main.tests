@@ -983,6 +983,28 @@ test "the retouching list goes by the photos as they stand, whatever was release
   })
 }
 
+// A build from before optional shapes saved this data, and sent these replies. It has a release of
+// the boot and a draft of the bag.
+const files_before_optional = embed "../test/before_optional/"
+const storefront_before_optional: [u8] = embed "../test/before_optional/storefront.json"
+const draft_before_optional: [u8] = embed "../test/before_optional/draft.json"
+
+test "data from before optional shapes opens with its drafts and releases as they were" {
+  scenarios.run(main, settings: staff_settings, files: files_before_optional, () => {
+    expect optional_settings() == ["false", "false", "false"]
+    expect storefront().bytes() == storefront_before_optional and is_up_to_date()
+
+    expect set_optional("banner", true).status() == 200
+    expect storefront().bytes() == storefront_before_optional and is_up_to_date()
+    expect boot_status().json_at("status.release.left_out") == "[]"
+
+    draft = director().get("/products/bag/draft")
+    expect draft.json_at("left_out") == "[]"
+    expect draft.body.replace(`,"left_out":[]`, "").bytes == draft_before_optional
+    expect release(draft.text_at("draft"), product: "bag").status() == 200
+  })
+}
+
 // Returns the version of the photos that a reply serves, which has to be the same for both colors.
 fn version_in(reply: Reply) -> Text {
   version = reply.text_at("colors.0.image").trim_prefix("red-").trim_suffix(".jpg")
