@@ -1225,18 +1225,21 @@ test "the public can't tell what staff are working on" {
 // are few names, so that actions often meet, and every photo and shape gives a different crop.
 type Item = boot | hat
 type Hue = red | blue | green
-type Slot = square | banner | wide
+type Slot = square | tall | banner | wide
 type Zoom = Int where 1 <= it <= 2
 type Stretch = Int where 1 <= it <= 3
 
 type Action =
   | submit(Item, Hue, Zoom)
   | submit_cramped(Item, Hue)
+  | submit_tight(Item, Hue)
   | withdraw(Item, Hue)
   | reshape(Slot, Stretch)
   | drop_shape(Slot)
+  | set_optional(Slot, Bool)
   | draft(Item)
   | release_latest(Item)
+  | release_dropping(Item, Slot)
   | release_first(Item)
   | crash
 
@@ -1248,7 +1251,24 @@ data ModelPhoto { color: Text, x: Int, zoom: Int }
 // The size of a crop around a product of 600 by 800. `is_starting` tells two layouts of one size
 // apart.
 data ModelShape { name: Text, width: Int, height: Int, is_starting: Bool = true }
+
+// `shapes` includes those that were left out.
 data ModelSet { id: Text, photos: List<ModelPhoto>, shapes: List<ModelShape> }
+
+// Only the left side is ever short.
+fn ModelPhoto.is_short(self, shape: ModelShape) -> Bool {
+  @x + 300 * @zoom < shape.width * @zoom / 2
+}
+
+fn unmade(shapes: [ModelShape], photos: [ModelPhoto]) -> List<Text> {
+  shapes.filter(shape => photos.any(photo => photo.is_short(shape))).map(shape => shape.name)
+}
+
+fn ModelSet.left_out(self) -> List<Text> { unmade(@shapes, @photos) }
+
+fn ModelSet.made(self) -> List<ModelShape> {
+  @shapes.filter(shape => not @left_out().has(shape.name))
+}
 
 data ModelProduct {
   photos: List<ModelPhoto> = [],
@@ -1263,13 +1283,22 @@ data Model {
     ModelShape { name: "tall", width: 750, height: 1125 },
     ModelShape { name: "banner", width: 3000, height: 1000 },
   ],
+  optional: Set<Text> = Set(),
   products: List<ModelProduct> = [ModelProduct {}, ModelProduct {}],
   submissions: Int = 0,
 }
 
+fn Model.required(self) -> List<ModelShape> {
+  @shapes.filter(shape => not @optional.has(shape.name))
+}
+
+fn Model.suits_shapes(self, set: ModelSet) -> Bool {
+  set.shapes == @shapes and set.left_out().all(name => @optional.has(name))
+}
+
 fn Model.standing_draft(self, item: Item) -> ModelSet? {
   draft = try @products[Int(item)].draft
-  if draft.shapes == @shapes { draft } else { none }
+  if @suits_shapes(draft) { draft } else { none }
 }
 
 fn Model.submit(edit self, item: Item, new: ModelPhoto) {
@@ -1303,15 +1332,46 @@ fn Model.reshape(edit self, name: Str, stretch: Int) {
 }
 
 fn Model.drop_shape(edit self, name: Str) {
-  is_known = @shapes.any(shape => shape.name == name)
-  expect director().delete("/shapes/{name}").status() == if is_known { 204 } else { 404 }
-  @shapes.retain(shape => shape.name != name)
+  reply = director().delete("/shapes/{name}")
+  if not @shapes.any(shape => shape.name == name) {
+    expect reply.status() == 404
+  } else if @required().all(shape => shape.name == name) {
+    expect reply.status() == 409
+    expect reply.text_at("error")
+      == if @shapes.size == 1 { "last_shape" } else { "last_required_shape" }
+  } else {
+    expect reply.status() == 204
+    @shapes.retain(shape => shape.name != name)
+    @optional.retain(other => other != name)
+  }
+}
+
+fn Model.set_optional(edit self, name: Str, is_optional: Bool) {
+  reply = set_optional(name, is_optional)
+  if not @shapes.any(shape => shape.name == name) {
+    expect reply.status() == 404
+  } else if is_optional and @required().all(shape => shape.name == name) {
+    expect reply.status() == 409 and reply.text_at("error") == "last_required_shape"
+  } else {
+    expect reply.status() == 200
+    if is_optional { _ = @optional.add(name) } else { @optional.retain(other => other != name) }
+  }
+}
+
+fn expect_left_out(reply: Reply, shapes: [ModelShape], photos: [ModelPhoto]) {
+  short = shapes.filter(shape => photos.any(photo => photo.is_short(shape)))
+  expect column(reply, "left_out", "shape") == short.map(shape => shape.name)
+  for at, shape in short {
+    expect column(reply, "left_out.{at}.colors", "color")
+      == photos.filter(photo => photo.is_short(shape)).map(photo => photo.color)
+  }
 }
 
 fn Model.draft(edit self, item: Item) {
   (reply, standing) = (make_draft(item.name), @standing_draft(item))
+  (required, optional) = (@required(), @shapes.filter(shape => @optional.has(shape.name)))
   edit product = @products[Int(item)]
-  cramped = product.photos.filter(photo => photo.x < 75)
+  cramped = product.photos.filter(photo => required.any(shape => photo.is_short(shape)))
   if standing is some(draft) {
     expect reply.status() == 200 and reply.text_at("draft") == draft.id
   } else if product.photos.is_empty() {
@@ -1319,6 +1379,7 @@ fn Model.draft(edit self, item: Item) {
   } else if not cramped.is_empty() {
     expect reply.status() == 422 and reply.int_at("colors.size") == cramped.size
     for at, photo in cramped { expect reply.text_at("colors.{at}.color") == photo.color }
+    expect_left_out(reply, optional, product.photos)
   } else {
     id = reply.text_at("draft")
     expect reply.status() == 201 and not product.draft_ids.has(id)
@@ -1327,12 +1388,16 @@ fn Model.draft(edit self, item: Item) {
   }
 }
 
-fn Model.release(edit self, item: Item, id: Str) {
-  (status, standing) = (release(id, product: item.name).status(), @standing_draft(item))
+fn Model.release(edit self, item: Item, id: Str, drop: List<Text> = []) {
+  reply = release_dropping(id, drop, item.name)
+  (status, standing) = (reply.status(), @standing_draft(item))
   edit product = @products[Int(item)]
   if product.release is some(serving) and serving.id == id {
     expect status == 200
   } else if standing is some(draft) and draft.id == id {
+    served: List<ModelShape> = product.release.map(set => set.made()) else []
+    lost = draft.left_out().filter(name => served.any(shape => shape.name == name))
+    if lost.any(name => not drop.has(name)) { return expect_would_drop(reply, lost) }
     expect status == 200
     product.release = draft
     product.draft = none
@@ -1347,12 +1412,17 @@ fn Model.act(edit self, action: Action) {
       @submit(item, ModelPhoto { color: hue.name, x: 3000 + @submissions, zoom })
     :submit_cramped(item, hue) =>
       @submit(item, ModelPhoto { color: hue.name, x: @submissions, zoom: 1 })
+    :submit_tight(item, hue) =>
+      @submit(item, ModelPhoto { color: hue.name, x: 600 + @submissions, zoom: 1 })
     :withdraw(item, hue) => @withdraw(item, hue.name)
     :reshape(slot, stretch) => @reshape(slot.name, stretch)
     :drop_shape(slot) => @drop_shape(slot.name)
+    :set_optional(slot, is_optional) => @set_optional(slot.name, is_optional)
     :draft(item) => @draft(item)
     :release_latest(item) =>
       @release(item, copy @products[Int(item)].draft_ids.last() else "unknown")
+    :release_dropping(item, slot) =>
+      @release(item, copy @products[Int(item)].draft_ids.last() else "unknown", [slot.name])
     :release_first(item) =>
       @release(item, copy @products[Int(item)].draft_ids.first() else "unknown")
     :crash => {
@@ -1367,16 +1437,35 @@ fn expect_shows(reply: Reply, id_field: Str, expected: ModelSet?) {
   set = expected else return
   expect reply.text_at(id_field) == set.id
   expect reply.int_at("colors.size") == set.photos.size
-    and reply.int_at("shapes.size") == set.shapes.size
+  expect_shapes(reply, set.made().map(shape => shape.name))
+  if id_field == "draft" { expect_left_out(reply, set.shapes, set.photos) }
   for at, ModelPhoto { color, x, zoom } in set.photos {
     expect reply.text_at("colors.{at}.color") == color
       and reply.text_at("colors.{at}.image") == "{x}.jpg"
-    for shape in set.shapes {
+    for shape in set.made() {
       (width, height) = (shape.width * zoom, shape.height * zoom)
       crop = rect(x + 300 * zoom - width / 2, 500 + 800 * zoom - height * 9 / 10, width, height)
       expect reply.json_at("colors.{at}.crops.{shape.name}") == json.encode(crop)
     }
   }
+}
+
+fn Model.expect_status(self, item: Item) {
+  product = @products[Int(item)]
+  set = product.release else return
+  reply = retoucher().get("/products/{item.name}")
+  expect reply.json_at("status.release.left_out") == json.encode(set.left_out())
+  expect reply.json_at("status.release.is_up_to_date")
+    == "{@suits_shapes(set) and set.photos == product.photos}"
+}
+
+fn Model.awaiting_retouching(self) -> List<(Text, List<Text>, Bool)> {
+  entries = Item.all.map(item => {
+    names = unmade(@shapes, @products[Int(item)].photos)
+    ("{item.name}", names, names.any(name => not @optional.has(name)))
+  })
+
+  entries.filter(entry => not entry.1.is_empty())
 }
 
 // The boot starts with a release and a newer draft, since few short runs would get that far.
@@ -1396,7 +1485,9 @@ fn expect_agreement(actions: [Action]) {
     for action in opening { model.act(action) }
     for action in actions {
       model.act(action)
+      expect_retouching(retouching(), model.awaiting_retouching())
       for item in Item.all {
+        model.expect_status(item)
         expect_shows(
           director().get("/products/{item.name}/draft"),
           "draft",
@@ -1415,6 +1506,21 @@ fn expect_agreement(actions: [Action]) {
 test "drafts and releases agree with a plain model" (actions: Actions) {
   set_time_limit(120s)
   expect_agreement(actions)
+}
+
+// The hat is live without its banner, and the boot has a draft that would cost it its own.
+const without_banners: List<Action> = [
+  :set_optional(:banner, true),
+  :submit_tight(:hat, :red),
+  :draft(:hat),
+  :release_latest(:hat),
+  :submit_tight(:boot, :green),
+  :draft(:boot),
+]
+
+test "sets that leave shapes out agree with a plain model" (actions: Actions) {
+  set_time_limit(120s)
+  expect_agreement(without_banners + actions)
 }
 
 test "a draft stands again once the shapes are put back" {

@@ -92,6 +92,16 @@ def refused_colors(product, error):
     return refusal["colors"]
 
 
+def set_optional(names, optional):
+    for name in names:
+        call(200, "PUT", f"/shapes/{name}/optional", DIRECTOR, {"optional": optional})
+
+
+def check_left_out(reply, reason):
+    entries = [(one["shape"], one["reason"], len(one["colors"])) for one in reply["left_out"]]
+    assert entries == [(f"s{i}", reason, COLORS) for i in range(1, SHAPES)]
+
+
 def edges(box):
     return box["x"], box["y"], box["x"] + box["width"], box["y"] + box["height"]
 
@@ -153,9 +163,30 @@ try:
     assert len(call(200, "GET", "/products/boot", RETOUCHER)["colors"]) == COLORS
 
     # The longest reply has every excluded area, for every shape and color.
-    put_photos("rug", 4000, is_crowded=True)
+    crowded = put_photos("rug", 4000, is_crowded=True)
     for color in refused_colors("rug", "needs_background"):
         assert [len(shape["retouch"]) for shape in color["shapes"]] == [EXCLUSIONS] * SHAPES
+
+    # It's longer still with all but one of the shapes in left_out, since each repeats the images.
+    optional = [f"s{i}" for i in range(1, SHAPES)]
+    set_optional(optional, True)
+    check_left_out(call(422, "POST", "/products/rug/draft", RETOUCHER), "needs_background")
+
+    # This shape's crops end at the top of these products, clear of the excluded areas.
+    snug = {"ratio": plain["ratio"], "product_area": area(0, 0, 1000, 1000), "baseline": 800}
+    call(200, "PUT", "/shapes/s0", DIRECTOR, snug)
+    for i, photo in enumerate(crowded):
+        photo["product"] |= {"width": 3000, "height": 4000}
+        photo["baseline"] = photo["product"]
+        call(200, "PUT", f"/products/rug/photos/c{i}", RETOUCHER, photo)
+    partial = call(201, "POST", "/products/rug/draft", RETOUCHER)
+    check_left_out(partial, "needs_background")
+    assert call(200, "GET", "/products/rug/draft", RETOUCHER) == partial
+    call(200, "POST", "/products/rug/release", DIRECTOR, {"draft": partial["draft"]})
+    assert call(200, "GET", "/products/rug", RETOUCHER)["status"]["release"]["left_out"] == optional
+    listed = call(200, "GET", "/retouching", RETOUCHER)["products"]
+    assert listed == [{"product": "rug", "shapes": optional, "is_blocked": False}]
+    set_optional(optional, False)
 
     # The largest terms take the most rounds to match.
     put_shapes(200, lambda i: (9_999 - 5 * i, 25), area(100, 100, 900, 950), 880)
@@ -165,6 +196,10 @@ try:
     put_shapes(200, lambda i: (1, 1), area(101, 997, 102, 999), 998)
     put_photos("pin", 40_000)
     refused_colors("pin", "too_large")
+    set_optional(optional, True)
+    check_left_out(call(422, "POST", "/products/pin/draft", RETOUCHER), "too_large")
+    listed = call(200, "GET", "/retouching", RETOUCHER)["products"]
+    assert [(len(one["shapes"]), one["is_blocked"]) for one in listed] == [(SHAPES, True)] * 3
 
     server.kill()
     server.wait()
