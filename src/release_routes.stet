@@ -66,10 +66,9 @@ fn release_draft(
   product: Name,
   approval: Approval,
 ) -> Response {
+  Approval { draft, drop } = approval
   database.write(request, caller, (state, tx) => {
-    release = state.release(
-      tx, product, approval.draft, approval.drop,
-    ) catch WouldDropShapes(refusal) {
+    release = state.release(tx, product, draft, drop) catch WouldDropShapes(refusal) {
       return http.json(409, json.encode(WouldDropReply { shapes: refusal.shapes }))
     }
 

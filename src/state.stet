@@ -234,22 +234,16 @@ pub fn State.current_draft(self, product: Str) -> Draft? {
 pub type Drafting = made(Draft) | refused(Shortfall, List<LeftOut>)
 
 pub fn State.make_draft(edit self, edit tx: Tx, product: Name) -> Drafting {
-  claim fails
-    == ((old self).colorways_of(product).is_empty()
-      or not have_one_size_per_image((old self).colorways_of(product)))
+  spec photos = (old self).colorways_of(product)
+  spec required = (old @shapes).filter(shape => not (old @optional).has(shape.name))
+  spec optional = (old @shapes).filter(shape => (old @optional).has(shape.name))
+  claim fails == (photos.is_empty() or not have_one_size_per_image(photos))
   claim if succeeds {
     match result {
       :made(draft) =>
         @drafts.row(product) == draft and draft.set.is_tightest() and draft.set.has_all_it_could()
-      :refused(shortfall, left_out) => explains_each(
-        left_out,
-        @shapes.filter(shape => @optional.has(shape.name)),
-        @colorways_of(product),
-      )
-        and shortfall.explains(
-          @shapes.filter(shape => not @optional.has(shape.name)),
-          @colorways_of(product),
-        )
+      :refused(shortfall, left_out) =>
+        shortfall.explains(required, photos) and explains_each(left_out, optional, photos)
     }
   }
 
