@@ -71,6 +71,7 @@ pub proof fn mending_gets_shape(
   claim not is_impossible(shape.layout, mended)
   claim is_impossible(other.layout, colorways) or not is_impossible(other.layout, mended)
 
+  // A shape that could already be made asks for nothing, so any mending meets its needs.
   prove are_met(needs([other], colorways), colorways, mended)
     or is_impossible(other.layout, colorways)
 }

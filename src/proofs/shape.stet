@@ -20,6 +20,8 @@ proof fn lowest_terms_are_preferred(asked: Ratio, ratio: Ratio) {
   spec lowest = Ratio { width: ratio.width / divisor, height: ratio.height / divisor }
   prove ratio.shorter() == divisor * lowest.shorter()
     and ratio.longer() == divisor * lowest.longer()
+
+  // A miss is scaled by the shorter term, so it grows by the same factor.
   prove asked.miss(ratio) == divisor * asked.miss(lowest)
 
   // The two are just as close, so `ratio` can only be preferred if its terms are no larger.
