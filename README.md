@@ -30,6 +30,45 @@ The last reply has the release's id, the `shapes` that it was made for, and:
       "tall":   {"x": 1625, "y": 788, "width": 750,  "height": 1125},
       "banner": {"x": 500,  "y": 900, "width": 3000, "height": 1000}}}]
 
+## Going live without a banner
+
+Every shape is required until an art director makes it optional. This bag is too near its image's left edge for a banner, but it gets a draft with the other two shapes:
+
+    curl -X PUT 127.0.0.1:8080/shapes/banner/optional -H "$dana" --json '{"optional": true}'
+
+    curl -X PUT 127.0.0.1:8080/products/bag/photos/blue -H "$rita" --json '{
+      "image": "bag-blue-1.jpg", "width": 4000, "height": 3000,
+      "product":  {"x": 600, "y": 1000, "width": 600, "height": 800},
+      "baseline": {"x": 600, "y": 1790, "width": 600, "height": 10}}'
+    curl -X POST 127.0.0.1:8080/products/bag/draft -H "$rita"
+
+The draft says what's missing, and why:
+
+    "left_out": [{"reason": "needs_background", "shape": "banner", "colors": [
+      {"color": "blue", "image": "bag-blue-1.jpg",
+       "extend": {"left": 600, "top": 0, "right": 0, "bottom": 0}, "shapes": […]}]}]
+
+Release it as usual. The storefront gets `square` and `tall`, and the bag stays on the retouching list:
+
+    draft_bag() {
+      curl -s -X POST 127.0.0.1:8080/products/bag/draft -H "$rita" |
+        python3 -c 'import json, sys; print(json.load(sys.stdin)["draft"])'
+    }
+    curl 127.0.0.1:8080/products/bag/release -H "$dana" --json "{\"draft\": \"$(draft_bag)\"}"
+    curl 127.0.0.1:8080/retouching -H "$rita"
+
+    {"products": [{"product": "bag", "shapes": ["banner"], "is_blocked": false}], "next": null}
+
+To add the banner later, submit the image with those 600 pixels added, and draft and release again:
+
+    curl -X PUT 127.0.0.1:8080/products/bag/photos/blue -H "$rita" --json '{
+      "image": "bag-blue-2.jpg", "width": 4600, "height": 3000,
+      "product":  {"x": 1200, "y": 1000, "width": 600, "height": 800},
+      "baseline": {"x": 1200, "y": 1790, "width": 600, "height": 10}}'
+    curl 127.0.0.1:8080/products/bag/release -H "$dana" --json "{\"draft\": \"$(draft_bag)\"}"
+
+If a later photo would cost the bag its banner, that release gets 409 `would_drop_shapes`, until its body also has `"drop": ["banner"]`.
+
 ## Routes
 
 An art director may also do all that a retoucher may. Errors are `{"error": code, "message": text}`. Lists take `limit`, and `from`, which is the last page's `next`.
@@ -38,13 +77,15 @@ An art director may also do all that a retoucher may. Errors are `{"error": code
 |-|-|-|
 | `PUT /products/:product/photos/:color` | Retoucher | Adds or replaces a color's photo, which voids the product's draft |
 | `DELETE /products/:product/photos/:color` | Retoucher | Removes a color, which voids the draft |
-| `GET /products`, `GET /products/:product` | Retoucher | Shows the colors, the draft's id, and whether the release is up to date |
+| `GET /products`, `GET /products/:product` | Retoucher | Shows the colors, the draft's id, whether the release is up to date, and the shapes that it left out |
+| `GET /retouching` | Retoucher | Lists the products for which some shape can't be made, whether or not anyone has drafted them |
 | `POST /products/:product/draft` | Retoucher | Works out the crops (201), returns the draft that still stands (200), or explains what's missing (422) |
 | `GET /drafts`, `GET /products/:product/draft` | Retoucher | Shows the drafts that await release |
-| `GET /shapes` | Retoucher | Lists the shapes |
+| `GET /shapes` | Retoucher | Lists the shapes, and whether each is `optional` |
 | `PUT /shapes/:name`, `DELETE /shapes/:name` | Art director | Changes the shapes, which voids every draft |
-| `POST /products/:product/release` | Art director | Releases the draft that the body names, or gives 409 `void_draft` |
-| `GET /storefront/:product` | Anyone | Returns the released crops of every color and shape |
+| `PUT /shapes/:name/optional` | Art director | Makes a shape optional, or required again |
+| `POST /products/:product/release` | Art director | Releases the draft that the body names, or gives 409 `void_draft` or `would_drop_shapes` |
+| `GET /storefront/:product` | Anyone | Returns the released crops of every color, in each shape that was made |
 | `GET /healthz` | Anyone | Says that the server is up |
 
 A script on any site may read the storefront's reply, whether a release or the 404, since both carry `Access-Control-Allow-Origin: *`. No other route allows that.
@@ -65,7 +106,15 @@ A script on any site may read the storefront's reply, whether a release or the 4
 
 Exact proportions allow only some sizes of crop, so small products can still be widened somewhat under this limit to match each other. In a bad case, five colors that are 790 to 843 pixels tall get crops up to 1,950 pixels tall at 26:25, where a square's are about 1,050. A finer shape that's already saved keeps working, and can be removed, or replaced by one within the limit.
 
-**Missing background.** A 422 `needs_background` lists each color that's short. Its `extend` is the pixels to add on each side, and is enough for every shape. `retouch` has the parts of excluded areas that have to become background. Mend the image, and submit it with its rectangles moved by `left` and `top`, and the retouched parts no longer excluded. If the leftover pieces would pass the limit of 50 excluded areas, retouch the whole of an area, which is always enough.
+**Optional shapes.** A new shape is required. Replacing its layout keeps the setting, and removing it forgets it. Making the last required shape optional, or removing it, gets 409 `last_required_shape`.
+
+A draft has every required shape, and each optional one that can be made for every color. The others are in `left_out`, in the shapes' order, where `reason` and `colors` are the `error` and `colors` that drafting would give if that were the only shape. A 422 goes by the required shapes, and has `left_out` for the optional ones. Changing the setting only affects a set that left that shape out: its draft is void, or its release is out of date, for as long as the shape is required.
+
+If a draft leaves out shapes that the storefront has for that product, its release has to name them all in `drop`, where other names are ignored. Otherwise it gets 409 `would_drop_shapes`, which lists them in `shapes`, and the draft still stands.
+
+An entry in the retouching list has the `shapes` that can't be made, and `is_blocked` if one of them is required. Each page is worked out from the photos when it's asked for. Passing over 10,000 five-color products takes about 20 ms with the starting shapes, and about a second with 20 shapes at 26:25.
+
+**Missing background.** A 422 `needs_background` lists each color that's short. Its `extend` is the pixels to add on each side, and is enough for every required shape. `retouch` has the parts of excluded areas that have to become background. Mend the image, and submit it with its rectangles moved by `left` and `top`, and the retouched parts no longer excluded. If the leftover pieces would pass the limit of 50 excluded areas, retouch the whole of an area, which is always enough.
 
     {"error": "needs_background", "message": "some photos need more background", "colors": [
       {"color": "red", "image": "boot-red-2.jpg",
@@ -75,7 +124,7 @@ Exact proportions allow only some sizes of crop, so small products can still be 
 
 `widened_to_match` means that the crop had to grow to match another color's scale. A ratio in smaller terms usually causes less of that.
 
-**Too large.** If any color's image, with its `extend`, would have a side over 100,000 pixels, the 422 is `too_large` instead. It lists just those colors, in the product's order, with the size that each image would need. Replace or remove them, or change the shapes. Each color is judged alone, so colors that share an image may each have to extend their own copy of it.
+**Too large.** If any color's image, with its `extend`, would have a side over 100,000 pixels, the 422 is `too_large` instead. It lists just those colors, in the product's order, with the size that each image would need. Replace or remove them, or change the shapes. Each color is judged alone, so colors that share an image may each have to extend their own copy of it. Each entry in `left_out` is judged alone too, so an image near the limit may not have room for all that one reply asks.
 
     {"error": "too_large", "message": "some images would be too large with the background that they need",
      "colors": [{"color": "red", "image": "rug-red-1.jpg", "width": 112500, "height": 60000}]}
@@ -94,30 +143,37 @@ Exact proportions allow only some sizes of crop, so small products can still be 
 **Proved of the calculation:**
 - Choosing the crops' sizes always ends with an answer.
 - No other crops that meet the rules above show any color's product larger.
-- It finds no set only if, in some shape, no crops at all meet those rules.
+- It finds no set only if, in some required shape, no crops at all meet those rules. A set has each shape that can be made, in order, and leaves one out only if no crops at all meet those rules in it.
 - Every shape's ratio is in its lowest terms.
 - The ratio that's offered as `nearest` is within the limits, in lowest terms and turned the same way. No allowed ratio is closer, or as close in smaller terms.
 
 **Proved of missing background:**
-- A `needs_background` lists at least one color. It lists just those whose photos are short, in some shape, at every size that fits and matches the other colors.
+- A `needs_background` lists at least one color. It lists just those whose photos are short, in some required shape, at every size that fits and matches the other colors.
 - Once the photos are mended, a set can be made if each listed color has gained its `extend` and has none of its `retouch` excluded. It can't if a pixel of either is missing. Mending means growing the canvas and excluding less, with the product and its baseline moved along. Colors that still share an image have to agree on its size.
 - Each color that's asked for background can be mended within a photo's limits on its sides and its excluded areas.
 - A `too_large` lists at least one color. It lists just those that can't be mended within the limits, each with the size that its `extend` would give.
+- A draft's `left_out`, or a 422's, has just the optional shapes that can't be made, in order. The points above hold of each entry, with its shape as the only one.
+- Once the photos are mended as a `needs_background` entry asks, its shape can be made, and so can each shape that could before. A draft still needs every required shape.
+- A product's entry for the retouching list has just the shapes that can't be made, in order, and is blocked just if one is required. It has no entry if there are none.
 
 **Proved of every change to the data,** trusting the store's library, and checked at run time too:
 - No two shapes get the same name.
 - No shape is added or replaced with a ratio that's too fine.
+- At least one shape is required, and a shape that's removed leaves no setting behind.
 - A change to a product's photos leaves it with no draft.
-- A new draft is made from the current photos and shapes.
-- Only a caller with the art director's role changes the shapes or a release.
+- A new draft is made from the current photos and shapes, and leaves out only optional shapes.
+- Only a caller with the art director's role changes the shapes, which of them are optional, or a release.
 - A release is never removed, and only gives way to the whole of a draft whose photos and shapes are still current.
+- A new release has every shape that's required at that moment.
 - A new release gives each of its images one size, even if several colors share it.
 
 **Proved of each action,** once a route has called it:
 - A photo is saved unless it's one color too many, or is found to resize an image that's being served. It replaces any photo of that color, so no color is there twice. Saving or removing one always removes the draft, and leaves the other colors, the other products and every release alone.
-- An art director can save or remove a shape, within the limits, and the other shapes stay. A ratio that's too fine is refused with the nearest one, and changes nothing.
-- Drafting a product that has photos, with one size for each image, gives the tightest set, or else changes nothing and gives the background that's missing or the images that would be too large. Each draft gets a new id from the store's library, which is trusted not to repeat one.
-- An art director's release succeeds just when it names the draft that's being served, or a current one with one size for each image. It leaves the other products' releases alone.
+- An art director can save a shape within the limits, or remove one if another is required, and the other shapes and their settings stay. A ratio that's too fine is refused with the nearest one, and changes nothing.
+- An art director can make any shape required, or make it optional if another is required. That changes nothing else.
+- Drafting a product that has photos, with one size for each image, gives the tightest set if every required shape can be made. Otherwise it changes nothing and gives the background that's missing or the images that would be too large. Each draft gets a new id from the store's library, which is trusted not to repeat one.
+- An art director's release succeeds just when it names the draft that's being served, or a current one with one size for each image and, in `drop`, each served shape that it leaves out. It leaves the other products' releases alone, and changes nothing if it's refused.
+- A release never costs a live product a shape, unless that shape is in `drop` or has been removed.
 
 **Proved of the storefront's reply,** trusting the library to send what the handler returns:
 - It's a 404 if the product has no release.
@@ -129,11 +185,12 @@ Exact proportions allow only some sizes of crop, so small products can still be 
 **Checked at run time:** a photo's markings and a shape's layout make sense, or the request gets 400. A saved set is tested against the first list above as it's read.
 
 **Only tested:**
-- The staff routes pass each request to the right action, and send back its answer, including the JSON of each 422. Random sequences of requests are compared with a plain model.
-- The order of a 422's colors, and that none is listed twice.
+- The staff routes pass each request to the right action, and send back its answer, including the JSON of each 422 and of `left_out`. Random sequences of requests are compared with a plain model.
+- The order of the colors in a 422 or in `left_out`, and that none is listed twice.
+- The `shapes` of a `would_drop_shapes`, a status's `left_out`, the order in which refusals come, and the retouching list's paging.
 - A `needs_background`'s list of shapes for a color, each one's own `extend`, and `widened_to_match`.
 - An accepted ratio keeps the crops of ordinary photos an ordinary size.
-- Data that was saved with a finer ratio still opens, drafts, releases and serves.
+- Data that was saved with a finer ratio still opens, drafts, releases and serves. So does data from before optional shapes.
 - Finding that a photo resizes a served image, and the values of the limits.
 - Tokens get the right role, and only the storefront's route shows anything without one.
 - The storefront's replies carry `Access-Control-Allow-Origin`, and no other route's do.
