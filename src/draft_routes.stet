@@ -34,6 +34,11 @@ fn draft_reply(product: Str, draft: Draft) -> DraftReply {
   claim result.shapes == draft.set.shapes and shows_set(result.colors, draft.set)
   claim explains_each(result.left_out, draft.set.left_out(), draft.set.colorways)
 
+  // This one doesn't rest on `CropSet.left_out`, which the code calls too.
+  claim if draft.set.has_all_it_could() {
+    explains_each(result.left_out, draft.set.tried_shapes(), draft.set.colorways)
+  }
+
   Draft { id, set, made_by, made_at } = draft
   DraftReply {
     product,
