@@ -1,7 +1,9 @@
 # Notes
 
 ## Open questions
-- **Should a reply's requests for background be judged together for `too_large`?** Taken as no, since an entry in `left_out` is what drafting would give if that were the only shape. So rules 4 and 14 hold of each request alone. If a 99,400 pixel image needs 600 on the left for one shape and 600 on the right for an optional one, both are asked for, though one file with both would be too wide. Once one is supplied, the other is `too_large`.
+- **May an undo take a shape off the storefront?** The ticket goes back whatever has changed, but rule 13 outranks it. So an undo gets 409 `would_drop_shapes` if the kept release lacks a current shape that's being served. As with a release, it goes through once each such shape is optional and named in `drop`, which the undo's body may have for that purpose.
+- **Is an undo a release, for rule 12?** Taken as no, since the set had every required shape when it was released. So an undo may go back to a set without a required shape, if the served set lacks it too. Refusing would keep a bad photo live and gain nothing.
+- **May an undo go back to an image that has since been resized?** Taken as no, since its crops could then miss the product or leave the image, and rules 1 and 2 outrank the ticket. The photo is accepted as before, and the undo gets 409 `image_resized`.
 
 ## Rules that must always hold
 1. Every crop stays inside its image, shows no excluded area, and has exactly its shape's proportions.
@@ -9,7 +11,7 @@
 3. In each shape, all colors of a product have a matching scale and stand in the same place.
 4. When we're asked for more background, it's really needed, adding that much is enough, and the extended image is never too large to submit.
 5. Replacing a photo voids the draft, and a void draft is never released.
-6. The storefront gets only what an art director released, and keeps getting it until the next release.
+6. The storefront gets only what an art director released, and keeps getting it until the next release or undo.
 7. All colors of a product switch together.
 8. A name picks one shape, or one color of a product, and the storefront gets each crop under the names that it was made for.
 9. A release gives each of its images one size.
@@ -19,6 +21,8 @@
 13. A live product never loses a shape, unless an art director named it in `drop` or removed it.
 14. Doing what a `needs_background` entry in `left_out` asks is enough to get that shape.
 15. At least one shape is required.
+16. An undo serves exactly the set that was served before the release that it names, or changes nothing.
+17. Only an art director can undo, and no other product is affected.
 
 ## Other rules
 The owner decided these:
@@ -27,10 +31,12 @@ The owner decided these:
 - Scale goes by the longer side of the product's rectangle, which fills the same share of the crop in every color, to within 1%.
 - The baseline is its rectangle's lower edge.
 - A released set keeps the shapes and labels that it was approved for, so the storefront has to take its label positions from the set.
-- A set can't be taken down for now. It can only be replaced by another release.
+- A set can't be taken down for now. It can only be replaced by another release, or by undoing it.
+- Only one step is kept for an undo, and the set that was undone can't be released again by its id.
 - Anyone may fetch released crops.
 - An `image` names a file only within its product. If a file shows two products and is resized for one, nothing notices that the other's released crops are now wrong.
 - Each color is judged alone for `too_large`, even if colors share an image.
+- Each request for background is judged alone for `too_large`, so rules 4 and 14 hold of each one, and not of a reply's sum.
 
 These fill in the details:
 - Submitting a photo voids the draft even if nothing in it changed.
@@ -40,8 +46,11 @@ These fill in the details:
 - `drop` goes by name. A served shape that was removed, added again and then left out has to be named. Text that couldn't be a name is ignored like any other name.
 - The retouching list goes by background alone, so colors that give an image different sizes don't put a product on it.
 - A shape or a color that's removed and added again goes last. If that changes their order, a release no longer counts as up to date, though it keeps serving.
-- Releasing the draft that's already being served succeeds and changes nothing. An older one can't be released again.
+- Releasing the draft that's already being served succeeds and changes nothing, including what an undo goes back to. An older one can't be released again.
 - A photo is refused (409 `image_in_use`) if the product's released set has the same `image` at another size.
+- An image of the kept release counts as resized if it was last submitted at another size, even if that photo has since been replaced or removed, or if a current photo gives it another size. New markings at the same size don't stop an undo.
+- An undo can bring back a color or a shape that has since been removed, and can take off a color that the undone release added.
+- An undo to a set that gives one image two sizes, which only an early build could release, gets 409 `mixed_image_sizes` (rule 9).
 - An excluded area can't overlap the product's rectangle, since no crop could then be made.
 - A product goes with its last photo, unless it has a release. One with no photos can't have a draft (409 `no_photos`).
 - The last shape can't be removed (409 `last_shape`). Making it optional gets `last_required_shape`.
