@@ -5,7 +5,7 @@ import server/access_test { Customer }
 import server/request_search
 import server/scenarios { Reply, TestClient, anonymous, as_user, kill, start }
 import server/two_worlds
-import ./geometry { Length, Rect }
+import ./geometry { Coordinate, Length, Rect }
 import ./photo { Photo }
 import ./samples { photo_of, rect, roomy_photo }
 
@@ -1002,6 +1002,43 @@ test "data from before optional shapes opens with its drafts and releases as the
     expect draft.json_at("left_out") == "[]"
     expect draft.body.replace(`,"left_out":[]`, "").bytes == draft_before_optional
     expect release(draft.text_at("draft"), product: "bag").status() == 200
+  })
+}
+
+const shots: List<(Text, Coordinate)> = [("one.jpg", 1700), ("two.jpg", 1800), ("three.jpg", 1900)]
+
+// The shots are numbered from 1.
+fn shot(number: Int) -> Photo {
+  (image, x) = shots[number - 1]
+  standing_photo(4000, 3000, rect(x, 1000, 600, 800), image)
+}
+
+// `body` is what the storefront got once it was released.
+data Served { id: Text, body: Text }
+
+fn release_photo(photo: Photo, product: Str = "boot") -> Served {
+  expect submit("red", photo, product).status() < 300
+  id = make_draft(product).text_at("draft")
+  expect release(id, product: product).status() == 200
+  Served { id, body: anonymous().get("/storefront/{product}").body }
+}
+
+fn previous(product: Str = "boot") -> Text? {
+  json.decode<Text?>(retoucher().get("/products/{product}").json_at("status.release.previous"))
+}
+
+test "a product's status names the release that the served one replaced" {
+  with_server(() => {
+    a = release_photo(shot(1))
+    expect previous() is none
+
+    b = release_photo(shot(2))
+    expect previous() == a.id
+    expect release(b.id).status() == 200 and previous() == a.id
+
+    _ = release_photo(shot(3))
+    expect previous() == b.id and not storefront().contains(b.id)
+    expect retoucher().get("/products").text_at("products.0.status.release.previous") == b.id
   })
 }
 

@@ -40,14 +40,17 @@ fn remove_photo(caller: Retoucher, request: Request, product: Name, color: Name)
 }
 
 // `is_up_to_date` is false once the photos or the shapes differ from those that it was made from,
-// or while a shape that it left out is required.
+// or while a shape that it left out is required. `previous` is the id that an undo goes back to.
 data ReleaseStatus {
   id: Text,
   released_by: Text,
   released_at: Moment,
   is_up_to_date: Bool,
   left_out: List<Name>,
+  previous: Text?,
 }
+
+ReleaseStatus is Json { writes_null = true }
 
 data Status { draft: Text?, release: ReleaseStatus? }
 Status is Json { writes_null = true }
@@ -56,7 +59,8 @@ fn status_of(state: State, product: Str) -> Status {
   release = state.releases.get(product).map((Release { id, set, released_by, released_at }) => {
     is_up_to_date = state.is_up_to_date(product, set)
     left_out = set.left_out().map(shape => shape.name)
-    ReleaseStatus { id, released_by, released_at, is_up_to_date, left_out }
+    previous = state.kept.read(product, kept => kept.release.id)
+    ReleaseStatus { id, released_by, released_at, is_up_to_date, left_out, previous }
   })
 
   Status { draft: state.current_draft(product)?.id, release }

@@ -23,6 +23,9 @@ pub data Draft { id: Text, set: CropSet, made_by: Text, made_at: Moment }
 // the id of the draft that it was.
 pub data Release { id: Text, set: CropSet, released_by: Text, released_at: Moment }
 
+// The release that the served one replaced, which an undo goes back to.
+pub data Kept { release: Release }
+
 // Each table's key is a product's name.
 pub type State {
   pub readonly shapes: List<Shape> = starting_shapes,
@@ -32,6 +35,7 @@ pub type State {
   pub readonly products: store.Table<Text, Product> = store.Table(),
   pub readonly drafts: store.Table<Text, Draft> = store.Table(),
   pub readonly releases: store.Table<Text, Release> = store.Table(),
+  pub readonly kept: store.Table<Text, Kept> = store.Table(),
 }
 
 pub State is store.Tables
@@ -272,8 +276,9 @@ pub fn State.make_draft(edit self, edit tx: Tx, product: Name) -> Drafting {
 
 pub data WouldDropShapes { shapes: List<Name> }
 
-// Puts that draft in place of the product's release. `drop` has to name each served shape that the
-// draft leaves out. Asking again for the one that's being served changes nothing.
+// Puts that draft in place of the product's release, which is kept for an undo. `drop` has to name
+// each served shape that the draft leaves out. Asking again for the one that's being served changes
+// nothing.
 pub fn State.release(
   edit self,
   tx: Tx,
@@ -301,6 +306,14 @@ pub fn State.release(
   }
 
   claim @releases.differs_only_at(old @releases, product) or identical(@releases, old @releases)
+  claim @kept.differs_only_at(old @kept, product) or identical(@kept, old @kept)
+  claim if succeeds and (old @releases).row(product) is some(was) {
+    if was.id == draft_id {
+      identical(self, old self)
+    } else {
+      @kept.row(product) == Kept { release: was }
+    }
+  }
 
   check_director(tx)
   if @releases.get(product) is some(serving) and serving.id == draft_id { return serving }
@@ -312,6 +325,7 @@ pub fn State.release(
   if @releases.get(product) is some(serving) {
     lost = draft.set.left_out().map(shape => shape.name).filter(name => serving.set.has_shape(name))
     if not lost.all(name => drop.has(name)) { fail WouldDropShapes { shapes: lost } }
+    @kept.put(product, Kept { release: serving })
   }
 
   release = Release { id: draft.id, set: draft.set, released_by: tx.user_id, released_at: tx.now }
@@ -366,7 +380,7 @@ fn last_required_shape() -> error.Error {
 pub State is saved_state.Stored {
   fn rules(before: State, after: State, edit tx: Tx) {
     // A new table won't compile until it's listed here.
-    State { shapes, optional, products, drafts, releases } = after
+    State { shapes, optional, products, drafts, releases, kept } = after
     is_director = tx.role >= director_role
 
     may_reshape = is_director or (shapes == before.shapes and optional == before.optional)
@@ -444,6 +458,17 @@ pub State is saved_state.Stored {
 
     kept_sizes_agree = tx.keeps_rule("a release gives each image one size", sizes_agree)
     proved require kept_sizes_agree
+
+    // The first part covers a change to what's served, and the second one to what's kept.
+    is_one_step = releases.all_changes(before.releases, (product, was, _) => {
+      was is none or kept.get(product)?.release == was
+    })
+      and kept.all_changes(before.kept, (product, _, _) => {
+        before.releases.get(product) is some(was) and releases.get(product) != was
+      })
+
+    kept_is_one_step = tx.keeps_rule("just the release that was replaced is kept", is_one_step)
+    proved require kept_is_one_step
   }
 }
 

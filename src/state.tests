@@ -186,3 +186,36 @@ test "a saved draft that gives an image two sizes is refused" {
   id = state.boot_draft().id
   expect state.release(tx_as(director_role), "boot", id) fails error.Error { status: 409, .. }
 }
+
+// The boot has had a release of each image in turn.
+fn released(images: [Str]) -> State {
+  var state = State {}, tx = tx_as(director_role)
+  for image in images {
+    _ = state.put_photo("boot", red(image))
+    _ = state.make_draft(edit tx, "boot")
+    _ = state.release(tx, "boot", copy state.boot_draft().id)
+  }
+
+  state
+}
+
+fn State.boot_release(self) -> Release { @releases.get("boot") else panic("there's no release") }
+
+test "just the release that was replaced is kept" {
+  rule = "just the release that was replaced is kept"
+  var before = released(["a.jpg", "b.jpg"]), tx = tx_as(retoucher_role)
+  _ = before.make_draft(edit tx, "boot")
+  (served, next) = (before.boot_release(), release_of(before.boot_draft()))
+  expect broken_rule(before, director_role, state => {
+    state.releases.put("boot", next)
+    state.kept.put("boot", Kept { release: served })
+  }) is none
+
+  expect broken_rule(before, director_role, state => state.releases.put("boot", next)) == rule
+  expect broken_rule(before, director_role, state => state.kept.remove("boot")) == rule
+  for product in ["boot", "hat"] {
+    expect broken_rule(before, director_role, state => {
+      state.kept.put(product, Kept { release: served })
+    }) == rule
+  }
+}
