@@ -3,7 +3,7 @@ import json
 import tasks
 import server/access_test { Customer }
 import server/request_search
-import server/scenarios { Reply, TestClient, anonymous, as_user, kill, start }
+import server/scenarios { Reply, TestClient, anonymous, as_user, kill, start, wait }
 import server/two_worlds
 import ./geometry { Coordinate, Length, Rect }
 import ./photo { Photo }
@@ -1042,6 +1042,125 @@ test "a product's status names the release that the served one replaced" {
   })
 }
 
+fn undo(id: Str, by: TestClient = director(), product: Str = "boot") -> Reply {
+  by.post("/products/{product}/undo", json.object().put("release", id).finish())
+}
+
+// The reply to an undo, and the storefront, have the body that this release first had.
+fn expect_back_at(reply: Reply, earlier: Served) {
+  expect reply.status() == 200 and reply.body == earlier.body
+  expect storefront().body == earlier.body and previous() is none
+}
+
+fn expect_conflict(reply: Reply, code: Str) {
+  expect reply.status() == 409 and reply.text_at("error") == code
+}
+
+test "an undo serves the release before, as it was, and leaves the photos alone" {
+  with_server(() => {
+    a = release_photo(shot(1))
+    status = boot_status().json_at("status.release")
+    wait(1h)
+    b = release_photo(shot(2))
+    expect storefront().int_at("colors.0.crops.square.x") == 1600 and previous() == a.id
+
+    expect_back_at(undo(b.id), a)
+    expect storefront().text_at("colors.0.image") == "one.jpg"
+    expect storefront().json_at("colors.0.crops.square") == json.encode(rect(1500, 900, 1000, 1000))
+    expect boot_status().json_at("status.release")
+      == status.replace(`"is_up_to_date":true`, `"is_up_to_date":false`)
+    expect not is_up_to_date() and boot_status().text_at("colors.0.photo.image") == "two.jpg"
+  })
+}
+
+test "an undo goes back one step, and the set that was undone needs a new draft" {
+  with_server(() => {
+    _ = release_photo(shot(1))
+    (b, c) = (release_photo(shot(2)), release_photo(shot(3)))
+    expect_conflict(undo(b.id), "not_serving")
+    expect_back_at(undo(c.id), b)
+    expect_conflict(undo(c.id), "not_serving")
+    expect_conflict(undo(b.id), "nothing_to_undo")
+    expect_conflict(release(c.id), "void_draft")
+    expect_back_at(release(b.id), b)
+
+    draft = make_draft()
+    expect draft.status() == 201 and draft.text_at("draft") != c.id
+    expect release(draft.text_at("draft")).status() == 200 and previous() == b.id
+  })
+}
+
+test "an undo is unaffected by a repeated release, and leaves a standing draft alone" {
+  with_server(() => {
+    (a, b) = (release_photo(shot(1)), release_photo(shot(2)))
+    expect release(b.id).status() == 200 and previous() == a.id
+    _ = submit("red", shot(3))
+    draft = make_draft()
+
+    expect_back_at(undo(b.id), a)
+    expect director().get("/products/boot/draft").body == draft.body
+    expect release(draft.text_at("draft")).status() == 200 and previous() == a.id
+  })
+}
+
+test "an undo serves the old layout, and leaves the shapes alone" {
+  with_server(() => {
+    a = release_photo(shot(1))
+    layout = director().get("/shapes").json_at("shapes.0.layout")
+    _ = director().put("/shapes/square", layout.replace(`"baseline":900`, `"baseline":880`))
+    b = release(make_draft().text_at("draft"))
+    expect b.json_at("colors.0.crops.square") == json.encode(rect(1486, 897, 1027, 1027))
+
+    expect_back_at(undo(b.text_at("release")), a)
+    expect not is_up_to_date()
+    expect director().get("/shapes").int_at("shapes.0.layout.baseline") == 880
+    expect director().put("/shapes/square", layout).status() == 200 and is_up_to_date()
+  })
+}
+
+test "an undo needs an art director, the served id and something to go back to" {
+  with_server(() => {
+    a = release_photo(shot(1))
+    expect_conflict(undo(a.id), "nothing_to_undo")
+    expect_conflict(undo(""), "not_serving")
+
+    b = release_photo(shot(2))
+    expect undo(b.id, by: anonymous()).status() == 401
+    expect undo(b.id, by: retoucher()).status() == 403
+    expect director().post("/products/boot/undo", "\{}").status() == 400
+    expect undo(b.id, product: "hat").status() == 404
+    _ = submit("red", shot(1), "hat")
+    expect undo(b.id, product: "hat").status() == 404
+    expect storefront().body == b.body and previous() == a.id
+  })
+}
+
+test "an undo works across restarts, and affects no other product" {
+  with_server(() => {
+    (boot_a, bag_a) = (release_photo(shot(1)), release_photo(shot(1), "bag"))
+    (boot_b, bag_b) = (release_photo(shot(2)), release_photo(shot(2), "bag"))
+    kill()
+    start([])
+    expect_conflict(undo(bag_b.id), "not_serving")
+    expect_back_at(undo(boot_b.id), boot_a)
+
+    kill()
+    start([])
+    expect storefront().body == boot_a.body and previous() is none
+    expect anonymous().get("/storefront/bag").body == bag_b.body and previous("bag") == bag_a.id
+  })
+}
+
+test "an undo brings back the colors that were served, even if every photo is gone" {
+  with_server(() => {
+    a = release_photo(shot(1))
+    id = release(draft_boot(2)).text_at("release")
+    for color in ["red", "blue"] { _ = retoucher().delete("/products/boot/photos/{color}") }
+    expect_back_at(undo(id), a)
+    expect boot_status().int_at("colors.size") == 0
+  })
+}
+
 // Returns the version of the photos that a reply serves, which has to be the same for both colors.
 fn version_in(reply: Reply) -> Text {
   version = reply.text_at("colors.0.image").trim_prefix("red-").trim_suffix(".jpg")
@@ -1160,7 +1279,10 @@ test "a photo that's saved after its request has failed still voids the draft" {
 fn set_up_product(name: Str) -> Customer {
   for color in ["red", "blue"] { _ = submit(color, roomy_photo("{name}-{color}.jpg"), name) }
   _ = director().put("/shapes/{name}", wide_layout)
-  _ = release(make_draft(name).text_at("draft"), product: name)
+  for _ in 0..2 {
+    _ = release(make_draft(name).text_at("draft"), product: name)
+  }
+
   _ = make_draft(name)
   Customer {
     people: [director(), retoucher()],
@@ -1168,6 +1290,7 @@ fn set_up_product(name: Str) -> Customer {
       (retoucher(), "PUT DELETE /shapes/:name"),
       (retoucher(), "PUT /shapes/:name/optional"),
       (retoucher(), "POST /products/:product/release"),
+      (retoucher(), "POST /products/:product/undo"),
     ],
   }
 }
@@ -1230,6 +1353,7 @@ test "no other route is open to scripts on other sites" {
         ("GET", "/retouching", ""),
         ("POST", "/products/boot/draft", ""),
         ("POST", "/products/boot/release", json.object().put("draft", id).finish()),
+        ("POST", "/products/boot/undo", json.object().put("release", id).finish()),
         ("PUT", "/products/hat/photos/red", json.encode(roomy_photo())),
         ("DELETE", "/products/hat/photos/red", ""),
         ("PUT", "/shapes/wide", wide_layout),

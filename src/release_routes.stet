@@ -1,4 +1,5 @@
-// The routes by which an art director releases a draft, and the storefront fetches it.
+// The routes by which an art director releases a draft or undoes that, and the storefront fetches
+// the release.
 import error
 import json { Json }
 import server/http { Anyone, Request, Response }
@@ -13,6 +14,7 @@ import ./state { Release, State, WouldDropShapes, database }
 // There's no route for one color, since a page that made several requests could mix two releases.
 pub fn add_routes(edit router: http.Router<Text>) {
   router.write("POST /products/:product/release", release_draft)
+  router.write("POST /products/:product/undo", undo_release)
   add_cross_site_routes(edit router)
 }
 
@@ -73,6 +75,16 @@ fn release_draft(
     }
 
     http.json_of(200, release_reply(product, release))
+  })
+}
+
+// It names the release, so that a repeat or a race can't undo one that the art director didn't
+// mean.
+data Undo is Json { release: Text }
+
+fn undo_release(caller: Director, request: Request, product: Name, undo: Undo) -> Response {
+  database.write(request, caller, (state, tx) => {
+    http.json_of(200, release_reply(product, state.undo(tx, product, undo.release)))
   })
 }
 

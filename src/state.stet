@@ -354,6 +354,42 @@ spec fn State.names_each_loss(self, product: Str, draft_id: Str, drop: [Text]) -
   }
 }
 
+// Serves the kept release in place of the one that's named, and returns it.
+pub fn State.undo(edit self, tx: Tx, product: Name, release_id: Str) -> Release {
+  claim succeeds == (tx.role >= director_role and (old self).can_undo(product, release_id))
+  claim if fails { identical(self, old self) }
+  claim if succeeds {
+    (old @kept).row(product)?.release == result
+      and @releases.row(product) == result
+      and @kept.row(product) is none
+      and @releases.differs_only_at(old @releases, product)
+      and @kept.differs_only_at(old @kept, product)
+  }
+
+  claim identical(self, State { ..old self, releases: @releases, kept: @kept })
+
+  check_director(tx)
+  serving = error.found(@releases.get(product))
+  if serving.id != release_id {
+    fail error.conflict("that isn't the release that's being served", code: "not_serving")
+  }
+
+  Kept { release } = @kept.get(product)
+    else fail error.conflict("there's no earlier release to go back to", code: "nothing_to_undo")
+
+  check_image_sizes(release.set.colorways)  // A saved release may be older than this rule.
+
+  @releases.put(product, release)
+  @kept.remove(product)
+  release
+}
+
+spec fn State.can_undo(self, product: Str, release_id: Str) -> Bool {
+  serving = @releases.row(product) else return false
+  kept = @kept.row(product) else return false
+  serving.id == release_id and have_one_size_per_image(kept.release.set.colorways)
+}
+
 // Colors are submitted one at a time, so they're free to disagree until they're drafted.
 fn check_image_sizes(colorways: [Colorway]) {
   claim succeeds == have_one_size_per_image(colorways)
@@ -428,8 +464,8 @@ pub State is saved_state.Stored {
     kept_by_director = tx.keeps_rule("only an art director changes what's served", by_director)
     proved require kept_by_director
 
-    is_complete = releases.all_changes(before.releases, (_, _, new) => {
-      if new is some(release) {
+    is_complete = releases.all_changes(before.releases, (product, _, new) => {
+      if new is some(release) and not after.went_back(before, product) {
         shapes.all(shape => optional.has(shape.name) or release.set.shapes.has(shape))
       } else {
         true
@@ -441,14 +477,16 @@ pub State is saved_state.Stored {
 
     // This also refuses to remove a release.
     was_draft = releases.all_changes(before.releases, (product, _, new) => {
-      new is some(release)
-        and before.drafts.get(product) is some(draft)
-        and release.id == draft.id
-        and release.set == draft.set
-        and after.is_up_to_date(product, release.set)
+      after.went_back(before, product)
+        or (new is some(release)
+          and before.drafts.get(product) is some(draft)
+          and release.id == draft.id
+          and release.set == draft.set
+          and after.is_up_to_date(product, release.set))
     })
 
-    kept_was_draft = tx.keeps_rule("a release gives way only to a whole, current draft", was_draft)
+    kept_was_draft =
+      tx.keeps_rule("a release gives way only to a whole, current draft, or an undo", was_draft)
     proved require kept_was_draft
 
     // This isn't a claim on CropSet, since a saved release that broke it would stop being served.
@@ -461,7 +499,7 @@ pub State is saved_state.Stored {
 
     // The first part covers a change to what's served, and the second one to what's kept.
     is_one_step = releases.all_changes(before.releases, (product, was, _) => {
-      was is none or kept.get(product)?.release == was
+      was is none or kept.get(product)?.release == was or after.went_back(before, product)
     })
       and kept.all_changes(before.kept, (product, _, _) => {
         before.releases.get(product) is some(was) and releases.get(product) != was
@@ -470,6 +508,13 @@ pub State is saved_state.Stored {
     kept_is_one_step = tx.keeps_rule("just the release that was replaced is kept", is_one_step)
     proved require kept_is_one_step
   }
+}
+
+// Whether the product now serves the very release that was kept for it, and keeps none.
+fn State.went_back(self, before: State, product: Str) -> Bool {
+  not @kept.has(product)
+    and before.kept.get(product) is some(kept)
+    and @releases.get(product) == kept.release
 }
 
 fn State.has_required_shape(self) -> Bool { @shapes.any(shape => not @optional.has(shape.name)) }

@@ -51,6 +51,7 @@ test "a retoucher is refused even if a route lets them through" {
   expect state.remove_shape(tx, "tall") fails error.Error { status: 403, .. }
   expect state.set_optional(tx, "tall", true) fails error.Error { status: 403, .. }
   expect state.release(tx, "boot", id) fails error.Error { status: 403, .. }
+  expect state.undo(tx, "boot", id) fails error.Error { status: 403, .. }
 }
 
 test "no two shapes have the same name" {
@@ -128,8 +129,8 @@ test "only an art director changes what's served" {
     == "only an art director changes what's served"
 }
 
-test "a release gives way only to a whole, current draft" {
-  rule = "a release gives way only to a whole, current draft"
+test "a release gives way only to a whole, current draft, or an undo" {
+  rule = "a release gives way only to a whole, current draft, or an undo"
   var before = drafted()
   release = release_of(before.boot_draft())
   for forged in [
@@ -218,4 +219,36 @@ test "just the release that was replaced is kept" {
       state.kept.put(product, Kept { release: served })
     }) == rule
   }
+}
+
+fn State.boot_kept(self) -> Release { @kept.get("boot")?.release else panic("nothing is kept") }
+
+fn State.go_back_to(edit self, release: Release) {
+  @releases.put("boot", release)
+  @kept.remove("boot")
+}
+
+test "an undo serves exactly the kept release, and uses it up" {
+  rule = "a release gives way only to a whole, current draft, or an undo"
+  before = released(["a.jpg", "b.jpg"])
+  (earlier, served) = (before.boot_kept(), before.boot_release())
+  expect broken_rule(before, director_role, state => state.go_back_to(earlier)) is none
+  expect broken_rule(before, retoucher_role, state => state.go_back_to(earlier))
+    == "only an art director changes what's served"
+
+  expect broken_rule(before, director_role, state => state.releases.put("boot", earlier)) == rule
+  expect broken_rule(before, director_role, state => state.releases.put("hat", earlier)) == rule
+  for forged in [
+    Release { ..earlier, set: served.set },
+    Release { ..earlier, released_by: "eve" },
+  ] {
+    expect broken_rule(before, director_role, state => state.go_back_to(forged)) == rule
+  }
+}
+
+test "an undo to a saved release that gives an image two sizes is refused" {
+  var state = released(["b.jpg"])
+  state.kept.put("boot", Kept { release: release_of(drafted_at_two_sizes().boot_draft()) })
+  id = state.boot_release().id
+  expect state.undo(tx_as(director_role), "boot", id) fails error.Error { status: 409, .. }
 }
