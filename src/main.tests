@@ -1161,6 +1161,64 @@ test "an undo brings back the colors that were served, even if every photo is go
   })
 }
 
+fn undo_dropping(id: Str, drop: List<Text>, product: Str = "boot") -> Reply {
+  body = json.object().put("release", id).put("drop", drop).finish()
+  director().post("/products/{product}/undo", body)
+}
+
+test "an undo only costs a live product its banner if that's optional and named" {
+  with_optional_banner(() => {
+    (a, b) = (release_photo(tight("tight.jpg")), release_photo(shot(2)))
+    expect_would_drop(undo(b.id), ["banner"])
+    expect_would_drop(undo_dropping(b.id, ["tall"]), ["banner"])
+    expect_conflict(undo(a.id), "not_serving")
+
+    _ = set_optional("banner", false)
+    expect_would_drop(undo_dropping(b.id, ["banner"]), ["banner"])
+    expect storefront().body == b.body and previous() == a.id
+
+    _ = set_optional("banner", true)
+    expect_back_at(undo_dropping(b.id, ["banner", "poster"]), a)
+    expect boot_status().json_at("status.release.left_out") == `["banner"]`
+  })
+}
+
+test "an undo can't lose a shape that was added since, until it's removed" {
+  with_server(() => {
+    a = release_photo(shot(1))
+    cause(:add_shape)
+    b = release_photo(shot(2))
+    expect_would_drop(undo(b.id), ["wide"])
+
+    expect director().delete("/shapes/wide").status() == 204
+    expect_back_at(undo(b.id), a)
+  })
+}
+
+// This is an open question in NOTES.md.
+test "an undo may do without a required shape that isn't being served" {
+  with_optional_banner(() => {
+    (a, b) = (release_photo(tight("a.jpg")), release_photo(tight("b.jpg")))
+    _ = set_optional("banner", false)
+    cause(:add_shape)
+    expect_back_at(undo(b.id), a)
+  })
+}
+
+test "an undo brings back shapes that were dropped or removed, and a draft has to name them anew" {
+  with_optional_banner(() => {
+    a = release_photo(shot(1))
+    cause(:remove_shape)
+    _ = submit("red", tight("tight.jpg"))
+    b = release_dropping(make_draft().text_at("draft"), ["banner"])
+    expect_shapes(b, ["square"])
+    standing = make_draft().text_at("draft")
+
+    expect_back_at(undo(b.text_at("release")), a)
+    expect_would_drop(release(standing), ["banner"])
+  })
+}
+
 // Returns the version of the photos that a reply serves, which has to be the same for both colors.
 fn version_in(reply: Reply) -> Text {
   version = reply.text_at("colors.0.image").trim_prefix("red-").trim_suffix(".jpg")

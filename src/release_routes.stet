@@ -80,11 +80,17 @@ fn release_draft(
 
 // It names the release, so that a repeat or a race can't undo one that the art director didn't
 // mean.
-data Undo is Json { release: Text }
+data Undo is Json { release: Text, drop: List<Text> = [] }
 
 fn undo_release(caller: Director, request: Request, product: Name, undo: Undo) -> Response {
   database.write(request, caller, (state, tx) => {
-    http.json_of(200, release_reply(product, state.undo(tx, product, undo.release)))
+    release = state.undo(tx, product, undo.release, undo.drop) catch WouldDropShapes(refusal) {
+      message =
+        "the earlier release lacks served shapes, which have to be optional and named in drop"
+      return http.json(409, json.encode(WouldDropReply { message, shapes: refusal.shapes }))
+    }
+
+    http.json_of(200, release_reply(product, release))
   })
 }
 

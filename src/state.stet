@@ -295,16 +295,7 @@ pub fn State.release(
       and (old self).can_release(product, draft_id)
       and (old self).names_each_loss(product, draft_id, drop))
   claim if fails { identical(self, old self) }
-
-  // A live product loses no shape, unless it was named or has been removed.
-  claim if (old @releases).row(product) is some(was) {
-    @releases.row(product) is some(now) and every served in was.set.shapes {
-      now.set.has_shape(served.name)
-        or drop.has(served.name)
-        or every shape in @shapes { shape.name != served.name }
-    }
-  }
-
+  claim @loses_only_named_shapes(old self, product, drop)
   claim @releases.differs_only_at(old @releases, product) or identical(@releases, old @releases)
   claim @kept.differs_only_at(old @kept, product) or identical(@kept, old @kept)
   claim if succeeds and (old @releases).row(product) is some(was) {
@@ -334,6 +325,16 @@ pub fn State.release(
   release
 }
 
+// A live product loses no shape, unless it was named or has been removed.
+spec fn State.loses_only_named_shapes(self, was: State, product: Str, drop: [Text]) -> Bool {
+  earlier = was.releases.row(product) else return true
+  @releases.row(product) is some(now) and every served in earlier.set.shapes {
+    now.set.has_shape(served.name)
+      or drop.has(served.name)
+      or every shape in @shapes { shape.name != served.name }
+  }
+}
+
 // It's the draft that's being served, or a current one that gives each image one size.
 spec fn State.can_release(self, product: Str, draft_id: Str) -> Bool {
   (@releases.row(product) is some(serving) and serving.id == draft_id)
@@ -354,9 +355,10 @@ spec fn State.names_each_loss(self, product: Str, draft_id: Str, drop: [Text]) -
   }
 }
 
-// Serves the kept release in place of the one that's named, and returns it.
-pub fn State.undo(edit self, tx: Tx, product: Name, release_id: Str) -> Release {
-  claim succeeds == (tx.role >= director_role and (old self).can_undo(product, release_id))
+// Serves the kept release in place of the one that's named, and returns it. Each current shape that
+// this takes off the storefront has to be optional, and named in `drop`.
+pub fn State.undo(edit self, tx: Tx, product: Name, release_id: Str, drop: [Text] = []) -> Release {
+  claim succeeds == (tx.role >= director_role and (old self).can_undo(product, release_id, drop))
   claim if fails { identical(self, old self) }
   claim if succeeds {
     (old @kept).row(product)?.release == result
@@ -367,6 +369,7 @@ pub fn State.undo(edit self, tx: Tx, product: Name, release_id: Str) -> Release 
   }
 
   claim identical(self, State { ..old self, releases: @releases, kept: @kept })
+  claim @loses_only_named_shapes(old self, product, drop)
 
   check_director(tx)
   serving = error.found(@releases.get(product))
@@ -379,15 +382,28 @@ pub fn State.undo(edit self, tx: Tx, product: Name, release_id: Str) -> Release 
 
   check_image_sizes(release.set.colorways)  // A saved release may be older than this rule.
 
+  lost = @shapes
+    .map(shape => shape.name)
+    .filter(name => serving.set.has_shape(name) and not release.set.has_shape(name))
+  if not lost.all(name => @optional.has(name) and drop.has(name)) {
+    fail WouldDropShapes { shapes: lost }
+  }
+
   @releases.put(product, release)
   @kept.remove(product)
   release
 }
 
-spec fn State.can_undo(self, product: Str, release_id: Str) -> Bool {
+spec fn State.can_undo(self, product: Str, release_id: Str, drop: [Text]) -> Bool {
   serving = @releases.row(product) else return false
   kept = @kept.row(product) else return false
-  serving.id == release_id and have_one_size_per_image(kept.release.set.colorways)
+  serving.id == release_id
+    and have_one_size_per_image(kept.release.set.colorways)
+    and every shape in @shapes {
+      (any other in kept.release.set.shapes { other.name == shape.name })
+        or (every served in serving.set.shapes { served.name != shape.name })
+        or (@optional.has(shape.name) and drop.has(shape.name))
+    }
 }
 
 // Colors are submitted one at a time, so they're free to disagree until they're drafted.
@@ -474,6 +490,22 @@ pub State is saved_state.Stored {
 
     kept_is_complete = tx.keeps_rule("a release has every required shape", is_complete)
     proved require kept_is_complete
+
+    // This goes by name, since an undo may bring back an older layout.
+    stays_whole = releases.all_changes(before.releases, (_, was, new) => {
+      if was is some(served) and new is some(release) {
+        shapes.all(shape => {
+          optional.has(shape.name)
+            or release.set.has_shape(shape.name)
+            or not served.set.has_shape(shape.name)
+        })
+      } else {
+        true
+      }
+    })
+
+    kept_stays_whole = tx.keeps_rule("a live product never loses a required shape", stays_whole)
+    proved require kept_stays_whole
 
     // This also refuses to remove a release.
     was_draft = releases.all_changes(before.releases, (product, _, new) => {

@@ -188,15 +188,17 @@ test "a saved draft that gives an image two sizes is refused" {
   expect state.release(tx_as(director_role), "boot", id) fails error.Error { status: 409, .. }
 }
 
+// Each new fake Tx gives the same ids, so pass the same one for all of a product's releases.
+fn State.release_image(edit self, edit tx: Tx, image: Str) {
+  _ = @put_photo("boot", red(image))
+  _ = @make_draft(edit tx, "boot")
+  _ = @release(tx, "boot", copy @boot_draft().id)
+}
+
 // The boot has had a release of each image in turn.
 fn released(images: [Str]) -> State {
   var state = State {}, tx = tx_as(director_role)
-  for image in images {
-    _ = state.put_photo("boot", red(image))
-    _ = state.make_draft(edit tx, "boot")
-    _ = state.release(tx, "boot", copy state.boot_draft().id)
-  }
-
+  for image in images { state.release_image(edit tx, image) }
   state
 }
 
@@ -251,4 +253,17 @@ test "an undo to a saved release that gives an image two sizes is refused" {
   state.kept.put("boot", Kept { release: release_of(drafted_at_two_sizes().boot_draft()) })
   id = state.boot_release().id
   expect state.undo(tx_as(director_role), "boot", id) fails error.Error { status: 409, .. }
+}
+
+test "a live product never loses a required shape" {
+  var before = State {}, tx = tx_as(director_role)
+  before.release_image(edit tx, "a.jpg")
+  _ = before.put_shape(tx, social(Ratio { width: 2, height: 1 }))
+  before.release_image(edit tx, "b.jpg")
+  earlier = copy before.boot_kept()
+  expect broken_rule(before, director_role, state => state.go_back_to(earlier))
+    == "a live product never loses a required shape"
+
+  before.optional.push("social")
+  expect broken_rule(before, director_role, state => state.go_back_to(earlier)) is none
 }
