@@ -1219,6 +1219,53 @@ test "an undo brings back shapes that were dropped or removed, and a draft has t
   })
 }
 
+// The first shot's file, cut down so that the banner that was released for it would run off it.
+fn narrowed() -> Photo { Photo { ..shot(1), width: 3000 } }
+
+test "an undo is refused until an image that was resized is put back" {
+  with_server(() => {
+    (a, b) = (release_photo(shot(1)), release_photo(shot(2)))
+    expect submit("red", narrowed()).status() == 200
+    expect_conflict(undo(b.id), "image_resized")
+
+    // The file is still narrow, though no photo names it.
+    expect submit("red", shot(3)).status() == 200
+    kill()
+    start([])
+    expect_conflict(undo(b.id), "image_resized")
+    expect storefront().body == b.body and previous() == a.id
+
+    _ = submit("red", Photo { ..shot(1), exclude: [rect(0, 0, 9, 9)] })
+    expect_back_at(undo(b.id), a)
+
+    // It's the served images that can't be resized.
+    expect_conflict(submit("red", narrowed()), "image_in_use")
+    expect submit("red", Photo { ..shot(2), width: 4100 }).status() == 200
+  })
+}
+
+test "an undo is refused while colors disagree about the size of one of its images" {
+  with_server(() => {
+    (a, b) = (release_photo(shot(1)), release_photo(shot(2)))
+    _ = submit("blue", Photo { ..shot(1), height: 3001 })
+    _ = submit("red", shot(1))
+    expect_conflict(undo(b.id), "image_resized")
+
+    _ = retoucher().delete("/products/boot/photos/blue")
+    expect_back_at(undo(b.id), a)
+  })
+}
+
+test "a resized image only stops an undo to the release that has it" {
+  with_server(() => {
+    _ = release_photo(shot(1))
+    b = release_photo(shot(2))
+    c = release_photo(Photo { ..shot(1), width: 4100 })
+    _ = submit("red", Photo { ..shot(2), width: 4100 }, "hat")
+    expect_back_at(undo(c.id), b)
+  })
+}
+
 // Returns the version of the photos that a reply serves, which has to be the same for both colors.
 fn version_in(reply: Reply) -> Text {
   version = reply.text_at("colors.0.image").trim_prefix("red-").trim_suffix(".jpg")

@@ -5,7 +5,9 @@ import server/store
 import ./access { director_role }
 import ./crop_set { CropSet }
 import ./names { Name }
-import ./photo { Colorway, Photo, have_distinct_colors, have_one_size_per_image, max_colors }
+import ./photo {
+  Colorway, ImageRef, Photo, have_distinct_colors, have_one_size_per_image, max_colors,
+}
 import ./shape { Ratio, Shape, have_distinct_names, max_shapes, max_shorter_term, starting_shapes }
 import ./shortfall { LeftOut, Shortfall, explain_each, explains_each, shortfall_in }
 
@@ -24,7 +26,12 @@ pub data Draft { id: Text, set: CropSet, made_by: Text, made_at: Moment }
 pub data Release { id: Text, set: CropSet, released_by: Text, released_at: Moment }
 
 // The release that the served one replaced, which an undo goes back to.
-pub data Kept { release: Release }
+pub data Kept {
+  release: Release,
+  // Its images that were last submitted at another size. Replacing such a photo doesn't put the
+  // file back, so the current photos can't tell.
+  resized: List<ImageRef> = [],
+}
 
 // Each table's key is a product's name.
 pub type State {
@@ -73,6 +80,9 @@ pub fn State.put_photo(edit self, product: Name, colorway: Colorway) -> Bool {
   }
 
   claim if succeeds { @differs_only_in_color(old self, product, colorway.color) }
+  claim if succeeds and (old @kept).row(product) is some(was) {
+    @kept.row(product) is some(now) and now.has_noted(was, colorway.photo)
+  }
 
   if @releases.get(product) is some(release) and release.set.contradicts(colorway.photo) {
     fail error.conflict(
@@ -93,7 +103,28 @@ pub fn State.put_photo(edit self, product: Name, colorway: Colorway) -> Bool {
 
   @products.put(product, Product { colorways })
   @drafts.remove(product)
+  @note_size(product, colorway.photo)
   position is none
+}
+
+// Records whether the photo resizes an image of the kept release, or puts one back.
+fn State.note_size(edit self, product: Name, photo: Photo) {
+  is_resized = @kept.read(product, kept => kept.release.set.contradicts(photo)) else return
+  if @kept.read(product, kept => kept.resized.has(photo.image)) == is_resized { return }
+  _ = @kept.update(product, kept => {
+    if is_resized {
+      kept.resized.push(photo.image)
+    } else {
+      kept.resized.retain(image => image != photo.image)
+    }
+  })
+}
+
+// The photo's image is listed just if it's at another size, and the other images are as they were.
+spec fn Kept.has_noted(self, was: Kept, photo: Photo) -> Bool {
+  @resized.has(photo.image) == @release.set.contradicts(photo) and every other: ImageRef {
+    other == photo.image or @resized.has(other) == was.resized.has(other)
+  }
 }
 
 // Removes a color, which voids the draft too. The product goes with its last one, unless it's being
@@ -377,10 +408,17 @@ pub fn State.undo(edit self, tx: Tx, product: Name, release_id: Str, drop: [Text
     fail error.conflict("that isn't the release that's being served", code: "not_serving")
   }
 
-  Kept { release } = @kept.get(product)
+  Kept { release, resized } = @kept.get(product)
     else fail error.conflict("there's no earlier release to go back to", code: "nothing_to_undo")
 
   check_image_sizes(release.set.colorways)  // A saved release may be older than this rule.
+  colorways = @products.get(product)?.colorways else []
+  if not resized.is_empty() or colorways.any(colorway => release.set.contradicts(colorway.photo)) {
+    fail error.conflict(
+      "an image of the earlier release has since been submitted at another size",
+      code: "image_resized",
+    )
+  }
 
   lost = @shapes
     .map(shape => shape.name)
@@ -399,6 +437,13 @@ spec fn State.can_undo(self, product: Str, release_id: Str, drop: [Text]) -> Boo
   kept = @kept.row(product) else return false
   serving.id == release_id
     and have_one_size_per_image(kept.release.set.colorways)
+    and kept.resized.is_empty()
+    and every current in @colorways_of(product) {
+      every known in kept.release.set.colorways {
+        known.photo.image != current.photo.image
+          or (known.photo.width, known.photo.height) == (current.photo.width, current.photo.height)
+      }
+    }
     and every shape in @shapes {
       (any other in kept.release.set.shapes { other.name == shape.name })
         or (every served in serving.set.shapes { served.name != shape.name })
@@ -533,8 +578,9 @@ pub State is saved_state.Stored {
     is_one_step = releases.all_changes(before.releases, (product, was, _) => {
       was is none or kept.get(product)?.release == was or after.went_back(before, product)
     })
-      and kept.all_changes(before.kept, (product, _, _) => {
-        before.releases.get(product) is some(was) and releases.get(product) != was
+      and kept.all_changes(before.kept, (product, was, new) => {
+        was?.release == new?.release
+          or (before.releases.get(product) is some(served) and releases.get(product) != served)
       })
 
     kept_is_one_step = tx.keeps_rule("just the release that was replaced is kept", is_one_step)
