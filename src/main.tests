@@ -1266,6 +1266,19 @@ test "a resized image only stops an undo to the release that has it" {
   })
 }
 
+// A build from before undo saved this data, and sent this reply. It released the first two shots.
+const files_before_undo = embed "../test/before_undo/"
+const storefront_before_undo: [u8] = embed "../test/before_undo/storefront.json"
+
+test "data from before undo opens with nothing to go back to, until the next release" {
+  scenarios.run(main, settings: staff_settings, files: files_before_undo, () => {
+    expect storefront().bytes() == storefront_before_undo and previous() is none
+    b = Served { id: storefront().text_at("release"), body: storefront().body }
+    expect_conflict(undo(b.id), "nothing_to_undo")
+    expect_back_at(undo(release_photo(shot(3)).id), b)
+  })
+}
+
 // Returns the version of the photos that a reply serves, which has to be the same for both colors.
 fn version_in(reply: Reply) -> Text {
   version = reply.text_at("colors.0.image").trim_prefix("red-").trim_suffix(".jpg")
