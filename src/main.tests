@@ -1355,6 +1355,69 @@ test "whatever fails during a release, a whole set is served, and a retry finish
   })
 }
 
+test "when art directors undo at once, just one step is undone" {
+  with_server(() => {
+    ids = [1, 2, 3].map(version => release(draft_boot(version)).text_at("release"))
+    replies = simulate(only: [], () => tasks.map_index(4, i => match i {
+      0 | 1 => undo(ids[2])
+      2 => undo(ids[1])
+      else => storefront()
+    }))
+
+    expect replies[..2].map(reply => reply.status()).sorted() == [200, 409]
+    expect replies[2].status() == 409 and version_in(replies[3]) is "2" | "3"
+    expect version_in(storefront()) == "2" and previous() is none
+  })
+}
+
+test "when an undo races a release, the new set is served and the one before it is kept" {
+  with_server(() => {
+    (a, b) = (release_photo(shot(1)), release_photo(shot(2)))
+    id = draft_boot(3)
+    replies = simulate(only: [], () => {
+      tasks.map_index(2, i => if i == 0 { undo(b.id) } else { release(id) })
+    })
+
+    expect replies[1].status() == 200 and storefront().body == replies[1].body
+    if replies[0].status() == 200 {
+      expect replies[0].body == a.body and previous() == a.id
+    } else {
+      expect replies[0].text_at("error") == "not_serving" and previous() == b.id
+    }
+  })
+}
+
+test "when an undo races the resizing of its image, just one of them succeeds" {
+  with_server(() => {
+    (a, b) = (release_photo(shot(1)), release_photo(shot(2)))
+    replies = simulate(only: [], () => {
+      tasks.map_index(2, i => if i == 0 { undo(b.id) } else { submit("red", narrowed()) })
+    })
+
+    if replies[0].status() == 200 {
+      expect replies[1].text_at("error") == "image_in_use" and storefront().body == a.body
+    } else {
+      expect_conflict(replies[0], "image_resized")
+      expect replies[1].status() == 200 and storefront().body == b.body
+    }
+  })
+}
+
+test "whatever fails during an undo, a whole set is served, and a retry finishes it" {
+  with_server(() => {
+    (a, b) = (release_photo(shot(1)), release_photo(shot(2)))
+    reply = simulate(() => undo(b.id))
+
+    served = storefront().body
+    expect served == a.body or (served == b.body and reply.end is not :status(200))
+
+    // A write whose outcome is unknown may show up late, so even then the retry may be a repeat.
+    retry = undo(b.id)
+    expect (retry.status() == 200 and served == b.body) or retry.text_at("error") == "not_serving"
+    expect storefront().body == a.body and previous() is none
+  })
+}
+
 fn shows_replacement(product: Reply) -> Bool {
   product.text_at("colors.0.photo.image") == "red-2.jpg"
 }
@@ -1520,6 +1583,9 @@ type Action =
   | release_latest(Item)
   | release_dropping(Item, Slot)
   | release_first(Item)
+  | undo_served(Item)
+  | undo_dropping(Item, Slot)
+  | undo_latest(Item)
   | crash
 
 type Actions = List<Action> where it.size <= 16
@@ -1553,6 +1619,7 @@ data ModelProduct {
   photos: List<ModelPhoto> = [],
   draft: ModelSet? = none,
   release: ModelSet? = none,
+  previous: ModelSet? = none,
   draft_ids: List<Text> = [],
 }
 
@@ -1678,12 +1745,38 @@ fn Model.release(edit self, item: Item, id: Str, drop: List<Text> = []) {
     lost = draft.left_out().filter(name => served.any(shape => shape.name == name))
     if lost.any(name => not drop.has(name)) { return expect_would_drop(reply, lost) }
     expect status == 200
+    product.previous = product.release
     product.release = draft
     product.draft = none
   } else {
     expect status == if product.photos.is_empty() and product.release is none { 404 } else { 409 }
   }
 }
+
+fn ModelSet.has(self, name: Str) -> Bool { @made().any(shape => shape.name == name) }
+
+fn Model.undo(edit self, item: Item, id: Str, drop: List<Text> = []) {
+  reply = undo_dropping(id, drop, item.name)
+  (names, required) = (@shapes.map(shape => shape.name), @required().map(shape => shape.name))
+  edit product = @products[Int(item)]
+  serving = product.release else {
+    expect reply.status() == 404
+    return
+  }
+
+  if serving.id != id { return expect_conflict(reply, "not_serving") }
+  earlier = product.previous else return expect_conflict(reply, "nothing_to_undo")
+  lost = names.filter(name => serving.has(name) and not earlier.has(name))
+  if lost.any(name => required.has(name) or not drop.has(name)) {
+    return expect_would_drop(reply, lost)
+  }
+
+  expect_shows(reply, "release", earlier)
+  product.release = earlier
+  product.previous = none
+}
+
+fn Model.served_id(self, item: Item) -> Text { @products[Int(item)].release?.id else "unknown" }
 
 fn Model.act(edit self, action: Action) {
   match action {
@@ -1704,6 +1797,9 @@ fn Model.act(edit self, action: Action) {
       @release(item, copy @products[Int(item)].draft_ids.last() else "unknown", [slot.name])
     :release_first(item) =>
       @release(item, copy @products[Int(item)].draft_ids.first() else "unknown")
+    :undo_served(item) => @undo(item, @served_id(item))
+    :undo_dropping(item, slot) => @undo(item, @served_id(item), [slot.name])
+    :undo_latest(item) => @undo(item, copy @products[Int(item)].draft_ids.last() else "unknown")
     :crash => {
       kill()
       start([])
@@ -1734,6 +1830,7 @@ fn Model.expect_status(self, item: Item) {
   set = product.release else return
   reply = retoucher().get("/products/{item.name}")
   expect reply.json_at("status.release.left_out") == json.encode(set.left_out())
+  expect reply.json_at("status.release.previous") == json.encode(product.previous?.id)
   expect reply.json_at("status.release.is_up_to_date")
     == "{@suits_shapes(set) and set.photos == product.photos}"
 }
@@ -1800,6 +1897,19 @@ const without_banners: List<Action> = [
 test "sets that leave shapes out agree with a plain model" (actions: Actions) {
   set_time_limit(120s)
   expect_agreement(without_banners + actions)
+}
+
+// Both products have a release to go back to, and the hat's would cost it its banner.
+const with_second_releases: List<Action> = [
+  :release_dropping(:boot, :banner),
+  :submit(:hat, :red, 1),
+  :draft(:hat),
+  :release_latest(:hat),
+]
+
+test "undoing agrees with a plain model" (actions: Actions) {
+  set_time_limit(120s)
+  expect_agreement(without_banners + with_second_releases + actions)
 }
 
 test "a draft stands again once the shapes are put back" {
