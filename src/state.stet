@@ -80,6 +80,7 @@ pub fn State.put_photo(edit self, product: Name, colorway: Colorway) -> Bool {
   }
 
   claim if succeeds { @differs_only_in_color(old self, product, colorway.color) }
+  claim @kept.differs_only_at(old @kept, product) or identical(@kept, old @kept)
   claim if succeeds and (old @kept).row(product) is some(was) {
     @kept.row(product) is some(now) and now.has_noted(was, colorway.photo)
   }
@@ -136,6 +137,7 @@ pub fn State.remove_photo(edit self, product: Name, color: Name) {
   }
 
   claim if succeeds { @differs_only_in_color(old self, product, color) }
+  claim identical(@kept, old @kept)
 
   var colorways = error.found(@products.get(product)).colorways
   _ = colorways.remove(error.found(colorways.find_where(other => other.color == color)))
@@ -580,6 +582,7 @@ pub State is saved_state.Stored {
     })
       and kept.all_changes(before.kept, (product, was, new) => {
         was?.release == new?.release
+          or after.went_back(before, product)
           or (before.releases.get(product) is some(served) and releases.get(product) != served)
       })
 
