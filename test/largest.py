@@ -162,6 +162,20 @@ try:
     call(200, "POST", "/products/boot/release", DIRECTOR, {"draft": draft["draft"]})
     assert len(call(200, "GET", "/products/boot", RETOUCHER)["colors"]) == COLORS
 
+    # A second release keeps the whole of the first, for an undo after the restart below.
+    for i, photo in enumerate(photos):
+        call(200, "PUT", f"/products/boot/photos/c{i}", RETOUCHER, photo | {"image": f"{i}.jpg"})
+    second = call(201, "POST", "/products/boot/draft", RETOUCHER)["draft"]
+    call(200, "POST", "/products/boot/release", DIRECTOR, {"draft": second})
+
+    # Every image of the first is resized, and then put back.
+    for i, photo in enumerate(photos):
+        call(200, "PUT", f"/products/boot/photos/c{i}", RETOUCHER, photo | {"height": SIDE - 1})
+    for i, photo in enumerate(photos):
+        refusal = call(409, "POST", "/products/boot/undo", DIRECTOR, {"release": second})
+        assert refusal["error"] == "image_resized"
+        call(200, "PUT", f"/products/boot/photos/c{i}", RETOUCHER, photo)
+
     # The longest reply has every excluded area, for every shape and color.
     crowded = put_photos("rug", 4000, is_crowded=True)
     for color in refused_colors("rug", "needs_background"):
@@ -204,7 +218,10 @@ try:
     server.kill()
     server.wait()
     server = start()
+    assert call(200, "GET", "/storefront/boot")["release"] == second
+    undone = call(200, "POST", "/products/boot/undo", DIRECTOR, {"release": second})
     served = call(200, "GET", "/storefront/boot")
+    assert served == undone
     assert served["colors"] == draft["colors"]
     check_set(served, photos)
 
