@@ -69,6 +69,39 @@ To add the banner later, submit the image with those 600 pixels added, and draft
 
 If a later photo would cost the bag its banner, that release gets 409 `would_drop_shapes`, until its body also has `"drop": ["banner"]`.
 
+## Undoing a release
+
+Say that the boot is released again, with a bad photo:
+
+    curl -X PUT 127.0.0.1:8080/products/boot/photos/red -H "$rita" --json '{
+      "image": "boot-red-bad.jpg", "width": 4000, "height": 3000,
+      "product":  {"x": 1800, "y": 1000, "width": 600, "height": 800},
+      "baseline": {"x": 1800, "y": 1790, "width": 600, "height": 10}}'
+    bad=$(curl -s -X POST 127.0.0.1:8080/products/boot/draft -H "$rita" |
+      python3 -c 'import json, sys; print(json.load(sys.stdin)["draft"])')
+    curl 127.0.0.1:8080/products/boot/release -H "$dana" --json "{\"draft\": \"$bad\"}"
+
+In `GET /products/boot`, `status.release.previous` is now the first release's id. An art director goes back to it by naming the release that's being served:
+
+    curl 127.0.0.1:8080/products/boot/undo -H "$dana" --json "{\"release\": \"$bad\"}"
+
+The reply and the storefront have the first release's body again, with `boot-red-1.jpg`, even if photos or layouts have changed since. The status shows that release, with its first `released_by` and `released_at`. The photos, the shapes and any draft stay as they are, so the bad photo still has to be replaced.
+
+Only one step is kept, so `previous` is then null until the next release. The set that was undone can't be released again by its id.
+
+An undo that's refused changes nothing. The first of these that applies is the reply:
+
+| Refusal | When |
+|-|-|
+| 401, 403 | The caller isn't an art director |
+| 400 | The body is malformed, such as one with no `release` |
+| 404 | The product has no release |
+| 409 `not_serving` | The id isn't the one that's being served |
+| 409 `nothing_to_undo` | No earlier release is kept |
+| 409 `mixed_image_sizes` | The earlier release gives an image two sizes, which only an early build allowed |
+| 409 `image_resized` | One of the earlier release's images was last submitted at another size, or a current photo gives it one, so its crops could be wrong. Put the file back and submit it at its old size, and replace or remove any photo that disagrees |
+| 409 `would_drop_shapes` | The earlier release lacks current shapes that are being served, which are listed in `shapes`. The undo goes through once each is optional and is named in the body, as in `{"release": id, "drop": ["banner"]}` |
+
 ## Routes
 
 An art director may also do all that a retoucher may. Errors are `{"error": code, "message": text}`. Lists take `limit`, and `from`, which is the last page's `next`.
@@ -77,7 +110,7 @@ An art director may also do all that a retoucher may. Errors are `{"error": code
 |-|-|-|
 | `PUT /products/:product/photos/:color` | Retoucher | Adds or replaces a color's photo, which voids the product's draft |
 | `DELETE /products/:product/photos/:color` | Retoucher | Removes a color, which voids the draft |
-| `GET /products`, `GET /products/:product` | Retoucher | Shows the colors, the draft's id, whether the release is up to date, and the shapes that it left out |
+| `GET /products`, `GET /products/:product` | Retoucher | Shows the colors, the draft's id, whether the release is up to date, the shapes that it left out, and the `previous` one that's kept |
 | `GET /retouching` | Retoucher | Lists the products for which some shape can't be made, whether or not anyone has drafted them |
 | `POST /products/:product/draft` | Retoucher | Works out the crops (201), returns the draft that still stands (200), or explains what's missing (422) |
 | `GET /drafts`, `GET /products/:product/draft` | Retoucher | Shows the drafts that await release |
@@ -85,12 +118,13 @@ An art director may also do all that a retoucher may. Errors are `{"error": code
 | `PUT /shapes/:name`, `DELETE /shapes/:name` | Art director | Changes the shapes, which voids every draft |
 | `PUT /shapes/:name/optional` | Art director | Makes a shape optional, or required again |
 | `POST /products/:product/release` | Art director | Releases the draft that the body names, or gives 409 `void_draft` or `would_drop_shapes` |
+| `POST /products/:product/undo` | Art director | Goes back from the release that the body names to the one before it |
 | `GET /storefront/:product` | Anyone | Returns the released crops of every color, in each shape that was made |
 | `GET /healthz` | Anyone | Says that the server is up |
 
 A script on any site may read the storefront's reply, whether a release or the 404, since both carry `Access-Control-Allow-Origin: *`. No other route allows that.
 
-**Photos.** Rectangles are in pixels from the image's top left corner. `baseline` lies inside `product`, and its lower edge is the line that the product stands on. No crop takes in any of `exclude`. `image` is your own reference to the file. Give each edited file a new one and keep the old file, since the released crops still name it. Colors may share an image, but there's no draft (409 `mixed_image_sizes`) while they give it different sizes.
+**Photos.** Rectangles are in pixels from the image's top left corner. `baseline` lies inside `product`, and its lower edge is the line that the product stands on. No crop takes in any of `exclude`. `image` is your own reference to the file. Give each edited file a new one and keep the old file, since the released crops still name it, as do those that an undo would bring back. Colors may share an image, but there's no draft (409 `mixed_image_sizes`) while they give it different sizes.
 
 **Shapes.** A new server has `square`, `tall` and `banner`. Positions are in thousandths of the crop's width or height. The product is made as large as `product_area` allows, centered between its sides, and stood on `baseline`. Labels go outside that area.
 
@@ -163,36 +197,40 @@ An entry in the retouching list has the `shapes` that can't be made, and `is_blo
 - A change to a product's photos leaves it with no draft.
 - A new draft is made from the current photos and shapes, and leaves out only optional shapes.
 - Only a caller with the art director's role changes the shapes, which of them are optional, or a release.
-- A release is never removed, and only gives way to the whole of a draft whose photos and shapes are still current.
-- A new release has every shape that's required at that moment.
-- A new release gives each of its images one size, even if several colors share it.
+- A release is never removed, and only gives way to the whole of a draft whose photos and shapes are still current, or to exactly the release that was kept for that product.
+- A new release keeps the one that it replaces, and an undo leaves none kept. Nothing else changes which release is kept, or anything in it.
+- A new release has every shape that's required at that moment. An undo keeps each required shape that was being served.
+- A new release, or one that an undo brings back, gives each of its images one size, even if several colors share it.
 
 **Proved of each action,** once a route has called it:
 - A photo is saved unless it's one color too many, or is found to resize an image that's being served. It replaces any photo of that color, so no color is there twice. Saving or removing one always removes the draft, and leaves the other colors, the other products and every release alone.
 - An art director can save a shape within the limits, or remove one if another is required, and the other shapes and their settings stay. A ratio that's too fine is refused with the nearest one, and changes nothing.
 - An art director can make any shape required, or make it optional if another is required. That changes nothing else.
 - Drafting a product that has photos, with one size for each image, gives the tightest set if every required shape can be made. Otherwise it changes nothing and gives the background that's missing or the images that would be too large. Each draft gets a new id from the store's library, which is trusted not to repeat one.
-- An art director's release succeeds just when it names the draft that's being served, or a current one with one size for each image and, in `drop`, each served shape that it leaves out. It leaves the other products' releases alone, and changes nothing if it's refused.
-- A release never costs a live product a shape, unless that shape is in `drop` or has been removed.
+- An art director's release succeeds just when it names the draft that's being served, or a current one with one size for each image and, in `drop`, each served shape that it leaves out. It leaves the other products' releases alone, and changes nothing if it's refused or is already being served.
+- An undo succeeds just when an art director names the served release, one is kept, and none of the last three refusals in the table above applies. It then serves the kept release, and changes no photo, shape, draft or other product. If it's refused, it changes nothing.
+- Saving a photo records whether it was found to resize an image of the kept release. Removing a photo leaves that record alone.
+- A release or an undo never costs a live product a shape, unless that shape is in `drop` or has been removed.
 
 **Proved of the storefront's reply,** trusting the library to send what the handler returns:
 - It's a 404 if the product has no release.
 - Otherwise, unless the store can't be read, it has that release's shapes and each of its colors, with that color's own image, and its own crop under each shape's name. Its JSON reads back as the same reply.
 - Neither the reply nor the 404 depends on photos, drafts or shapes that haven't been released. That leaves out how long it takes.
 - No other route is in the library's group that's open to any site.
-- The replies that show a draft, or confirm a release, lay a set out in the same way.
+- The replies that show a draft, or confirm a release or an undo, lay a set out in the same way.
 
 **Checked at run time:** a photo's markings and a shape's layout make sense, or the request gets 400. A saved set is tested against the first list above as it's read.
 
 **Only tested:**
 - The staff routes pass each request to the right action, and send back its answer, including the JSON of each 422 and of `left_out`. Random sequences of requests are compared with a plain model.
 - The order of the colors in a 422 or in `left_out`, and that none is listed twice.
-- The `shapes` of a `would_drop_shapes`, a status's `left_out`, the order in which refusals come, and the retouching list's paging.
+- The `shapes` of a `would_drop_shapes`, a status's `left_out` and `previous`, the codes of an undo's refusals, the order in which refusals come, and the retouching list's paging.
 - A `needs_background`'s list of shapes for a color, each one's own `extend`, and `widened_to_match`.
 - An accepted ratio keeps the crops of ordinary photos an ordinary size.
-- Data that was saved with a finer ratio still opens, drafts, releases and serves. So does data from before optional shapes.
-- Finding that a photo resizes a served image, and the values of the limits.
+- Data that was saved with a finer ratio still opens, drafts, releases and serves. So does data from before optional shapes, or from before undo.
+- A set that was undone can't be released again by its id.
+- Finding that a photo resizes a served or kept image as it's saved, and the values of the limits.
 - Tokens get the right role, and only the storefront's route shows anything without one.
 - The storefront's replies carry `Access-Control-Allow-Origin`, and no other route's do.
-- Crashes, disk faults and simultaneous requests don't mix two sets or lose an acknowledged release.
+- Crashes, disk faults and simultaneous requests don't mix two sets or lose an acknowledged release or undo.
 - The built server handles the largest product that the limits allow.
