@@ -198,7 +198,7 @@ An entry in the retouching list has the `shapes` that can't be made, and `is_blo
 - A new draft is made from the current photos and shapes, and leaves out only optional shapes.
 - Only a caller with the art director's role changes the shapes, which of them are optional, or a release.
 - A release is never removed, and only gives way to the whole of a draft whose photos and shapes are still current, or to exactly the release that was kept for that product.
-- A new release keeps the one that it replaces, and an undo leaves none kept. Nothing else changes which release is kept, or anything in it.
+- A new release keeps the one that it replaces, and an undo leaves none kept. Nothing else replaces, removes or alters a kept release.
 - A new release has every shape that's required at that moment. An undo keeps each required shape that was being served.
 - A new release, or one that an undo brings back, gives each of its images one size, even if several colors share it.
 
@@ -208,7 +208,7 @@ An entry in the retouching list has the `shapes` that can't be made, and `is_blo
 - An art director can make any shape required, or make it optional if another is required. That changes nothing else.
 - Drafting a product that has photos, with one size for each image, gives the tightest set if every required shape can be made. Otherwise it changes nothing and gives the background that's missing or the images that would be too large. Each draft gets a new id from the store's library, which is trusted not to repeat one.
 - An art director's release succeeds just when it names the draft that's being served, or a current one with one size for each image and, in `drop`, each served shape that it leaves out. It leaves the other products' releases alone, and changes nothing if it's refused or is already being served.
-- An undo succeeds just when an art director names the served release, one is kept, and none of the last three refusals in the table above applies. It then serves the kept release, and changes no photo, shape, draft or other product. If it's refused, it changes nothing.
+- An undo succeeds just when an art director names the served release, one is kept, and `mixed_image_sizes`, `image_resized` and `would_drop_shapes` don't apply, going by the record of resized images. It then serves the kept release, and changes no photo, shape, draft or other product. If it's refused, it changes nothing.
 - Saving a photo records whether it was found to resize an image of the kept release. Removing a photo leaves that record alone.
 - A release or an undo never costs a live product a shape, unless that shape is in `drop` or has been removed.
 

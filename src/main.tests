@@ -766,7 +766,7 @@ test "each entry in left_out is what drafting gives if that's the only shape" {
   })
 }
 
-// This is the open question in NOTES.md.
+// The owner decided this (NOTES.md).
 test "each shape's background is asked for, even if one image couldn't hold it all" {
   with_server(() => {
     for name in ["tall", "banner"] { _ = director().delete("/shapes/{name}") }
