@@ -167,7 +167,7 @@ An entry in the retouching list has the `shapes` that can't be made, and `is_blo
 
 ## What's checked
 
-**Proved, for every set of crops,** going by the submitted markings:
+**Proved, for every set of crops,** going by the markings and the shapes that it was made from:
 - It has a crop for each of its colors in each of its shapes, and no two colors or shapes have the same name.
 - Each crop is inside its image, takes in no excluded area, and has exactly its shape's proportions.
 - Each crop shows the whole product, and none of its shape's labels covers any of it.
@@ -197,9 +197,9 @@ An entry in the retouching list has the `shapes` that can't be made, and `is_blo
 - A change to a product's photos leaves it with no draft.
 - A new draft is made from the current photos and shapes, and leaves out only optional shapes.
 - Only a caller with the art director's role changes the shapes, which of them are optional, or a release.
-- A release is never removed, and only gives way to the whole of a draft whose photos and shapes are still current, or to exactly the release that was kept for that product.
-- A new release keeps the one that it replaces, and an undo leaves none kept. Nothing else replaces, removes or alters a kept release.
-- A new release has every shape that's required at that moment. An undo keeps each required shape that was being served.
+- A live product always has a release. Only two things can replace it: the whole of a draft whose photos and shapes are still current, or exactly the release that was served before it.
+- The release that a new one replaces is kept for an undo, and after an undo none is kept. Nothing else replaces, removes or alters a kept release.
+- A new release has every shape that's required at that moment. An undo keeps each required shape that was being served, though its layout may be an older one.
 - A new release, or one that an undo brings back, gives each of its images one size, even if several colors share it.
 
 **Proved of each action,** once a route has called it:
@@ -207,22 +207,26 @@ An entry in the retouching list has the `shapes` that can't be made, and `is_blo
 - An art director can save a shape within the limits, or remove one if another is required, and the other shapes and their settings stay. A ratio that's too fine is refused with the nearest one, and changes nothing.
 - An art director can make any shape required, or make it optional if another is required. That changes nothing else.
 - Drafting a product that has photos, with one size for each image, gives the tightest set if every required shape can be made. Otherwise it changes nothing and gives the background that's missing or the images that would be too large. Each draft gets a new id from the store's library, which is trusted not to repeat one.
-- An art director's release succeeds just when it names the draft that's being served, or a current one with one size for each image and, in `drop`, each served shape that it leaves out. It leaves the other products' releases alone, and changes nothing if it's refused or is already being served.
-- An undo succeeds just when an art director names the served release, one is kept, and `mixed_image_sizes`, `image_resized` and `would_drop_shapes` don't apply, going by the record of resized images. It then serves the kept release, and changes no photo, shape, draft or other product. If it's refused, it changes nothing.
-- Saving a photo records whether it was found to resize an image of the kept release. Removing a photo leaves that record alone.
+- An art director can release a new draft just when it's current, it gives each image one size, and `drop` names each served shape that it leaves out. That leaves the other products' releases alone. Sending the draft that's being served succeeds and changes nothing, and a refused release changes nothing either.
+- An undo serves exactly the release before the one that it names, and changes no photo, shape, draft or other product. If it's refused, it changes nothing.
+- An art director can undo the served release just when all of these hold:
+  - An earlier release is kept, and gives each of its images one size.
+  - No current photo gives one of those images another size, and none of them is remembered as resized.
+  - Each current shape that the storefront would lose is optional, and is named in `drop`.
+- An undo shouldn't bring back an image that was last submitted at another size, but only part of that is proved. A resize that's found while its release is the kept one is remembered, even if that photo is replaced or removed, until the image is submitted at its old size. It isn't proved that drafting or changing the shapes can't forget it. A resize from before that release was made is missed (see REVIEWS.md).
 - A release or an undo never costs a live product a shape, unless that shape is in `drop` or has been removed.
 
 **Proved of the storefront's reply,** trusting the library to send what the handler returns:
 - It's a 404 if the product has no release.
 - Otherwise, unless the store can't be read, it has that release's shapes and each of its colors, with that color's own image, and its own crop under each shape's name. Its JSON reads back as the same reply.
-- Neither the reply nor the 404 depends on photos, drafts or shapes that haven't been released. That leaves out how long it takes.
-- No other route is in the library's group that's open to any site.
-- The replies that show a draft, or confirm a release or an undo, lay a set out in the same way.
+- Neither the reply nor the 404 depends on photos, drafts or shapes that haven't been released. Nothing is proved about how long they take.
+- No other route is marked as open to scripts on other sites.
 
 **Checked at run time:** a photo's markings and a shape's layout make sense, or the request gets 400. A saved set is tested against the first list above as it's read.
 
 **Only tested:**
 - The staff routes pass each request to the right action, and send back its answer, including the JSON of each 422 and of `left_out`. Random sequences of requests are compared with a plain model.
+- The replies that show a draft, or confirm a release or an undo, have the right set. The code that lays it out is proved, as the storefront's is.
 - The order of the colors in a 422 or in `left_out`, and that none is listed twice.
 - The `shapes` of a `would_drop_shapes`, a status's `left_out` and `previous`, the codes of an undo's refusals, the order in which refusals come, and the retouching list's paging.
 - A `needs_background`'s list of shapes for a color, each one's own `extend`, and `widened_to_match`.
