@@ -1016,11 +1016,15 @@ fn shot(number: Int) -> Photo {
 // `body` is what the storefront got once it was released.
 data Served { id: Text, body: Text }
 
-fn release_photo(photo: Photo, product: Str = "boot") -> Served {
-  expect submit("red", photo, product).status() < 300
+fn draft_and_release(product: Str = "boot") -> Served {
   id = make_draft(product).text_at("draft")
   expect release(id, product: product).status() == 200
   Served { id, body: anonymous().get("/storefront/{product}").body }
+}
+
+fn release_photo(photo: Photo, product: Str = "boot") -> Served {
+  expect submit("red", photo, product).status() < 300
+  draft_and_release(product)
 }
 
 fn previous(product: Str = "boot") -> Text? {
@@ -1100,6 +1104,39 @@ test "an undo is unaffected by a repeated release, and leaves a standing draft a
     expect_back_at(undo(b.id), a)
     expect director().get("/products/boot/draft").body == draft.body
     expect release(draft.text_at("draft")).status() == 200 and previous() == a.id
+  })
+}
+
+test "releasing the same crops again doesn't use up the undo" {
+  with_server(() => {
+    (a, b) = (release_photo(shot(1)), release_photo(shot(2)))
+    c = draft_and_release()
+    expect c.id != b.id and storefront().text_at("release") == c.id and previous() == a.id
+
+    d = release_photo(Photo { ..shot(2), exclude: [rect(0, 0, 100, 100)] })
+    expect d.id != c.id and previous() == a.id and is_up_to_date()
+
+    kill()
+    start([])
+    expect_conflict(undo(b.id), "not_serving")
+    expect_back_at(undo(d.id), a)
+  })
+}
+
+test "releasing the same crops again gives nothing to undo, and forgets no resize" {
+  with_server(() => {
+    _ = release_photo(shot(1))
+    b = draft_and_release()
+    expect previous() is none
+    expect_conflict(undo(b.id), "nothing_to_undo")
+
+    _ = release_photo(shot(2))
+    expect previous() == b.id
+
+    expect submit("red", Photo { ..shot(1), width: 4001 }).status() == 200
+    d = release_photo(shot(2))
+    expect previous() == b.id
+    expect_conflict(undo(d.id), "image_resized")
   })
 }
 
