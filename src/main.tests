@@ -1140,6 +1140,47 @@ test "releasing the same crops again gives nothing to undo, and forgets no resiz
   })
 }
 
+// Each of these changes one thing about a boot whose red and blue are both the second shot. The
+// column says whether the storefront then gets anything different.
+table Tweak   | shows: Bool {
+  exclude     | false
+  left_out    | false
+  image       | true
+  crop        | true
+  label       | true
+  color_order | true
+  shape_order | true
+}
+
+fn make(tweak: Tweak) {
+  square = director().get("/shapes").json_at("shapes.0.layout")
+  label = `"labels":[{"left":0,"top":0,"right":50,"bottom":50}]`
+  replies: List<Reply> = match tweak {
+    :exclude => [submit("red", Photo { ..shot(2), exclude: [rect(0, 0, 9, 9)] })]
+    :left_out => [put_social(9, 1), set_optional("social", true)]
+    :image => [submit("red", Photo { ..shot(2), image: "copy.jpg" })]
+    :crop => [submit("red", Photo { ..shot(3), image: "two.jpg" })]
+    :label => [director().put("/shapes/square", square.replace(`"labels":[]`, label))]
+    :color_order => [retoucher().delete("/products/boot/photos/red"), submit("red", shot(2))]
+    :shape_order => [director().delete("/shapes/square"), director().put("/shapes/square", square)]
+  }
+
+  expect replies.all(reply => reply.status() < 300)
+}
+
+test "a release is a step to undo just if the storefront can tell it from the last" {
+  tweak = each(Tweak.all)
+  with_server(() => {
+    _ = release_photo(shot(1))
+    _ = submit("blue", shot(2))
+    (a, b) = (draft_and_release(), release_photo(shot(2)))
+    make(tweak)
+    c = draft_and_release()
+    expect is_up_to_date()
+    expect_back_at(undo(c.id), if tweak.shows { b } else { a })
+  })
+}
+
 test "an undo serves the old layout, and leaves the shapes alone" {
   with_server(() => {
     a = release_photo(shot(1))
@@ -1612,6 +1653,7 @@ type Action =
   | submit(Item, Hue, Zoom)
   | submit_cramped(Item, Hue)
   | submit_tight(Item, Hue)
+  | resubmit(Item, Hue)
   | withdraw(Item, Hue)
   | reshape(Slot, Stretch)
   | drop_shape(Slot)
@@ -1620,6 +1662,7 @@ type Action =
   | release_latest(Item)
   | release_dropping(Item, Slot)
   | release_first(Item)
+  | draft_and_release(Item)
   | undo_served(Item)
   | undo_dropping(Item, Slot)
   | undo_latest(Item)
@@ -1692,6 +1735,11 @@ fn Model.submit(edit self, item: Item, new: ModelPhoto) {
   if at is some(index) { product.photos[index] = new } else { product.photos.push(new) }
   product.draft = none
   @submissions += 1
+}
+
+fn Model.resubmit(edit self, item: Item, color: Str) {
+  photo = copy @products[Int(item)].photos.first_where(known => known.color == color) else return
+  @submit(item, photo)
 }
 
 fn Model.withdraw(edit self, item: Item, color: Str) {
@@ -1782,7 +1830,10 @@ fn Model.release(edit self, item: Item, id: Str, drop: List<Text> = []) {
     lost = draft.left_out().filter(name => served.any(shape => shape.name == name))
     if lost.any(name => not drop.has(name)) { return expect_would_drop(reply, lost) }
     expect status == 200
-    product.previous = product.release
+    if product.release is some(set) and (set.photos != draft.photos or served != draft.made()) {
+      product.previous = set
+    }
+
     product.release = draft
     product.draft = none
   } else {
@@ -1823,6 +1874,7 @@ fn Model.act(edit self, action: Action) {
       @submit(item, ModelPhoto { color: hue.name, x: @submissions, zoom: 1 })
     :submit_tight(item, hue) =>
       @submit(item, ModelPhoto { color: hue.name, x: 600 + @submissions, zoom: 1 })
+    :resubmit(item, hue) => @resubmit(item, hue.name)
     :withdraw(item, hue) => @withdraw(item, hue.name)
     :reshape(slot, stretch) => @reshape(slot.name, stretch)
     :drop_shape(slot) => @drop_shape(slot.name)
@@ -1834,6 +1886,10 @@ fn Model.act(edit self, action: Action) {
       @release(item, copy @products[Int(item)].draft_ids.last() else "unknown", [slot.name])
     :release_first(item) =>
       @release(item, copy @products[Int(item)].draft_ids.first() else "unknown")
+    :draft_and_release(item) => {
+      @draft(item)
+      @act(:release_latest(item))
+    }
     :undo_served(item) => @undo(item, @served_id(item))
     :undo_dropping(item, slot) => @undo(item, @served_id(item), [slot.name])
     :undo_latest(item) => @undo(item, copy @products[Int(item)].draft_ids.last() else "unknown")

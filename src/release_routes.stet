@@ -7,7 +7,7 @@ import server/saved_state
 import server/verbs { Verbs }
 import ./access { Director }
 import ./names { Name }
-import ./set_view { ColorCrops, crops_by_color, shows_set }
+import ./set_view { ColorCrops, crops_by_color, look_alike, shows_set }
 import ./shape { Shape }
 import ./state { Release, State, WouldDropShapes, database }
 
@@ -128,6 +128,13 @@ fn storefront_reply(state: State, product: Str) -> ReleaseReply {
 // reads.
 pub proof fn json_loses_nothing(reply: ReleaseReply) {
   claim json.try_decode<ReleaseReply>(json.encode(reply)) == reply
+}
+
+// What an undo goes back to rests on `look_alike`, so it has to cover all that the reply shows.
+pub proof fn look_alike_means_same_reply(product: Str, first: Release, second: Release) {
+  spec restamped = Release { ..second, id: first.id, released_at: first.released_at }
+  claim look_alike(first.set, second.set)
+    == (release_reply(product, first) == release_reply(product, restamped))
 }
 
 type Outcome = replied(ReleaseReply) | refused(error.Error)

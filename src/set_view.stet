@@ -30,6 +30,12 @@ spec fn shows_color(shown: ColorCrops, set: CropSet, color_at: Int) -> Bool {
     }
 }
 
+// Whether the two are shown in just the same way, though their markings or the shapes that they
+// left out may differ.
+pub fn look_alike(first: CropSet, second: CropSet) -> Bool {
+  first.shapes == second.shapes and crops_by_color(first) == crops_by_color(second)
+}
+
 pub fn crops_by_color(set: CropSet) -> List<ColorCrops> {
   claim shows_set(result, set)
 

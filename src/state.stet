@@ -8,6 +8,7 @@ import ./names { Name }
 import ./photo {
   Colorway, ImageRef, Photo, have_distinct_colors, have_one_size_per_image, max_colors,
 }
+import ./set_view { look_alike }
 import ./shape { Ratio, Shape, have_distinct_names, max_shapes, max_shorter_term, starting_shapes }
 import ./shortfall { LeftOut, Shortfall, explain_each, explains_each, shortfall_in }
 
@@ -334,6 +335,8 @@ pub fn State.release(
   claim if succeeds and (old @releases).row(product) is some(was) {
     if was.id == draft_id {
       identical(self, old self)
+    } else if look_alike(was.set, result.set) {
+      identical(@kept, old @kept)
     } else {
       @kept.row(product) == Kept { release: was }
     }
@@ -577,8 +580,14 @@ pub State is saved_state.Stored {
     proved require kept_sizes_agree
 
     // The first part covers a change to what's served, and the second one to what's kept.
-    is_one_step = releases.all_changes(before.releases, (product, was, _) => {
-      was is none or kept.get(product)?.release == was or after.went_back(before, product)
+    is_one_step = releases.all_changes(before.releases, (product, was, new) => {
+      served = was else return true
+      if after.went_back(before, product) { return true }
+      if new is some(release) and look_alike(served.set, release.set) {
+        kept.get(product)?.release == before.kept.get(product)?.release
+      } else {
+        kept.get(product)?.release == served
+      }
     })
       and kept.all_changes(before.kept, (product, was, new) => {
         was?.release == new?.release
@@ -586,7 +595,7 @@ pub State is saved_state.Stored {
           or (before.releases.get(product) is some(served) and releases.get(product) != served)
       })
 
-    kept_is_one_step = tx.keeps_rule("just the release that was replaced is kept", is_one_step)
+    kept_is_one_step = tx.keeps_rule("just the release before the last change is kept", is_one_step)
     proved require kept_is_one_step
   }
 }

@@ -204,9 +204,10 @@ fn released(images: [Str]) -> State {
 
 fn State.boot_release(self) -> Release { @releases.get("boot") else panic("there's no release") }
 
-test "just the release that was replaced is kept" {
-  rule = "just the release that was replaced is kept"
+test "just the release before the last change is kept" {
+  rule = "just the release before the last change is kept"
   var before = released(["a.jpg", "b.jpg"]), tx = tx_as(retoucher_role)
+  _ = before.put_photo("boot", red("c.jpg"))
   _ = before.make_draft(edit tx, "boot")
   (served, next) = (before.boot_release(), release_of(before.boot_draft()))
   expect broken_rule(before, director_role, state => {
@@ -221,6 +222,17 @@ test "just the release that was replaced is kept" {
       state.kept.put(product, Kept { release: served })
     }) == rule
   }
+}
+
+test "a release that changes nothing on the storefront leaves what's kept alone" {
+  var before = released(each(["a.jpg", "b.jpg"][..], ["b.jpg"][..])), tx = tx_as(retoucher_role)
+  _ = before.make_draft(edit tx, "boot")
+  (served, next) = (before.boot_release(), release_of(before.boot_draft()))
+  expect broken_rule(before, director_role, state => state.releases.put("boot", next)) is none
+  expect broken_rule(before, director_role, state => {
+    state.releases.put("boot", next)
+    state.kept.put("boot", Kept { release: served })
+  }) == "just the release before the last change is kept"
 }
 
 fn State.boot_kept(self) -> Release { @kept.get("boot")?.release else panic("nothing is kept") }
