@@ -21,7 +21,7 @@
 13. A live product never loses a shape, unless an art director named it in `drop` or removed it.
 14. Doing what a `needs_background` entry in `left_out` asks is enough to get that shape.
 15. At least one shape is required.
-16. An undo serves exactly the set that was served before the release that it names, or changes nothing.
+16. An undo serves exactly the set that was served before the last release that changed the storefront's colors, images, crops or shapes, or changes nothing.
 17. Only an art director can undo, and no other product is affected.
 
 ## Other rules
@@ -47,6 +47,8 @@ These fill in the details:
 - The retouching list goes by background alone, so colors that give an image different sizes don't put a product on it.
 - A shape or a color that's removed and added again goes last. If that changes their order, a release no longer counts as up to date, though it keeps serving.
 - Releasing the draft that's already being served succeeds and changes nothing, including what an undo goes back to. An older one can't be released again.
+- The order of the colors and of the shapes is part of the storefront's body, so a release that only changes that is a step to undo.
+- A kept release that an older build saved stays as it is, even if it looks just like the served one. Undoing to it succeeds, and changes only `release` and `released_at`.
 - A photo is refused (409 `image_in_use`) if the product's released set has the same `image` at another size.
 - An image of the kept release counts as resized if it was last submitted at another size, even if that photo has since been replaced or removed, or if a current photo gives it another size. New markings at the same size don't stop an undo.
 - An undo can bring back a color or a shape that has since been removed, and can take off a color that the undone release added.

@@ -87,7 +87,9 @@ In `GET /products/boot`, `status.release.previous` is now the first release's id
 
 The reply and the storefront have the first release's body again, with `boot-red-1.jpg`, even if photos or layouts have changed since. The status shows that release, with its first `released_by` and `released_at`. The photos, the shapes and any draft stay as they are, so the bad photo still has to be replaced.
 
-Only one step is kept, so `previous` is then null until the next release. The set that was undone can't be released again by its id.
+Only one step is kept, so `previous` is then null until a release next changes the storefront. The set that was undone can't be released again by its id.
+
+A release that leaves the storefront's body the same, apart from `release` and `released_at`, isn't a step. It succeeds and is served under its own id, but `previous` stays as it was, even if that's null. So running a release script twice doesn't use up the undo.
 
 An undo that's refused changes nothing. The first of these that applies is the reply:
 
@@ -118,7 +120,7 @@ An art director may also do all that a retoucher may. Errors are `{"error": code
 | `PUT /shapes/:name`, `DELETE /shapes/:name` | Art director | Changes the shapes, which voids every draft |
 | `PUT /shapes/:name/optional` | Art director | Makes a shape optional, or required again |
 | `POST /products/:product/release` | Art director | Releases the draft that the body names, or gives 409 `void_draft` or `would_drop_shapes` |
-| `POST /products/:product/undo` | Art director | Goes back from the release that the body names to the one before it |
+| `POST /products/:product/undo` | Art director | Goes back from the release that the body names to the `previous` one |
 | `GET /storefront/:product` | Anyone | Returns the released crops of every color, in each shape that was made |
 | `GET /healthz` | Anyone | Says that the server is up |
 
@@ -197,8 +199,8 @@ An entry in the retouching list has the `shapes` that can't be made, and `is_blo
 - A change to a product's photos leaves it with no draft.
 - A new draft is made from the current photos and shapes, and leaves out only optional shapes.
 - Only a caller with the art director's role changes the shapes, which of them are optional, or a release.
-- A live product always has a release. Only two things can replace it: the whole of a draft whose photos and shapes are still current, or exactly the release that was served before it.
-- The release that a new one replaces is kept for an undo, and after an undo none is kept. Nothing else replaces, removes or alters a kept release.
+- A live product always has a release. Only two things can replace it: the whole of a draft whose photos and shapes are still current, or exactly the release that's kept for an undo.
+- The release that a new one replaces is kept for an undo, unless the storefront's reply is the same for both, apart from `release` and `released_at`. After an undo none is kept. Nothing else replaces, removes or alters a kept release.
 - A new release has every shape that's required at that moment. An undo keeps each required shape that was being served, though its layout may be an older one.
 - A new release, or one that an undo brings back, gives each of its images one size, even if several colors share it.
 
@@ -208,7 +210,7 @@ An entry in the retouching list has the `shapes` that can't be made, and `is_blo
 - An art director can make any shape required, or make it optional if another is required. That changes nothing else.
 - Drafting a product that has photos, with one size for each image, gives the tightest set if every required shape can be made. Otherwise it changes nothing and gives the background that's missing or the images that would be too large. Each draft gets a new id from the store's library, which is trusted not to repeat one.
 - An art director can release a new draft just when it's current, it gives each image one size, and `drop` names each served shape that it leaves out. That leaves the other products' releases alone. Sending the draft that's being served succeeds and changes nothing, and a refused release changes nothing either.
-- An undo serves exactly the release before the one that it names, and changes no photo, shape, draft or other product. If it's refused, it changes nothing.
+- An undo serves exactly the kept release, and changes no photo, shape, draft or other product. If it's refused, it changes nothing.
 - An art director can undo the served release just when all of these hold:
   - An earlier release is kept, and gives each of its images one size.
   - No current photo gives one of those images another size, and none of them is remembered as resized.

@@ -1536,10 +1536,10 @@ test "a photo that's saved after its request has failed still voids the draft" {
 
 // There's one retailer, whose staff share everything, so a "customer" is just another product.
 fn set_up_product(name: Str) -> Customer {
-  for color in ["red", "blue"] { _ = submit(color, roomy_photo("{name}-{color}.jpg"), name) }
+  _ = submit("blue", roomy_photo("{name}-blue.jpg"), name)
   _ = director().put("/shapes/{name}", wide_layout)
-  for _ in 0..2 {
-    _ = release(make_draft(name).text_at("draft"), product: name)
+  for version in 0..2 {
+    _ = release_photo(roomy_photo("{name}-red-{version}.jpg"), name)
   }
 
   _ = make_draft(name)

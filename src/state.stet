@@ -26,7 +26,7 @@ pub data Draft { id: Text, set: CropSet, made_by: Text, made_at: Moment }
 // the id of the draft that it was.
 pub data Release { id: Text, set: CropSet, released_by: Text, released_at: Moment }
 
-// The release that the served one replaced, which an undo goes back to.
+// The release that was served until the storefront last changed, which an undo goes back to.
 pub data Kept {
   release: Release,
   // Its images that were last submitted at another size. Replacing such a photo doesn't put the
@@ -310,9 +310,9 @@ pub fn State.make_draft(edit self, edit tx: Tx, product: Name) -> Drafting {
 
 pub data WouldDropShapes { shapes: List<Name> }
 
-// Puts that draft in place of the product's release, which is kept for an undo. `drop` has to name
-// each served shape that the draft leaves out. Asking again for the one that's being served changes
-// nothing.
+// Puts that draft in place of the product's release, which is kept for an undo unless the two look
+// alike. `drop` has to name each served shape that the draft leaves out. Asking again for the one
+// that's being served changes nothing.
 pub fn State.release(
   edit self,
   tx: Tx,
@@ -352,7 +352,7 @@ pub fn State.release(
   if @releases.get(product) is some(serving) {
     lost = draft.set.left_out().map(shape => shape.name).filter(name => serving.set.has_shape(name))
     if not lost.all(name => drop.has(name)) { fail WouldDropShapes { shapes: lost } }
-    @kept.put(product, Kept { release: serving })
+    if not look_alike(serving.set, draft.set) { @kept.put(product, Kept { release: serving }) }
   }
 
   release = Release { id: draft.id, set: draft.set, released_by: tx.user_id, released_at: tx.now }
