@@ -1297,6 +1297,91 @@ test "an undo brings back shapes that were dropped or removed, and a draft has t
   })
 }
 
+fn withdraw(color: Str) {
+  expect retoucher().delete("/products/boot/photos/{color}").status() == 204
+}
+
+fn release_without(
+  draft: Str,
+  colors: List<Text>,
+  drop: List<Text> = [],
+  product: Str = "boot",
+) -> Reply {
+  body = json.object().put("draft", draft).put("drop", drop).put("drop_colors", colors).finish()
+  director().post("/products/{product}/release", body)
+}
+
+fn undo_without(
+  id: Str,
+  colors: List<Text>,
+  drop: List<Text> = [],
+  product: Str = "boot",
+) -> Reply {
+  body = json.object().put("release", id).put("drop", drop).put("drop_colors", colors).finish()
+  director().post("/products/{product}/undo", body)
+}
+
+fn expect_would_drop_colors(reply: Reply, colors: List<Text>) {
+  expect_conflict(reply, "would_drop_colors")
+  expect reply.json_at("colors") == json.encode(colors)
+}
+
+test "a live product only loses a color if the release or the undo names it" {
+  with_server(() => {
+    for color in ["red", "blue", "tan"] { _ = submit(color, shot(1)) }
+    a = draft_and_release()
+    for color in ["tan", "blue"] { withdraw(color) }
+    _ = submit("green", shot(2))
+    id = make_draft().text_at("draft")
+    refused = release(id)
+    expect_would_drop_colors(refused, ["blue", "tan"])
+    expect release_without(id, ["tan"]).body == refused.body
+    expect release_dropping(id, ["blue", "tan"]).body == refused.body
+    expect storefront().body == a.body and boot_status().text_at("status.draft") == id
+    expect previous() is none
+
+    b = release_without(id, ["tan", "blue", "pink"])
+    expect b.status() == 200 and column(b, "colors", "color") == ["red", "green"]
+    expect release(id).body == b.body
+
+    expect_would_drop_colors(undo(id), ["green"])
+    expect_would_drop_colors(undo_without(id, ["Green", ""], drop: ["green"]), ["green"])
+    expect storefront().body == b.body and previous() == a.id
+    expect_back_at(undo_without(id, ["green"]), a)
+  })
+}
+
+test "a release is refused for its lost shapes before its lost colors" {
+  with_optional_banner(() => {
+    for color in ["red", "blue"] { _ = submit(color, shot(1)) }
+    _ = draft_and_release()
+    withdraw("blue")
+    _ = submit("red", tight("left.jpg"))
+    id = make_draft().text_at("draft")
+    expect_conflict(release("other"), "void_draft")
+    expect_would_drop(release(id), ["banner"])
+    expect_would_drop(release_without(id, ["blue"]), ["banner"])
+    expect_would_drop_colors(release_dropping(id, ["banner"]), ["blue"])
+    expect release_without(id, ["blue"], drop: ["banner"]).status() == 200
+  })
+}
+
+test "an undo is refused for everything else before its lost colors" {
+  with_optional_banner(() => {
+    a = release_photo(tight("left.jpg"))
+    for color in ["tan", "blue"] { _ = submit(color, shot(2)) }
+    b = release_photo(shot(2))
+    _ = submit("red", Photo { ..tight("left.jpg"), width: 4001 })
+    expect_conflict(undo(a.id), "not_serving")
+    expect_conflict(undo(b.id), "image_resized")
+
+    _ = submit("red", tight("left.jpg"))
+    expect_would_drop(undo(b.id), ["banner"])
+    expect_would_drop_colors(undo_dropping(b.id, ["banner"]), ["tan", "blue"])
+    expect_back_at(undo_without(b.id, ["blue", "tan"], drop: ["banner"]), a)
+  })
+}
+
 // The first shot's file, cut down so that the banner that was released for it would run off it.
 fn narrowed() -> Photo { Photo { ..shot(1), width: 3000 } }
 
