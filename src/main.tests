@@ -1746,10 +1746,12 @@ type Action =
   | draft(Item)
   | release_latest(Item)
   | release_dropping(Item, Slot)
+  | release_without(Item, List<Hue>)
   | release_first(Item)
   | draft_and_release(Item)
   | undo_served(Item)
   | undo_dropping(Item, Slot)
+  | undo_without(Item, List<Hue>)
   | undo_latest(Item)
   | crash
 
@@ -1904,8 +1906,14 @@ fn Model.draft(edit self, item: Item) {
   }
 }
 
-fn Model.release(edit self, item: Item, id: Str, drop: List<Text> = []) {
-  reply = release_dropping(id, drop, item.name)
+fn ModelSet.colors_missing_from(self, next: ModelSet) -> List<Text> {
+  staying = next.photos.map(photo => photo.color)
+  @photos.map(photo => photo.color).filter(color => not staying.has(color))
+}
+
+fn Model.release(edit self, item: Item, id: Str, drop: List<Text> = [], hues: [Hue] = []) {
+  named: List<Text> = hues.map(hue => hue.name)
+  reply = release_without(id, named, drop, item.name)
   (status, standing) = (reply.status(), @standing_draft(item))
   edit product = @products[Int(item)]
   if product.release is some(serving) and serving.id == id {
@@ -1914,6 +1922,8 @@ fn Model.release(edit self, item: Item, id: Str, drop: List<Text> = []) {
     served: List<ModelShape> = product.release.map(set => set.made()) else []
     lost = draft.left_out().filter(name => served.any(shape => shape.name == name))
     if lost.any(name => not drop.has(name)) { return expect_would_drop(reply, lost) }
+    going: List<Text> = product.release.map(set => set.colors_missing_from(draft)) else []
+    if going.any(color => not named.has(color)) { return expect_would_drop_colors(reply, going) }
     expect status == 200
     if product.release is some(set) and (set.photos != draft.photos or served != draft.made()) {
       product.previous = set
@@ -1928,8 +1938,9 @@ fn Model.release(edit self, item: Item, id: Str, drop: List<Text> = []) {
 
 fn ModelSet.has(self, name: Str) -> Bool { @made().any(shape => shape.name == name) }
 
-fn Model.undo(edit self, item: Item, id: Str, drop: List<Text> = []) {
-  reply = undo_dropping(id, drop, item.name)
+fn Model.undo(edit self, item: Item, id: Str, drop: List<Text> = [], hues: [Hue] = []) {
+  named: List<Text> = hues.map(hue => hue.name)
+  reply = undo_without(id, named, drop, item.name)
   (names, required) = (@shapes.map(shape => shape.name), @required().map(shape => shape.name))
   edit product = @products[Int(item)]
   serving = product.release else {
@@ -1944,9 +1955,15 @@ fn Model.undo(edit self, item: Item, id: Str, drop: List<Text> = []) {
     return expect_would_drop(reply, lost)
   }
 
+  going = serving.colors_missing_from(earlier)
+  if going.any(color => not named.has(color)) { return expect_would_drop_colors(reply, going) }
   expect_shows(reply, "release", earlier)
   product.release = earlier
   product.previous = none
+}
+
+fn Model.latest_id(self, item: Item) -> Text {
+  @products[Int(item)].draft_ids.last() else "unknown"
 }
 
 fn Model.served_id(self, item: Item) -> Text { @products[Int(item)].release?.id else "unknown" }
@@ -1965,19 +1982,19 @@ fn Model.act(edit self, action: Action) {
     :drop_shape(slot) => @drop_shape(slot.name)
     :set_optional(slot, is_optional) => @set_optional(slot.name, is_optional)
     :draft(item) => @draft(item)
-    :release_latest(item) =>
-      @release(item, copy @products[Int(item)].draft_ids.last() else "unknown")
-    :release_dropping(item, slot) =>
-      @release(item, copy @products[Int(item)].draft_ids.last() else "unknown", [slot.name])
+    :release_latest(item) => @release(item, @latest_id(item))
+    :release_dropping(item, slot) => @release(item, @latest_id(item), [slot.name])
+    :release_without(item, hues) => @release(item, @latest_id(item), hues: hues)
     :release_first(item) =>
       @release(item, copy @products[Int(item)].draft_ids.first() else "unknown")
     :draft_and_release(item) => {
       @draft(item)
-      @act(:release_latest(item))
+      @release(item, @latest_id(item))
     }
     :undo_served(item) => @undo(item, @served_id(item))
     :undo_dropping(item, slot) => @undo(item, @served_id(item), [slot.name])
-    :undo_latest(item) => @undo(item, copy @products[Int(item)].draft_ids.last() else "unknown")
+    :undo_without(item, hues) => @undo(item, @served_id(item), hues: hues)
+    :undo_latest(item) => @undo(item, @latest_id(item))
     :crash => {
       kill()
       start([])
@@ -2088,6 +2105,21 @@ const with_second_releases: List<Action> = [
 test "undoing agrees with a plain model" (actions: Actions) {
   set_time_limit(120s)
   expect_agreement(without_banners + with_second_releases + actions)
+}
+
+// Undoing the boot's release would cost it green, and releasing its draft would cost it red and
+// blue.
+const with_colors_at_stake: List<Action> = [
+  :submit(:boot, :green, 1),
+  :draft_and_release(:boot),
+  :withdraw(:boot, :blue),
+  :withdraw(:boot, :red),
+  :draft(:boot),
+]
+
+test "losing colors agrees with a plain model" (actions: Actions) {
+  set_time_limit(120s)
+  expect_agreement(with_colors_at_stake + actions)
 }
 
 test "a draft stands again once the shapes are put back" {

@@ -319,6 +319,7 @@ pub fn State.release(
   product: Name,
   draft_id: Str,
   drop: [Text] = [],
+  drop_colors: [Text] = [],
 ) -> Release {
   claim if succeeds {
     result.id == draft_id and @releases.row(product) == some(result)
@@ -327,9 +328,10 @@ pub fn State.release(
   claim succeeds
     == (tx.role >= director_role
       and (old self).can_release(product, draft_id)
-      and (old self).names_each_loss(product, draft_id, drop))
+      and (old self).names_each_loss(product, draft_id, drop, drop_colors))
   claim if fails { identical(self, old self) }
   claim @loses_only_named_shapes(old self, product, drop)
+  claim @loses_only_named_colors(old self, product, drop_colors)
   claim @releases.differs_only_at(old @releases, product) or identical(@releases, old @releases)
   claim @kept.differs_only_at(old @kept, product) or identical(@kept, old @kept)
   claim if succeeds and (old @releases).row(product) is some(was) {
@@ -371,6 +373,18 @@ spec fn State.loses_only_named_shapes(self, was: State, product: Str, drop: [Tex
   }
 }
 
+// Any color that the storefront had for the product and no longer has was named.
+spec fn State.loses_only_named_colors(self, was: State, product: Str, drop_colors: [Text]) -> Bool {
+  every color: Name {
+    @serves_color(product, color) or not was.serves_color(product, color) or drop_colors.has(color)
+  }
+}
+
+spec fn State.serves_color(self, product: Str, color: Name) -> Bool {
+  @releases.row(product) is some(release)
+    and any colorway in release.set.colorways { colorway.color == color }
+}
+
 // It's the draft that's being served, or a current one that gives each image one size.
 spec fn State.can_release(self, product: Str, draft_id: Str) -> Bool {
   (@releases.row(product) is some(serving) and serving.id == draft_id)
@@ -380,21 +394,43 @@ spec fn State.can_release(self, product: Str, draft_id: Str) -> Bool {
       and have_one_size_per_image(draft.set.colorways))
 }
 
-// `drop` has each served shape that this draft would take off the storefront.
-spec fn State.names_each_loss(self, product: Str, draft_id: Str, drop: [Text]) -> Bool {
+// `drop` has each served shape that this draft would take off the storefront, and `drop_colors`
+// each color.
+spec fn State.names_each_loss(
+  self,
+  product: Str,
+  draft_id: Str,
+  drop: [Text],
+  drop_colors: [Text],
+) -> Bool {
   serving = @releases.row(product) else return true
   draft = @drafts.row(product) else return true
-  serving.id == draft_id or every shape in @shapes {
+  if serving.id == draft_id { return true }
+  names_lost_colors(serving.set, draft.set, drop_colors) and every shape in @shapes {
     draft.set.shapes.has(shape)
       or drop.has(shape.name)
       or every served in serving.set.shapes { served.name != shape.name }
   }
 }
 
+spec fn names_lost_colors(served: CropSet, next: CropSet, drop_colors: [Text]) -> Bool {
+  every colorway in served.colorways {
+    drop_colors.has(colorway.color) or any other in next.colorways { other.color == colorway.color }
+  }
+}
+
 // Serves the kept release in place of the one that's named, and returns it. Each current shape that
 // this takes off the storefront has to be optional, and named in `drop`.
-pub fn State.undo(edit self, tx: Tx, product: Name, release_id: Str, drop: [Text] = []) -> Release {
-  claim succeeds == (tx.role >= director_role and (old self).can_undo(product, release_id, drop))
+pub fn State.undo(
+  edit self,
+  tx: Tx,
+  product: Name,
+  release_id: Str,
+  drop: [Text] = [],
+  drop_colors: [Text] = [],
+) -> Release {
+  claim succeeds
+    == (tx.role >= director_role and (old self).can_undo(product, release_id, drop, drop_colors))
   claim if fails { identical(self, old self) }
   claim if succeeds {
     (old @kept).row(product)?.release == result
@@ -406,6 +442,7 @@ pub fn State.undo(edit self, tx: Tx, product: Name, release_id: Str, drop: [Text
 
   claim identical(self, State { ..old self, releases: @releases, kept: @kept })
   claim @loses_only_named_shapes(old self, product, drop)
+  claim @loses_only_named_colors(old self, product, drop_colors)
 
   check_director(tx)
   serving = error.found(@releases.get(product))
@@ -437,7 +474,13 @@ pub fn State.undo(edit self, tx: Tx, product: Name, release_id: Str, drop: [Text
   release
 }
 
-spec fn State.can_undo(self, product: Str, release_id: Str, drop: [Text]) -> Bool {
+spec fn State.can_undo(
+  self,
+  product: Str,
+  release_id: Str,
+  drop: [Text],
+  drop_colors: [Text],
+) -> Bool {
   serving = @releases.row(product) else return false
   kept = @kept.row(product) else return false
   serving.id == release_id
@@ -454,6 +497,7 @@ spec fn State.can_undo(self, product: Str, release_id: Str, drop: [Text]) -> Boo
         or (every served in serving.set.shapes { served.name != shape.name })
         or (@optional.has(shape.name) and drop.has(shape.name))
     }
+    and names_lost_colors(serving.set, kept.release.set, drop_colors)
 }
 
 // Colors are submitted one at a time, so they're free to disagree until they're drafted.
