@@ -23,6 +23,7 @@
 15. At least one shape is required.
 16. An undo serves exactly the set that was served before the last release that changed the storefront's colors, images, crops or shapes, or changes nothing.
 17. Only an art director can undo, and no other product is affected.
+18. A live product never loses a color, unless an art director named it in `drop_colors`.
 
 ## Other rules
 The owner decided these:
@@ -43,7 +44,7 @@ These fill in the details:
 - A draft that a change of shapes voided stands again if the shapes are put back exactly as they were, in the same order, and any that it left out are optional.
 - A shape that was left out still counts as one that the set was made from. Changing or removing it voids the draft, and puts the release out of date.
 - A release's `left_out` names the shapes that its draft left out, even if they've since been removed.
-- `drop` goes by name. A served shape that was removed, added again and then left out has to be named. Text that couldn't be a name is ignored like any other name.
+- `drop` goes by name. A served shape that was removed, added again and then left out has to be named. Text that couldn't be a name is ignored like any other name, there and in `drop_colors`.
 - The retouching list goes by background alone, so colors that give an image different sizes don't put a product on it.
 - A shape or a color that's removed and added again goes last. If that changes their order, a release no longer counts as up to date, though it keeps serving.
 - Releasing the draft that's already being served succeeds and changes nothing, including what an undo goes back to. An older one can't be released again.
@@ -51,7 +52,7 @@ These fill in the details:
 - A kept release that an older build saved stays as it is, even if it looks just like the served one. Undoing to it succeeds, and changes only `release` and `released_at`.
 - A photo is refused (409 `image_in_use`) if the product's released set has the same `image` at another size.
 - An image of the kept release counts as resized if it was last submitted at another size, even if that photo has since been replaced or removed, or if a current photo gives it another size. New markings at the same size don't stop an undo.
-- An undo can bring back a color or a shape that has since been removed, and can take off a color that the undone release added.
+- An undo can bring back a color or a shape that has since been removed.
 - An undo to a set that gives one image two sizes, which only an early build could release, gets 409 `mixed_image_sizes` (rule 9).
 - An excluded area can't overlap the product's rectangle, since no crop could then be made.
 - A product goes with its last photo, unless it has a release. One with no photos can't have a draft (409 `no_photos`).

@@ -69,6 +69,15 @@ To add the banner later, submit the image with those 600 pixels added, and draft
 
 If a later photo would cost the bag its banner, that release gets 409 `would_drop_shapes`, until its body also has `"drop": ["banner"]`.
 
+## Taking a color off
+
+Removing a color's photo leaves the storefront alone. The next release would take that color off, so it gets a 409, which changes nothing and leaves the draft standing:
+
+    {"error": "would_drop_colors", "message": "colors that are being served would go, so name them all in drop_colors",
+     "colors": ["blue"]}
+
+`colors` has all that would go, in the served order. The release goes through once its body names each of them, as in `{"draft": id, "drop_colors": ["blue"]}`, where other names are ignored. This refusal comes after every other. An undo gets it too, for the colors that the undone release added. A color that comes back needn't be named.
+
 ## Undoing a release
 
 Say that the boot is released again, with a bad photo:
@@ -103,6 +112,7 @@ An undo that's refused changes nothing. The first of these that applies is the r
 | 409 `mixed_image_sizes` | The earlier release gives an image two sizes, which only an early build allowed |
 | 409 `image_resized` | One of the earlier release's images was last submitted at another size, or a current photo gives it one, so its crops could be wrong. Put the file back and submit it at its old size, and replace or remove any photo that disagrees |
 | 409 `would_drop_shapes` | The earlier release lacks current shapes that are being served, which are listed in `shapes`. The undo goes through once each is optional and is named in the body, as in `{"release": id, "drop": ["banner"]}` |
+| 409 `would_drop_colors` | The earlier release lacks colors that are being served, which are listed in `colors`. The undo goes through once each is named in the body, as in `{"release": id, "drop_colors": ["green"]}` |
 
 ## Routes
 
@@ -119,7 +129,7 @@ An art director may also do all that a retoucher may. Errors are `{"error": code
 | `GET /shapes` | Retoucher | Lists the shapes, and whether each is `optional` |
 | `PUT /shapes/:name`, `DELETE /shapes/:name` | Art director | Changes the shapes, which voids every draft |
 | `PUT /shapes/:name/optional` | Art director | Makes a shape optional, or required again |
-| `POST /products/:product/release` | Art director | Releases the draft that the body names, or gives 409 `void_draft` or `would_drop_shapes` |
+| `POST /products/:product/release` | Art director | Releases the draft that the body names, or gives 409 `void_draft`, `would_drop_shapes` or `would_drop_colors` |
 | `POST /products/:product/undo` | Art director | Goes back from the release that the body names to the `previous` one |
 | `GET /storefront/:product` | Anyone | Returns the released crops of every color, in each shape that was made |
 | `GET /healthz` | Anyone | Says that the server is up |
@@ -209,14 +219,15 @@ An entry in the retouching list has the `shapes` that can't be made, and `is_blo
 - An art director can save a shape within the limits, or remove one if another is required, and the other shapes and their settings stay. A ratio that's too fine is refused with the nearest one, and changes nothing.
 - An art director can make any shape required, or make it optional if another is required. That changes nothing else.
 - Drafting a product that has photos, with one size for each image, gives the tightest set if every required shape can be made. Otherwise it changes nothing and gives the background that's missing or the images that would be too large. Each draft gets a new id from the store's library, which is trusted not to repeat one.
-- An art director can release a new draft just when it's current, it gives each image one size, and `drop` names each served shape that it leaves out. That leaves the other products' releases alone. Sending the draft that's being served succeeds and changes nothing, and a refused release changes nothing either.
+- An art director can release a new draft just when it's current, it gives each image one size, `drop` names each served shape that it leaves out, and `drop_colors` names each served color that it lacks. That leaves the other products' releases alone. Sending the draft that's being served succeeds and changes nothing, and a refused release changes nothing either.
 - An undo serves exactly the kept release, and changes no photo, shape, draft or other product. If it's refused, it changes nothing.
 - An art director can undo the served release just when all of these hold:
   - An earlier release is kept, and gives each of its images one size.
   - No current photo gives one of those images another size, and none of them is remembered as resized.
   - Each current shape that the storefront would lose is optional, and is named in `drop`.
+  - Each color that it would lose is named in `drop_colors`.
 - An undo shouldn't bring back an image that was last submitted at another size, but only part of that is proved. A resize that's found while its release is the kept one is remembered, even if that photo is replaced or removed, until the image is submitted at its old size. It isn't proved that drafting or changing the shapes can't forget it. A resize from before that release was made is missed (see REVIEWS.md).
-- A release or an undo never costs a live product a shape, unless that shape is in `drop` or has been removed.
+- A release or an undo never costs a live product a shape, unless that shape is in `drop` or has been removed. Nor does it cost it a color that isn't in `drop_colors`.
 
 **Proved of the storefront's reply,** trusting the library to send what the handler returns:
 - It's a 404 if the product has no release.
@@ -230,7 +241,7 @@ An entry in the retouching list has the `shapes` that can't be made, and `is_blo
 - The staff routes pass each request to the right action, and send back its answer, including the JSON of each 422 and of `left_out`. Random sequences of requests are compared with a plain model.
 - The replies that show a draft, or confirm a release or an undo, have the right set. The code that lays it out is proved, as the storefront's is.
 - The order of the colors in a 422 or in `left_out`, and that none is listed twice.
-- The `shapes` of a `would_drop_shapes`, a status's `left_out` and `previous`, the codes of an undo's refusals, the order in which refusals come, and the retouching list's paging.
+- The `shapes` of a `would_drop_shapes`, the `colors` of a `would_drop_colors`, a status's `left_out` and `previous`, the codes of an undo's refusals, the order in which refusals come, and the retouching list's paging.
 - A `needs_background`'s list of shapes for a color, each one's own `extend`, and `widened_to_match`.
 - An accepted ratio keeps the crops of ordinary photos an ordinary size.
 - Data that was saved with a finer ratio still opens, drafts, releases and serves. So does data from before optional shapes, or from before undo.

@@ -32,6 +32,7 @@ pub CropSet is Equal, store.Row
 pub fn CropSet.tried_shapes(self) -> [Shape] { @tried else @shapes }
 
 pub fn CropSet.has_shape(self, name: Str) -> Bool { @shapes.any(shape => shape.name == name) }
+pub fn CropSet.has_color(self, color: Str) -> Bool { @colorways.any(known => known.color == color) }
 
 pub fn CropSet.left_out(self) -> List<Shape> {
   @tried_shapes().filter(shape => not @shapes.has(shape))

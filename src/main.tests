@@ -312,7 +312,13 @@ test "a void draft can't be released, and the released set keeps serving" {
     fresh = make_draft().text_at("draft")
     expect release(voided).status() == 409
     expect storefront().body == served
-    expect release(fresh).status() == 200 and storefront().text_at("release") == fresh
+    released = if upheaval is :remove_color {
+      release_without(fresh, ["blue"])
+    } else {
+      release(fresh)
+    }
+
+    expect released.status() == 200 and storefront().text_at("release") == fresh
   })
 }
 
@@ -1234,7 +1240,7 @@ test "an undo brings back the colors that were served, even if every photo is go
     a = release_photo(shot(1))
     id = release(draft_boot(2)).text_at("release")
     for color in ["red", "blue"] { _ = retoucher().delete("/products/boot/photos/{color}") }
-    expect_back_at(undo(id), a)
+    expect_back_at(undo_without(id, ["blue"]), a)
     expect boot_status().int_at("colors.size") == 0
   })
 }

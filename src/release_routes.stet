@@ -9,7 +9,7 @@ import ./access { Director }
 import ./names { Name }
 import ./set_view { ColorCrops, crops_by_color, look_alike, shows_set }
 import ./shape { Shape }
-import ./state { Release, State, WouldDropShapes, database }
+import ./state { Release, State, WouldDropColors, WouldDropShapes, database }
 
 // There's no route for one color, since a page that made several requests could mix two releases.
 pub fn add_routes(edit router: http.Router<Text>) {
@@ -54,12 +54,18 @@ fn release_reply(product: Str, release: Release) -> ReleaseReply {
 }
 
 // It names the draft, so that the art director can't release one that they haven't seen.
-data Approval is Json { draft: Text, drop: List<Text> = [] }
+data Approval is Json { draft: Text, drop: List<Text> = [], drop_colors: List<Text> = [] }
 
-data WouldDropReply is Json {
+data WouldDropShapesReply is Json {
   error: Text = "would_drop_shapes",
   message: Text = "the draft leaves out shapes that are being served, so name them all in drop",
   shapes: List<Name>,
+}
+
+data WouldDropColorsReply is Json {
+  error: Text = "would_drop_colors",
+  message: Text = "colors that are being served would go, so name them all in drop_colors",
+  colors: List<Name>,
 }
 
 fn release_draft(
@@ -68,10 +74,14 @@ fn release_draft(
   product: Name,
   approval: Approval,
 ) -> Response {
-  Approval { draft, drop } = approval
+  Approval { draft, drop, drop_colors } = approval
   database.write(request, caller, (state, tx) => {
-    release = state.release(tx, product, draft, drop) catch WouldDropShapes(refusal) {
-      return http.json(409, json.encode(WouldDropReply { shapes: refusal.shapes }))
+    release = state.release(tx, product, draft, drop, drop_colors) catch refusal {
+      return match refusal {
+        WouldDropShapes { shapes } => http.json(409, json.encode(WouldDropShapesReply { shapes }))
+        WouldDropColors { colors } => http.json(409, json.encode(WouldDropColorsReply { colors }))
+        error.Error(other) => fail other
+      }
     }
 
     http.json_of(200, release_reply(product, release))
@@ -80,14 +90,20 @@ fn release_draft(
 
 // It names the release, so that a repeat or a race can't undo one that the art director didn't
 // mean.
-data Undo is Json { release: Text, drop: List<Text> = [] }
+data Undo is Json { release: Text, drop: List<Text> = [], drop_colors: List<Text> = [] }
 
 fn undo_release(caller: Director, request: Request, product: Name, undo: Undo) -> Response {
   database.write(request, caller, (state, tx) => {
-    release = state.undo(tx, product, undo.release, undo.drop) catch WouldDropShapes(refusal) {
-      message =
-        "the earlier release lacks served shapes, which have to be optional and named in drop"
-      return http.json(409, json.encode(WouldDropReply { message, shapes: refusal.shapes }))
+    release = state.undo(tx, product, undo.release, undo.drop, undo.drop_colors) catch refusal {
+      return match refusal {
+        WouldDropShapes { shapes } => {
+          message =
+            "the earlier release lacks served shapes, which have to be optional and named in drop"
+          http.json(409, json.encode(WouldDropShapesReply { message, shapes }))
+        }
+        WouldDropColors { colors } => http.json(409, json.encode(WouldDropColorsReply { colors }))
+        error.Error(other) => fail other
+      }
     }
 
     http.json_of(200, release_reply(product, release))

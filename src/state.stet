@@ -309,10 +309,11 @@ pub fn State.make_draft(edit self, edit tx: Tx, product: Name) -> Drafting {
 }
 
 pub data WouldDropShapes { shapes: List<Name> }
+pub data WouldDropColors { colors: List<Name> }
 
 // Puts that draft in place of the product's release, which is kept for an undo unless the two look
-// alike. `drop` has to name each served shape that the draft leaves out. Asking again for the one
-// that's being served changes nothing.
+// alike. `drop` has to name each served shape that the draft leaves out, and `drop_colors` each
+// served color that it lacks. Asking again for the one that's being served changes nothing.
 pub fn State.release(
   edit self,
   tx: Tx,
@@ -354,6 +355,7 @@ pub fn State.release(
   if @releases.get(product) is some(serving) {
     lost = draft.set.left_out().map(shape => shape.name).filter(name => serving.set.has_shape(name))
     if not lost.all(name => drop.has(name)) { fail WouldDropShapes { shapes: lost } }
+    check_lost_colors(serving.set, draft.set, drop_colors)
     if not look_alike(serving.set, draft.set) { @kept.put(product, Kept { release: serving }) }
   }
 
@@ -420,7 +422,8 @@ spec fn names_lost_colors(served: CropSet, next: CropSet, drop_colors: [Text]) -
 }
 
 // Serves the kept release in place of the one that's named, and returns it. Each current shape that
-// this takes off the storefront has to be optional, and named in `drop`.
+// this takes off the storefront has to be optional and named in `drop`, and each color has to be
+// named in `drop_colors`.
 pub fn State.undo(
   edit self,
   tx: Tx,
@@ -469,6 +472,7 @@ pub fn State.undo(
     fail WouldDropShapes { shapes: lost }
   }
 
+  check_lost_colors(serving.set, release.set, drop_colors)
   @releases.put(product, release)
   @kept.remove(product)
   release
@@ -498,6 +502,13 @@ spec fn State.can_undo(
         or (@optional.has(shape.name) and drop.has(shape.name))
     }
     and names_lost_colors(serving.set, kept.release.set, drop_colors)
+}
+
+// The refusal lists every color that would go, and not just those that weren't named, so that it
+// can be sent back as `drop_colors`.
+fn check_lost_colors(served: CropSet, next: CropSet, drop_colors: [Text]) {
+  lost = served.colorways.map(colorway => colorway.color).filter(color => not next.has_color(color))
+  if not lost.all(color => drop_colors.has(color)) { fail WouldDropColors { colors: lost } }
 }
 
 // Colors are submitted one at a time, so they're free to disagree until they're drafted.
