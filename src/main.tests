@@ -1033,6 +1033,60 @@ fn release_photo(photo: Photo, product: Str = "boot") -> Served {
   draft_and_release(product)
 }
 
+// Its baseline is marked by mistake at that row, above the product's bottom.
+fn mismarked(photo: Photo, y: Coordinate) -> Photo {
+  Photo { ..photo, baseline: Rect { ..photo.baseline, y } }
+}
+
+// Each entry in that list of a color's shapes says this of its scale.
+fn expect_matching(reply: Reply, list: Str, is_widened: Bool, matched_to: Text?) {
+  for at in 0..reply.int_at("{list}.size") {
+    expect reply.json_at("{list}.{at}.widened_to_match") == "{is_widened}"
+    expect reply.json_at("{list}.{at}.matched_to") == json.encode(matched_to)
+  }
+}
+
+test "a color that's too large points to the one that set the scale" {
+  with_server(() => {
+    _ = submit("red", standing_photo(12_000, 8000, rect(5250, 3000, 1500, 2000), "big.jpg"))
+    _ = submit("blue", mismarked(shot(1), 1000))
+    expect_too_large("red", "big.jpg", 117_261, 39_090)
+    refused = make_draft()
+    expect column(refused, "colors.0.shapes", "shape") == ["square", "tall", "banner"]
+    expect_matching(refused, "colors.0.shapes", true, "blue")
+    expect refused.json_at("colors.0.shapes.2.extend")
+      == `{"left":52631,"top":30178,"right":52630,"bottom":909}`
+
+    _ = set_optional("banner", true)
+    rest = make_draft()
+    expect rest.status() == 422 and rest.text_at("error") == "needs_background"
+    expect column(rest, "left_out", "shape") == ["banner"]
+    expect rest.text_at("left_out.0.reason") == "too_large"
+    expect column(rest, "left_out.0.colors", "color") == ["red"]
+    expect rest.int_at("left_out.0.colors.0.width") == 117_261
+    expect rest.int_at("left_out.0.colors.0.height") == 39_087
+    expect rest.json_at("left_out.0.colors.0.shapes") == "[{refused.json_at("colors.0.shapes.2")}]"
+  })
+}
+
+test "a color that was widened points to the first of those that set the scale" {
+  with_server(() => {
+    _ = submit("red", shot(1))
+    _ = submit("blue", mismarked(shot(2), 1690))
+    _ = submit("tan", mismarked(shot(3), 1690))
+    refused = make_draft()
+    expect refused.status() == 422 and refused.text_at("error") == "needs_background"
+    expect column(refused, "colors", "color") == ["red", "blue", "tan"]
+    expect column(refused, "colors.0.shapes", "shape") == ["banner"]
+    expect refused.json_at("colors.0.extend") == `{"left":958,"top":0,"right":958,"bottom":0}`
+    expect_matching(refused, "colors.0.shapes", true, "blue")
+    for at in 1..3 {
+      expect column(refused, "colors.{at}.shapes", "shape") == ["square", "tall", "banner"]
+      expect_matching(refused, "colors.{at}.shapes", false, none)
+    }
+  })
+}
+
 fn previous(product: Str = "boot") -> Text? {
   json.decode<Text?>(retoucher().get("/products/{product}").json_at("status.release.previous"))
 }
