@@ -1,6 +1,9 @@
 import ./crop_set { derive }
+import ./framing { fits_at }
+import ./geometry { max_image_side }
 import ./samples { colorways_of, photo_of, rect, roomy_photo }
 import ./shape { Area, Layout, Ratio, starting_shapes }
+import ./shortfall { shortfall_in }
 
 test "each short side is given for each shape, and for all of them together" {
   tight = photo_of(1000, 1000, rect(150, 100, 600, 800))
@@ -171,6 +174,62 @@ test "each shape's part of a need is what that shape alone would ask for" (
     })
 
     expect parts == needs([shape], submitted)
+  }
+}
+
+// The size of the crop that the photo would get alone, found by trying each in turn.
+fn lone_steps(layout: Layout, photo: Photo) -> Steps {
+  var steps: Steps = 1
+  while not fits_at(layout, photo, steps) { steps += 1 }
+  steps
+}
+
+// The first color whose product's longer side fills no more of its lone crop than any other's.
+fn least_filling(layout: Layout, colorways: [Colorway]) -> Name {
+  shares = colorways.map((Colorway { color, photo }) => {
+    (color, max(photo.product.width, photo.product.height), lone_steps(layout, photo))
+  })
+
+  least = shares.first_where(((_, side, steps)) => {
+    shares.all(((_, other_side, other_steps)) => side * other_steps <= other_side * steps)
+  })
+
+  least?.0 else panic("there's a color")
+}
+
+// Four colors pick from three shots, so at least two of them tie.
+type Pick = Int where 0 <= it <= 2
+
+test "every refusal lists each color's short shapes, and whom it was widened to match" (
+  shots: [Shot; 3],
+  picks: [Pick; 4],
+  designs: [Design; 2],
+) {
+  is_at_limit = each(false, true)  // Any more width then makes the refusal a too_large.
+  shapes = [designs[0].shape("first"), designs[1].shape("second")]
+  submitted = colorways_of(picks.map(pick => {
+    photo = shots[pick].photo()
+    if is_at_limit { Photo { ..photo, width: max_image_side } } else { photo }
+  }))
+
+  asked = needs(shapes, submitted)
+  sent = json.encode(shortfall_in(shapes, submitted) else return)
+  refusal = json.parse(sent)
+  for listed in refusal.at("colors").items() {
+    color = listed.at("color").text()
+    need = asked.first_where(need => need.color == color) else panic("it isn't short")
+    as_needed = json.parse(json.encode(need))
+    expect listed.at("shapes").json() == as_needed.at("shapes").json()
+
+    at = submitted.find_where(colorway => colorway.color == color) else panic("no such color")
+    for entry in listed.at("shapes").items() {
+      layout = shapes[if entry.at("shape").text() == "first" { 0 } else { 1 }].layout
+      is_widened = matching_steps(layout, submitted)[at] > lone_steps(layout, submitted[at].photo)
+      setter = least_filling(layout, submitted)
+      expect entry.at("widened_to_match").bool() == is_widened
+      expect entry.at("matched_to").json()
+        == if is_widened and setter != color { json.quote(setter) } else { "null" }
+    }
   }
 }
 
