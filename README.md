@@ -166,14 +166,16 @@ An entry in the retouching list has the `shapes` that can't be made, and `is_blo
       {"color": "red", "image": "boot-red-2.jpg",
        "extend": {"left": 600, "top": 0, "right": 400, "bottom": 0},
        "shapes": [{"shape": "banner", "extend": {"left": 600, "top": 0, "right": 400, "bottom": 0},
-                   "retouch": [], "widened_to_match": false}]}]}
+                   "retouch": [], "widened_to_match": false, "matched_to": null}]}]}
 
-`widened_to_match` means that the crop had to grow to match another color's scale. A ratio in smaller terms usually causes less of that.
+`widened_to_match` means that the crop had to grow to match another color's scale. A shape's scale is set by the color whose product's longer side fills the smallest share of the crop that it would get alone, with a tie going to the product's first such color. `matched_to` names that color if this one was widened and is a different color, and is otherwise null. Check the named color's markings first, since a mismarked baseline on one photo can make all the others short. If they're right, a ratio in smaller terms usually causes less widening.
 
-**Too large.** If any color's image, with its `extend`, would have a side over 100,000 pixels, the 422 is `too_large` instead. It lists just those colors, in the product's order, with the size that each image would need. Replace or remove them, or change the shapes. Each color is judged alone, so colors that share an image may each have to extend their own copy of it. Each entry in `left_out` is judged alone too, so an image near the limit may not have room for all that one reply asks.
+**Too large.** If any color's image, with its `extend`, would have a side over 100,000 pixels, the 422 is `too_large` instead. It lists just those colors, in the product's order, with the size that each image would need, and the `shapes` that it would have in a `needs_background`. If one of those has a `matched_to`, check that color's markings first, since the listed photo may be fine. Otherwise replace or remove the listed photos, or change the shapes. Each color is judged alone, so colors that share an image may each have to extend their own copy of it. Each entry in `left_out` is judged alone too, so an image near the limit may not have room for all that one reply asks.
 
     {"error": "too_large", "message": "some images would be too large with the background that they need",
-     "colors": [{"color": "red", "image": "rug-red-1.jpg", "width": 112500, "height": 60000}]}
+     "colors": [{"color": "red", "image": "rug-red-1.jpg", "width": 112500, "height": 60000,
+                 "shapes": [{"shape": "banner", "extend": {"left": 26250, "top": 0, "right": 26250, "bottom": 0},
+                             "retouch": [], "widened_to_match": false, "matched_to": null}]}]}
 
 **Limits.** An image's side is at most 100,000 pixels, with 50 excluded areas. A product has up to 100 colors. There are up to 20 shapes, with 10 labels each and ratio terms up to 10,000, of which the shorter is at most 25 in lowest terms. Names are 1 to 64 of `a-z`, `0-9`, `-` and `_`, and a path with any other name gets 404.
 
@@ -197,7 +199,8 @@ An entry in the retouching list has the `shapes` that can't be made, and `is_blo
 - A `needs_background` lists at least one color. It lists just those whose photos are short, in some required shape, at every size that fits and matches the other colors.
 - Once the photos are mended, a set can be made if each listed color has gained its `extend` and has none of its `retouch` excluded. It can't if a pixel of either is missing. Mending means growing the canvas and excluding less, with the product and its baseline moved along. Colors that still share an image have to agree on its size.
 - Each color that's asked for background can be mended within a photo's limits on its sides and its excluded areas.
-- A `too_large` lists at least one color. It lists just those that can't be mended within the limits, each with the size that its `extend` would give.
+- A `too_large` lists at least one color. It lists just those that can't be mended within the limits, each with the size that its `extend` would give, and the `shapes` that a `needs_background` would.
+- A `matched_to` names the color that sets that shape's scale, just if the entry says `widened_to_match` and is for another color.
 - A draft's `left_out`, or a 422's, has just the optional shapes that can't be made, in order. The points above hold of each entry, with its shape as the only one.
 - Once the photos are mended as a `needs_background` entry asks, its shape can be made, and so can each shape that could before. A draft still needs every required shape.
 - A product's entry for the retouching list has just the shapes that can't be made, in order, and is blocked just if one is required. It has no entry if there are none.

@@ -8,7 +8,7 @@ import ./geometry { Rect }
 import ./mending { are_mended, are_met, is_extended, is_mended, is_met, is_retouched }
 import ./names { Name }
 import ./photo { Colorway, ImageRef, Photo, have_distinct_colors }
-import ./scale { are_acceptable, are_tightest, matching_steps }
+import ./scale { are_acceptable, are_tightest, matching_steps, scale_setter }
 import ./shape { Layout, Shape }
 
 // Pixels to add on each side of an image.
@@ -24,6 +24,17 @@ pub data ShapeNeed {
   extend: Extension,
   retouch: List<Rect>,     // The parts of excluded areas that have to become background.
   widened_to_match: Bool,  // This color would take a smaller crop if it weren't for the others.
+  matched_to: Name?,       // If so, the color that set the scale, unless that's this one.
+}
+
+pub ShapeNeed is Json { writes_null = true }
+
+spec fn ShapeNeed.points_to(self, setter: Name?, own_color: Name) -> Bool {
+  if @widened_to_match and setter != own_color {
+    @matched_to == setter
+  } else {
+    @matched_to is none
+  }
 }
 
 // What one photo lacks. Its `extend` is enough for all of the shapes.
@@ -46,6 +57,13 @@ pub fn needs(shapes: [Shape], colorways: [Colorway]) -> List<ColorNeed> {
   }
 
   claim every need in result { need.extend.only_adds() }
+  claim every need in result {
+    every one in need.shapes {
+      any shape in shapes {
+        one.shape == shape.name and one.points_to(scale_setter(shape.layout, colorways), need.color)
+      }
+    }
+  }
 
   // Doing all that's asked is enough, and doing any less isn't.
   claim every mended: List<Colorway> {
@@ -55,11 +73,21 @@ pub fn needs(shapes: [Shape], colorways: [Colorway]) -> List<ColorNeed> {
   }
 
   steps_by_shape = shapes.map(shape => matching_steps(shape.layout, colorways))
+  setters = shapes.map(shape => scale_setter(shape.layout, colorways))
   colors = List.filled_by(colorways.size, at => {
-    color_need(shapes, colorways[at], steps_by_shape.map(steps => steps[at]))
+    color_need(shapes, colorways[at], steps_by_shape.map(steps => steps[at]), setters)
   })
 
   asked = colors.filter(color => not color.shapes.is_empty())
+  prove every at, shape in shapes { setters[at] == scale_setter(shape.layout, colorways) }
+  prove every need in colors {
+    every one in need.shapes {
+      any at, shape in shapes {
+        one.shape == shape.name and one.points_to(setters[at], need.color)
+      }
+    }
+  }
+
   prove every shape_at, shape in shapes {
     every at, colorway in colorways {
       is_short(shape.layout, colorways, at)
@@ -80,6 +108,11 @@ pub fn needs(shapes: [Shape], colorways: [Colorway]) -> List<ColorNeed> {
         is_met(colors[at], colorway.photo, mended) == has_room(shapes, steps_by_shape, at, mended)
       }
     }
+  } by {
+    spec own_steps = steps_by_shape.map(steps => steps[at])
+    prove is_met(colors[at], colorway.photo, mended)
+      == has_background_in_all(shapes, mended, own_steps)
+    room_is_by_color(shapes, steps_by_shape, at)
   }
 
   prove every mended: List<Colorway> {
@@ -116,13 +149,20 @@ spec fn has_background_at(layout: Layout, photo: Photo, steps: Steps) -> Bool {
   has_background_for(photo, frame_at(layout, photo, steps))
 }
 
-// `steps` has the size of this color's crop in each shape.
-fn color_need(shapes: [Shape], colorway: Colorway, steps: [Steps]) -> ColorNeed {
-  require steps.size == shapes.size
+// `steps` has the size of this color's crop in each shape, and `setters` the color that set its
+// scale.
+fn color_need(shapes: [Shape], colorway: Colorway, steps: [Steps], setters: [Name?]) -> ColorNeed {
+  require steps.size == shapes.size, setters.size == shapes.size
   claim result.color == colorway.color and result.image == colorway.photo.image
   claim result.shapes.is_empty() == has_background_in_all(shapes, colorway.photo, steps)
   claim result.extend.only_adds()
   claim if result.shapes.is_empty() { result.extend == Extension {} }
+  claim every one in result.shapes {
+    any at, shape in shapes {
+      one.shape == shape.name and one.points_to(setters[at], colorway.color)
+    }
+  }
+
   claim every mended: Photo {
     if is_mended(colorway.photo, mended) {
       is_met(result, colorway.photo, mended) == has_background_in_all(shapes, mended, steps)
@@ -141,7 +181,7 @@ fn color_need(shapes: [Shape], colorway: Colorway, steps: [Steps]) -> ColorNeed 
       }
     }
 
-    one = shape_need(shape, photo, steps[at]) else continue
+    one = shape_need(shape, color, photo, steps[at], setters[at]) else continue
     need.extend = need.extend.covering(one.extend)
     need.shapes.push(one)
   }
@@ -155,9 +195,9 @@ spec fn has_background_in_all(shapes: [Shape], photo: Photo, steps: [Steps]) -> 
 }
 
 // Returns none if the photo has all that a crop of this size needs.
-fn shape_need(shape: Shape, photo: Photo, steps: Steps) -> ShapeNeed? {
+fn shape_need(shape: Shape, color: Name, photo: Photo, steps: Steps, setter: Name?) -> ShapeNeed? {
   claim (result is none) == has_background_at(shape.layout, photo, steps)
-  claim if result is some(need) { need.shape == shape.name }
+  claim if result is some(need) { need.shape == shape.name and need.points_to(setter, color) }
   claim every mended: Photo {
     if is_mended(photo, mended) {
       has_background_at(shape.layout, mended, steps) == match result {
@@ -173,7 +213,8 @@ fn shape_need(shape: Shape, photo: Photo, steps: Steps) -> ShapeNeed? {
   retouch = photo.exclude.filter_map(area => part_in_frame(area, frame))
   if extend == Extension {} and retouch.is_empty() { return none }
   widened_to_match = steps > tightest_fit(shape.layout, photo, 1)
-  ShapeNeed { shape: shape.name, extend, retouch, widened_to_match }
+  matched_to = if widened_to_match and setter != color { setter } else { none }
+  ShapeNeed { shape: shape.name, extend, retouch, widened_to_match, matched_to }
 }
 
 fn overhang(photo: Photo, frame: Frame) -> Extension {

@@ -508,12 +508,19 @@ test "a saved shape that's too fine still works, and can be replaced or removed"
   })
 }
 
+// That entry of a too_large has just these members, and then the color's `shapes`.
+fn expect_oversize(reply: Reply, at: Int, color: Str, image: Str, width: Int, height: Int) {
+  shapes = json.decode<json.Tree>(reply.json_at("colors.{at}.shapes"))
+  entry =
+    json.object().put("color", color).put("image", image).put("width", width).put("height", height)
+  expect reply.json_at("colors.{at}") == entry.put("shapes", shapes).finish()
+}
+
 fn expect_too_large(color: Str, image: Str, width: Int, height: Int) {
   refused = make_draft()
   expect refused.status() == 422 and refused.text_at("error") == "too_large"
-  needed = json.object().put("color", color).put("image", image)
-  expect refused.json_at("colors")
-    == "[{needed.put("width", width).put("height", height).finish()}]"
+  expect refused.int_at("colors.size") == 1
+  expect_oversize(refused, 0, color, image, width, height)
   expect retoucher().get("/products/boot/draft").status() == 404
 }
 
@@ -555,10 +562,8 @@ test "the colors that are too large are listed in the product's order, whichever
     _ = submit("amber", standing_photo(100_000, 3000, rect(99_400, 1000, 600, 800), "a.jpg"))
     refused = make_draft()
     expect refused.text_at("error") == "too_large" and refused.int_at("colors.size") == 2
-    expect refused.json_at("colors.0")
-      == `{"color":"white","image":"w.jpg","width":4000,"height":100212}`
-    expect refused.json_at("colors.1")
-      == `{"color":"amber","image":"a.jpg","width":101200,"height":3000}`
+    expect_oversize(refused, 0, "white", "w.jpg", 4000, 100_212)
+    expect_oversize(refused, 1, "amber", "a.jpg", 101_200, 3000)
   })
 }
 
@@ -747,7 +752,9 @@ test "a shape is left out as too large if any color's image would be" {
     expect draft.status() == 201
     expect draft.json_at("left_out")
       == `[{"reason":"too_large","shape":"banner","colors":[`
-        + `{"color":"red","image":"rug.jpg","width":112500,"height":60000}]}]`
+        + `{"color":"red","image":"rug.jpg","width":112500,"height":60000,"shapes":[`
+        + `{"shape":"banner","extend":{"left":26250,"top":0,"right":26250,"bottom":0},`
+        + `"retouch":[],"widened_to_match":false,"matched_to":null}]}]}]`
   })
 }
 

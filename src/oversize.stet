@@ -2,14 +2,14 @@
 part proofs/oversize
 
 import json { Json }
-import ./background { ColorNeed }
+import ./background { ColorNeed, ShapeNeed }
 import ./geometry { Rect, max_image_side }
 import ./mending { can_all_be_met, can_be_met, is_mended, is_met }
 import ./names { Name }
 import ./photo { Colorway, ImageRef, Photo, have_distinct_colors }
 
-// The size that a color's image would have to grow to.
-pub data Oversize { color: Name, image: ImageRef, width: Int, height: Int }
+// The size that a color's image would have to grow to, and what each shape asks of it.
+pub data Oversize { color: Name, image: ImageRef, width: Int, height: Int, shapes: List<ShapeNeed> }
 pub Oversize is Json
 
 // Lists the colors whose needs can't be met, in the order of `asked`.
@@ -43,6 +43,7 @@ pub spec fn lists_unmet(listed: [Oversize], asked: [ColorNeed], colorways: [Colo
 
 spec fn Oversize.describes(self, need: ColorNeed, photo: Photo) -> Bool {
   (@color, @image) == (need.color, need.image)
+    and @shapes == need.shapes
     and @width == need.extend.left + photo.width + need.extend.right
     and @height == need.extend.top + photo.height + need.extend.bottom
 }
@@ -55,7 +56,7 @@ fn oversize_of(need: ColorNeed, photo: Photo) -> Oversize? {
   width = photo.width + need.extend.left + need.extend.right
   height = photo.height + need.extend.top + need.extend.bottom
   if width > max_image_side or height > max_image_side {
-    return Oversize { color: need.color, image: need.image, width, height }
+    return Oversize { color: need.color, image: need.image, width, height, shapes: need.shapes }
   }
 
   proof whole_areas_are_enough(need, photo)

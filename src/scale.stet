@@ -1,6 +1,7 @@
 // Choosing crop sizes that show every color of a product at a matching scale. The photos may differ
 // in resolution and in how close the camera was.
 import ./framing { Steps, ample_steps, fits_at, max_steps, tightest_fit }
+import ./names { Name }
 import ./photo { Colorway, Photo }
 import ./shape { Layout }
 
@@ -84,7 +85,32 @@ proof fn room_shrinks(before: [Steps], after: [Steps]) {
   if before.size > 0 { room_shrinks(before[1..], after[1..]) }
 }
 
-// Returns the position of the color whose product looks smallest in its crop.
+// Returns the color that the others are widened to match, or none if there are no colors.
+pub fn scale_setter(layout: Layout, colorways: [Colorway]) -> Name? {
+  claim (result is none) == colorways.is_empty()
+  claim if result is some(color) {
+    any at, colorway in colorways {
+      colorway.color == color and sets_scale(layout, colorways, at)
+    }
+  }
+
+  alone: List<Steps> = colorways.map(colorway => tightest_fit(layout, colorway.photo, 1))
+  colorways[try find_widest(colorways, alone)].color
+}
+
+// That color's product fills the smallest share of the crop that it would get alone, and no earlier
+// color's ties with it.
+spec fn sets_scale(layout: Layout, colorways: [Colorway], at: Int) -> Bool {
+  photo = colorways.get(at)?.photo else return false
+  every other_at, other in colorways {
+    share = max(photo.product.width, photo.product.height) * tightest_fit(layout, other.photo, 1)
+    other_share =
+      max(other.photo.product.width, other.photo.product.height) * tightest_fit(layout, photo, 1)
+    if other_at < at { share < other_share } else { share <= other_share }
+  }
+}
+
+// Returns the position of the first color whose product looks smallest in its crop.
 fn find_widest(colorways: [Colorway], steps: [Steps]) -> Size? {
   require steps.size == colorways.size
   claim (result is none) == steps.is_empty()
@@ -95,12 +121,24 @@ fn find_widest(colorways: [Colorway], steps: [Steps]) -> Size? {
     }
   }
 
+  claim if result is some(widest) {
+    every i in 0..widest {
+      steps[i] * colorways[widest].photo.product_size()
+        < steps[widest] * colorways[i].photo.product_size()
+    }
+  }
+
   if steps.is_empty() { return none }
   var widest = 0
   for at in 1..steps.size {
     invariant every i in 0..at {
       steps[i] * colorways[widest].photo.product_size()
         <= steps[widest] * colorways[i].photo.product_size()
+    }
+
+    invariant every i in 0..widest {
+      steps[i] * colorways[widest].photo.product_size()
+        < steps[widest] * colorways[i].photo.product_size()
     }
 
     if steps[at] * colorways[widest].photo.product_size()

@@ -54,6 +54,15 @@ spec fn has_room(
   }
 }
 
+proof fn room_is_by_color(shapes: [Shape], steps_by_shape: [List<Steps>], color_at: Int) {
+  require steps_by_shape.size == shapes.size
+  require every steps in steps_by_shape { 0 <= color_at < steps.size }
+  claim every photo: Photo {
+    has_room(shapes, steps_by_shape, color_at, photo)
+      == has_background_in_all(shapes, photo, steps_by_shape.map(steps => steps[color_at]))
+  }
+}
+
 // Sizes depend only on the products, so they're still the tightest once the photos are mended.
 proof fn mending_keeps_sizes(
   layout: Layout,
