@@ -1203,7 +1203,7 @@ test "releasing the same crops again gives nothing to undo, and forgets no resiz
     expect submit("red", Photo { ..shot(1), width: 4001 }).status() == 200
     d = release_photo(shot(2))
     expect previous() == b.id
-    expect_conflict(undo(d.id), "image_resized")
+    expect_resized(undo(d.id), ["one.jpg"])
   })
 }
 
@@ -1451,6 +1451,35 @@ test "an undo is refused for everything else before its lost colors" {
 
 // The first shot's file, cut down so that the banner that was released for it would run off it.
 fn narrowed() -> Photo { Photo { ..shot(1), width: 3000 } }
+
+// The refusal lists just those images, each at the size that every shot has.
+fn expect_resized(reply: Reply, images: List<Text>) {
+  expect_conflict(reply, "image_resized")
+  listed = images.map(image => {
+    json.object().put("image", image).put("width", 4000).put("height", 3000).finish()
+  })
+
+  expect reply.json_at("images") == "[{listed.join(",")}]"
+}
+
+test "a refused undo lists each image to put back, once, in the kept release's order" {
+  with_server(() => {
+    for (color, number) in [("red", 1), ("blue", 1), ("tan", 3)] { _ = submit(color, shot(number)) }
+    a = draft_and_release()
+    for color in ["red", "blue", "tan"] { _ = submit(color, shot(2)) }
+    b = draft_and_release()
+    _ = submit("tan", Photo { ..shot(3), width: 4001 })
+    _ = submit("red", Photo { ..shot(1), width: 4001 })
+    for color in ["tan", "red"] { _ = submit(color, shot(2)) }
+    expect_resized(undo(b.id), ["one.jpg", "three.jpg"])
+
+    _ = submit("red", shot(1))
+    expect_resized(undo(b.id), ["three.jpg"])
+
+    _ = submit("tan", shot(3))
+    expect_back_at(undo(b.id), a)
+  })
+}
 
 test "an undo is refused until an image that was resized is put back" {
   with_server(() => {
