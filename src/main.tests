@@ -1515,6 +1515,71 @@ test "an undo is refused while colors disagree about the size of one of its imag
   })
 }
 
+type Take = Int where 1 <= it <= 3
+type Slip = correct | wider | taller
+type Handling = put(Hue, Take, Slip) | remove(Hue)
+type Handlings = List<Handling> where it.size <= 10
+
+// Each take has an image and a size of its own.
+fn take_of(number: Take, slip: Slip = :correct) -> Photo {
+  width = 4000 + 10 * number + if slip is :wider { 1 } else { 0 }
+  height = 3000 + 10 * number + if slip is :taller { 1 } else { 0 }
+  Photo { ..shot(number), width, height }
+}
+
+test "image_resized lists just the images in the way, and putting those back ends it" (
+  takes: [Take; 3],
+  handlings: Handlings,
+) {
+  with_server(() => {
+    for hue in Hue.all { _ = submit(hue.name, take_of(takes[Int(hue)])) }
+    a = draft_and_release()
+    for hue in Hue.all { _ = submit(hue.name, roomy("later.jpg")) }
+    b = draft_and_release()
+
+    // These have the takes that were last submitted wrongly, and each color's photo if it's wrong.
+    var last_wrong = Set<Int>(), now_wrong = Map<Text, Int>()
+    for handling in handlings {
+      match handling {
+        :put(hue, number, slip) => {
+          expect submit(hue.name, take_of(number, slip)).status() < 300
+          _ = (last_wrong.swap_remove(number), now_wrong.swap_remove(hue.name))
+          if slip is not :correct {
+            _ = last_wrong.add(number)
+            now_wrong[hue.name] = number
+          }
+        }
+        :remove(hue) => {
+          _ = retoucher().delete("/products/boot/photos/{hue.name}")
+          _ = now_wrong.swap_remove(hue.name)
+        }
+      }
+    }
+
+    var in_the_way = List<Take>()
+    for number in takes {
+      if last_wrong.has(number) or now_wrong.values().has(number) { in_the_way.push_unique(number) }
+    }
+
+    reply = undo(b.id)
+    if in_the_way.is_empty() { return expect_back_at(reply, a) }
+    expect_conflict(reply, "image_resized")
+    expect column(reply, "images", "image") == in_the_way.map(number => shot(number).image)
+
+    // Just the images that the reply lists are put back, at the sizes that it gives.
+    for at, image in column(reply, "images", "image") {
+      for color, number in now_wrong {
+        if shot(number).image == image { withdraw(color) }
+      }
+
+      (width, height) = (reply.int_at("images.{at}.width"), reply.int_at("images.{at}.height"))
+      expect submit("spare", Photo { ..roomy(image), width, height }).status() < 300
+    }
+
+    expect_back_at(undo(b.id), a)
+  })
+}
+
 test "a resized image only stops an undo to the release that has it" {
   with_server(() => {
     _ = release_photo(shot(1))
