@@ -24,6 +24,7 @@
 16. An undo serves exactly the set that was served before the last release that changed the storefront's colors, images, crops or shapes, or changes nothing.
 17. Only an art director can undo, and no other product is affected.
 18. A live product never loses a color, unless an art director named it in `drop_colors`.
+19. Putting back each image that an `image_resized` lists, at the size given and with no photo disagreeing, is enough to end that refusal.
 
 ## Other rules
 The owner decided these:

@@ -110,9 +110,14 @@ An undo that's refused changes nothing. The first of these that applies is the r
 | 409 `not_serving` | The id isn't the one that's being served |
 | 409 `nothing_to_undo` | No earlier release is kept |
 | 409 `mixed_image_sizes` | The earlier release gives an image two sizes, which only an early build allowed |
-| 409 `image_resized` | One of the earlier release's images was last submitted at another size, or a current photo gives it one, so its crops could be wrong. Put the file back and submit it at its old size, and replace or remove any photo that disagrees |
+| 409 `image_resized` | One of the earlier release's images was last submitted at another size, or a current photo gives it one, so its crops could be wrong. They're listed in `images` (below) |
 | 409 `would_drop_shapes` | The earlier release lacks current shapes that are being served, which are listed in `shapes`. The undo goes through once each is optional and is named in the body, as in `{"release": id, "drop": ["banner"]}` |
 | 409 `would_drop_colors` | The earlier release lacks colors that are being served, which are listed in `colors`. The undo goes through once each is named in the body, as in `{"release": id, "drop_colors": ["green"]}` |
+
+An `image_resized` lists each image that stops the undo, once, in the order of the earlier release's colors, and at that release's size. To end the refusal, put each file back and submit it at that size, and replace or remove any photo that disagrees.
+
+    {"error": "image_resized", "message": "an image of the earlier release has since been submitted at another size",
+     "images": [{"image": "boot-red-1.jpg", "width": 4000, "height": 3000}]}
 
 ## Routes
 
@@ -229,6 +234,7 @@ An entry in the retouching list has the `shapes` that can't be made, and `is_blo
   - No current photo gives one of those images another size, and none of them is remembered as resized.
   - Each current shape that the storefront would lose is optional, and is named in `drop`.
   - Each color that it would lose is named in `drop_colors`.
+- An `image_resized` lists at least one image. It lists just those of the kept release that are remembered as resized, or that a current photo gives another size, each at that release's size.
 - An undo shouldn't bring back an image that was last submitted at another size, but only part of that is proved. A resize that's found while its release is the kept one is remembered, even if that photo is replaced or removed, until the image is submitted at its old size. It isn't proved that drafting or changing the shapes can't forget it. A resize from before that release was made is missed (see REVIEWS.md).
 - A release or an undo never costs a live product a shape, unless that shape is in `drop` or has been removed. Nor does it cost it a color that isn't in `drop_colors`.
 
@@ -245,6 +251,7 @@ An entry in the retouching list has the `shapes` that can't be made, and `is_blo
 - The replies that show a draft, or confirm a release or an undo, have the right set. The code that lays it out is proved, as the storefront's is.
 - The order of the colors in a 422 or in `left_out`, and that none is listed twice.
 - The `shapes` of a `would_drop_shapes`, the `colors` of a `would_drop_colors`, a status's `left_out` and `previous`, the codes of an undo's refusals, the order in which refusals come, and the retouching list's paging.
+- The order of an `image_resized`'s `images`, that none is listed twice, and that putting them all back ends the refusal.
 - A `needs_background`'s list of shapes for a color, each one's own `extend`, and `widened_to_match`.
 - An accepted ratio keeps the crops of ordinary photos an ordinary size.
 - Data that was saved with a finer ratio still opens, drafts, releases and serves. So does data from before optional shapes, or from before undo.

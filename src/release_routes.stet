@@ -9,7 +9,9 @@ import ./access { Director }
 import ./names { Name }
 import ./set_view { ColorCrops, crops_by_color, look_alike, shows_set }
 import ./shape { Shape }
-import ./state { Release, State, WouldDropColors, WouldDropShapes, database }
+import ./state {
+  ImageResized, ImageSize, Release, State, WouldDropColors, WouldDropShapes, database,
+}
 
 // There's no route for one color, since a page that made several requests could mix two releases.
 pub fn add_routes(edit router: http.Router<Text>) {
@@ -92,10 +94,17 @@ fn release_draft(
 // mean.
 data Undo is Json { release: Text, drop: List<Text> = [], drop_colors: List<Text> = [] }
 
+data ImageResizedReply is Json {
+  error: Text = "image_resized",
+  message: Text = "an image of the earlier release has since been submitted at another size",
+  images: List<ImageSize>,
+}
+
 fn undo_release(caller: Director, request: Request, product: Name, undo: Undo) -> Response {
   database.write(request, caller, (state, tx) => {
     release = state.undo(tx, product, undo.release, undo.drop, undo.drop_colors) catch refusal {
       return match refusal {
+        ImageResized { images } => http.json(409, json.encode(ImageResizedReply { images }))
         WouldDropShapes { shapes } => {
           message =
             "the earlier release lacks served shapes, which have to be optional and named in drop"

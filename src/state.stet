@@ -4,6 +4,7 @@ import server/saved_state { Tx }
 import server/store
 import ./access { director_role }
 import ./crop_set { CropSet }
+import ./geometry { Length }
 import ./names { Name }
 import ./photo {
   Colorway, ImageRef, Photo, have_distinct_colors, have_one_size_per_image, max_colors,
@@ -421,6 +422,45 @@ spec fn names_lost_colors(served: CropSet, next: CropSet, drop_colors: [Text]) -
   }
 }
 
+pub data ImageSize { image: ImageRef, width: Length, height: Length }
+pub data ImageResized { images: List<ImageSize> }
+
+// Returns the images that stop an undo, each at the size that this release has it.
+fn Kept.images_to_put_back(self, current: [Colorway]) -> List<ImageSize> {
+  claim @lists_resized(result, current)
+  claim result.is_empty() == every known in @release.set.colorways {
+    not @resized.has(known.photo.image)
+      and every other in current { not other.photo.contradicts(known.photo) }
+  }
+
+  var images = List<ImageSize>()
+  for Colorway { photo, .. } in @release.set.colorways {
+    if @resized.has(photo.image) or current.any(other => other.photo.contradicts(photo)) {
+      images.push_unique(ImageSize { image: photo.image, width: photo.width, height: photo.height })
+    }
+  }
+
+  images
+}
+
+// It has each of the release's images that's remembered as resized, or that a current photo gives
+// another size, and no others.
+spec fn Kept.lists_resized(self, images: [ImageSize], current: [Colorway]) -> Bool {
+  every entry: ImageSize {
+    is_kept = any known in @release.set.colorways {
+      (known.photo.image, known.photo.width, known.photo.height)
+        == (entry.image, entry.width, entry.height)
+    }
+
+    is_disputed = any other in current {
+      other.photo.image == entry.image
+        and (other.photo.width, other.photo.height) != (entry.width, entry.height)
+    }
+
+    images.has(entry) == (is_kept and (@resized.has(entry.image) or is_disputed))
+  }
+}
+
 // Serves the kept release in place of the one that's named, and returns it. Each current shape that
 // this takes off the storefront has to be optional and named in `drop`, and each color has to be
 // named in `drop_colors`.
@@ -443,6 +483,12 @@ pub fn State.undo(
       and @kept.differs_only_at(old @kept, product)
   }
 
+  claim if (fails ImageResized { images }) {
+    (old @kept).row(product) is some(kept)
+      and not images.is_empty()
+      and kept.lists_resized(images, (old self).colorways_of(product))
+  }
+
   claim identical(self, State { ..old self, releases: @releases, kept: @kept })
   claim @loses_only_named_shapes(old self, product, drop)
   claim @loses_only_named_colors(old self, product, drop_colors)
@@ -453,17 +499,13 @@ pub fn State.undo(
     fail error.conflict("that isn't the release that's being served", code: "not_serving")
   }
 
-  Kept { release, resized } = @kept.get(product)
+  kept = @kept.get(product)
     else fail error.conflict("there's no earlier release to go back to", code: "nothing_to_undo")
 
+  release = kept.release
   check_image_sizes(release.set.colorways)  // A saved release may be older than this rule.
-  colorways = @products.get(product)?.colorways else []
-  if not resized.is_empty() or colorways.any(colorway => release.set.contradicts(colorway.photo)) {
-    fail error.conflict(
-      "an image of the earlier release has since been submitted at another size",
-      code: "image_resized",
-    )
-  }
+  images = kept.images_to_put_back(@products.get(product)?.colorways else [])
+  if not images.is_empty() { fail ImageResized { images } }
 
   lost = @shapes
     .map(shape => shape.name)
@@ -489,7 +531,7 @@ spec fn State.can_undo(
   kept = @kept.row(product) else return false
   serving.id == release_id
     and have_one_size_per_image(kept.release.set.colorways)
-    and kept.resized.is_empty()
+    and every known in kept.release.set.colorways { not kept.resized.has(known.photo.image) }
     and every current in @colorways_of(product) {
       every known in kept.release.set.colorways {
         known.photo.image != current.photo.image
