@@ -52,7 +52,7 @@ These fill in the details:
 - The order of the colors and of the shapes is part of the storefront's body, so a release that only changes that is a step to undo.
 - A kept release that an older build saved stays as it is, even if it looks just like the served one. Undoing to it succeeds, and changes only `release` and `released_at`.
 - A photo is refused (409 `image_in_use`) if the product's released set has the same `image` at another size.
-- An image of the kept release counts as resized if it was last submitted at another size, even if that photo has since been replaced or removed, or if a current photo gives it another size. New markings at the same size don't stop an undo.
+- An image of the kept release counts as resized if a current photo gives it another size, or if the latest of its submissions since that release was made did, even if that photo has been replaced or removed. Earlier submissions don't count, and new markings at the same size don't stop an undo.
 - An undo can bring back a color or a shape that has since been removed.
 - An undo to a set that gives one image two sizes, which only an early build could release, gets 409 `mixed_image_sizes` (rule 9).
 - An excluded area can't overlap the product's rectangle, since no crop could then be made.

@@ -110,11 +110,13 @@ An undo that's refused changes nothing. The first of these that applies is the r
 | 409 `not_serving` | The id isn't the one that's being served |
 | 409 `nothing_to_undo` | No earlier release is kept |
 | 409 `mixed_image_sizes` | The earlier release gives an image two sizes, which only an early build allowed |
-| 409 `image_resized` | One of the earlier release's images was last submitted at another size, or a current photo gives it one, so its crops could be wrong. They're listed in `images` (below) |
+| 409 `image_resized` | Some of the earlier release's images have been resized since it was made, so its crops could be wrong. They're listed in `images` (below) |
 | 409 `would_drop_shapes` | The earlier release lacks current shapes that are being served, which are listed in `shapes`. The undo goes through once each is optional and is named in the body, as in `{"release": id, "drop": ["banner"]}` |
 | 409 `would_drop_colors` | The earlier release lacks colors that are being served, which are listed in `colors`. The undo goes through once each is named in the body, as in `{"release": id, "drop_colors": ["green"]}` |
 
-An `image_resized` lists each image that stops the undo, once, in the order of the earlier release's colors, and at that release's size. To end the refusal, put each file back and submit it at that size, and replace or remove any photo that disagrees.
+An image stops an undo if a current photo gives it another size, or if the latest of its submissions since the earlier release was made did, even if that photo has been replaced or removed. Apart from current photos, nothing that was submitted before that release counts.
+
+An `image_resized` lists each such image, once, in the order of the earlier release's colors, and at that release's size. To end the refusal, put each file back and submit it at that size, and replace or remove any photo that disagrees.
 
     {"error": "image_resized", "message": "an image of the earlier release has since been submitted at another size",
      "images": [{"image": "boot-red-1.jpg", "width": 4000, "height": 3000}]}
@@ -235,7 +237,7 @@ An entry in the retouching list has the `shapes` that can't be made, and `is_blo
   - Each current shape that the storefront would lose is optional, and is named in `drop`.
   - Each color that it would lose is named in `drop_colors`.
 - An `image_resized` lists at least one image. It lists just those of the kept release that are remembered as resized, or that a current photo gives another size, each at that release's size.
-- An undo shouldn't bring back an image that was last submitted at another size, but only part of that is proved. A resize that's found while its release is the kept one is remembered, even if that photo is replaced or removed, until the image is submitted at its old size. It isn't proved that drafting or changing the shapes can't forget it. A resize from before that release was made is missed (see REVIEWS.md).
+- An undo shouldn't bring back an image that has been resized since its release was made, but only part of that is proved. A resize that's found while its release is the kept one is remembered, even if that photo is replaced or removed, until the image is submitted at its old size. It isn't proved that drafting or changing the shapes can't forget it.
 - A release or an undo never costs a live product a shape, unless that shape is in `drop` or has been removed. Nor does it cost it a color that isn't in `drop_colors`.
 
 **Proved of the storefront's reply,** trusting the library to send what the handler returns:

@@ -1590,6 +1590,16 @@ test "a resized image only stops an undo to the release that has it" {
   })
 }
 
+test "a size that was submitted and withdrawn before the kept release doesn't stop an undo" {
+  with_server(() => {
+    _ = submit("red", shot(1))
+    _ = submit("blue", standing_photo(2000, 1500, rect(850, 500, 300, 400), "one.jpg"))
+    withdraw("blue")
+    (a, b) = (draft_and_release(), release_photo(shot(2)))
+    expect_back_at(undo(b.id), a)
+  })
+}
+
 // A build from before undo saved this data, and sent this reply. It released the first two shots.
 const files_before_undo = embed "../test/before_undo/"
 const storefront_before_undo: [u8] = embed "../test/before_undo/storefront.json"

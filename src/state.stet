@@ -30,8 +30,8 @@ pub data Release { id: Text, set: CropSet, released_by: Text, released_at: Momen
 // The release that was served until the storefront last changed, which an undo goes back to.
 pub data Kept {
   release: Release,
-  // Its images that were last submitted at another size. Replacing such a photo doesn't put the
-  // file back, so the current photos can't tell.
+  // Its images whose latest submission since it was made had another size. Replacing such a photo
+  // doesn't put the file back, so the current photos can't tell.
   resized: List<ImageRef> = [],
 }
 
