@@ -1,12 +1,10 @@
 # Notes
 
 ## Open questions
-- **May an undo take a shape off the storefront?** The ticket goes back whatever has changed, but rule 13 outranks it. So an undo gets 409 `would_drop_shapes` if the kept release lacks a current shape that's being served. As with a release, it goes through once each such shape is optional and named in `drop`, which the undo's body may have for that purpose.
-- **Is an undo a release, for rule 12?** Taken as no, since the set had every required shape when it was released. So an undo may go back to a set without a required shape, if the served set lacks it too. Refusing would keep a bad photo live and gain nothing.
-- **May an undo go back to an image that has since been resized?** Taken as no, since its crops could then miss the product or leave the image, and rules 1 and 2 outrank the ticket. The photo is accepted as before, and the undo gets 409 `image_resized`.
+None.
 
 ## Rules that must always hold
-1. Every crop stays inside its image, shows no excluded area, and has exactly its shape's proportions.
+1. Every crop stays inside its image, shows none of the areas that were excluded for its color when it was made, and has exactly its shape's proportions.
 2. Every crop shows the whole product, and no label covers any of it.
 3. In each shape, all colors of a product have a matching scale and stand in the same place.
 4. When we're asked for more background, it's really needed, adding that much is enough, and the extended image is never too large to submit.
@@ -35,6 +33,9 @@ The owner decided these:
 - A released set keeps the shapes and labels that it was approved for, so the storefront has to take its label positions from the set.
 - A set can't be taken down for now. It can only be replaced by another release, or by undoing it.
 - Only one step is kept for an undo, and the set that was undone can't be released again by its id.
+- Rule 13 holds of an undo, so one that would lose a current shape needs that shape to be optional for every product, as well as named in `drop`.
+- An undo isn't a release, for rule 12. So it may go back to a set without a required shape, if the served set lacks it too.
+- A photo that resizes an image of the kept release is accepted, and it's the undo that's refused. A file that's overwritten at the same size isn't noticed.
 - Anyone may fetch released crops.
 - An `image` names a file only within its product. If a file shows two products and is resized for one, nothing notices that the other's released crops are now wrong.
 - Each color is judged alone for `too_large`, even if colors share an image.
@@ -42,7 +43,7 @@ The owner decided these:
 
 These fill in the details:
 - Submitting a photo voids the draft even if nothing in it changed.
-- A draft that a change of shapes voided stands again if the shapes are put back exactly as they were, in the same order, and any that it left out are optional.
+- A draft that a change of shapes voided stands again if the shapes are put back exactly as they were, in the same order, and any that it left out are optional. It can't once a newer draft was made.
 - A shape that was left out still counts as one that the set was made from. Changing or removing it voids the draft, and puts the release out of date.
 - A release's `left_out` names the shapes that its draft left out, even if they've since been removed.
 - `drop` goes by name. A served shape that was removed, added again and then left out has to be named. Text that couldn't be a name is ignored like any other name, there and in `drop_colors`.

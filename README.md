@@ -143,7 +143,9 @@ An art director may also do all that a retoucher may. Errors are `{"error": code
 
 A script on any site may read the storefront's reply, whether a release or the 404, since both carry `Access-Control-Allow-Origin: *`. No other route allows that.
 
-**Photos.** Rectangles are in pixels from the image's top left corner. `baseline` lies inside `product`, and its lower edge is the line that the product stands on. No crop takes in any of `exclude`. `image` is your own reference to the file. Give each edited file a new one and keep the old file, since the released crops still name it, as do those that an undo would bring back. Colors may share an image, but there's no draft (409 `mixed_image_sizes`) while they give it different sizes.
+**Photos.** Rectangles are in pixels from the image's top left corner. `baseline` lies inside `product`, and its lower edge is the line that the product stands on. `image` is your own reference to the file. Give each edited file a new one and keep the old file, since the released crops still name it, as do those that an undo would bring back. Colors may share an image, but there's no draft (409 `mixed_image_sizes`) while they give it different sizes. Of two submissions for one color, the later wins, without a warning.
+
+None of a color's crops takes in any of its `exclude`. An excluded area binds only the color that it's submitted with, even on a shared image, so mark a prop for every color. A released set, even one that an undo brings back, goes by the markings that it was made from.
 
 **Shapes.** A new server has `square`, `tall` and `banner`. Positions are in thousandths of the crop's width or height. The product is made as large as `product_area` allows, centered between its sides, and stood on `baseline`. Labels go outside that area.
 
@@ -157,7 +159,7 @@ A script on any site may read the storefront's reply, whether a release or the 4
     {"error": "ratio_too_fine", "message": "in its lowest terms, a ratio must have a term of 25 or less",
      "nearest": {"width": 21, "height": 11}}
 
-Exact proportions allow only some sizes of crop, so small products can still be widened somewhat under this limit to match each other. In a bad case, five colors that are 790 to 843 pixels tall get crops up to 1,950 pixels tall at 26:25, where a square's are about 1,050. A finer shape that's already saved keeps working, and can be removed, or replaced by one within the limit.
+Exact proportions allow only some sizes of crop, so small products can still be widened a lot under this limit to match each other, and a draft doesn't say so. At 21:11 that can be to over twice their crop's height: five colors that are 255 to 305 pixels tall get crops 319 to 385 tall alone, and 726 to 869 together. At 26:25, five that are 790 to 843 tall get crops up to 1,950 tall, where a square's are about 1,050. A finer shape that's already saved keeps working, and can be removed, or replaced by one within the limit.
 
 **Optional shapes.** A new shape is required. Replacing its layout keeps the setting, and removing it forgets it. Making the last required shape optional, or removing it, gets 409 `last_required_shape`.
 
@@ -184,13 +186,13 @@ An entry in the retouching list has the `shapes` that can't be made, and `is_blo
                  "shapes": [{"shape": "banner", "extend": {"left": 26250, "top": 0, "right": 26250, "bottom": 0},
                              "retouch": [], "widened_to_match": false, "matched_to": null}]}]}
 
-**Limits.** An image's side is at most 100,000 pixels, with 50 excluded areas. A product has up to 100 colors. There are up to 20 shapes, with 10 labels each and ratio terms up to 10,000, of which the shorter is at most 25 in lowest terms. Names are 1 to 64 of `a-z`, `0-9`, `-` and `_`, and a path with any other name gets 404.
+**Limits.** An image's side is at most 100,000 pixels, with 50 excluded areas. An `image` has at most 1,000 bytes. A product has up to 100 colors. There are up to 20 shapes, with 10 labels each and ratio terms up to 10,000, of which the shorter is at most 25 in lowest terms. Names are 1 to 64 of `a-z`, `0-9`, `-` and `_`, and a path with any other name gets 404.
 
 ## What's checked
 
 **Proved, for every set of crops,** going by the markings and the shapes that it was made from:
 - It has a crop for each of its colors in each of its shapes, and no two colors or shapes have the same name.
-- Each crop is inside its image, takes in no excluded area, and has exactly its shape's proportions.
+- Each crop is inside its image, takes in none of its color's excluded areas, and has exactly its shape's proportions.
 - Each crop shows the whole product, and none of its shape's labels covers any of it.
 - The product is wholly inside the product area. It's centered between its sides to the nearest pixel, with a tie putting it to the right, and stands on the baseline or less than a pixel above it.
 - In each shape, the product's longer side fills the same share of the crop in every color, to within 1%.

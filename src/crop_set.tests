@@ -32,6 +32,14 @@ test "a crop may touch an excluded area, and not enter it" {
   expect square_crop(Photo { ..photo, exclude: [rect(0, 0, 1501, 901)] }) is none
 }
 
+test "an excluded area binds only its own color, even on a shared image" {
+  prop = rect(4000, 1200, 100, 100)
+  red = Photo { ..photo_of(6000, 3000, rect(1700, 1000, 600, 800)), exclude: [prop] }
+  blue = photo_of(6000, 3000, rect(2700, 1000, 600, 800))
+  set = derive(starting_shapes, colorways_of([red, blue])) else panic("red's crops miss the prop")
+  expect set.crops[2][1].contains(prop)
+}
+
 test "an optional shape that one color is short in is left out for all of them" {
   low = photo_of(4000, 1000, rect(1700, 100, 600, 800))
   colorways = colorways_of([roomy_photo(), low])

@@ -89,6 +89,15 @@ test "impossible markings are refused, with the reason" {
   })
 }
 
+test "an image's reference has at most 1,000 bytes" {
+  with_server(() => {
+    longest = "é".repeat(500)
+    expect submit("red", roomy_photo(longest)).status() == 201
+    body = json.encode(roomy_photo(longest)).replace(longest, longest + "x")
+    expect retoucher().put("/products/boot/photos/red", body).status() == 400
+  })
+}
+
 test "a product has at most 100 colors" {
   with_server(() => {
     for i in 0..100 { expect submit("c{i}", roomy_photo()).status() == 201 }
@@ -1340,7 +1349,7 @@ test "an undo can't lose a shape that was added since, until it's removed" {
   })
 }
 
-// This is an open question in NOTES.md.
+// The owner decided this (NOTES.md).
 test "an undo may do without a required shape that isn't being served" {
   with_optional_banner(() => {
     (a, b) = (release_photo(tight("a.jpg")), release_photo(tight("b.jpg")))
@@ -2300,6 +2309,10 @@ test "a draft stands again once the shapes are put back" {
     :drop_shape(:wide),
     :release_latest(:boot),
   ])
+}
+
+test "a draft stays void once a newer one was made, even if the shapes are put back" {
+  expect_agreement([:reshape(:wide, 2), :draft(:boot), :drop_shape(:wide), :draft(:boot)])
 }
 
 test "a draft stays void if the shapes are put back in another order" {

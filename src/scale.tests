@@ -31,6 +31,16 @@ test "an allowed ratio can still widen small products" {
   expect steps_for(square(), sizes).max() == 1055
 }
 
+test "small products can be widened to over twice their crop's height at 21:11" {
+  sizes: List<(Length, Length)> = [(200, 255), (200, 258), (200, 261), (200, 264), (200, 305)]
+  layout = Layout { ..square(), ratio: Ratio { width: 21, height: 11 } }
+  alone = sizes.flat_map(size => steps_for(layout, [size]))
+  expect (alone.min(), alone.max()) == (some(319 / 11), some(385 / 11))
+
+  together = steps_for(layout, sizes)
+  expect (together.min(), together.max()) == (some(726 / 11), some(869 / 11))
+}
+
 test "the most unequal photos match in the smallest area" {
   expect steps_for(cramped(), [(1, 1), (100_000, 100_000)]) == [1000, 100_000_000]
 }
