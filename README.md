@@ -258,7 +258,7 @@ An entry in the retouching list has the `shapes` that can't be made, and `is_blo
 - The order of an `image_resized`'s `images`, that none is listed twice, and that putting them all back ends the refusal.
 - A `needs_background`'s list of shapes for a color, each one's own `extend`, and `widened_to_match`.
 - An accepted ratio keeps the crops of ordinary photos an ordinary size.
-- Data that was saved with a finer ratio still opens, drafts, releases and serves. So does data from before optional shapes, or from before undo.
+- Data that was saved with a finer ratio still opens, drafts, releases and serves. So does data from before optional shapes, or from before undo. A kept release that an older build saved is still the `previous` one.
 - A set that was undone can't be released again by its id.
 - Finding that a photo resizes a served or kept image as it's saved, and the values of the limits.
 - Tokens get the right role, and only the storefront's route shows anything without one.

@@ -1622,6 +1622,23 @@ test "data from before undo opens with nothing to go back to, until the next rel
   })
 }
 
+// A build for which every release was a step to undo saved this data. It released the first two
+// shots of both products. It then released the boot again unchanged, and resized the hat's first
+// shot.
+const files_before_repeats = embed "../test/before_repeats/"
+const previous_before_repeats: [u8] = embed "../test/before_repeats/previous.json"
+
+test "data in which a repeated release was a step opens with the same releases kept" {
+  scenarios.run(main, settings: staff_settings, files: files_before_repeats, () => {
+    kept = previous()
+    reply = undo(storefront().text_at("release"))
+    expect reply.bytes() == previous_before_repeats and kept == reply.text_at("release")
+
+    hat = anonymous().get("/storefront/hat").text_at("release")
+    expect_resized(undo(hat, product: "hat"), ["one.jpg"])
+  })
+}
+
 // Returns the version of the photos that a reply serves, which has to be the same for both colors.
 fn version_in(reply: Reply) -> Text {
   version = reply.text_at("colors.0.image").trim_prefix("red-").trim_suffix(".jpg")
@@ -1726,6 +1743,27 @@ test "when an undo races a release, the new set is served and the one before it 
       expect replies[0].body == a.body and previous() == a.id
     } else {
       expect replies[0].text_at("error") == "not_serving" and previous() == b.id
+    }
+  })
+}
+
+test "when an undo races a release, a color that it brings back isn't lost unnamed" {
+  with_server(() => {
+    _ = submit("blue", shot(1))
+    a = release_photo(shot(1))
+    withdraw("blue")
+    b = release_without(make_draft().text_at("draft"), ["blue"]).text_at("release")
+    id = make_draft().text_at("draft")
+    replies = simulate(only: [], () => {
+      tasks.map_index(2, i => if i == 0 { undo(b) } else { release(id) })
+    })
+
+    if replies[0].status() == 200 {
+      expect_would_drop_colors(replies[1], ["blue"])
+      expect storefront().body == a.body
+    } else {
+      expect_conflict(replies[0], "not_serving")
+      expect replies[1].status() == 200 and previous() == a.id
     }
   })
 }
