@@ -168,12 +168,19 @@ try:
     second = call(201, "POST", "/products/boot/draft", RETOUCHER)["draft"]
     call(200, "POST", "/products/boot/release", DIRECTOR, {"draft": second})
 
+    # Releasing it again leaves the first one kept.
+    second = call(201, "POST", "/products/boot/draft", RETOUCHER)["draft"]
+    call(200, "POST", "/products/boot/release", DIRECTOR, {"draft": second})
+
     # Every image of the first is resized, and then put back.
     for i, photo in enumerate(photos):
         call(200, "PUT", f"/products/boot/photos/c{i}", RETOUCHER, photo | {"height": SIDE - 1})
     for i, photo in enumerate(photos):
         refusal = call(409, "POST", "/products/boot/undo", DIRECTOR, {"release": second})
         assert refusal["error"] == "image_resized"
+        assert refusal["images"] == [
+            {"image": left["image"], "width": SIDE, "height": SIDE} for left in photos[i:]
+        ]
         call(200, "PUT", f"/products/boot/photos/c{i}", RETOUCHER, photo)
 
     # The longest reply has every excluded area, for every shape and color.
@@ -200,6 +207,21 @@ try:
     assert call(200, "GET", "/products/rug", RETOUCHER)["status"]["release"]["left_out"] == optional
     listed = call(200, "GET", "/retouching", RETOUCHER)["products"]
     assert listed == [{"product": "rug", "shapes": optional, "is_blocked": False}]
+
+    # Every color gives way to one with the longest name, and then comes back.
+    colors = [f"c{i}" for i in range(COLORS)]
+    renamed = [color.ljust(64, "x") for color in colors]
+    for color, name, photo in zip(colors, renamed, crowded):
+        call(204, "DELETE", f"/products/rug/photos/{color}", RETOUCHER)
+        call(201, "PUT", f"/products/rug/photos/{name}", RETOUCHER, photo)
+    swap = call(201, "POST", "/products/rug/draft", RETOUCHER)["draft"]
+    for action, body, lost in [
+        ("release", {"draft": swap}, colors),
+        ("undo", {"release": swap}, renamed),
+    ]:
+        path = f"/products/rug/{action}"
+        assert call(409, "POST", path, DIRECTOR, body | {"drop_colors": lost[1:]})["colors"] == lost
+        call(200, "POST", path, DIRECTOR, body | {"drop_colors": lost})
     set_optional(optional, False)
 
     # The largest terms take the most rounds to match.
@@ -209,7 +231,8 @@ try:
     # The thinnest product area takes the most tries to fit.
     put_shapes(200, lambda i: (1, 1), area(101, 997, 102, 999), 998)
     put_photos("pin", 40_000)
-    refused_colors("pin", "too_large")
+    for color in refused_colors("pin", "too_large"):
+        assert len(color["shapes"]) == SHAPES
     set_optional(optional, True)
     check_left_out(call(422, "POST", "/products/pin/draft", RETOUCHER), "too_large")
     listed = call(200, "GET", "/retouching", RETOUCHER)["products"]
