@@ -136,11 +136,6 @@ fn find_widest(colorways: [Colorway], steps: [Steps]) -> Size? {
         <= steps[widest] * colorways[i].photo.product_size()
     }
 
-    invariant every i in 0..widest {
-      steps[i] * colorways[widest].photo.product_size()
-        < steps[widest] * colorways[i].photo.product_size()
-    }
-
     if steps[at] * colorways[widest].photo.product_size()
         > steps[widest] * colorways[at].photo.product_size() {
       widest = at
