@@ -286,8 +286,22 @@ test "drafts are listed a page at a time, without the void ones" {
   })
 }
 
-fn release(draft: Str, by: TestClient = director(), product: Str = "boot") -> Reply {
-  by.post("/products/{product}/release", json.object().put("draft", draft).finish())
+// A list that's none is left out of the body.
+fn naming(take body: json.Writer, drop: List<Text>?, drop_colors: List<Text>?) -> Text {
+  if drop is some(shapes) { body = body.put("drop", shapes) }
+  if drop_colors is some(colors) { body = body.put("drop_colors", colors) }
+  body.finish()
+}
+
+fn release(
+  draft: Str,
+  drop: List<Text>? = none,
+  drop_colors: List<Text>? = none,
+  product: Str = "boot",
+  by: TestClient = director(),
+) -> Reply {
+  body = naming(json.object().put("draft", draft), drop, drop_colors)
+  by.post("/products/{product}/release", body)
 }
 
 fn storefront() -> Reply { anonymous().get("/storefront/boot") }
@@ -322,7 +336,7 @@ test "a void draft can't be released, and the released set keeps serving" {
     expect release(voided).status() == 409
     expect storefront().body == served
     released = if upheaval is :remove_color {
-      release_without(fresh, ["blue"])
+      release(fresh, drop_colors: ["blue"])
     } else {
       release(fresh)
     }
@@ -864,12 +878,7 @@ test "a shape that was left out has to be put back in its place for the draft to
   })
 }
 
-fn release_dropping(draft: Str, drop: List<Text>, product: Str = "boot") -> Reply {
-  body = json.object().put("draft", draft).put("drop", drop).finish()
-  director().post("/products/{product}/release", body)
-}
-
-fn expect_would_drop(reply: Reply, shapes: List<Text>) {
+fn expect_would_drop_shapes(reply: Reply, shapes: List<Text>) {
   expect reply.status() == 409 and reply.text_at("error") == "would_drop_shapes"
   expect reply.json_at("shapes") == json.encode(shapes)
 }
@@ -887,13 +896,13 @@ test "a live product only loses its banner if the release names it" {
     _ = set_optional("banner", true)
     _ = submit("blue", tight("blue.jpg"))
     id = make_draft().text_at("draft")
-    expect_would_drop(release(id), ["banner"])
-    expect_would_drop(release_dropping(id, ["tall"]), ["banner"])
+    expect_would_drop_shapes(release(id), ["banner"])
+    expect_would_drop_shapes(release(id, drop: ["tall"]), ["banner"])
     expect release("other").text_at("error") == "void_draft"
     expect release(storefront().text_at("release")).body == served
     expect storefront().body == served and boot_status().text_at("status.draft") == id
 
-    released = release_dropping(id, ["banner", "poster"])
+    released = release(id, drop: ["banner", "poster"])
     expect released.status() == 200 and storefront().body == released.body
     expect column(released, "colors", "color") == ["red", "blue"]
     expect_shapes(released, ["square", "tall"])
@@ -913,8 +922,8 @@ test "every shape that would be lost is listed, in the order that the shapes hav
     for name in ["tall", "banner"] { _ = set_optional(name, true) }
     _ = submit("red", high("red-2.jpg"))
     id = make_draft().text_at("draft")
-    expect_would_drop(release_dropping(id, ["banner", "Tall"]), ["banner", "tall"])
-    expect_shapes(release_dropping(id, ["tall", "square", "banner", ""]), ["square"])
+    expect_would_drop_shapes(release(id, drop: ["banner", "Tall"]), ["banner", "tall"])
+    expect_shapes(release(id, drop: ["tall", "square", "banner", ""]), ["square"])
   })
 }
 
@@ -933,7 +942,7 @@ test "when a release races making its missing shape required, one of them comes 
     _ = submit("blue", tight("blue.jpg"))
     id = make_draft().text_at("draft")
     replies = simulate(only: [], () => tasks.map_index(2, i => {
-      if i == 0 { return release_dropping(id, ["banner"]) }
+      if i == 0 { return release(id, drop: ["banner"]) }
       expect set_optional("banner", false).status() == 200
       storefront()
     }))
@@ -1122,8 +1131,15 @@ test "a product's status names the release that the served one replaced" {
   })
 }
 
-fn undo(id: Str, by: TestClient = director(), product: Str = "boot") -> Reply {
-  by.post("/products/{product}/undo", json.object().put("release", id).finish())
+fn undo(
+  id: Str,
+  drop: List<Text>? = none,
+  drop_colors: List<Text>? = none,
+  product: Str = "boot",
+  by: TestClient = director(),
+) -> Reply {
+  body = naming(json.object().put("release", id), drop, drop_colors)
+  by.post("/products/{product}/undo", body)
 }
 
 // The reply to an undo, and the storefront, have the body that this release first had.
@@ -1310,29 +1326,24 @@ test "an undo brings back the colors that were served, even if every photo is go
     a = release_photo(shot(1))
     id = release(draft_boot(2)).text_at("release")
     for color in ["red", "blue"] { _ = retoucher().delete("/products/boot/photos/{color}") }
-    expect_back_at(undo_without(id, ["blue"]), a)
+    expect_back_at(undo(id, drop_colors: ["blue"]), a)
     expect boot_status().int_at("colors.size") == 0
   })
-}
-
-fn undo_dropping(id: Str, drop: List<Text>, product: Str = "boot") -> Reply {
-  body = json.object().put("release", id).put("drop", drop).finish()
-  director().post("/products/{product}/undo", body)
 }
 
 test "an undo only costs a live product its banner if that's optional and named" {
   with_optional_banner(() => {
     (a, b) = (release_photo(tight("tight.jpg")), release_photo(shot(2)))
-    expect_would_drop(undo(b.id), ["banner"])
-    expect_would_drop(undo_dropping(b.id, ["tall"]), ["banner"])
+    expect_would_drop_shapes(undo(b.id), ["banner"])
+    expect_would_drop_shapes(undo(b.id, drop: ["tall"]), ["banner"])
     expect_conflict(undo(a.id), "not_serving")
 
     _ = set_optional("banner", false)
-    expect_would_drop(undo_dropping(b.id, ["banner"]), ["banner"])
+    expect_would_drop_shapes(undo(b.id, drop: ["banner"]), ["banner"])
     expect storefront().body == b.body and previous() == a.id
 
     _ = set_optional("banner", true)
-    expect_back_at(undo_dropping(b.id, ["banner", "poster"]), a)
+    expect_back_at(undo(b.id, drop: ["banner", "poster"]), a)
     expect boot_status().json_at("status.release.left_out") == `["banner"]`
   })
 }
@@ -1342,7 +1353,7 @@ test "an undo can't lose a shape that was added since, until it's removed" {
     a = release_photo(shot(1))
     cause(:add_shape)
     b = release_photo(shot(2))
-    expect_would_drop(undo(b.id), ["wide"])
+    expect_would_drop_shapes(undo(b.id), ["wide"])
 
     expect director().delete("/shapes/wide").status() == 204
     expect_back_at(undo(b.id), a)
@@ -1364,37 +1375,17 @@ test "an undo brings back shapes that were dropped or removed, and a draft has t
     a = release_photo(shot(1))
     cause(:remove_shape)
     _ = submit("red", tight("tight.jpg"))
-    b = release_dropping(make_draft().text_at("draft"), ["banner"])
+    b = release(make_draft().text_at("draft"), drop: ["banner"])
     expect_shapes(b, ["square"])
     standing = make_draft().text_at("draft")
 
     expect_back_at(undo(b.text_at("release")), a)
-    expect_would_drop(release(standing), ["banner"])
+    expect_would_drop_shapes(release(standing), ["banner"])
   })
 }
 
 fn withdraw(color: Str) {
   expect retoucher().delete("/products/boot/photos/{color}").status() == 204
-}
-
-fn release_without(
-  draft: Str,
-  colors: List<Text>,
-  drop: List<Text> = [],
-  product: Str = "boot",
-) -> Reply {
-  body = json.object().put("draft", draft).put("drop", drop).put("drop_colors", colors).finish()
-  director().post("/products/{product}/release", body)
-}
-
-fn undo_without(
-  id: Str,
-  colors: List<Text>,
-  drop: List<Text> = [],
-  product: Str = "boot",
-) -> Reply {
-  body = json.object().put("release", id).put("drop", drop).put("drop_colors", colors).finish()
-  director().post("/products/{product}/undo", body)
 }
 
 fn expect_would_drop_colors(reply: Reply, colors: List<Text>) {
@@ -1411,19 +1402,19 @@ test "a live product only loses a color if the release or the undo names it" {
     id = make_draft().text_at("draft")
     refused = release(id)
     expect_would_drop_colors(refused, ["blue", "tan"])
-    expect release_without(id, ["tan"]).body == refused.body
-    expect release_dropping(id, ["blue", "tan"]).body == refused.body
+    expect release(id, drop_colors: ["tan"]).body == refused.body
+    expect release(id, drop: ["blue", "tan"]).body == refused.body
     expect storefront().body == a.body and boot_status().text_at("status.draft") == id
     expect previous() is none
 
-    b = release_without(id, ["tan", "blue", "pink"])
+    b = release(id, drop_colors: ["tan", "blue", "pink"])
     expect b.status() == 200 and column(b, "colors", "color") == ["red", "green"]
     expect release(id).body == b.body
 
     expect_would_drop_colors(undo(id), ["green"])
-    expect_would_drop_colors(undo_without(id, ["Green", ""], drop: ["green"]), ["green"])
+    expect_would_drop_colors(undo(id, drop: ["green"], drop_colors: ["Green", ""]), ["green"])
     expect storefront().body == b.body and previous() == a.id
-    expect_back_at(undo_without(id, ["green"]), a)
+    expect_back_at(undo(id, drop_colors: ["green"]), a)
   })
 }
 
@@ -1435,10 +1426,10 @@ test "a release is refused for its lost shapes before its lost colors" {
     _ = submit("red", tight("left.jpg"))
     id = make_draft().text_at("draft")
     expect_conflict(release("other"), "void_draft")
-    expect_would_drop(release(id), ["banner"])
-    expect_would_drop(release_without(id, ["blue"]), ["banner"])
-    expect_would_drop_colors(release_dropping(id, ["banner"]), ["blue"])
-    expect release_without(id, ["blue"], drop: ["banner"]).status() == 200
+    expect_would_drop_shapes(release(id), ["banner"])
+    expect_would_drop_shapes(release(id, drop_colors: ["blue"]), ["banner"])
+    expect_would_drop_colors(release(id, drop: ["banner"]), ["blue"])
+    expect release(id, drop: ["banner"], drop_colors: ["blue"]).status() == 200
   })
 }
 
@@ -1452,9 +1443,9 @@ test "an undo is refused for everything else before its lost colors" {
     expect_conflict(undo(b.id), "image_resized")
 
     _ = submit("red", tight("left.jpg"))
-    expect_would_drop(undo(b.id), ["banner"])
-    expect_would_drop_colors(undo_dropping(b.id, ["banner"]), ["tan", "blue"])
-    expect_back_at(undo_without(b.id, ["blue", "tan"], drop: ["banner"]), a)
+    expect_would_drop_shapes(undo(b.id), ["banner"])
+    expect_would_drop_colors(undo(b.id, drop: ["banner"]), ["tan", "blue"])
+    expect_back_at(undo(b.id, drop: ["banner"], drop_colors: ["blue", "tan"]), a)
   })
 }
 
@@ -1752,7 +1743,7 @@ test "when an undo races a release, a color that it brings back isn't lost unnam
     _ = submit("blue", shot(1))
     a = release_photo(shot(1))
     withdraw("blue")
-    b = release_without(make_draft().text_at("draft"), ["blue"]).text_at("release")
+    b = release(make_draft().text_at("draft"), drop_colors: ["blue"]).text_at("release")
     id = make_draft().text_at("draft")
     replies = simulate(only: [], () => {
       tasks.map_index(2, i => if i == 0 { undo(b) } else { release(id) })
@@ -1963,13 +1954,13 @@ type Action =
   | set_optional(Slot, Bool)
   | draft(Item)
   | release_latest(Item)
-  | release_dropping(Item, Slot)
-  | release_without(Item, List<Hue>)
+  | release_naming_shape(Item, Slot)
+  | release_naming_colors(Item, List<Hue>)
   | release_first(Item)
   | draft_and_release(Item)
   | undo_served(Item)
-  | undo_dropping(Item, Slot)
-  | undo_without(Item, List<Hue>)
+  | undo_naming_shape(Item, Slot)
+  | undo_naming_colors(Item, List<Hue>)
   | undo_latest(Item)
   | crash
 
@@ -2131,7 +2122,7 @@ fn ModelSet.colors_missing_from(self, next: ModelSet) -> List<Text> {
 
 fn Model.release(edit self, item: Item, id: Str, drop: List<Text> = [], hues: [Hue] = []) {
   named: List<Text> = hues.map(hue => hue.name)
-  reply = release_without(id, named, drop, item.name)
+  reply = release(id, drop, named, item.name)
   (status, standing) = (reply.status(), @standing_draft(item))
   edit product = @products[Int(item)]
   if product.release is some(serving) and serving.id == id {
@@ -2139,7 +2130,7 @@ fn Model.release(edit self, item: Item, id: Str, drop: List<Text> = [], hues: [H
   } else if standing is some(draft) and draft.id == id {
     served: List<ModelShape> = product.release.map(set => set.made()) else []
     lost = draft.left_out().filter(name => served.any(shape => shape.name == name))
-    if lost.any(name => not drop.has(name)) { return expect_would_drop(reply, lost) }
+    if lost.any(name => not drop.has(name)) { return expect_would_drop_shapes(reply, lost) }
     going: List<Text> = product.release.map(set => set.colors_missing_from(draft)) else []
     if going.any(color => not named.has(color)) { return expect_would_drop_colors(reply, going) }
     expect status == 200
@@ -2158,7 +2149,7 @@ fn ModelSet.has(self, name: Str) -> Bool { @made().any(shape => shape.name == na
 
 fn Model.undo(edit self, item: Item, id: Str, drop: List<Text> = [], hues: [Hue] = []) {
   named: List<Text> = hues.map(hue => hue.name)
-  reply = undo_without(id, named, drop, item.name)
+  reply = undo(id, drop, named, item.name)
   (names, required) = (@shapes.map(shape => shape.name), @required().map(shape => shape.name))
   edit product = @products[Int(item)]
   serving = product.release else {
@@ -2170,7 +2161,7 @@ fn Model.undo(edit self, item: Item, id: Str, drop: List<Text> = [], hues: [Hue]
   earlier = product.previous else return expect_conflict(reply, "nothing_to_undo")
   lost = names.filter(name => serving.has(name) and not earlier.has(name))
   if lost.any(name => required.has(name) or not drop.has(name)) {
-    return expect_would_drop(reply, lost)
+    return expect_would_drop_shapes(reply, lost)
   }
 
   going = serving.colors_missing_from(earlier)
@@ -2201,8 +2192,8 @@ fn Model.act(edit self, action: Action) {
     :set_optional(slot, is_optional) => @set_optional(slot.name, is_optional)
     :draft(item) => @draft(item)
     :release_latest(item) => @release(item, @latest_id(item))
-    :release_dropping(item, slot) => @release(item, @latest_id(item), [slot.name])
-    :release_without(item, hues) => @release(item, @latest_id(item), hues: hues)
+    :release_naming_shape(item, slot) => @release(item, @latest_id(item), [slot.name])
+    :release_naming_colors(item, hues) => @release(item, @latest_id(item), hues: hues)
     :release_first(item) =>
       @release(item, copy @products[Int(item)].draft_ids.first() else "unknown")
     :draft_and_release(item) => {
@@ -2210,8 +2201,8 @@ fn Model.act(edit self, action: Action) {
       @release(item, @latest_id(item))
     }
     :undo_served(item) => @undo(item, @served_id(item))
-    :undo_dropping(item, slot) => @undo(item, @served_id(item), [slot.name])
-    :undo_without(item, hues) => @undo(item, @served_id(item), hues: hues)
+    :undo_naming_shape(item, slot) => @undo(item, @served_id(item), [slot.name])
+    :undo_naming_colors(item, hues) => @undo(item, @served_id(item), hues: hues)
     :undo_latest(item) => @undo(item, @latest_id(item))
     :crash => {
       kill()
@@ -2314,7 +2305,7 @@ test "sets that leave shapes out agree with a plain model" (actions: Actions) {
 
 // Both products have a release to go back to, and the hat's would cost it its banner.
 const with_second_releases: List<Action> = [
-  :release_dropping(:boot, :banner),
+  :release_naming_shape(:boot, :banner),
   :submit(:hat, :red, 1),
   :draft(:hat),
   :release_latest(:hat),
