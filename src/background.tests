@@ -7,8 +7,7 @@ import ./shortfall { shortfall_in }
 
 test "each short side is given for each shape, and for all of them together" {
   tight = photo_of(1000, 1000, rect(150, 100, 600, 800))
-  roomy = photo_of(4000, 3000, rect(1700, 1000, 600, 800))
-  [need] = needs(starting_shapes, colorways_of([roomy, tight])) else panic("one is short")
+  [need] = needs(starting_shapes, colorways_of([roomy_photo(), tight])) else panic("one is short")
   expect need.color == "c1"
   expect need.extend == Extension { left: 1050, top: 112, right: 950, bottom: 13 }
   expect need.shapes.map(one => (one.shape, one.extend)) == [
@@ -28,7 +27,7 @@ test "colors that are short in different shapes are both listed, and a roomy one
 
 test "only the part of an excluded area that a crop reaches has to be retouched" {
   exclude = [rect(0, 0, 520, 3000), rect(3500, 0, 500, 3000)]
-  photo = Photo { ..photo_of(4000, 3000, rect(1700, 1000, 600, 800)), exclude }
+  photo = Photo { ..roomy_photo(), exclude }
   [need] = needs(starting_shapes, colorways_of([photo])) else panic("one is short")
   expect need.extend == Extension {} and need.shapes.size == 1
   expect need.shapes[0].shape == "banner" and need.shapes[0].retouch == [rect(500, 900, 20, 1000)]
@@ -36,7 +35,7 @@ test "only the part of an excluded area that a crop reaches has to be retouched"
 
 test "a color is told when it's short only because it has to match another" {
   snug = photo_of(1000, 1000, rect(200, 100, 600, 800))
-  trailing = Photo { ..roomy_photo(), baseline: rect(1700, 1649, 600, 1) }
+  trailing = Photo { ..roomy_photo(), baseline: rect(1700, 1699, 600, 1) }
   expect needs(starting_shapes[..1], colorways_of([snug])).is_empty()
   expect needs(starting_shapes[..1], colorways_of([snug, trailing]))[0].shapes[0].widened_to_match
   expect not needs(starting_shapes, colorways_of([snug]))[0].shapes[0].widened_to_match
@@ -234,10 +233,7 @@ test "every refusal lists each color's short shapes, and whom it was widened to 
 }
 
 test "an excluded area that's retouched all but a pixel still stops the set" {
-  photo = Photo {
-    ..photo_of(4000, 3000, rect(1700, 1000, 600, 800)),
-    exclude: [rect(0, 0, 520, 3000)],
-  }
+  photo = Photo { ..roomy_photo(), exclude: [rect(0, 0, 520, 3000)] }
 
   [need] = needs(starting_shapes, colorways_of([photo])) else panic("one is short")
   [part] = need.shapes[0].retouch else panic("one area is reached")

@@ -8,7 +8,7 @@ fn square_crop(photo: Photo) -> Rect? {
 
 test "colors that were shot differently get the same framing" {
   near = photo_of(8000, 3000, rect(3000, 500, 1200, 1600))
-  far = photo_of(4000, 3000, rect(1700, 1000, 600, 800))
+  far = roomy_photo()
   set = derive(starting_shapes, colorways_of([near, far])) else panic("there's room")
   expect set.crops[0] == [rect(2600, 300, 2000, 2000), rect(1500, 900, 1000, 1000)]
   expect set.crops[1] == [rect(2850, 75, 1500, 2250), rect(1625, 788, 750, 1125)]
@@ -27,7 +27,7 @@ test "a product that can't be exactly centered goes half a pixel to the right, n
 }
 
 test "a crop may touch an excluded area, and not enter it" {
-  photo = photo_of(4000, 3000, rect(1700, 1000, 600, 800))
+  photo = roomy_photo()
   expect square_crop(Photo { ..photo, exclude: [rect(0, 0, 1500, 3000)] }) is not none
   expect square_crop(Photo { ..photo, exclude: [rect(0, 0, 1501, 901)] }) is none
 }

@@ -5,16 +5,16 @@ fn tightest_frame(layout: Layout, photo: Photo) -> Frame {
 }
 
 test "a product fills its area, centered and standing on the baseline" {
-  photo = photo_of(4000, 3000, rect(1700, 1000, 600, 800))
+  photo = roomy_photo()
   expect tightest_frame(square(), photo) == Frame { x: 1500, y: 900, width: 1000, height: 1000 }
   expect tightest_frame(tall(), photo) == Frame { x: 1625, y: 788, width: 750, height: 1125 }
   expect tightest_frame(banner(), photo) == Frame { x: 500, y: 900, width: 3000, height: 1000 }
 }
 
 test "what hangs below the baseline has to fit too" {
-  photo = Photo { ..roomy_photo(), baseline: rect(1700, 1649, 600, 1) }
+  photo = Photo { ..roomy_photo(), baseline: rect(1700, 1699, 600, 1) }
   frame = tightest_frame(square(), photo)
-  expect frame.height == 1991 and frame.y == 1650 - 1791  // The 100 rows below it get 5% of that.
+  expect frame.height == 1991 and frame.y == 1700 - 1791  // The 100 rows below it get 5% of that.
 }
 
 test "a frame may reach past its image" {

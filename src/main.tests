@@ -7,7 +7,10 @@ import server/scenarios { Reply, TestClient, anonymous, as_user, kill, start, wa
 import server/two_worlds
 import ./geometry { Coordinate, Length, Rect }
 import ./photo { Photo }
-import ./samples { photo_of, rect, roomy_photo }
+import ./samples {
+  Hue, one_jpg, photo_of, rect, roomy_photo, short_for_banner, short_for_tall_and_banner, three_jpg,
+  too_large_for_banner, two_jpg,
+}
 
 with scenarios
 
@@ -72,8 +75,8 @@ const bad_markings: List<(Text, Text, Text)> = [
   (`"width":4000`, `"width":0`, "width"),
   (`"width":4000`, `"width":100001`, "width"),
   (`"width":4000`, `"width":2299`, "the product must be inside the image"),
-  (`"height":3000`, `"height":1749`, "the product must be inside the image"),
-  (`"y":1749`, `"y":1750`, "the baseline must be inside the product"),
+  (`"height":3000`, `"height":1799`, "the product must be inside the image"),
+  (`"y":1790`, `"y":1791`, "the baseline must be inside the product"),
   ("[]", `[{"x":3999,"y":0,"width":2,"height":1}]`, "an excluded area must be inside the image"),
   ("[]", `[{"x":0,"y":0,"width":1701,"height":1001}]`, "can't overlap the product"),
   (`"exclude"`, `"excludes"`, "excludes"),
@@ -195,7 +198,7 @@ fn make_draft(product: Str = "boot") -> Reply { retoucher().post("/products/{pro
 test "a draft has a crop for each color and shape, and stands until something changes" {
   with_server(() => {
     expect make_draft().status() == 404
-    _ = submit("red", photo_of(4000, 3000, rect(1700, 1000, 600, 800), "red.jpg"))
+    _ = submit("red", roomy_photo("red.jpg"))
     _ = submit("blue", photo_of(8000, 3000, rect(3000, 500, 1200, 1600), "blue.jpg"))
     draft = make_draft()
     expect draft.status() == 201 and draft.text_at("made_by") == "rita"
@@ -399,7 +402,7 @@ test "an image that's being served can be marked again, but not resized" {
 
 test "colors can share an image, but get no draft while they disagree about its size" {
   with_server(() => {
-    red = photo_of(4000, 3000, rect(1700, 1000, 600, 800), "pair.jpg")
+    red = roomy_photo("pair.jpg")
     blue = photo_of(9000, 3000, rect(6000, 1000, 600, 800), "pair.jpg")
     expect submit("green", roomy_photo("green.jpg")).status() == 201
     expect submit("red", red).status() == 201 and submit("blue", blue).status() == 201
@@ -480,19 +483,13 @@ test "a ratio is saved if one of its lowest terms is 25 or less" {
   })
 }
 
-// The baseline is the bottom 10 pixels of the product.
-fn standing_photo(width: Length, height: Length, product: Rect, image: Str) -> Photo {
-  baseline = Rect { ..product, y: product.bottom() - 10, height: 10 }
-  Photo { image, width, height, product, baseline }
-}
-
 test "ordinary photos need no more background at the ratio that's offered for 1200:628" {
   with_server(() => {
     offered = put_social(1200, 628)
     expect put_social(offered.int_at("nearest.width"), offered.int_at("nearest.height")).status()
       == 201
     for height in [777, 796, 814, 833, 851] {
-      photo = standing_photo(6000, 4000, rect(2700, 1600, 600, height), "{height}.jpg")
+      photo = photo_of(6000, 4000, rect(2700, 1600, 600, height), "{height}.jpg")
       expect submit("c{height}", photo).status() == 201
     }
 
@@ -516,7 +513,7 @@ test "a saved shape that's too fine still works, and can be replaced or removed"
     expect release(director().get("/products/boot/draft").text_at("draft")).status() == 200
     expect storefront().text_at("colors.0.image") == "red-2.jpg"
 
-    _ = submit("red", standing_photo(6000, 4000, rect(2700, 1600, 600, 800), "red-3.jpg"))
+    _ = submit("red", photo_of(6000, 4000, rect(2700, 1600, 600, 800), "red-3.jpg"))
     draft = make_draft()
     expect draft.status() == 201 and draft.json_at("colors.0.crops") == crops
     expect director().put("/shapes/wide", wide_layout).status() == 201
@@ -556,8 +553,8 @@ fn expect_needs_600_on_left(color: Str) {
 
 test "no background is asked for while any color's image would be too large with it" {
   with_server(() => {
-    _ = submit("red", standing_photo(60_000, 60_000, rect(20_000, 15_000, 20_000, 30_000), "r.jpg"))
-    _ = submit("blue", standing_photo(4000, 3000, rect(600, 1000, 600, 800), "b.jpg"))
+    _ = submit("red", too_large_for_banner("r.jpg"))
+    _ = submit("blue", short_for_banner("b.jpg"))
     expect_too_large("red", "r.jpg", 112_500, 60_000)
 
     expect retoucher().delete("/products/boot/photos/red").status() == 204
@@ -567,22 +564,22 @@ test "no background is asked for while any color's image would be too large with
 
 test "an image may be extended to just the limit" {
   with_server(() => {
-    _ = submit("red", standing_photo(99_401, 3000, rect(600, 1000, 600, 800), "a.jpg"))
+    _ = submit("red", photo_of(99_401, 3000, rect(600, 1000, 600, 800), "a.jpg"))
     expect_too_large("red", "a.jpg", 100_001, 3000)
 
-    _ = submit("red", standing_photo(99_400, 3000, rect(600, 1000, 600, 800), "b.jpg"))
+    _ = submit("red", photo_of(99_400, 3000, rect(600, 1000, 600, 800), "b.jpg"))
     expect_needs_600_on_left("red")
 
-    mended = standing_photo(100_000, 3000, rect(1200, 1000, 600, 800), "c.jpg")
+    mended = photo_of(100_000, 3000, rect(1200, 1000, 600, 800), "c.jpg")
     expect submit("red", mended).status() == 200 and make_draft().status() == 201
   })
 }
 
 test "the colors that are too large are listed in the product's order, whichever side it is" {
   with_server(() => {
-    _ = submit("white", standing_photo(4000, 100_000, rect(1700, 0, 600, 800), "w.jpg"))
-    _ = submit("blue", standing_photo(4000, 3000, rect(600, 1000, 600, 800), "b.jpg"))
-    _ = submit("amber", standing_photo(100_000, 3000, rect(99_400, 1000, 600, 800), "a.jpg"))
+    _ = submit("white", photo_of(4000, 100_000, rect(1700, 0, 600, 800), "w.jpg"))
+    _ = submit("blue", short_for_banner("b.jpg"))
+    _ = submit("amber", photo_of(100_000, 3000, rect(99_400, 1000, 600, 800), "a.jpg"))
     refused = make_draft()
     expect refused.text_at("error") == "too_large" and refused.int_at("colors.size") == 2
     expect_oversize(refused, 0, "white", "w.jpg", 4000, 100_212)
@@ -593,7 +590,7 @@ test "the colors that are too large are listed in the product's order, whichever
 test "retouching a whole area is enough where its pieces would be too many" {
   with_server(() => {
     specks = List.filled_by(49, i => rect(10 * i, 2990, 5, 5))
-    photo = standing_photo(4000, 3000, rect(1700, 1000, 600, 800), "a.jpg")
+    photo = roomy_photo("a.jpg")
     _ = submit("red", Photo { ..photo, exclude: specks + [rect(0, 0, 520, 2900)] })
     expect make_draft().json_at("colors.0.shapes.0.retouch")
       == json.encode([rect(500, 900, 20, 1000)])
@@ -605,14 +602,14 @@ test "retouching a whole area is enough where its pieces would be too many" {
 
 test "colors that share an image and need opposite sides can each extend their own copy" {
   with_server(() => {
-    _ = submit("red", standing_photo(99_400, 3000, rect(600, 1000, 600, 800), "pair.jpg"))
-    _ = submit("blue", standing_photo(99_400, 3000, rect(98_200, 1000, 600, 800), "pair.jpg"))
+    _ = submit("red", photo_of(99_400, 3000, rect(600, 1000, 600, 800), "pair.jpg"))
+    _ = submit("blue", photo_of(99_400, 3000, rect(98_200, 1000, 600, 800), "pair.jpg"))
     asked = make_draft()
     expect asked.int_at("colors.0.extend.left") == 600
       and asked.int_at("colors.1.extend.right") == 600
 
-    _ = submit("red", standing_photo(100_000, 3000, rect(1200, 1000, 600, 800), "left.jpg"))
-    _ = submit("blue", standing_photo(100_000, 3000, rect(98_200, 1000, 600, 800), "right.jpg"))
+    _ = submit("red", photo_of(100_000, 3000, rect(1200, 1000, 600, 800), "left.jpg"))
+    _ = submit("blue", photo_of(100_000, 3000, rect(98_200, 1000, 600, 800), "right.jpg"))
     expect make_draft().status() == 201
   })
 }
@@ -680,14 +677,6 @@ test "when art directors act at once, one shape stays required" {
   })
 }
 
-// With the starting shapes, a tight photo is short for the banner, and a high one for tall as well.
-fn roomy(image: Str) -> Photo {
-  standing_photo(4000, 3000, rect(1700, 1000, 600, 800), image)
-}
-
-fn tight(image: Str) -> Photo { standing_photo(4000, 3000, rect(600, 1000, 600, 800), image) }
-fn high(image: Str) -> Photo { standing_photo(4000, 3000, rect(600, 150, 600, 800), image) }
-
 fn with_optional_banner(scene: fn()) {
   with_server(() => {
     expect set_optional("banner", true).status() == 200
@@ -718,8 +707,8 @@ fn expect_banner_needs_600(reply: Reply, color: Str) {
 
 test "a product goes live without its banner, and gains it later" {
   with_optional_banner(() => {
-    _ = submit("red", roomy("red.jpg"))
-    _ = submit("blue", tight("blue.jpg"))
+    _ = submit("red", roomy_photo("red.jpg"))
+    _ = submit("blue", short_for_banner("blue.jpg"))
     draft = make_draft()
     expect draft.status() == 201
     expect_shapes(draft, ["square", "tall"])
@@ -737,7 +726,7 @@ test "a product goes live without its banner, and gains it later" {
     for word in ["left_out", "optional", "banner"] { expect not storefront().contains(word) }
     expect is_up_to_date() and boot_status().json_at("status.release.left_out") == `["banner"]`
 
-    _ = submit("blue", standing_photo(4600, 3000, rect(1200, 1000, 600, 800), "blue-2.jpg"))
+    _ = submit("blue", photo_of(4600, 3000, rect(1200, 1000, 600, 800), "blue-2.jpg"))
     whole = make_draft()
     expect whole.json_at("left_out") == "[]"
     expect whole.json_at("colors.1.crops.banner") == json.encode(rect(0, 900, 3000, 1000))
@@ -749,28 +738,24 @@ test "a product goes live without its banner, and gains it later" {
 
 test "a refusal goes by the required shapes, and lists the optional ones apart" {
   with_optional_banner(() => {
-    _ = submit("red", high("hat.jpg"), "hat")
+    _ = submit("red", short_for_tall_and_banner("hat.jpg"), "hat")
     refused = make_draft("hat")
     expect refused.status() == 422 and refused.text_at("error") == "needs_background"
     expect refused.json_at("colors.0.extend") == `{"left":0,"top":62,"right":0,"bottom":0}`
     expect column(refused, "colors.0.shapes", "shape") == ["tall"]
     expect_banner_needs_600(refused, "red")
 
-    _ = submit("red", standing_photo(4000, 3062, rect(600, 212, 600, 800), "hat-2.jpg"), "hat")
+    _ = submit("red", photo_of(4000, 3062, rect(600, 212, 600, 800), "hat-2.jpg"), "hat")
     draft = make_draft("hat")
     expect draft.status() == 201
     expect_shapes(draft, ["square", "tall"])
   })
 }
 
-fn rug_photo() -> Photo {
-  standing_photo(60_000, 60_000, rect(20_000, 15_000, 20_000, 30_000), "rug.jpg")
-}
-
 test "a shape is left out as too large if any color's image would be" {
   with_optional_banner(() => {
-    _ = submit("red", rug_photo(), "rug")
-    _ = submit("blue", tight("blue.jpg"), "rug")
+    _ = submit("red", too_large_for_banner("rug.jpg"), "rug")
+    _ = submit("blue", short_for_banner("blue.jpg"), "rug")
     draft = make_draft("rug")
     expect draft.status() == 201
     expect draft.json_at("left_out")
@@ -785,8 +770,8 @@ test "each entry in left_out is what drafting gives if that's the only shape" {
   (at, name) = each((0, "tall"), (1, "banner"))
   with_optional_banner(() => {
     _ = set_optional("tall", true)
-    _ = submit("red", high("red.jpg"))
-    _ = submit("blue", rug_photo())
+    _ = submit("red", short_for_tall_and_banner("red.jpg"))
+    _ = submit("blue", too_large_for_banner("rug.jpg"))
     draft = make_draft()
     expect column(draft, "left_out", "shape") == ["tall", "banner"]
 
@@ -817,12 +802,12 @@ test "each shape's background is asked for, even if one image couldn't hold it a
     }
 
     _ = set_optional("to-left", true)
-    _ = submit("red", standing_photo(99_100, 3000, rect(49_250, 1000, 600, 800), "a.jpg"))
+    _ = submit("red", photo_of(99_100, 3000, rect(49_250, 1000, 600, 800), "a.jpg"))
     asked = make_draft()
     expect asked.int_at("colors.0.extend.left") == 685
     expect asked.int_at("left_out.0.colors.0.extend.right") == 685
 
-    _ = submit("red", standing_photo(99_785, 3000, rect(49_935, 1000, 600, 800), "b.jpg"))
+    _ = submit("red", photo_of(99_785, 3000, rect(49_935, 1000, 600, 800), "b.jpg"))
     draft = make_draft()
     expect draft.status() == 201 and draft.text_at("left_out.0.reason") == "too_large"
   })
@@ -830,8 +815,11 @@ test "each shape's background is asked for, even if one image couldn't hold it a
 
 test "a set that left a shape out is only void, or out of date, while that shape is required" {
   with_optional_banner(() => {
-    _ = submit("red", roomy("bag.jpg"), "bag")
-    for product in ["boot", "belt"] { _ = submit("red", tight("{product}.jpg"), product) }
+    _ = submit("red", roomy_photo("bag.jpg"), "bag")
+    for product in ["boot", "belt"] {
+      _ = submit("red", short_for_banner("{product}.jpg"), product)
+    }
+
     (bag, boot) = (make_draft("bag").body, make_draft().text_at("draft"))
     belt = release(make_draft("belt").text_at("draft"), product: "belt").body
 
@@ -852,7 +840,7 @@ test "changing or removing a shape that was left out voids the draft, and outdat
   upheaval = each(Upheaval.replace_shape, Upheaval.remove_shape)
   with_optional_banner(() => {
     _ = set_optional("tall", true)
-    _ = submit("red", high("red.jpg"))
+    _ = submit("red", short_for_tall_and_banner("red.jpg"))
     served = release(make_draft().text_at("draft")).body
     id = make_draft().text_at("draft")
     cause(upheaval)
@@ -866,7 +854,7 @@ test "a shape that was left out has to be put back in its place for the draft to
   (name, at, status) = each(("tall", 1, 409), ("banner", 2, 200))
   with_optional_banner(() => {
     _ = set_optional("tall", true)
-    _ = submit("red", high("red.jpg"))
+    _ = submit("red", short_for_tall_and_banner("red.jpg"))
     id = make_draft().text_at("draft")
     layout = director().get("/shapes").json_at("shapes.{at}.layout")
     _ = director().delete("/shapes/{name}")
@@ -885,7 +873,7 @@ fn expect_would_drop_shapes(reply: Reply, shapes: List<Text>) {
 
 // Returns what the storefront then gets.
 fn release_roomy_boot() -> Text {
-  _ = submit("red", roomy("red.jpg"))
+  _ = submit("red", roomy_photo("red.jpg"))
   expect_shapes(release(make_draft().text_at("draft")), ["square", "tall", "banner"])
   storefront().body
 }
@@ -894,7 +882,7 @@ test "a live product only loses its banner if the release names it" {
   with_server(() => {
     served = release_roomy_boot()
     _ = set_optional("banner", true)
-    _ = submit("blue", tight("blue.jpg"))
+    _ = submit("blue", short_for_banner("blue.jpg"))
     id = make_draft().text_at("draft")
     expect_would_drop_shapes(release(id), ["banner"])
     expect_would_drop_shapes(release(id, drop: ["tall"]), ["banner"])
@@ -920,7 +908,7 @@ test "every shape that would be lost is listed, in the order that the shapes hav
     _ = director().delete("/shapes/tall")
     _ = director().put("/shapes/tall", layout.replace(`"baseline":900`, `"baseline":910`))
     for name in ["tall", "banner"] { _ = set_optional(name, true) }
-    _ = submit("red", high("red-2.jpg"))
+    _ = submit("red", short_for_tall_and_banner("red-2.jpg"))
     id = make_draft().text_at("draft")
     expect_would_drop_shapes(release(id, drop: ["banner", "Tall"]), ["banner", "tall"])
     expect_shapes(release(id, drop: ["tall", "square", "banner", ""]), ["square"])
@@ -931,7 +919,7 @@ test "a shape that has been removed needs no naming" {
   with_optional_banner(() => {
     _ = release_roomy_boot()
     _ = director().delete("/shapes/banner")
-    _ = submit("blue", tight("blue.jpg"))
+    _ = submit("blue", short_for_banner("blue.jpg"))
     expect_shapes(release(make_draft().text_at("draft")), ["square", "tall"])
   })
 }
@@ -939,7 +927,7 @@ test "a shape that has been removed needs no naming" {
 test "when a release races making its missing shape required, one of them comes first" {
   with_optional_banner(() => {
     served = release_roomy_boot()
-    _ = submit("blue", tight("blue.jpg"))
+    _ = submit("blue", short_for_banner("blue.jpg"))
     id = make_draft().text_at("draft")
     replies = simulate(only: [], () => tasks.map_index(2, i => {
       if i == 0 { return release(id, drop: ["banner"]) }
@@ -973,9 +961,9 @@ fn expect_retouching(reply: Reply, entries: List<(Text, List<Text>, Bool)>) {
 
 test "the retouching list has each product that's short for some shape" {
   with_optional_banner(() => {
-    _ = submit("red", high("hat.jpg"), "hat")
-    _ = submit("red", roomy("bag.jpg"), "bag")
-    _ = submit("red", tight("boot.jpg"))
+    _ = submit("red", short_for_tall_and_banner("hat.jpg"), "hat")
+    _ = submit("red", roomy_photo("bag.jpg"), "bag")
+    _ = submit("red", short_for_banner("boot.jpg"))
     expect_retouching(retouching(), [
       ("boot", ["banner"], false),
       ("hat", ["tall", "banner"], true),
@@ -997,19 +985,19 @@ test "the retouching list has each product that's short for some shape" {
 
 test "the retouching list goes by the photos as they stand, whatever was released" {
   with_optional_banner(() => {
-    _ = submit("red", tight("red.jpg"))
+    _ = submit("red", short_for_banner("red.jpg"))
     _ = release(make_draft().text_at("draft"))
     expect_retouching(retouching(), [("boot", ["banner"], false)])
 
     _ = retoucher().delete("/products/boot/photos/red")
     expect_retouching(retouching(), [])
 
-    _ = submit("red", roomy("pair.jpg"))
-    _ = submit("blue", Photo { ..roomy("pair.jpg"), width: 4100 })
+    _ = submit("red", roomy_photo("pair.jpg"))
+    _ = submit("blue", Photo { ..roomy_photo("pair.jpg"), width: 4100 })
     expect make_draft().text_at("error") == "mixed_image_sizes"
     expect_retouching(retouching(), [])
 
-    _ = submit("green", rug_photo())
+    _ = submit("green", too_large_for_banner("rug.jpg"))
     expect_retouching(retouching(), [("boot", ["banner"], false)])
   })
 }
@@ -1034,14 +1022,6 @@ test "data from before optional shapes opens with its drafts and releases as the
     expect draft.body.replace(`,"left_out":[]`, "").bytes == draft_before_optional
     expect release(draft.text_at("draft"), product: "bag").status() == 200
   })
-}
-
-const shots: List<(Text, Coordinate)> = [("one.jpg", 1700), ("two.jpg", 1800), ("three.jpg", 1900)]
-
-// The shots are numbered from 1.
-fn shot(number: Int) -> Photo {
-  (image, x) = shots[number - 1]
-  standing_photo(4000, 3000, rect(x, 1000, 600, 800), image)
 }
 
 // `body` is what the storefront got once it was released.
@@ -1073,8 +1053,8 @@ fn expect_matching(reply: Reply, list: Str, is_widened: Bool, matched_to: Text?)
 
 test "a color that's too large points to the one that set the scale" {
   with_server(() => {
-    _ = submit("red", standing_photo(12_000, 8000, rect(5250, 3000, 1500, 2000), "big.jpg"))
-    _ = submit("blue", mismarked(shot(1), 1000))
+    _ = submit("red", photo_of(12_000, 8000, rect(5250, 3000, 1500, 2000), "big.jpg"))
+    _ = submit("blue", mismarked(one_jpg, 1000))
     expect_too_large("red", "big.jpg", 117_261, 39_090)
     refused = make_draft()
     expect column(refused, "colors.0.shapes", "shape") == ["square", "tall", "banner"]
@@ -1096,9 +1076,9 @@ test "a color that's too large points to the one that set the scale" {
 
 test "a color that was widened points to the first of those that set the scale" {
   with_server(() => {
-    _ = submit("red", shot(1))
-    _ = submit("blue", mismarked(shot(2), 1690))
-    _ = submit("tan", mismarked(shot(3), 1690))
+    _ = submit("red", one_jpg)
+    _ = submit("blue", mismarked(two_jpg, 1690))
+    _ = submit("tan", mismarked(three_jpg, 1690))
     refused = make_draft()
     expect refused.status() == 422 and refused.text_at("error") == "needs_background"
     expect column(refused, "colors", "color") == ["red", "blue", "tan"]
@@ -1118,14 +1098,14 @@ fn previous(product: Str = "boot") -> Text? {
 
 test "a product's status names the release that the served one replaced" {
   with_server(() => {
-    a = release_photo(shot(1))
+    a = release_photo(one_jpg)
     expect previous() is none
 
-    b = release_photo(shot(2))
+    b = release_photo(two_jpg)
     expect previous() == a.id
     expect release(b.id).status() == 200 and previous() == a.id
 
-    _ = release_photo(shot(3))
+    _ = release_photo(three_jpg)
     expect previous() == b.id and not storefront().contains(b.id)
     expect retoucher().get("/products").text_at("products.0.status.release.previous") == b.id
   })
@@ -1154,10 +1134,10 @@ fn expect_conflict(reply: Reply, code: Str) {
 
 test "an undo serves the release before, as it was, and leaves the photos alone" {
   with_server(() => {
-    a = release_photo(shot(1))
+    a = release_photo(one_jpg)
     status = boot_status().json_at("status.release")
     wait(1h)
-    b = release_photo(shot(2))
+    b = release_photo(two_jpg)
     expect storefront().int_at("colors.0.crops.square.x") == 1600 and previous() == a.id
 
     expect_back_at(undo(b.id), a)
@@ -1171,8 +1151,8 @@ test "an undo serves the release before, as it was, and leaves the photos alone"
 
 test "an undo goes back one step, and the set that was undone needs a new draft" {
   with_server(() => {
-    _ = release_photo(shot(1))
-    (b, c) = (release_photo(shot(2)), release_photo(shot(3)))
+    _ = release_photo(one_jpg)
+    (b, c) = (release_photo(two_jpg), release_photo(three_jpg))
     expect_conflict(undo(b.id), "not_serving")
     expect_back_at(undo(c.id), b)
     expect_conflict(undo(c.id), "not_serving")
@@ -1188,9 +1168,9 @@ test "an undo goes back one step, and the set that was undone needs a new draft"
 
 test "an undo is unaffected by a repeated release, and leaves a standing draft alone" {
   with_server(() => {
-    (a, b) = (release_photo(shot(1)), release_photo(shot(2)))
+    (a, b) = (release_photo(one_jpg), release_photo(two_jpg))
     expect release(b.id).status() == 200 and previous() == a.id
-    _ = submit("red", shot(3))
+    _ = submit("red", three_jpg)
     draft = make_draft()
 
     expect_back_at(undo(b.id), a)
@@ -1201,11 +1181,11 @@ test "an undo is unaffected by a repeated release, and leaves a standing draft a
 
 test "releasing the same crops again doesn't use up the undo" {
   with_server(() => {
-    (a, b) = (release_photo(shot(1)), release_photo(shot(2)))
+    (a, b) = (release_photo(one_jpg), release_photo(two_jpg))
     c = draft_and_release()
     expect c.id != b.id and storefront().text_at("release") == c.id and previous() == a.id
 
-    d = release_photo(Photo { ..shot(2), exclude: [rect(0, 0, 100, 100)] })
+    d = release_photo(Photo { ..two_jpg, exclude: [rect(0, 0, 100, 100)] })
     expect d.id != c.id and previous() == a.id and is_up_to_date()
 
     kill()
@@ -1217,22 +1197,22 @@ test "releasing the same crops again doesn't use up the undo" {
 
 test "releasing the same crops again gives nothing to undo, and forgets no resize" {
   with_server(() => {
-    _ = release_photo(shot(1))
+    _ = release_photo(one_jpg)
     b = draft_and_release()
     expect previous() is none
     expect_conflict(undo(b.id), "nothing_to_undo")
 
-    _ = release_photo(shot(2))
+    _ = release_photo(two_jpg)
     expect previous() == b.id
 
-    expect submit("red", Photo { ..shot(1), width: 4001 }).status() == 200
-    d = release_photo(shot(2))
+    expect submit("red", Photo { ..one_jpg, width: 4001 }).status() == 200
+    d = release_photo(two_jpg)
     expect previous() == b.id
     expect_resized(undo(d.id), ["one.jpg"])
   })
 }
 
-// Each of these changes one thing about a boot whose red and blue are both the second shot. The
+// Each of these changes one thing about a boot whose red and blue are both two.jpg. The
 // column says whether the storefront then gets anything different.
 table Tweak   | shows: Bool {
   exclude     | false
@@ -1248,12 +1228,12 @@ fn make(tweak: Tweak) {
   square = director().get("/shapes").json_at("shapes.0.layout")
   label = `"labels":[{"left":0,"top":0,"right":50,"bottom":50}]`
   replies: List<Reply> = match tweak {
-    :exclude => [submit("red", Photo { ..shot(2), exclude: [rect(0, 0, 9, 9)] })]
+    :exclude => [submit("red", Photo { ..two_jpg, exclude: [rect(0, 0, 9, 9)] })]
     :left_out => [put_social(9, 1), set_optional("social", true)]
-    :image => [submit("red", Photo { ..shot(2), image: "copy.jpg" })]
-    :crop => [submit("red", Photo { ..shot(3), image: "two.jpg" })]
+    :image => [submit("red", Photo { ..two_jpg, image: "copy.jpg" })]
+    :crop => [submit("red", Photo { ..three_jpg, image: "two.jpg" })]
     :label => [director().put("/shapes/square", square.replace(`"labels":[]`, label))]
-    :color_order => [retoucher().delete("/products/boot/photos/red"), submit("red", shot(2))]
+    :color_order => [retoucher().delete("/products/boot/photos/red"), submit("red", two_jpg)]
     :shape_order => [director().delete("/shapes/square"), director().put("/shapes/square", square)]
   }
 
@@ -1263,9 +1243,9 @@ fn make(tweak: Tweak) {
 test "a release is a step to undo just if the storefront can tell it from the last" {
   tweak = each(Tweak.all)
   with_server(() => {
-    _ = release_photo(shot(1))
-    _ = submit("blue", shot(2))
-    (a, b) = (draft_and_release(), release_photo(shot(2)))
+    _ = release_photo(one_jpg)
+    _ = submit("blue", two_jpg)
+    (a, b) = (draft_and_release(), release_photo(two_jpg))
     make(tweak)
     c = draft_and_release()
     expect is_up_to_date()
@@ -1275,7 +1255,7 @@ test "a release is a step to undo just if the storefront can tell it from the la
 
 test "an undo serves the old layout, and leaves the shapes alone" {
   with_server(() => {
-    a = release_photo(shot(1))
+    a = release_photo(one_jpg)
     layout = director().get("/shapes").json_at("shapes.0.layout")
     _ = director().put("/shapes/square", layout.replace(`"baseline":900`, `"baseline":880`))
     b = release(make_draft().text_at("draft"))
@@ -1290,16 +1270,16 @@ test "an undo serves the old layout, and leaves the shapes alone" {
 
 test "an undo needs an art director, the served id and something to go back to" {
   with_server(() => {
-    a = release_photo(shot(1))
+    a = release_photo(one_jpg)
     expect_conflict(undo(a.id), "nothing_to_undo")
     expect_conflict(undo(""), "not_serving")
 
-    b = release_photo(shot(2))
+    b = release_photo(two_jpg)
     expect undo(b.id, by: anonymous()).status() == 401
     expect undo(b.id, by: retoucher()).status() == 403
     expect director().post("/products/boot/undo", "\{}").status() == 400
     expect undo(b.id, product: "hat").status() == 404
-    _ = submit("red", shot(1), "hat")
+    _ = submit("red", one_jpg, "hat")
     expect undo(b.id, product: "hat").status() == 404
     expect storefront().body == b.body and previous() == a.id
   })
@@ -1307,8 +1287,8 @@ test "an undo needs an art director, the served id and something to go back to" 
 
 test "an undo works across restarts, and affects no other product" {
   with_server(() => {
-    (boot_a, bag_a) = (release_photo(shot(1)), release_photo(shot(1), "bag"))
-    (boot_b, bag_b) = (release_photo(shot(2)), release_photo(shot(2), "bag"))
+    (boot_a, bag_a) = (release_photo(one_jpg), release_photo(one_jpg, "bag"))
+    (boot_b, bag_b) = (release_photo(two_jpg), release_photo(two_jpg, "bag"))
     kill()
     start([])
     expect_conflict(undo(bag_b.id), "not_serving")
@@ -1323,7 +1303,7 @@ test "an undo works across restarts, and affects no other product" {
 
 test "an undo brings back the colors that were served, even if every photo is gone" {
   with_server(() => {
-    a = release_photo(shot(1))
+    a = release_photo(one_jpg)
     id = release(draft_boot(2)).text_at("release")
     for color in ["red", "blue"] { _ = retoucher().delete("/products/boot/photos/{color}") }
     expect_back_at(undo(id, drop_colors: ["blue"]), a)
@@ -1333,7 +1313,7 @@ test "an undo brings back the colors that were served, even if every photo is go
 
 test "an undo only costs a live product its banner if that's optional and named" {
   with_optional_banner(() => {
-    (a, b) = (release_photo(tight("tight.jpg")), release_photo(shot(2)))
+    (a, b) = (release_photo(short_for_banner("tight.jpg")), release_photo(two_jpg))
     expect_would_drop_shapes(undo(b.id), ["banner"])
     expect_would_drop_shapes(undo(b.id, drop: ["tall"]), ["banner"])
     expect_conflict(undo(a.id), "not_serving")
@@ -1350,9 +1330,9 @@ test "an undo only costs a live product its banner if that's optional and named"
 
 test "an undo can't lose a shape that was added since, until it's removed" {
   with_server(() => {
-    a = release_photo(shot(1))
+    a = release_photo(one_jpg)
     cause(:add_shape)
-    b = release_photo(shot(2))
+    b = release_photo(two_jpg)
     expect_would_drop_shapes(undo(b.id), ["wide"])
 
     expect director().delete("/shapes/wide").status() == 204
@@ -1363,7 +1343,7 @@ test "an undo can't lose a shape that was added since, until it's removed" {
 // The owner decided this (NOTES.md).
 test "an undo may do without a required shape that isn't being served" {
   with_optional_banner(() => {
-    (a, b) = (release_photo(tight("a.jpg")), release_photo(tight("b.jpg")))
+    (a, b) = (release_photo(short_for_banner("a.jpg")), release_photo(short_for_banner("b.jpg")))
     _ = set_optional("banner", false)
     cause(:add_shape)
     expect_back_at(undo(b.id), a)
@@ -1372,9 +1352,9 @@ test "an undo may do without a required shape that isn't being served" {
 
 test "an undo brings back shapes that were dropped or removed, and a draft has to name them anew" {
   with_optional_banner(() => {
-    a = release_photo(shot(1))
+    a = release_photo(one_jpg)
     cause(:remove_shape)
-    _ = submit("red", tight("tight.jpg"))
+    _ = submit("red", short_for_banner("tight.jpg"))
     b = release(make_draft().text_at("draft"), drop: ["banner"])
     expect_shapes(b, ["square"])
     standing = make_draft().text_at("draft")
@@ -1395,10 +1375,10 @@ fn expect_would_drop_colors(reply: Reply, colors: List<Text>) {
 
 test "a live product only loses a color if the release or the undo names it" {
   with_server(() => {
-    for color in ["red", "blue", "tan"] { _ = submit(color, shot(1)) }
+    for color in ["red", "blue", "tan"] { _ = submit(color, one_jpg) }
     a = draft_and_release()
     for color in ["tan", "blue"] { withdraw(color) }
-    _ = submit("green", shot(2))
+    _ = submit("green", two_jpg)
     id = make_draft().text_at("draft")
     refused = release(id)
     expect_would_drop_colors(refused, ["blue", "tan"])
@@ -1420,10 +1400,10 @@ test "a live product only loses a color if the release or the undo names it" {
 
 test "a release is refused for its lost shapes before its lost colors" {
   with_optional_banner(() => {
-    for color in ["red", "blue"] { _ = submit(color, shot(1)) }
+    for color in ["red", "blue"] { _ = submit(color, one_jpg) }
     _ = draft_and_release()
     withdraw("blue")
-    _ = submit("red", tight("left.jpg"))
+    _ = submit("red", short_for_banner("left.jpg"))
     id = make_draft().text_at("draft")
     expect_conflict(release("other"), "void_draft")
     expect_would_drop_shapes(release(id), ["banner"])
@@ -1435,24 +1415,24 @@ test "a release is refused for its lost shapes before its lost colors" {
 
 test "an undo is refused for everything else before its lost colors" {
   with_optional_banner(() => {
-    a = release_photo(tight("left.jpg"))
-    for color in ["tan", "blue"] { _ = submit(color, shot(2)) }
-    b = release_photo(shot(2))
-    _ = submit("red", Photo { ..tight("left.jpg"), width: 4001 })
+    a = release_photo(short_for_banner("left.jpg"))
+    for color in ["tan", "blue"] { _ = submit(color, two_jpg) }
+    b = release_photo(two_jpg)
+    _ = submit("red", Photo { ..short_for_banner("left.jpg"), width: 4001 })
     expect_conflict(undo(a.id), "not_serving")
     expect_conflict(undo(b.id), "image_resized")
 
-    _ = submit("red", tight("left.jpg"))
+    _ = submit("red", short_for_banner("left.jpg"))
     expect_would_drop_shapes(undo(b.id), ["banner"])
     expect_would_drop_colors(undo(b.id, drop: ["banner"]), ["tan", "blue"])
     expect_back_at(undo(b.id, drop: ["banner"], drop_colors: ["blue", "tan"]), a)
   })
 }
 
-// The first shot's file, cut down so that the banner that was released for it would run off it.
-fn narrowed() -> Photo { Photo { ..shot(1), width: 3000 } }
+// This is one.jpg, cut down so that the banner that was released for it would run off it.
+fn narrowed() -> Photo { Photo { ..one_jpg, width: 3000 } }
 
-// The refusal lists just those images, each at the size that every shot has.
+// The refusal lists just those images, each at the size that the usual photo has.
 fn expect_resized(reply: Reply, images: List<Text>) {
   expect_conflict(reply, "image_resized")
   listed = images.map(image => {
@@ -1464,50 +1444,51 @@ fn expect_resized(reply: Reply, images: List<Text>) {
 
 test "a refused undo lists each image to put back, once, in the kept release's order" {
   with_server(() => {
-    for (color, number) in [("red", 1), ("blue", 1), ("tan", 3)] { _ = submit(color, shot(number)) }
+    for color in ["red", "blue"] { _ = submit(color, one_jpg) }
+    _ = submit("tan", three_jpg)
     a = draft_and_release()
-    for color in ["red", "blue", "tan"] { _ = submit(color, shot(2)) }
+    for color in ["red", "blue", "tan"] { _ = submit(color, two_jpg) }
     b = draft_and_release()
-    _ = submit("tan", Photo { ..shot(3), width: 4001 })
-    _ = submit("red", Photo { ..shot(1), width: 4001 })
-    for color in ["tan", "red"] { _ = submit(color, shot(2)) }
+    _ = submit("tan", Photo { ..three_jpg, width: 4001 })
+    _ = submit("red", Photo { ..one_jpg, width: 4001 })
+    for color in ["tan", "red"] { _ = submit(color, two_jpg) }
     expect_resized(undo(b.id), ["one.jpg", "three.jpg"])
 
-    _ = submit("red", shot(1))
+    _ = submit("red", one_jpg)
     expect_resized(undo(b.id), ["three.jpg"])
 
-    _ = submit("tan", shot(3))
+    _ = submit("tan", three_jpg)
     expect_back_at(undo(b.id), a)
   })
 }
 
 test "an undo is refused until an image that was resized is put back" {
   with_server(() => {
-    (a, b) = (release_photo(shot(1)), release_photo(shot(2)))
+    (a, b) = (release_photo(one_jpg), release_photo(two_jpg))
     expect submit("red", narrowed()).status() == 200
     expect_conflict(undo(b.id), "image_resized")
 
     // The file is still narrow, though no photo names it.
-    expect submit("red", shot(3)).status() == 200
+    expect submit("red", three_jpg).status() == 200
     kill()
     start([])
     expect_conflict(undo(b.id), "image_resized")
     expect storefront().body == b.body and previous() == a.id
 
-    _ = submit("red", Photo { ..shot(1), exclude: [rect(0, 0, 9, 9)] })
+    _ = submit("red", Photo { ..one_jpg, exclude: [rect(0, 0, 9, 9)] })
     expect_back_at(undo(b.id), a)
 
     // It's the served images that can't be resized.
     expect_conflict(submit("red", narrowed()), "image_in_use")
-    expect submit("red", Photo { ..shot(2), width: 4100 }).status() == 200
+    expect submit("red", Photo { ..two_jpg, width: 4100 }).status() == 200
   })
 }
 
 test "an undo is refused while colors disagree about the size of one of its images" {
   with_server(() => {
-    (a, b) = (release_photo(shot(1)), release_photo(shot(2)))
-    _ = submit("blue", Photo { ..shot(1), height: 3001 })
-    _ = submit("red", shot(1))
+    (a, b) = (release_photo(one_jpg), release_photo(two_jpg))
+    _ = submit("blue", Photo { ..one_jpg, height: 3001 })
+    _ = submit("red", one_jpg)
     expect_conflict(undo(b.id), "image_resized")
 
     _ = retoucher().delete("/products/boot/photos/blue")
@@ -1524,7 +1505,7 @@ type Handlings = List<Handling> where it.size <= 10
 fn take_of(number: Take, slip: Slip = :correct) -> Photo {
   width = 4000 + 10 * number + if slip is :wider { 1 } else { 0 }
   height = 3000 + 10 * number + if slip is :taller { 1 } else { 0 }
-  Photo { ..shot(number), width, height }
+  Photo { ..[one_jpg, two_jpg, three_jpg][number - 1], width, height }
 }
 
 test "image_resized lists just the images in the way, and putting those back ends it" (
@@ -1534,7 +1515,7 @@ test "image_resized lists just the images in the way, and putting those back end
   with_server(() => {
     for hue in Hue.all { _ = submit(hue.name, take_of(takes[Int(hue)])) }
     a = draft_and_release()
-    for hue in Hue.all { _ = submit(hue.name, roomy("later.jpg")) }
+    for hue in Hue.all { _ = submit(hue.name, roomy_photo("later.jpg")) }
     b = draft_and_release()
 
     // These have the takes that were last submitted wrongly, and each color's photo if it's wrong.
@@ -1564,16 +1545,16 @@ test "image_resized lists just the images in the way, and putting those back end
     reply = undo(b.id)
     if in_the_way.is_empty() { return expect_back_at(reply, a) }
     expect_conflict(reply, "image_resized")
-    expect column(reply, "images", "image") == in_the_way.map(number => shot(number).image)
+    expect column(reply, "images", "image") == in_the_way.map(number => take_of(number).image)
 
     // Just the images that the reply lists are put back, at the sizes that it gives.
     for at, image in column(reply, "images", "image") {
       for color, number in now_wrong {
-        if shot(number).image == image { withdraw(color) }
+        if take_of(number).image == image { withdraw(color) }
       }
 
       (width, height) = (reply.int_at("images.{at}.width"), reply.int_at("images.{at}.height"))
-      expect submit("spare", Photo { ..roomy(image), width, height }).status() < 300
+      expect submit("spare", Photo { ..roomy_photo(image), width, height }).status() < 300
     }
 
     expect_back_at(undo(b.id), a)
@@ -1582,25 +1563,25 @@ test "image_resized lists just the images in the way, and putting those back end
 
 test "a resized image only stops an undo to the release that has it" {
   with_server(() => {
-    _ = release_photo(shot(1))
-    b = release_photo(shot(2))
-    c = release_photo(Photo { ..shot(1), width: 4100 })
-    _ = submit("red", Photo { ..shot(2), width: 4100 }, "hat")
+    _ = release_photo(one_jpg)
+    b = release_photo(two_jpg)
+    c = release_photo(Photo { ..one_jpg, width: 4100 })
+    _ = submit("red", Photo { ..two_jpg, width: 4100 }, "hat")
     expect_back_at(undo(c.id), b)
   })
 }
 
 test "a size that was submitted and withdrawn before the kept release doesn't stop an undo" {
   with_server(() => {
-    _ = submit("red", shot(1))
-    _ = submit("blue", standing_photo(2000, 1500, rect(850, 500, 300, 400), "one.jpg"))
+    _ = submit("red", one_jpg)
+    _ = submit("blue", photo_of(2000, 1500, rect(850, 500, 300, 400), "one.jpg"))
     withdraw("blue")
-    (a, b) = (draft_and_release(), release_photo(shot(2)))
+    (a, b) = (draft_and_release(), release_photo(two_jpg))
     expect_back_at(undo(b.id), a)
   })
 }
 
-// A build from before undo saved this data, and sent this reply. It released the first two shots.
+// A build from before undo saved this data, and sent this reply. It released one.jpg and two.jpg.
 const files_before_undo = embed "../test/before_undo/"
 const storefront_before_undo: [u8] = embed "../test/before_undo/storefront.json"
 
@@ -1609,13 +1590,13 @@ test "data from before undo opens with nothing to go back to, until the next rel
     expect storefront().bytes() == storefront_before_undo and previous() is none
     b = Served { id: storefront().text_at("release"), body: storefront().body }
     expect_conflict(undo(b.id), "nothing_to_undo")
-    expect_back_at(undo(release_photo(shot(3)).id), b)
+    expect_back_at(undo(release_photo(three_jpg).id), b)
   })
 }
 
-// A build for which every release was a step to undo saved this data. It released the first two
-// shots of both products. It then released the boot again unchanged, and resized the hat's first
-// shot.
+// A build for which every release was a step to undo saved this data. It released one.jpg and
+// two.jpg for both products. It then released the boot again unchanged, and resized the hat's
+// one.jpg.
 const files_before_repeats = embed "../test/before_repeats/"
 const previous_before_repeats: [u8] = embed "../test/before_repeats/previous.json"
 
@@ -1723,7 +1704,7 @@ test "when art directors undo at once, just one step is undone" {
 
 test "when an undo races a release, the new set is served and the one before it is kept" {
   with_server(() => {
-    (a, b) = (release_photo(shot(1)), release_photo(shot(2)))
+    (a, b) = (release_photo(one_jpg), release_photo(two_jpg))
     id = draft_boot(3)
     replies = simulate(only: [], () => {
       tasks.map_index(2, i => if i == 0 { undo(b.id) } else { release(id) })
@@ -1740,8 +1721,8 @@ test "when an undo races a release, the new set is served and the one before it 
 
 test "when an undo races a release, a color that it brings back isn't lost unnamed" {
   with_server(() => {
-    _ = submit("blue", shot(1))
-    a = release_photo(shot(1))
+    _ = submit("blue", one_jpg)
+    a = release_photo(one_jpg)
     withdraw("blue")
     b = release(make_draft().text_at("draft"), drop_colors: ["blue"]).text_at("release")
     id = make_draft().text_at("draft")
@@ -1761,7 +1742,7 @@ test "when an undo races a release, a color that it brings back isn't lost unnam
 
 test "when an undo races the resizing of its image, just one of them succeeds" {
   with_server(() => {
-    (a, b) = (release_photo(shot(1)), release_photo(shot(2)))
+    (a, b) = (release_photo(one_jpg), release_photo(two_jpg))
     replies = simulate(only: [], () => {
       tasks.map_index(2, i => if i == 0 { undo(b.id) } else { submit("red", narrowed()) })
     })
@@ -1777,7 +1758,7 @@ test "when an undo races the resizing of its image, just one of them succeeds" {
 
 test "whatever fails during an undo, a whole set is served, and a retry finishes it" {
   with_server(() => {
-    (a, b) = (release_photo(shot(1)), release_photo(shot(2)))
+    (a, b) = (release_photo(one_jpg), release_photo(two_jpg))
     reply = simulate(() => undo(b.id))
 
     served = storefront().body
@@ -1938,7 +1919,6 @@ test "the public can't tell what staff are working on" {
 // The model below is written from SPEC.md and NOTES.md, and shares no code with the server. There
 // are few names, so that actions often meet, and every photo and shape gives a different crop.
 type Item = boot | hat
-type Hue = red | blue | green
 type Slot = square | tall | banner | wide
 type Zoom = Int where 1 <= it <= 2
 type Stretch = Int where 1 <= it <= 3

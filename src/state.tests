@@ -1,7 +1,7 @@
 // These tests break each rule in `State.rules` on purpose. The routes never do, so nothing else
 // would notice if a rule were weakened or removed.
 import ./access { retoucher_role }
-import ./samples { colorways_of, photo_of, rect, roomy_photo, square }
+import ./samples { colorways_of, photo_of, rect, roomy_photo, short_for_banner, square }
 import ./scale { matching_steps }
 import ./shape { Layout, Ratio }
 
@@ -149,8 +149,7 @@ test "a release gives way only to a whole, current draft, or an undo" {
 
 test "a set can only do without a shape while it's optional" {
   var before = State { optional: ["banner"] }, tx = tx_as(retoucher_role)
-  tight = photo_of(4000, 3000, rect(600, 1000, 600, 800))
-  _ = before.put_photo("boot", Colorway { color: "red", photo: tight })
+  _ = before.put_photo("boot", Colorway { color: "red", photo: short_for_banner() })
   _ = before.make_draft(edit tx, "boot")
   draft = copy before.boot_draft()
   release = release_of(draft)
