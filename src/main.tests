@@ -35,8 +35,7 @@ fn submit(color: Str, photo: Photo, product: Str = "boot") -> Reply {
 test "a photo is added and then replaced, even across a crash" {
   with_server(() => {
     expect submit("red", roomy_photo()).status() == 201
-    kill()
-    start([])
+    crash_and_restart()
     replaced = submit("red", roomy_photo("b.jpg"))
     expect replaced.status() == 200 and replaced.text_at("photo.image") == "b.jpg"
     expect submit("blue", roomy_photo()).status() == 201
@@ -104,7 +103,7 @@ test "an image's reference has at most 1,000 bytes" {
 test "a product has at most 100 colors" {
   with_server(() => {
     for i in 0..100 { expect submit("c{i}", roomy_photo()).status() == 201 }
-    expect submit("extra", roomy_photo()).text_at("error") == "too_many_colors"
+    expect_conflict(submit("extra", roomy_photo()), "too_many_colors")
     expect submit("c0", roomy_photo()).status() == 200
   })
 }
@@ -112,15 +111,15 @@ test "a product has at most 100 colors" {
 test "a color is removed, and the product goes with its last one" {
   with_server(() => {
     for color in ["red", "blue"] { _ = submit(color, roomy_photo("{color}.jpg")) }
-    expect retoucher().delete("/products/boot/photos/red").status() == 204
+    withdraw("red")
     expect retoucher().delete("/products/boot/photos/red").status() == 404
 
-    left = retoucher().get("/products/boot")
+    left = show_product()
     expect left.int_at("colors.size") == 1
     expect left.json_at("colors.0.photo") == json.encode(roomy_photo("blue.jpg"))
 
-    expect retoucher().delete("/products/boot/photos/blue").status() == 204
-    expect retoucher().get("/products/boot").status() == 404
+    withdraw("blue")
+    expect show_product().status() == 404
   })
 }
 
@@ -153,10 +152,9 @@ test "an art director adds, replaces and removes shapes" {
     }
 
     expect director().delete("/shapes/tall").status() == 404
-    expect director().delete("/shapes/wide").text_at("error") == "last_shape"
+    expect_conflict(director().delete("/shapes/wide"), "last_shape")
 
-    kill()
-    start([])
+    crash_and_restart()
     listed = retoucher().get("/shapes")
     expect listed.int_at("shapes.size") == 1 and listed.int_at("shapes.0.layout.baseline") == 850
     expect listed.json_at("shapes.0.layout.ratio") == `{"width":16,"height":9}`
@@ -187,13 +185,31 @@ test "there are at most 20 shapes" {
       expect director().put("/shapes/s{i}", wide_layout).status() == 201
     }
 
-    expect director().put("/shapes/extra", wide_layout).text_at("error") == "too_many_shapes"
+    expect_conflict(director().put("/shapes/extra", wide_layout), "too_many_shapes")
     expect put_social(1200, 628).text_at("error") == "ratio_too_fine"
     expect director().put("/shapes/tall", wide_layout).status() == 200
   })
 }
 
 fn make_draft(product: Str = "boot") -> Reply { retoucher().post("/products/{product}/draft", "") }
+
+fn draft_id(product: Str = "boot") -> Text { make_draft(product).text_at("draft") }
+
+fn withdraw(color: Str) {
+  expect retoucher().delete("/products/boot/photos/{color}").status() == 204
+}
+
+fn expect_conflict(reply: Reply, code: Str) {
+  expect reply.status() == 409 and reply.text_at("error") == code
+}
+
+fn crash_and_restart() {
+  kill()
+  start([])
+}
+
+// Returns the JSON of the layout that's at that position in the list of shapes.
+fn layout_at(at: Int) -> Text { director().get("/shapes").json_at("shapes.{at}.layout") }
 
 test "a draft has a crop for each color and shape, and stands until something changes" {
   with_server(() => {
@@ -208,8 +224,7 @@ test "a draft has a crop for each color and shape, and stands until something ch
     expect draft.json_at("colors.1.crops.banner") == json.encode(rect(600, 300, 6000, 2000))
 
     _ = submit("red", roomy_photo(), product: "hat")
-    kill()
-    start([])
+    crash_and_restart()
     again = make_draft()
     expect again.status() == 200 and again.body == draft.body
     expect director().get("/products/boot/draft").body == draft.body
@@ -258,7 +273,7 @@ fn cause(upheaval: Upheaval) {
 // Submits that version of the red and the blue photo, and returns the id of their draft.
 fn draft_boot(version: Int) -> Text {
   for color in ["red", "blue"] { _ = submit(color, roomy_photo("{color}-{version}.jpg")) }
-  make_draft().text_at("draft")
+  draft_id()
 }
 
 test "any change of photos or shapes voids the draft" {
@@ -268,7 +283,7 @@ test "any change of photos or shapes voids the draft" {
     cause(upheaval)
     expect director().get("/products/boot/draft").status() == 404
     expect director().get("/drafts").int_at("drafts.size") == 0
-    expect make_draft().text_at("draft") != voided
+    expect draft_id() != voided
   })
 }
 
@@ -307,7 +322,7 @@ fn release(
   by.post("/products/{product}/release", body)
 }
 
-fn storefront() -> Reply { anonymous().get("/storefront/boot") }
+fn storefront(product: Str = "boot") -> Reply { anonymous().get("/storefront/{product}") }
 
 test "the storefront gets a draft's crops once an art director releases it" {
   with_server(() => {
@@ -333,9 +348,9 @@ test "a void draft can't be released, and the released set keeps serving" {
     served = release(draft_boot(0)).body
     voided = draft_boot(1)
     cause(upheaval)
-    expect release(voided).text_at("error") == "void_draft"
+    expect_conflict(release(voided), "void_draft")
 
-    fresh = make_draft().text_at("draft")
+    fresh = draft_id()
     expect release(voided).status() == 409
     expect storefront().body == served
     released = if upheaval is :remove_color {
@@ -359,32 +374,32 @@ test "repeating a release changes nothing, and can't bring an older one back" {
   })
 }
 
-fn boot_status() -> Reply { retoucher().get("/products/boot") }
+fn show_product(product: Str = "boot") -> Reply { retoucher().get("/products/{product}") }
 
 test "staff see whether a product has a draft, and whether its release is up to date" {
   with_server(() => {
     id = draft_boot(1)
-    expect boot_status().json_at("status") == `{"draft":"ID","release":null}`.replace("ID", id)
+    expect show_product().json_at("status") == `{"draft":"ID","release":null}`.replace("ID", id)
 
     _ = release(id)
-    expect boot_status().json_at("status.draft") == "null"
-    expect boot_status().text_at("status.release.released_by") == "dana"
-    expect boot_status().json_at("status.release.is_up_to_date") == "true"
+    expect show_product().json_at("status.draft") == "null"
+    expect show_product().text_at("status.release.released_by") == "dana"
+    expect is_up_to_date()
 
     cause(:replace_shape)
-    expect boot_status().json_at("status.release.is_up_to_date") == "false"
+    expect not is_up_to_date()
     expect retoucher().get("/products").json_at("products.0.status")
-      == boot_status().json_at("status")
+      == show_product().json_at("status")
   })
 }
 
 test "a released product that loses all of its photos is still served and listed" {
   with_server(() => {
     served = release(draft_boot(1)).body
-    for color in ["red", "blue"] { _ = retoucher().delete("/products/boot/photos/{color}") }
+    for color in ["red", "blue"] { withdraw(color) }
     expect storefront().body == served
-    expect boot_status().int_at("colors.size") == 0
-    expect make_draft().text_at("error") == "no_photos"
+    expect show_product().int_at("colors.size") == 0
+    expect_conflict(make_draft(), "no_photos")
   })
 }
 
@@ -392,7 +407,7 @@ test "an image that's being served can be marked again, but not resized" {
   with_server(() => {
     _ = release(draft_boot(1))
     extended = Photo { ..roomy_photo("red-1.jpg"), width: 4100 }
-    expect submit("red", extended).text_at("error") == "image_in_use"
+    expect_conflict(submit("red", extended), "image_in_use")
     expect submit("green", extended).status() == 409
     expect submit("red", Photo { ..extended, image: "red-2.jpg" }).status() == 200
     expect submit("red", Photo { ..roomy_photo("red-1.jpg"), exclude: [rect(0, 0, 9, 9)] }).status()
@@ -407,14 +422,14 @@ test "colors can share an image, but get no draft while they disagree about its 
     expect submit("green", roomy_photo("green.jpg")).status() == 201
     expect submit("red", red).status() == 201 and submit("blue", blue).status() == 201
     refused = make_draft()
-    expect refused.status() == 409 and refused.text_at("error") == "mixed_image_sizes"
+    expect_conflict(refused, "mixed_image_sizes")
     expect refused.text_at("message") == "two colors give the same image different sizes"
 
     expect submit("red", Photo { ..red, width: 9000, height: 3001 }).status() == 200
     expect make_draft().status() == 409
 
     expect submit("red", Photo { ..red, width: 9000 }).status() == 200
-    expect release(make_draft().text_at("draft")).status() == 200
+    expect release(draft_id()).status() == 200
   })
 }
 
@@ -557,7 +572,7 @@ test "no background is asked for while any color's image would be too large with
     _ = submit("blue", short_for_banner("b.jpg"))
     expect_too_large("red", "r.jpg", 112_500, 60_000)
 
-    expect retoucher().delete("/products/boot/photos/red").status() == 204
+    withdraw("red")
     expect_needs_600_on_left("blue")
   })
 }
@@ -639,13 +654,12 @@ test "an art director makes a shape optional, which lasts until it's removed" {
     expect director().put("/shapes/banner/optional", "\{}").status() == 400
 
     expect director().put("/shapes/banner", wide_layout).status() == 200
-    kill()
-    start([])
+    crash_and_restart()
     expect optional_settings() == ["false", "false", "true"]
 
     expect set_optional("tall", true).status() == 200
     for refused in [set_optional("square", true), director().delete("/shapes/square")] {
-      expect refused.status() == 409 and refused.text_at("error") == "last_required_shape"
+      expect_conflict(refused, "last_required_shape")
     }
 
     expect director().delete("/shapes/banner").status() == 204
@@ -658,8 +672,8 @@ test "an art director makes a shape optional, which lasts until it's removed" {
 test "the only shape can't be removed or made optional" {
   with_server(() => {
     for name in ["tall", "banner"] { _ = director().delete("/shapes/{name}") }
-    expect director().delete("/shapes/square").text_at("error") == "last_shape"
-    expect set_optional("square", true).text_at("error") == "last_required_shape"
+    expect_conflict(director().delete("/shapes/square"), "last_shape")
+    expect_conflict(set_optional("square", true), "last_required_shape")
     expect set_optional("square", false).status() == 200
   })
 }
@@ -693,7 +707,7 @@ fn expect_shapes(reply: Reply, names: List<Text>) {
 }
 
 fn is_up_to_date(product: Str = "boot") -> Bool {
-  retoucher().get("/products/{product}").json_at("status.release.is_up_to_date") == "true"
+  json.decode<Bool>(show_product(product).json_at("status.release.is_up_to_date"))
 }
 
 // The reply leaves out just the banner, for which just that color needs 600 more on the left.
@@ -715,8 +729,7 @@ test "a product goes live without its banner, and gains it later" {
     expect draft.json_at("colors.1.crops.square") == json.encode(rect(400, 900, 1000, 1000))
     expect_banner_needs_600(draft, "blue")
 
-    kill()
-    start([])
+    crash_and_restart()
     again = make_draft()
     expect again.status() == 200 and again.body == draft.body
     expect director().get("/products/boot/draft").body == draft.body
@@ -724,7 +737,7 @@ test "a product goes live without its banner, and gains it later" {
     expect release(draft.text_at("draft")).body == storefront().body
     expect_shapes(storefront(), ["square", "tall"])
     for word in ["left_out", "optional", "banner"] { expect not storefront().contains(word) }
-    expect is_up_to_date() and boot_status().json_at("status.release.left_out") == `["banner"]`
+    expect is_up_to_date() and show_product().json_at("status.release.left_out") == `["banner"]`
 
     _ = submit("blue", photo_of(4600, 3000, rect(1200, 1000, 600, 800), "blue-2.jpg"))
     whole = make_draft()
@@ -732,7 +745,7 @@ test "a product goes live without its banner, and gains it later" {
     expect whole.json_at("colors.1.crops.banner") == json.encode(rect(0, 900, 3000, 1000))
     expect release(whole.text_at("draft")).status() == 200
     expect_shapes(storefront(), ["square", "tall", "banner"])
-    expect boot_status().json_at("status.release.left_out") == "[]"
+    expect show_product().json_at("status.release.left_out") == "[]"
   })
 }
 
@@ -820,16 +833,15 @@ test "a set that left a shape out is only void, or out of date, while that shape
       _ = submit("red", short_for_banner("{product}.jpg"), product)
     }
 
-    (bag, boot) = (make_draft("bag").body, make_draft().text_at("draft"))
-    belt = release(make_draft("belt").text_at("draft"), product: "belt").body
+    (bag, boot) = (make_draft("bag").body, draft_id())
+    belt = draft_and_release("belt").body
 
     _ = set_optional("banner", false)
     expect director().get("/products/bag/draft").body == bag
-    refused = release(boot)
-    expect refused.status() == 409 and refused.text_at("error") == "void_draft"
+    expect_conflict(release(boot), "void_draft")
     expect column(director().get("/drafts"), "drafts", "product") == ["bag"]
     expect make_draft().status() == 422
-    expect anonymous().get("/storefront/belt").body == belt and not is_up_to_date("belt")
+    expect storefront("belt").body == belt and not is_up_to_date("belt")
 
     _ = set_optional("banner", true)
     expect release(boot).status() == 200 and is_up_to_date("belt")
@@ -841,12 +853,12 @@ test "changing or removing a shape that was left out voids the draft, and outdat
   with_optional_banner(() => {
     _ = set_optional("tall", true)
     _ = submit("red", short_for_tall_and_banner("red.jpg"))
-    served = release(make_draft().text_at("draft")).body
-    id = make_draft().text_at("draft")
+    served = draft_and_release().body
+    id = draft_id()
     cause(upheaval)
-    expect release(id).text_at("error") == "void_draft"
+    expect_conflict(release(id), "void_draft")
     expect storefront().body == served and not is_up_to_date()
-    expect boot_status().json_at("status.release.left_out") == `["tall","banner"]`
+    expect show_product().json_at("status.release.left_out") == `["tall","banner"]`
   })
 }
 
@@ -855,8 +867,8 @@ test "a shape that was left out has to be put back in its place for the draft to
   with_optional_banner(() => {
     _ = set_optional("tall", true)
     _ = submit("red", short_for_tall_and_banner("red.jpg"))
-    id = make_draft().text_at("draft")
-    layout = director().get("/shapes").json_at("shapes.{at}.layout")
+    id = draft_id()
+    layout = layout_at(at)
     _ = director().delete("/shapes/{name}")
     _ = director().put("/shapes/{name}", layout)
     expect release(id).status() == 409
@@ -867,28 +879,22 @@ test "a shape that was left out has to be put back in its place for the draft to
 }
 
 fn expect_would_drop_shapes(reply: Reply, shapes: List<Text>) {
-  expect reply.status() == 409 and reply.text_at("error") == "would_drop_shapes"
+  expect_conflict(reply, "would_drop_shapes")
   expect reply.json_at("shapes") == json.encode(shapes)
-}
-
-// Returns what the storefront then gets.
-fn release_roomy_boot() -> Text {
-  _ = submit("red", roomy_photo("red.jpg"))
-  expect_shapes(release(make_draft().text_at("draft")), ["square", "tall", "banner"])
-  storefront().body
 }
 
 test "a live product only loses its banner if the release names it" {
   with_server(() => {
-    served = release_roomy_boot()
+    served = release_photo(one_jpg).body
+    expect_shapes(storefront(), ["square", "tall", "banner"])
     _ = set_optional("banner", true)
     _ = submit("blue", short_for_banner("blue.jpg"))
-    id = make_draft().text_at("draft")
+    id = draft_id()
     expect_would_drop_shapes(release(id), ["banner"])
     expect_would_drop_shapes(release(id, drop: ["tall"]), ["banner"])
-    expect release("other").text_at("error") == "void_draft"
+    expect_conflict(release("other"), "void_draft")
     expect release(storefront().text_at("release")).body == served
-    expect storefront().body == served and boot_status().text_at("status.draft") == id
+    expect storefront().body == served and show_product().text_at("status.draft") == id
 
     released = release(id, drop: ["banner", "poster"])
     expect released.status() == 200 and storefront().body == released.body
@@ -897,19 +903,20 @@ test "a live product only loses its banner if the release names it" {
     expect release(id).body == released.body
 
     // The banner isn't being served any more, so there's nothing to name.
-    expect release(make_draft().text_at("draft")).status() == 200
+    expect release(draft_id()).status() == 200
   })
 }
 
 test "every shape that would be lost is listed, in the order that the shapes have now" {
   with_server(() => {
-    _ = release_roomy_boot()
-    layout = director().get("/shapes").json_at("shapes.1.layout")
+    _ = release_photo(one_jpg)
+    expect_shapes(storefront(), ["square", "tall", "banner"])
+    layout = layout_at(1)
     _ = director().delete("/shapes/tall")
     _ = director().put("/shapes/tall", layout.replace(`"baseline":900`, `"baseline":910`))
     for name in ["tall", "banner"] { _ = set_optional(name, true) }
     _ = submit("red", short_for_tall_and_banner("red-2.jpg"))
-    id = make_draft().text_at("draft")
+    id = draft_id()
     expect_would_drop_shapes(release(id, drop: ["banner", "Tall"]), ["banner", "tall"])
     expect_shapes(release(id, drop: ["tall", "square", "banner", ""]), ["square"])
   })
@@ -917,18 +924,20 @@ test "every shape that would be lost is listed, in the order that the shapes hav
 
 test "a shape that has been removed needs no naming" {
   with_optional_banner(() => {
-    _ = release_roomy_boot()
+    _ = release_photo(one_jpg)
+    expect_shapes(storefront(), ["square", "tall", "banner"])
     _ = director().delete("/shapes/banner")
     _ = submit("blue", short_for_banner("blue.jpg"))
-    expect_shapes(release(make_draft().text_at("draft")), ["square", "tall"])
+    expect_shapes(release(draft_id()), ["square", "tall"])
   })
 }
 
 test "when a release races making its missing shape required, one of them comes first" {
   with_optional_banner(() => {
-    served = release_roomy_boot()
+    served = release_photo(one_jpg).body
+    expect_shapes(storefront(), ["square", "tall", "banner"])
     _ = submit("blue", short_for_banner("blue.jpg"))
-    id = make_draft().text_at("draft")
+    id = draft_id()
     replies = simulate(only: [], () => tasks.map_index(2, i => {
       if i == 0 { return release(id, drop: ["banner"]) }
       expect set_optional("banner", false).status() == 200
@@ -940,7 +949,8 @@ test "when a release races making its missing shape required, one of them comes 
     if replies[0].status() == 200 {
       expect_shapes(storefront(), ["square", "tall"])
     } else {
-      expect replies[0].text_at("error") == "void_draft" and storefront().body == served
+      expect_conflict(replies[0], "void_draft")
+      expect storefront().body == served
     }
   })
 }
@@ -986,15 +996,15 @@ test "the retouching list has each product that's short for some shape" {
 test "the retouching list goes by the photos as they stand, whatever was released" {
   with_optional_banner(() => {
     _ = submit("red", short_for_banner("red.jpg"))
-    _ = release(make_draft().text_at("draft"))
+    _ = draft_and_release()
     expect_retouching(retouching(), [("boot", ["banner"], false)])
 
-    _ = retoucher().delete("/products/boot/photos/red")
+    withdraw("red")
     expect_retouching(retouching(), [])
 
     _ = submit("red", roomy_photo("pair.jpg"))
     _ = submit("blue", Photo { ..roomy_photo("pair.jpg"), width: 4100 })
-    expect make_draft().text_at("error") == "mixed_image_sizes"
+    expect_conflict(make_draft(), "mixed_image_sizes")
     expect_retouching(retouching(), [])
 
     _ = submit("green", too_large_for_banner("rug.jpg"))
@@ -1015,7 +1025,7 @@ test "data from before optional shapes opens with its drafts and releases as the
 
     expect set_optional("banner", true).status() == 200
     expect storefront().bytes() == storefront_before_optional and is_up_to_date()
-    expect boot_status().json_at("status.release.left_out") == "[]"
+    expect show_product().json_at("status.release.left_out") == "[]"
 
     draft = director().get("/products/bag/draft")
     expect draft.json_at("left_out") == "[]"
@@ -1028,9 +1038,9 @@ test "data from before optional shapes opens with its drafts and releases as the
 data Served { id: Text, body: Text }
 
 fn draft_and_release(product: Str = "boot") -> Served {
-  id = make_draft(product).text_at("draft")
+  id = draft_id(product)
   expect release(id, product: product).status() == 200
-  Served { id, body: anonymous().get("/storefront/{product}").body }
+  Served { id, body: storefront(product).body }
 }
 
 fn release_photo(photo: Photo, product: Str = "boot") -> Served {
@@ -1093,7 +1103,7 @@ test "a color that was widened points to the first of those that set the scale" 
 }
 
 fn previous(product: Str = "boot") -> Text? {
-  json.decode<Text?>(retoucher().get("/products/{product}").json_at("status.release.previous"))
+  json.decode<Text?>(show_product(product).json_at("status.release.previous"))
 }
 
 test "a product's status names the release that the served one replaced" {
@@ -1128,14 +1138,10 @@ fn expect_back_at(reply: Reply, earlier: Served) {
   expect storefront().body == earlier.body and previous() is none
 }
 
-fn expect_conflict(reply: Reply, code: Str) {
-  expect reply.status() == 409 and reply.text_at("error") == code
-}
-
 test "an undo serves the release before, as it was, and leaves the photos alone" {
   with_server(() => {
     a = release_photo(one_jpg)
-    status = boot_status().json_at("status.release")
+    status = show_product().json_at("status.release")
     wait(1h)
     b = release_photo(two_jpg)
     expect storefront().int_at("colors.0.crops.square.x") == 1600 and previous() == a.id
@@ -1143,9 +1149,9 @@ test "an undo serves the release before, as it was, and leaves the photos alone"
     expect_back_at(undo(b.id), a)
     expect storefront().text_at("colors.0.image") == "one.jpg"
     expect storefront().json_at("colors.0.crops.square") == json.encode(rect(1500, 900, 1000, 1000))
-    expect boot_status().json_at("status.release")
+    expect show_product().json_at("status.release")
       == status.replace(`"is_up_to_date":true`, `"is_up_to_date":false`)
-    expect not is_up_to_date() and boot_status().text_at("colors.0.photo.image") == "two.jpg"
+    expect not is_up_to_date() and show_product().text_at("colors.0.photo.image") == "two.jpg"
   })
 }
 
@@ -1188,8 +1194,7 @@ test "releasing the same crops again doesn't use up the undo" {
     d = release_photo(Photo { ..two_jpg, exclude: [rect(0, 0, 100, 100)] })
     expect d.id != c.id and previous() == a.id and is_up_to_date()
 
-    kill()
-    start([])
+    crash_and_restart()
     expect_conflict(undo(b.id), "not_serving")
     expect_back_at(undo(d.id), a)
   })
@@ -1225,7 +1230,7 @@ table Tweak   | shows: Bool {
 }
 
 fn make(tweak: Tweak) {
-  square = director().get("/shapes").json_at("shapes.0.layout")
+  square = layout_at(0)
   label = `"labels":[{"left":0,"top":0,"right":50,"bottom":50}]`
   replies: List<Reply> = match tweak {
     :exclude => [submit("red", Photo { ..two_jpg, exclude: [rect(0, 0, 9, 9)] })]
@@ -1256,9 +1261,9 @@ test "a release is a step to undo just if the storefront can tell it from the la
 test "an undo serves the old layout, and leaves the shapes alone" {
   with_server(() => {
     a = release_photo(one_jpg)
-    layout = director().get("/shapes").json_at("shapes.0.layout")
+    layout = layout_at(0)
     _ = director().put("/shapes/square", layout.replace(`"baseline":900`, `"baseline":880`))
-    b = release(make_draft().text_at("draft"))
+    b = release(draft_id())
     expect b.json_at("colors.0.crops.square") == json.encode(rect(1486, 897, 1027, 1027))
 
     expect_back_at(undo(b.text_at("release")), a)
@@ -1289,15 +1294,13 @@ test "an undo works across restarts, and affects no other product" {
   with_server(() => {
     (boot_a, bag_a) = (release_photo(one_jpg), release_photo(one_jpg, "bag"))
     (boot_b, bag_b) = (release_photo(two_jpg), release_photo(two_jpg, "bag"))
-    kill()
-    start([])
+    crash_and_restart()
     expect_conflict(undo(bag_b.id), "not_serving")
     expect_back_at(undo(boot_b.id), boot_a)
 
-    kill()
-    start([])
+    crash_and_restart()
     expect storefront().body == boot_a.body and previous() is none
-    expect anonymous().get("/storefront/bag").body == bag_b.body and previous("bag") == bag_a.id
+    expect storefront("bag").body == bag_b.body and previous("bag") == bag_a.id
   })
 }
 
@@ -1305,9 +1308,9 @@ test "an undo brings back the colors that were served, even if every photo is go
   with_server(() => {
     a = release_photo(one_jpg)
     id = release(draft_boot(2)).text_at("release")
-    for color in ["red", "blue"] { _ = retoucher().delete("/products/boot/photos/{color}") }
+    for color in ["red", "blue"] { withdraw(color) }
     expect_back_at(undo(id, drop_colors: ["blue"]), a)
-    expect boot_status().int_at("colors.size") == 0
+    expect show_product().int_at("colors.size") == 0
   })
 }
 
@@ -1324,7 +1327,7 @@ test "an undo only costs a live product its banner if that's optional and named"
 
     _ = set_optional("banner", true)
     expect_back_at(undo(b.id, drop: ["banner", "poster"]), a)
-    expect boot_status().json_at("status.release.left_out") == `["banner"]`
+    expect show_product().json_at("status.release.left_out") == `["banner"]`
   })
 }
 
@@ -1355,17 +1358,13 @@ test "an undo brings back shapes that were dropped or removed, and a draft has t
     a = release_photo(one_jpg)
     cause(:remove_shape)
     _ = submit("red", short_for_banner("tight.jpg"))
-    b = release(make_draft().text_at("draft"), drop: ["banner"])
+    b = release(draft_id(), drop: ["banner"])
     expect_shapes(b, ["square"])
-    standing = make_draft().text_at("draft")
+    standing = draft_id()
 
     expect_back_at(undo(b.text_at("release")), a)
     expect_would_drop_shapes(release(standing), ["banner"])
   })
-}
-
-fn withdraw(color: Str) {
-  expect retoucher().delete("/products/boot/photos/{color}").status() == 204
 }
 
 fn expect_would_drop_colors(reply: Reply, colors: List<Text>) {
@@ -1379,12 +1378,12 @@ test "a live product only loses a color if the release or the undo names it" {
     a = draft_and_release()
     for color in ["tan", "blue"] { withdraw(color) }
     _ = submit("green", two_jpg)
-    id = make_draft().text_at("draft")
+    id = draft_id()
     refused = release(id)
     expect_would_drop_colors(refused, ["blue", "tan"])
     expect release(id, drop_colors: ["tan"]).body == refused.body
     expect release(id, drop: ["blue", "tan"]).body == refused.body
-    expect storefront().body == a.body and boot_status().text_at("status.draft") == id
+    expect storefront().body == a.body and show_product().text_at("status.draft") == id
     expect previous() is none
 
     b = release(id, drop_colors: ["tan", "blue", "pink"])
@@ -1404,7 +1403,7 @@ test "a release is refused for its lost shapes before its lost colors" {
     _ = draft_and_release()
     withdraw("blue")
     _ = submit("red", short_for_banner("left.jpg"))
-    id = make_draft().text_at("draft")
+    id = draft_id()
     expect_conflict(release("other"), "void_draft")
     expect_would_drop_shapes(release(id), ["banner"])
     expect_would_drop_shapes(release(id, drop_colors: ["blue"]), ["banner"])
@@ -1470,8 +1469,7 @@ test "an undo is refused until an image that was resized is put back" {
 
     // The file is still narrow, though no photo names it.
     expect submit("red", three_jpg).status() == 200
-    kill()
-    start([])
+    crash_and_restart()
     expect_conflict(undo(b.id), "image_resized")
     expect storefront().body == b.body and previous() == a.id
 
@@ -1491,7 +1489,7 @@ test "an undo is refused while colors disagree about the size of one of its imag
     _ = submit("red", one_jpg)
     expect_conflict(undo(b.id), "image_resized")
 
-    _ = retoucher().delete("/products/boot/photos/blue")
+    withdraw("blue")
     expect_back_at(undo(b.id), a)
   })
 }
@@ -1606,7 +1604,7 @@ test "data in which a repeated release was a step opens with the same releases k
     reply = undo(storefront().text_at("release"))
     expect reply.bytes() == previous_before_repeats and kept == reply.text_at("release")
 
-    hat = anonymous().get("/storefront/hat").text_at("release")
+    hat = storefront("hat").text_at("release")
     expect_resized(undo(hat, product: "hat"), ["one.jpg"])
   })
 }
@@ -1714,7 +1712,8 @@ test "when an undo races a release, the new set is served and the one before it 
     if replies[0].status() == 200 {
       expect replies[0].body == a.body and previous() == a.id
     } else {
-      expect replies[0].text_at("error") == "not_serving" and previous() == b.id
+      expect_conflict(replies[0], "not_serving")
+      expect previous() == b.id
     }
   })
 }
@@ -1724,8 +1723,8 @@ test "when an undo races a release, a color that it brings back isn't lost unnam
     _ = submit("blue", one_jpg)
     a = release_photo(one_jpg)
     withdraw("blue")
-    b = release(make_draft().text_at("draft"), drop_colors: ["blue"]).text_at("release")
-    id = make_draft().text_at("draft")
+    b = release(draft_id(), drop_colors: ["blue"]).text_at("release")
+    id = draft_id()
     replies = simulate(only: [], () => {
       tasks.map_index(2, i => if i == 0 { undo(b) } else { release(id) })
     })
@@ -1748,7 +1747,8 @@ test "when an undo races the resizing of its image, just one of them succeeds" {
     })
 
     if replies[0].status() == 200 {
-      expect replies[1].text_at("error") == "image_in_use" and storefront().body == a.body
+      expect_conflict(replies[1], "image_in_use")
+      expect storefront().body == a.body
     } else {
       expect_conflict(replies[0], "image_resized")
       expect replies[1].status() == 200 and storefront().body == b.body
@@ -1777,13 +1777,13 @@ fn shows_replacement(product: Reply) -> Bool {
 
 // Call this with the reply to replacing the red photo, and the id of the draft from before that.
 fn expect_draft_goes_with_photo(reply: Reply, id: Str) {
-  seen = boot_status()
+  seen = show_product()
   expect shows_replacement(seen) or reply.end is not :status(200)
   expect (seen.json_at("status.draft") == "null") == shows_replacement(seen)
 
   // A write whose outcome is unknown may show up late, but not after a later write.
   status = release(id).status()
-  is_replaced = shows_replacement(boot_status())
+  is_replaced = shows_replacement(show_product())
   expect is_replaced or not shows_replacement(seen)
   expect status == if is_replaced { 409 } else { 200 }
 }
@@ -1805,7 +1805,7 @@ test "a photo that's saved after its request has failed still voids the draft" {
 
     expect reply.text_at("error") == "unsure"
     expect_draft_goes_with_photo(reply, id)
-    expect shows_replacement(boot_status())
+    expect shows_replacement(show_product())
   })
 }
 
@@ -2043,9 +2043,7 @@ fn Model.drop_shape(edit self, name: Str) {
   if not @shapes.any(shape => shape.name == name) {
     expect reply.status() == 404
   } else if @required().all(shape => shape.name == name) {
-    expect reply.status() == 409
-    expect reply.text_at("error")
-      == if @shapes.size == 1 { "last_shape" } else { "last_required_shape" }
+    expect_conflict(reply, if @shapes.size == 1 { "last_shape" } else { "last_required_shape" })
   } else {
     expect reply.status() == 204
     @shapes.retain(shape => shape.name != name)
@@ -2058,7 +2056,7 @@ fn Model.set_optional(edit self, name: Str, is_optional: Bool) {
   if not @shapes.any(shape => shape.name == name) {
     expect reply.status() == 404
   } else if is_optional and @required().all(shape => shape.name == name) {
-    expect reply.status() == 409 and reply.text_at("error") == "last_required_shape"
+    expect_conflict(reply, "last_required_shape")
   } else {
     expect reply.status() == 200
     if is_optional { _ = @optional.add(name) } else { @optional.retain(other => other != name) }
@@ -2184,10 +2182,7 @@ fn Model.act(edit self, action: Action) {
     :undo_naming_shape(item, slot) => @undo(item, @served_id(item), [slot.name])
     :undo_naming_colors(item, hues) => @undo(item, @served_id(item), hues: hues)
     :undo_latest(item) => @undo(item, @latest_id(item))
-    :crash => {
-      kill()
-      start([])
-    }
+    :crash => crash_and_restart()
   }
 }
 
@@ -2212,11 +2207,9 @@ fn expect_shows(reply: Reply, id_field: Str, expected: ModelSet?) {
 fn Model.expect_status(self, item: Item) {
   product = @products[Int(item)]
   set = product.release else return
-  reply = retoucher().get("/products/{item.name}")
-  expect reply.json_at("status.release.left_out") == json.encode(set.left_out())
-  expect reply.json_at("status.release.previous") == json.encode(product.previous?.id)
-  expect reply.json_at("status.release.is_up_to_date")
-    == "{@suits_shapes(set) and set.photos == product.photos}"
+  expect show_product(item.name).json_at("status.release.left_out") == json.encode(set.left_out())
+  expect previous(item.name) == product.previous?.id
+  expect is_up_to_date(item.name) == (@suits_shapes(set) and set.photos == product.photos)
 }
 
 fn Model.awaiting_retouching(self) -> List<(Text, List<Text>, Bool)> {
@@ -2253,11 +2246,7 @@ fn expect_agreement(actions: [Action]) {
           "draft",
           model.standing_draft(item),
         )
-        expect_shows(
-          anonymous().get("/storefront/{item.name}"),
-          "release",
-          model.products[Int(item)].release,
-        )
+        expect_shows(storefront(item.name), "release", model.products[Int(item)].release)
       }
     }
   })
@@ -2328,11 +2317,12 @@ test "a draft stays void if the shapes are put back in another order" {
   with_server(() => {
     served = release(draft_boot(0)).body
     id = draft_boot(0)
-    layout = director().get("/shapes").json_at("shapes.0.layout")
+    layout = layout_at(0)
     expect director().delete("/shapes/square").status() == 204
     expect director().put("/shapes/square", layout).status() == 201
-    expect release(id).text_at("error") == "void_draft" and storefront().body == served
-    expect boot_status().json_at("status.release.is_up_to_date") == "false"
+    expect_conflict(release(id), "void_draft")
+    expect storefront().body == served
+    expect not is_up_to_date()
   })
 }
 
