@@ -3,13 +3,23 @@ import json
 import tasks
 import server/access_test { Customer }
 import server/request_search
-import server/scenarios { Reply, TestClient, anonymous, as_user, kill, start, wait }
+import server/scenarios { Reply, TestClient, anonymous, wait }
 import server/two_worlds
-import ./geometry { Coordinate, Length, Rect }
+import ./geometry { Coordinate, Rect }
 import ./photo { Photo }
 import ./samples {
-  Hue, one_jpg, photo_of, rect, roomy_photo, short_for_banner, short_for_tall_and_banner, three_jpg,
-  too_large_for_banner, two_jpg,
+  Hue, narrowed_one_jpg, one_jpg, photo_of, rect, roomy_photo, short_for_banner,
+  short_for_tall_and_banner, three_jpg, too_large_for_banner, two_jpg,
+}
+import ./scenes/expectations {
+  expect_back_at, expect_conflict, expect_resized, expect_retouching, expect_shapes,
+  expect_would_drop_colors, expect_would_drop_shapes, version_in,
+}
+import ./scenes/requests {
+  Served, Upheaval, cause, column, crash_and_restart, director, draft_and_release, draft_boot,
+  draft_id, is_up_to_date, layout_at, make_draft, optional_settings, previous, put_social,
+  ratio_json, release, release_photo, retoucher, retouching, set_optional, show_product, signed_in,
+  storefront, submit, undo, wide_layout, with_optional_banner, withdraw,
 }
 
 with scenarios
@@ -19,18 +29,7 @@ const staff_settings: List<Text> = [
   "DIRECTOR_TOKENS=dana:token-of-dana-0123456789",
 ]
 
-fn with_server(scene: fn()) { scenarios.run(main, settings: staff_settings, scene) }
-
-fn signed_in(name: Str) -> TestClient {
-  as_user(name).with_header("authorization", "Bearer token-of-{name}-0123456789")
-}
-
-fn retoucher() -> TestClient { signed_in("rita") }
-fn director() -> TestClient { signed_in("dana") }
-
-fn submit(color: Str, photo: Photo, product: Str = "boot") -> Reply {
-  retoucher().put("/products/{product}/photos/{color}", json.encode(photo))
-}
+pub fn with_server(scene: fn()) { scenarios.run(main, settings: staff_settings, scene) }
 
 test "a photo is added and then replaced, even across a crash" {
   with_server(() => {
@@ -135,12 +134,6 @@ test "products are listed by name, a page at a time" {
   })
 }
 
-const wide_layout = """
-  \{"ratio":\{"width":1920,"height":1080},"baseline":800,
-  "product_area":\{"left":100,"top":100,"right":600,"bottom":900},
-  "labels":[\{"left":600,"top":0,"right":1000,"bottom":300}]}
-  """
-
 test "an art director adds, replaces and removes shapes" {
   with_server(() => {
     expect retoucher().put("/shapes/wide", wide_layout).status() == 403
@@ -191,26 +184,6 @@ test "there are at most 20 shapes" {
   })
 }
 
-fn make_draft(product: Str = "boot") -> Reply { retoucher().post("/products/{product}/draft", "") }
-
-fn draft_id(product: Str = "boot") -> Text { make_draft(product).text_at("draft") }
-
-fn withdraw(color: Str) {
-  expect retoucher().delete("/products/boot/photos/{color}").status() == 204
-}
-
-fn expect_conflict(reply: Reply, code: Str) {
-  expect reply.status() == 409 and reply.text_at("error") == code
-}
-
-fn crash_and_restart() {
-  kill()
-  start([])
-}
-
-// Returns the JSON of the layout that's at that position in the list of shapes.
-fn layout_at(at: Int) -> Text { director().get("/shapes").json_at("shapes.{at}.layout") }
-
 test "a draft has a crop for each color and shape, and stands until something changes" {
   with_server(() => {
     expect make_draft().status() == 404
@@ -246,36 +219,6 @@ test "a photo that's too tight gets an explanation, and no draft" {
   })
 }
 
-type Upheaval =
-  | replace_photo
-  | resubmit_photo
-  | add_color
-  | remove_color
-  | add_shape
-  | replace_shape
-  | remove_shape
-
-// Call this on a boot that comes in red and blue.
-fn cause(upheaval: Upheaval) {
-  reply = match upheaval {
-    :replace_photo => submit("red", roomy_photo("red-2.jpg"))
-    :resubmit_photo => submit("red", roomy_photo("red-1.jpg"))
-    :add_color => submit("green", roomy_photo("green-1.jpg"))
-    :remove_color => retoucher().delete("/products/boot/photos/blue")
-    :add_shape => director().put("/shapes/wide", wide_layout)
-    :replace_shape => director().put("/shapes/banner", wide_layout)
-    :remove_shape => director().delete("/shapes/tall")
-  }
-
-  expect reply.status() < 300
-}
-
-// Submits that version of the red and the blue photo, and returns the id of their draft.
-fn draft_boot(version: Int) -> Text {
-  for color in ["red", "blue"] { _ = submit(color, roomy_photo("{color}-{version}.jpg")) }
-  draft_id()
-}
-
 test "any change of photos or shapes voids the draft" {
   upheaval = each(Upheaval.all)
   with_server(() => {
@@ -303,26 +246,6 @@ test "drafts are listed a page at a time, without the void ones" {
     expect second.int_at("drafts.size") == 1 and second.text_at("drafts.0.product") == "sock"
   })
 }
-
-// A list that's none is left out of the body.
-fn naming(take body: json.Writer, drop: List<Text>?, drop_colors: List<Text>?) -> Text {
-  if drop is some(shapes) { body = body.put("drop", shapes) }
-  if drop_colors is some(colors) { body = body.put("drop_colors", colors) }
-  body.finish()
-}
-
-fn release(
-  draft: Str,
-  drop: List<Text>? = none,
-  drop_colors: List<Text>? = none,
-  product: Str = "boot",
-  by: TestClient = director(),
-) -> Reply {
-  body = naming(json.object().put("draft", draft), drop, drop_colors)
-  by.post("/products/{product}/release", body)
-}
-
-fn storefront(product: Str = "boot") -> Reply { anonymous().get("/storefront/{product}") }
 
 test "the storefront gets a draft's crops once an art director releases it" {
   with_server(() => {
@@ -373,8 +296,6 @@ test "repeating a release changes nothing, and can't bring an older one back" {
     expect release(first).status() == 409 and storefront().text_at("release") == second
   })
 }
-
-fn show_product(product: Str = "boot") -> Reply { retoucher().get("/products/{product}") }
 
 test "staff see whether a product has a draft, and whether its release is up to date" {
   with_server(() => {
@@ -431,18 +352,6 @@ test "colors can share an image, but get no draft while they disagree about its 
     expect submit("red", Photo { ..red, width: 9000 }).status() == 200
     expect release(draft_id()).status() == 200
   })
-}
-
-fn ratio_json(width: Int, height: Int) -> Text {
-  json.object().put("width", width).put("height", height).finish()
-}
-
-fn put_social(width: Int, height: Int, by: TestClient = director()) -> Reply {
-  layout = """
-    \{"ratio":{ratio_json(width, height)},"baseline":900,
-    "product_area":\{"left":100,"top":100,"right":900,"bottom":950}}
-    """
-  by.put("/shapes/social", layout)
 }
 
 test "a ratio that's too fine is refused, and changes nothing" {
@@ -629,17 +538,6 @@ test "colors that share an image and need opposite sides can each extend their o
   })
 }
 
-fn set_optional(shape: Str, is_optional: Bool, by: TestClient = director()) -> Reply {
-  by.put("/shapes/{shape}/optional", json.object().put("optional", is_optional).finish())
-}
-
-// Returns that field of each item in one of the reply's lists.
-fn column(reply: Reply, list: Str, field: Str) -> List<Text> {
-  List.filled_by(reply.int_at("{list}.size"), at => reply.text_at("{list}.{at}.{field}"))
-}
-
-fn optional_settings() -> List<Text> { column(retoucher().get("/shapes"), "shapes", "optional") }
-
 test "an art director makes a shape optional, which lasts until it's removed" {
   with_server(() => {
     expect optional_settings() == ["false", "false", "false"]
@@ -689,25 +587,6 @@ test "when art directors act at once, one shape stays required" {
     expect replies.count(reply => reply.status() == 409) == 1
     expect optional_settings().count(setting => setting == "false") == 1
   })
-}
-
-fn with_optional_banner(scene: fn()) {
-  with_server(() => {
-    expect set_optional("banner", true).status() == 200
-    scene()
-  })
-}
-
-// The reply has just those shapes, and each color has a crop in just those.
-fn expect_shapes(reply: Reply, names: List<Text>) {
-  expect column(reply, "shapes", "name") == names
-  for at in 0..reply.int_at("colors.size") {
-    expect json.decode<Map<Text, Rect>>(reply.json_at("colors.{at}.crops")).keys() == names
-  }
-}
-
-fn is_up_to_date(product: Str = "boot") -> Bool {
-  json.decode<Bool>(show_product(product).json_at("status.release.is_up_to_date"))
 }
 
 // The reply leaves out just the banner, for which just that color needs 600 more on the left.
@@ -878,11 +757,6 @@ test "a shape that was left out has to be put back in its place for the draft to
   })
 }
 
-fn expect_would_drop_shapes(reply: Reply, shapes: List<Text>) {
-  expect_conflict(reply, "would_drop_shapes")
-  expect reply.json_at("shapes") == json.encode(shapes)
-}
-
 test "a live product only loses its banner if the release names it" {
   with_server(() => {
     served = release_photo(one_jpg).body
@@ -955,20 +829,6 @@ test "when a release races making its missing shape required, one of them comes 
   })
 }
 
-fn retouching(query: Str = "") -> Reply { retoucher().get("/retouching{query}") }
-
-fn expect_retouching(reply: Reply, entries: List<(Text, List<Text>, Bool)>) {
-  listed = entries.map(((product, shapes, is_blocked)) => {
-    json.object()
-      .put("product", product)
-      .put("shapes", shapes)
-      .put("is_blocked", is_blocked)
-      .finish()
-  })
-
-  expect reply.json_at("products") == "[{listed.join(",")}]"
-}
-
 test "the retouching list has each product that's short for some shape" {
   with_optional_banner(() => {
     _ = submit("red", short_for_tall_and_banner("hat.jpg"), "hat")
@@ -1034,20 +894,6 @@ test "data from before optional shapes opens with its drafts and releases as the
   })
 }
 
-// `body` is what the storefront got once it was released.
-data Served { id: Text, body: Text }
-
-fn draft_and_release(product: Str = "boot") -> Served {
-  id = draft_id(product)
-  expect release(id, product: product).status() == 200
-  Served { id, body: storefront(product).body }
-}
-
-fn release_photo(photo: Photo, product: Str = "boot") -> Served {
-  expect submit("red", photo, product).status() < 300
-  draft_and_release(product)
-}
-
 // Its baseline is marked by mistake at that row, above the product's bottom.
 fn mismarked(photo: Photo, y: Coordinate) -> Photo {
   Photo { ..photo, baseline: Rect { ..photo.baseline, y } }
@@ -1102,10 +948,6 @@ test "a color that was widened points to the first of those that set the scale" 
   })
 }
 
-fn previous(product: Str = "boot") -> Text? {
-  json.decode<Text?>(show_product(product).json_at("status.release.previous"))
-}
-
 test "a product's status names the release that the served one replaced" {
   with_server(() => {
     a = release_photo(one_jpg)
@@ -1119,23 +961,6 @@ test "a product's status names the release that the served one replaced" {
     expect previous() == b.id and not storefront().contains(b.id)
     expect retoucher().get("/products").text_at("products.0.status.release.previous") == b.id
   })
-}
-
-fn undo(
-  id: Str,
-  drop: List<Text>? = none,
-  drop_colors: List<Text>? = none,
-  product: Str = "boot",
-  by: TestClient = director(),
-) -> Reply {
-  body = naming(json.object().put("release", id), drop, drop_colors)
-  by.post("/products/{product}/undo", body)
-}
-
-// The reply to an undo, and the storefront, have the body that this release first had.
-fn expect_back_at(reply: Reply, earlier: Served) {
-  expect reply.status() == 200 and reply.body == earlier.body
-  expect storefront().body == earlier.body and previous() is none
 }
 
 test "an undo serves the release before, as it was, and leaves the photos alone" {
@@ -1367,11 +1192,6 @@ test "an undo brings back shapes that were dropped or removed, and a draft has t
   })
 }
 
-fn expect_would_drop_colors(reply: Reply, colors: List<Text>) {
-  expect_conflict(reply, "would_drop_colors")
-  expect reply.json_at("colors") == json.encode(colors)
-}
-
 test "a live product only loses a color if the release or the undo names it" {
   with_server(() => {
     for color in ["red", "blue", "tan"] { _ = submit(color, one_jpg) }
@@ -1428,19 +1248,6 @@ test "an undo is refused for everything else before its lost colors" {
   })
 }
 
-// This is one.jpg, cut down so that the banner that was released for it would run off it.
-fn narrowed() -> Photo { Photo { ..one_jpg, width: 3000 } }
-
-// The refusal lists just those images, each at the size that the usual photo has.
-fn expect_resized(reply: Reply, images: List<Text>) {
-  expect_conflict(reply, "image_resized")
-  listed = images.map(image => {
-    json.object().put("image", image).put("width", 4000).put("height", 3000).finish()
-  })
-
-  expect reply.json_at("images") == "[{listed.join(",")}]"
-}
-
 test "a refused undo lists each image to put back, once, in the kept release's order" {
   with_server(() => {
     for color in ["red", "blue"] { _ = submit(color, one_jpg) }
@@ -1464,7 +1271,7 @@ test "a refused undo lists each image to put back, once, in the kept release's o
 test "an undo is refused until an image that was resized is put back" {
   with_server(() => {
     (a, b) = (release_photo(one_jpg), release_photo(two_jpg))
-    expect submit("red", narrowed()).status() == 200
+    expect submit("red", narrowed_one_jpg).status() == 200
     expect_conflict(undo(b.id), "image_resized")
 
     // The file is still narrow, though no photo names it.
@@ -1477,7 +1284,7 @@ test "an undo is refused until an image that was resized is put back" {
     expect_back_at(undo(b.id), a)
 
     // It's the served images that can't be resized.
-    expect_conflict(submit("red", narrowed()), "image_in_use")
+    expect_conflict(submit("red", narrowed_one_jpg), "image_in_use")
     expect submit("red", Photo { ..two_jpg, width: 4100 }).status() == 200
   })
 }
@@ -1609,13 +1416,6 @@ test "data in which a repeated release was a step opens with the same releases k
   })
 }
 
-// Returns the version of the photos that a reply serves, which has to be the same for both colors.
-fn version_in(reply: Reply) -> Text {
-  version = reply.text_at("colors.0.image").trim_prefix("red-").trim_suffix(".jpg")
-  expect reply.text_at("colors.1.image") == "blue-{version}.jpg"
-  version
-}
-
 test "when a release races a new photo, the storefront gets one whole, reviewed set" {
   with_server(() => {
     _ = release(draft_boot(1))
@@ -1743,7 +1543,7 @@ test "when an undo races the resizing of its image, just one of them succeeds" {
   with_server(() => {
     (a, b) = (release_photo(one_jpg), release_photo(two_jpg))
     replies = simulate(only: [], () => {
-      tasks.map_index(2, i => if i == 0 { undo(b.id) } else { submit("red", narrowed()) })
+      tasks.map_index(2, i => if i == 0 { undo(b.id) } else { submit("red", narrowed_one_jpg) })
     })
 
     if replies[0].status() == 200 {

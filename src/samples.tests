@@ -33,6 +33,9 @@ pub const one_jpg = photo_at(1700, 1000, "one.jpg")
 pub const two_jpg = photo_at(1800, 1000, "two.jpg")
 pub const three_jpg = photo_at(1900, 1000, "three.jpg")
 
+// This is one.jpg, cut down so that the banner that was released for it would run off it.
+pub const narrowed_one_jpg = Photo { ..one_jpg, width: 3000 }
+
 // With so few colors, generated steps often name the same one.
 pub type Hue = red | blue | green
 
