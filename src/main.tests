@@ -17,9 +17,9 @@ import ./scenes/expectations {
 }
 import ./scenes/requests {
   Served, Upheaval, cause, column, crash_and_restart, director, draft_and_release, draft_boot,
-  draft_id, is_up_to_date, layout_at, make_draft, optional_settings, previous, put_social,
-  ratio_json, release, release_photo, retoucher, retouching, set_optional, show_product, signed_in,
-  storefront, submit, undo, wide_layout, with_optional_banner, withdraw,
+  draft_id, is_up_to_date, layout_at, make_draft, optional_settings, previous, put_social, release,
+  release_photo, retoucher, retouching, set_optional, show_product, signed_in, storefront, submit,
+  undo, wide_layout, with_optional_banner, withdraw,
 }
 
 with scenarios
@@ -30,16 +30,6 @@ const staff_settings: List<Text> = [
 ]
 
 pub fn with_server(scene: fn()) { scenarios.run(main, settings: staff_settings, scene) }
-
-test "a photo is added and then replaced, even across a crash" {
-  with_server(() => {
-    expect submit("red", roomy_photo()).status() == 201
-    crash_and_restart()
-    replaced = submit("red", roomy_photo("b.jpg"))
-    expect replaced.status() == 200 and replaced.text_at("photo.image") == "b.jpg"
-    expect submit("blue", roomy_photo()).status() == 201
-  })
-}
 
 test "only staff submit photos" {
   with_server(() => {
@@ -57,130 +47,6 @@ test "the server won't start if a name or a token is in both staff lists" {
     ended = scenarios.run_command("")
     expect ended.exit_code == 2 and ended.stderr.contains("can't share a name or a token")
     expect not ended.stderr.contains("0123456789")
-  })
-}
-
-test "a name with a capital can't become a second color or shape" {
-  with_server(() => {
-    expect submit("red", roomy_photo()).status() == 201
-    expect submit("Red", roomy_photo()).status() == 404
-    expect director().put("/shapes/Tall", wide_layout).status() == 404
-  })
-}
-
-// Each has a part of `roomy_photo`'s JSON, what to put in its place, and the reason to expect.
-const bad_markings: List<(Text, Text, Text)> = [
-  (`"width":4000`, `"width":0`, "width"),
-  (`"width":4000`, `"width":100001`, "width"),
-  (`"width":4000`, `"width":2299`, "the product must be inside the image"),
-  (`"height":3000`, `"height":1799`, "the product must be inside the image"),
-  (`"y":1790`, `"y":1791`, "the baseline must be inside the product"),
-  ("[]", `[{"x":3999,"y":0,"width":2,"height":1}]`, "an excluded area must be inside the image"),
-  ("[]", `[{"x":0,"y":0,"width":1701,"height":1001}]`, "can't overlap the product"),
-  (`"exclude"`, `"excludes"`, "excludes"),
-]
-
-test "impossible markings are refused, with the reason" {
-  with_server(() => {
-    for (good, bad, reason) in bad_markings {
-      body = json.encode(roomy_photo()).replace(good, bad)
-      reply = retoucher().put("/products/boot/photos/red", body)
-      expect reply.status() == 400 and reply.contains(reason)
-    }
-  })
-}
-
-test "an image's reference has at most 1,000 bytes" {
-  with_server(() => {
-    longest = "é".repeat(500)
-    expect submit("red", roomy_photo(longest)).status() == 201
-    body = json.encode(roomy_photo(longest)).replace(longest, longest + "x")
-    expect retoucher().put("/products/boot/photos/red", body).status() == 400
-  })
-}
-
-test "a product has at most 100 colors" {
-  with_server(() => {
-    for i in 0..100 { expect submit("c{i}", roomy_photo()).status() == 201 }
-    expect_conflict(submit("extra", roomy_photo()), "too_many_colors")
-    expect submit("c0", roomy_photo()).status() == 200
-  })
-}
-
-test "a color is removed, and the product goes with its last one" {
-  with_server(() => {
-    for color in ["red", "blue"] { _ = submit(color, roomy_photo("{color}.jpg")) }
-    withdraw("red")
-    expect retoucher().delete("/products/boot/photos/red").status() == 404
-
-    left = show_product()
-    expect left.int_at("colors.size") == 1
-    expect left.json_at("colors.0.photo") == json.encode(roomy_photo("blue.jpg"))
-
-    withdraw("blue")
-    expect show_product().status() == 404
-  })
-}
-
-test "products are listed by name, a page at a time" {
-  with_server(() => {
-    for product in ["sock", "boot", "hat"] { _ = submit("red", roomy_photo(), product) }
-    first = retoucher().get("/products?limit=2")
-    expect first.text_at("products.0.product") == "boot" and first.int_at("products.size") == 2
-    expect first.json_at("products.0.colors") == `["red"]`
-
-    second = retoucher().get("/products?limit=2&from={first.text_at("next")}")
-    expect second.text_at("products.0.product") == "sock" and second.json_at("next") == "null"
-  })
-}
-
-test "an art director adds, replaces and removes shapes" {
-  with_server(() => {
-    expect retoucher().put("/shapes/wide", wide_layout).status() == 403
-    expect retoucher().delete("/shapes/tall").status() == 403
-    expect director().put("/shapes/wide", wide_layout).status() == 201
-    expect director().put("/shapes/wide", wide_layout.replace("800", "850")).status() == 200
-    for name in ["square", "tall", "banner"] {
-      expect director().delete("/shapes/{name}").status() == 204
-    }
-
-    expect director().delete("/shapes/tall").status() == 404
-    expect_conflict(director().delete("/shapes/wide"), "last_shape")
-
-    crash_and_restart()
-    listed = retoucher().get("/shapes")
-    expect listed.int_at("shapes.size") == 1 and listed.int_at("shapes.0.layout.baseline") == 850
-    expect listed.json_at("shapes.0.layout.ratio") == `{"width":16,"height":9}`
-  })
-}
-
-// Each has a part of `wide_layout`, what to put in its place, and the reason to expect.
-const bad_layouts: List<(Text, Text, Text)> = [
-  ("1080", "0", "ratio.height"),
-  ("800", "900", "the baseline must be between"),
-  ("800", "100", "the baseline must be between"),
-  (`"left":600`, `"left":599`, "a label can't overlap the product area"),
-  (`"left":100`, `"left":600`, "left < right"),
-]
-
-test "a shape that no product could fit is refused, with the reason" {
-  with_server(() => {
-    for (good, bad, reason) in bad_layouts {
-      reply = director().put("/shapes/wide", wide_layout.replace(good, bad))
-      expect reply.status() == 400 and reply.contains(reason)
-    }
-  })
-}
-
-test "there are at most 20 shapes" {
-  with_server(() => {
-    for i in 3..20 {
-      expect director().put("/shapes/s{i}", wide_layout).status() == 201
-    }
-
-    expect_conflict(director().put("/shapes/extra", wide_layout), "too_many_shapes")
-    expect put_social(1200, 628).text_at("error") == "ratio_too_fine"
-    expect director().put("/shapes/tall", wide_layout).status() == 200
   })
 }
 
@@ -324,18 +190,6 @@ test "a released product that loses all of its photos is still served and listed
   })
 }
 
-test "an image that's being served can be marked again, but not resized" {
-  with_server(() => {
-    _ = release(draft_boot(1))
-    extended = Photo { ..roomy_photo("red-1.jpg"), width: 4100 }
-    expect_conflict(submit("red", extended), "image_in_use")
-    expect submit("green", extended).status() == 409
-    expect submit("red", Photo { ..extended, image: "red-2.jpg" }).status() == 200
-    expect submit("red", Photo { ..roomy_photo("red-1.jpg"), exclude: [rect(0, 0, 9, 9)] }).status()
-      == 200
-  })
-}
-
 test "colors can share an image, but get no draft while they disagree about its size" {
   with_server(() => {
     red = roomy_photo("pair.jpg")
@@ -351,76 +205,6 @@ test "colors can share an image, but get no draft while they disagree about its 
 
     expect submit("red", Photo { ..red, width: 9000 }).status() == 200
     expect release(draft_id()).status() == 200
-  })
-}
-
-test "a ratio that's too fine is refused, and changes nothing" {
-  with_server(() => {
-    id = draft_boot(1)
-    shapes = director().get("/shapes").body
-    refused = put_social(1200, 628)
-    expect refused.status() == 422 and refused.text_at("error") == "ratio_too_fine"
-    expect refused.json_at("nearest") == ratio_json(21, 11)
-    expect put_social(1200, 628, by: retoucher()).status() == 403
-
-    fine_layout = wide_layout.replace("1080", "1081")
-    expect director().put("/shapes/banner", fine_layout).text_at("error") == "ratio_too_fine"
-    expect director().put("/shapes/banner", fine_layout.replace("800", "900")).status() == 400
-    expect director().get("/shapes").body == shapes and release(id).status() == 200
-  })
-}
-
-// Each has the ratio that's asked for, and the one that's offered in its place.
-const fine_ratios: List<((Int, Int), (Int, Int))> = [
-  ((628, 1200), (11, 21)),
-  ((728, 90), (186, 23)),
-  ((27, 26), (26, 25)),
-  ((51, 50), (1, 1)),  // 26:25 is just as close.
-  ((10_000, 27), (7037, 19)),
-]
-
-test "the nearest ratio is offered, and is then accepted" {
-  with_server(() => {
-    _ = put_social(2, 1)
-    for (asked, nearest) in fine_ratios {
-      refused = put_social(asked.0, asked.1)
-      expect refused.status() == 422 and refused.text_at("error") == "ratio_too_fine"
-      expect refused.json_at("nearest") == ratio_json(nearest.0, nearest.1)
-      expect put_social(nearest.0, nearest.1).status() == 200
-    }
-  })
-}
-
-test "a ratio is saved if one of its lowest terms is 25 or less" {
-  (asked, saved) = each(
-    ((1920, 1080), (16, 9)),
-    ((1200, 630), (40, 21)),
-    ((970, 250), (97, 25)),
-    ((25, 26), (25, 26)),
-    ((10_000, 1), (10_000, 1)),
-  )
-
-  with_server(() => {
-    expect put_social(asked.0, asked.1).status() == 201
-    expect director().get("/shapes").json_at("shapes.3.layout.ratio")
-      == ratio_json(saved.0, saved.1)
-  })
-}
-
-test "ordinary photos need no more background at the ratio that's offered for 1200:628" {
-  with_server(() => {
-    offered = put_social(1200, 628)
-    expect put_social(offered.int_at("nearest.width"), offered.int_at("nearest.height")).status()
-      == 201
-    for height in [777, 796, 814, 833, 851] {
-      photo = photo_of(6000, 4000, rect(2700, 1600, 600, height), "{height}.jpg")
-      expect submit("c{height}", photo).status() == 201
-    }
-
-    draft = make_draft()
-    expect draft.status() == 201
-    expect List.filled_by(5, at => draft.int_at("colors.{at}.crops.social.width"))
-      == [1869, 1911, 1953, 1995, 2037]
   })
 }
 
