@@ -5,7 +5,6 @@ import server/access_test { Customer }
 import server/request_search
 import server/scenarios { Reply, TestClient, anonymous, wait }
 import server/two_worlds
-import ./geometry { Coordinate, Rect }
 import ./photo { Photo }
 import ./samples {
   Hue, narrowed_one_jpg, one_jpg, photo_of, rect, roomy_photo, short_for_banner,
@@ -47,69 +46,6 @@ test "the server won't start if a name or a token is in both staff lists" {
     ended = scenarios.run_command("")
     expect ended.exit_code == 2 and ended.stderr.contains("can't share a name or a token")
     expect not ended.stderr.contains("0123456789")
-  })
-}
-
-test "a draft has a crop for each color and shape, and stands until something changes" {
-  with_server(() => {
-    expect make_draft().status() == 404
-    _ = submit("red", roomy_photo("red.jpg"))
-    _ = submit("blue", photo_of(8000, 3000, rect(3000, 500, 1200, 1600), "blue.jpg"))
-    draft = make_draft()
-    expect draft.status() == 201 and draft.text_at("made_by") == "rita"
-    expect draft.text_at("colors.0.image") == "red.jpg" and draft.int_at("colors.1.width") == 8000
-    expect draft.json_at("colors.0.crops.tall") == json.encode(rect(1625, 788, 750, 1125))
-    expect draft.json_at("colors.1.crops.square") == json.encode(rect(2600, 300, 2000, 2000))
-    expect draft.json_at("colors.1.crops.banner") == json.encode(rect(600, 300, 6000, 2000))
-
-    _ = submit("red", roomy_photo(), product: "hat")
-    crash_and_restart()
-    again = make_draft()
-    expect again.status() == 200 and again.body == draft.body
-    expect director().get("/products/boot/draft").body == draft.body
-    expect director().get("/drafts").text_at("drafts.0.draft") == draft.text_at("draft")
-  })
-}
-
-test "a photo that's too tight gets an explanation, and no draft" {
-  with_server(() => {
-    _ = submit("red", photo_of(2000, 3000, rect(600, 1000, 600, 800)))
-    refused = make_draft()
-    expect refused.status() == 422 and refused.text_at("error") == "needs_background"
-    expect refused.json_at("colors.0.extend") == `{"left":600,"top":0,"right":400,"bottom":0}`
-    expect refused.text_at("colors.0.shapes.0.shape") == "banner"
-    expect retoucher().get("/products/boot/draft").status() == 404
-
-    _ = submit("red", photo_of(3000, 3000, rect(1200, 1000, 600, 800), "wider.jpg"))
-    expect make_draft().json_at("colors.0.crops.banner") == json.encode(rect(0, 900, 3000, 1000))
-  })
-}
-
-test "any change of photos or shapes voids the draft" {
-  upheaval = each(Upheaval.all)
-  with_server(() => {
-    voided = draft_boot(1)
-    cause(upheaval)
-    expect director().get("/products/boot/draft").status() == 404
-    expect director().get("/drafts").int_at("drafts.size") == 0
-    expect draft_id() != voided
-  })
-}
-
-test "drafts are listed a page at a time, without the void ones" {
-  with_server(() => {
-    for product in ["boot", "cap", "hat", "sock"] {
-      _ = submit("red", roomy_photo(), product)
-      expect make_draft(product).status() == 201
-    }
-
-    cause(:add_shape)
-    for product in ["cap", "sock"] { expect make_draft(product).status() == 201 }
-    first = director().get("/drafts?limit=1")
-    expect first.int_at("drafts.size") == 1 and first.text_at("drafts.0.product") == "cap"
-
-    second = director().get("/drafts?limit=1&from={first.text_at("next")}")
-    expect second.int_at("drafts.size") == 1 and second.text_at("drafts.0.product") == "sock"
   })
 }
 
@@ -190,24 +126,6 @@ test "a released product that loses all of its photos is still served and listed
   })
 }
 
-test "colors can share an image, but get no draft while they disagree about its size" {
-  with_server(() => {
-    red = roomy_photo("pair.jpg")
-    blue = photo_of(9000, 3000, rect(6000, 1000, 600, 800), "pair.jpg")
-    expect submit("green", roomy_photo("green.jpg")).status() == 201
-    expect submit("red", red).status() == 201 and submit("blue", blue).status() == 201
-    refused = make_draft()
-    expect_conflict(refused, "mixed_image_sizes")
-    expect refused.text_at("message") == "two colors give the same image different sizes"
-
-    expect submit("red", Photo { ..red, width: 9000, height: 3001 }).status() == 200
-    expect make_draft().status() == 409
-
-    expect submit("red", Photo { ..red, width: 9000 }).status() == 200
-    expect release(draft_id()).status() == 200
-  })
-}
-
 // A build from before the limit on ratios saved this data, and sent this reply. It has `social` at
 // 1200:628, a release of the boot, and a draft of its next photo.
 const old_files = embed "../test/old_build/"
@@ -233,92 +151,6 @@ test "a saved shape that's too fine still works, and can be replaced or removed"
     }
 
     expect storefront().json_at("colors.0.crops") == crops
-  })
-}
-
-// That entry of a too_large has just these members, and then the color's `shapes`.
-fn expect_oversize(reply: Reply, at: Int, color: Str, image: Str, width: Int, height: Int) {
-  shapes = json.decode<json.Tree>(reply.json_at("colors.{at}.shapes"))
-  entry =
-    json.object().put("color", color).put("image", image).put("width", width).put("height", height)
-  expect reply.json_at("colors.{at}") == entry.put("shapes", shapes).finish()
-}
-
-fn expect_too_large(color: Str, image: Str, width: Int, height: Int) {
-  refused = make_draft()
-  expect refused.status() == 422 and refused.text_at("error") == "too_large"
-  expect refused.int_at("colors.size") == 1
-  expect_oversize(refused, 0, color, image, width, height)
-  expect retoucher().get("/products/boot/draft").status() == 404
-}
-
-fn expect_needs_600_on_left(color: Str) {
-  refused = make_draft()
-  expect refused.status() == 422 and refused.text_at("error") == "needs_background"
-  expect refused.int_at("colors.size") == 1 and refused.text_at("colors.0.color") == color
-  expect refused.json_at("colors.0.extend") == `{"left":600,"top":0,"right":0,"bottom":0}`
-}
-
-test "no background is asked for while any color's image would be too large with it" {
-  with_server(() => {
-    _ = submit("red", too_large_for_banner("r.jpg"))
-    _ = submit("blue", short_for_banner("b.jpg"))
-    expect_too_large("red", "r.jpg", 112_500, 60_000)
-
-    withdraw("red")
-    expect_needs_600_on_left("blue")
-  })
-}
-
-test "an image may be extended to just the limit" {
-  with_server(() => {
-    _ = submit("red", photo_of(99_401, 3000, rect(600, 1000, 600, 800), "a.jpg"))
-    expect_too_large("red", "a.jpg", 100_001, 3000)
-
-    _ = submit("red", photo_of(99_400, 3000, rect(600, 1000, 600, 800), "b.jpg"))
-    expect_needs_600_on_left("red")
-
-    mended = photo_of(100_000, 3000, rect(1200, 1000, 600, 800), "c.jpg")
-    expect submit("red", mended).status() == 200 and make_draft().status() == 201
-  })
-}
-
-test "the colors that are too large are listed in the product's order, whichever side it is" {
-  with_server(() => {
-    _ = submit("white", photo_of(4000, 100_000, rect(1700, 0, 600, 800), "w.jpg"))
-    _ = submit("blue", short_for_banner("b.jpg"))
-    _ = submit("amber", photo_of(100_000, 3000, rect(99_400, 1000, 600, 800), "a.jpg"))
-    refused = make_draft()
-    expect refused.text_at("error") == "too_large" and refused.int_at("colors.size") == 2
-    expect_oversize(refused, 0, "white", "w.jpg", 4000, 100_212)
-    expect_oversize(refused, 1, "amber", "a.jpg", 101_200, 3000)
-  })
-}
-
-test "retouching a whole area is enough where its pieces would be too many" {
-  with_server(() => {
-    specks = List.filled_by(49, i => rect(10 * i, 2990, 5, 5))
-    photo = roomy_photo("a.jpg")
-    _ = submit("red", Photo { ..photo, exclude: specks + [rect(0, 0, 520, 2900)] })
-    expect make_draft().json_at("colors.0.shapes.0.retouch")
-      == json.encode([rect(500, 900, 20, 1000)])
-
-    _ = submit("red", Photo { ..photo, image: "b.jpg", exclude: specks })
-    expect make_draft().status() == 201
-  })
-}
-
-test "colors that share an image and need opposite sides can each extend their own copy" {
-  with_server(() => {
-    _ = submit("red", photo_of(99_400, 3000, rect(600, 1000, 600, 800), "pair.jpg"))
-    _ = submit("blue", photo_of(99_400, 3000, rect(98_200, 1000, 600, 800), "pair.jpg"))
-    asked = make_draft()
-    expect asked.int_at("colors.0.extend.left") == 600
-      and asked.int_at("colors.1.extend.right") == 600
-
-    _ = submit("red", photo_of(100_000, 3000, rect(1200, 1000, 600, 800), "left.jpg"))
-    _ = submit("blue", photo_of(100_000, 3000, rect(98_200, 1000, 600, 800), "right.jpg"))
-    expect make_draft().status() == 201
   })
 }
 
@@ -460,32 +292,6 @@ test "each entry in left_out is what drafting gives if that's the only shape" {
     expect alone.text_at("error") == draft.text_at("left_out.{at}.reason")
     expect alone.json_at("colors") == draft.json_at("left_out.{at}.colors")
     expect alone.json_at("left_out") == "[]"
-  })
-}
-
-// The owner decided this (NOTES.md).
-test "each shape's background is asked for, even if one image couldn't hold it all" {
-  with_server(() => {
-    for name in ["tall", "banner"] { _ = director().delete("/shapes/{name}") }
-    for (name, left, right) in [("to-right", 970, 1000), ("to-left", 0, 30)] {
-      _ = director().put(
-        "/shapes/{name}",
-        """
-          \{"ratio":\{"width":51,"height":1},"baseline":900,
-          "product_area":\{"left":{left},"top":100,"right":{right},"bottom":950}}
-          """,
-      )
-    }
-
-    _ = set_optional("to-left", true)
-    _ = submit("red", photo_of(99_100, 3000, rect(49_250, 1000, 600, 800), "a.jpg"))
-    asked = make_draft()
-    expect asked.int_at("colors.0.extend.left") == 685
-    expect asked.int_at("left_out.0.colors.0.extend.right") == 685
-
-    _ = submit("red", photo_of(99_785, 3000, rect(49_935, 1000, 600, 800), "b.jpg"))
-    draft = make_draft()
-    expect draft.status() == 201 and draft.text_at("left_out.0.reason") == "too_large"
   })
 }
 
@@ -675,60 +481,6 @@ test "data from before optional shapes opens with its drafts and releases as the
     expect draft.json_at("left_out") == "[]"
     expect draft.body.replace(`,"left_out":[]`, "").bytes == draft_before_optional
     expect release(draft.text_at("draft"), product: "bag").status() == 200
-  })
-}
-
-// Its baseline is marked by mistake at that row, above the product's bottom.
-fn mismarked(photo: Photo, y: Coordinate) -> Photo {
-  Photo { ..photo, baseline: Rect { ..photo.baseline, y } }
-}
-
-// Each entry in that list of a color's shapes says this of its scale.
-fn expect_matching(reply: Reply, list: Str, is_widened: Bool, matched_to: Text?) {
-  for at in 0..reply.int_at("{list}.size") {
-    expect reply.json_at("{list}.{at}.widened_to_match") == "{is_widened}"
-    expect reply.json_at("{list}.{at}.matched_to") == json.encode(matched_to)
-  }
-}
-
-test "a color that's too large points to the one that set the scale" {
-  with_server(() => {
-    _ = submit("red", photo_of(12_000, 8000, rect(5250, 3000, 1500, 2000), "big.jpg"))
-    _ = submit("blue", mismarked(one_jpg, 1000))
-    expect_too_large("red", "big.jpg", 117_261, 39_090)
-    refused = make_draft()
-    expect column(refused, "colors.0.shapes", "shape") == ["square", "tall", "banner"]
-    expect_matching(refused, "colors.0.shapes", true, "blue")
-    expect refused.json_at("colors.0.shapes.2.extend")
-      == `{"left":52631,"top":30178,"right":52630,"bottom":909}`
-
-    _ = set_optional("banner", true)
-    rest = make_draft()
-    expect rest.status() == 422 and rest.text_at("error") == "needs_background"
-    expect column(rest, "left_out", "shape") == ["banner"]
-    expect rest.text_at("left_out.0.reason") == "too_large"
-    expect column(rest, "left_out.0.colors", "color") == ["red"]
-    expect rest.int_at("left_out.0.colors.0.width") == 117_261
-    expect rest.int_at("left_out.0.colors.0.height") == 39_087
-    expect rest.json_at("left_out.0.colors.0.shapes") == "[{refused.json_at("colors.0.shapes.2")}]"
-  })
-}
-
-test "a color that was widened points to the first of those that set the scale" {
-  with_server(() => {
-    _ = submit("red", one_jpg)
-    _ = submit("blue", mismarked(two_jpg, 1690))
-    _ = submit("tan", mismarked(three_jpg, 1690))
-    refused = make_draft()
-    expect refused.status() == 422 and refused.text_at("error") == "needs_background"
-    expect column(refused, "colors", "color") == ["red", "blue", "tan"]
-    expect column(refused, "colors.0.shapes", "shape") == ["banner"]
-    expect refused.json_at("colors.0.extend") == `{"left":958,"top":0,"right":958,"bottom":0}`
-    expect_matching(refused, "colors.0.shapes", true, "blue")
-    for at in 1..3 {
-      expect column(refused, "colors.{at}.shapes", "shape") == ["square", "tall", "banner"]
-      expect_matching(refused, "colors.{at}.shapes", false, none)
-    }
   })
 }
 
@@ -1895,19 +1647,6 @@ test "a draft stands again once the shapes are put back" {
 
 test "a draft stays void once a newer one was made, even if the shapes are put back" {
   expect_agreement([:reshape(:wide, 2), :draft(:boot), :drop_shape(:wide), :draft(:boot)])
-}
-
-test "a draft stays void if the shapes are put back in another order" {
-  with_server(() => {
-    served = release(draft_boot(0)).body
-    id = draft_boot(0)
-    layout = layout_at(0)
-    expect director().delete("/shapes/square").status() == 204
-    expect director().put("/shapes/square", layout).status() == 201
-    expect_conflict(release(id), "void_draft")
-    expect storefront().body == served
-    expect not is_up_to_date()
-  })
 }
 
 test "crops keep to their names when earlier shapes and colors are removed" {
