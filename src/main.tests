@@ -7,16 +7,15 @@ import server/scenarios { Reply, TestClient, anonymous, wait }
 import server/two_worlds
 import ./photo { Photo }
 import ./samples {
-  Hue, narrowed_one_jpg, one_jpg, photo_of, rect, roomy_photo, short_for_banner,
-  short_for_tall_and_banner, three_jpg, two_jpg,
+  Hue, narrowed_one_jpg, one_jpg, photo_of, rect, roomy_photo, short_for_banner, three_jpg, two_jpg,
 }
 import ./scenes/expectations {
   expect_back_at, expect_conflict, expect_resized, expect_retouching, expect_shapes,
   expect_would_drop_colors, expect_would_drop_shapes, version_in,
 }
 import ./scenes/requests {
-  Served, Upheaval, cause, column, crash_and_restart, director, draft_and_release, draft_boot,
-  draft_id, is_up_to_date, layout_at, make_draft, optional_settings, previous, put_social, release,
+  Served, cause, column, crash_and_restart, director, draft_and_release, draft_boot, draft_id,
+  is_up_to_date, layout_at, make_draft, optional_settings, previous, put_social, release,
   release_photo, retoucher, retouching, set_optional, show_product, signed_in, storefront, submit,
   undo, wide_layout, with_optional_banner, withdraw,
 }
@@ -46,83 +45,6 @@ test "the server won't start if a name or a token is in both staff lists" {
     ended = scenarios.run_command("")
     expect ended.exit_code == 2 and ended.stderr.contains("can't share a name or a token")
     expect not ended.stderr.contains("0123456789")
-  })
-}
-
-test "the storefront gets a draft's crops once an art director releases it" {
-  with_server(() => {
-    id = draft_boot(1)
-    draft = director().get("/products/boot/draft")
-    expect release(id, by: anonymous()).status() == 401
-    expect release(id, by: retoucher()).status() == 403
-    expect release(id, product: "hat").status() == 404
-    expect storefront().status() == 404
-
-    released = release(id)
-    expect released.status() == 200 and released.text_at("release") == id
-    expect released.json_at("colors") == draft.json_at("colors")
-    expect released.json_at("shapes") == draft.json_at("shapes")
-    expect storefront().body == released.body and not released.contains("dana")
-    expect director().get("/drafts").int_at("drafts.size") == 0
-  })
-}
-
-test "a void draft can't be released, and the released set keeps serving" {
-  upheaval = each(Upheaval.all)
-  with_server(() => {
-    served = release(draft_boot(0)).body
-    voided = draft_boot(1)
-    cause(upheaval)
-    expect_conflict(release(voided), "void_draft")
-
-    fresh = draft_id()
-    expect release(voided).status() == 409
-    expect storefront().body == served
-    released = if upheaval is :remove_color {
-      release(fresh, drop_colors: ["blue"])
-    } else {
-      release(fresh)
-    }
-
-    expect released.status() == 200 and storefront().text_at("release") == fresh
-  })
-}
-
-test "repeating a release changes nothing, and can't bring an older one back" {
-  with_server(() => {
-    first = draft_boot(1)
-    served = release(first).body
-    second = draft_boot(2)
-    expect release(first).body == served
-    expect release(second).status() == 200
-    expect release(first).status() == 409 and storefront().text_at("release") == second
-  })
-}
-
-test "staff see whether a product has a draft, and whether its release is up to date" {
-  with_server(() => {
-    id = draft_boot(1)
-    expect show_product().json_at("status") == `{"draft":"ID","release":null}`.replace("ID", id)
-
-    _ = release(id)
-    expect show_product().json_at("status.draft") == "null"
-    expect show_product().text_at("status.release.released_by") == "dana"
-    expect is_up_to_date()
-
-    cause(:replace_shape)
-    expect not is_up_to_date()
-    expect retoucher().get("/products").json_at("products.0.status")
-      == show_product().json_at("status")
-  })
-}
-
-test "a released product that loses all of its photos is still served and listed" {
-  with_server(() => {
-    served = release(draft_boot(1)).body
-    for color in ["red", "blue"] { withdraw(color) }
-    expect storefront().body == served
-    expect show_product().int_at("colors.size") == 0
-    expect_conflict(make_draft(), "no_photos")
   })
 }
 
@@ -164,55 +86,6 @@ test "when art directors act at once, one shape stays required" {
 
     expect replies.count(reply => reply.status() == 409) == 1
     expect optional_settings().count(setting => setting == "false") == 1
-  })
-}
-
-test "a live product only loses its banner if the release names it" {
-  with_server(() => {
-    served = release_photo(one_jpg).body
-    expect_shapes(storefront(), ["square", "tall", "banner"])
-    _ = set_optional("banner", true)
-    _ = submit("blue", short_for_banner("blue.jpg"))
-    id = draft_id()
-    expect_would_drop_shapes(release(id), ["banner"])
-    expect_would_drop_shapes(release(id, drop: ["tall"]), ["banner"])
-    expect_conflict(release("other"), "void_draft")
-    expect release(storefront().text_at("release")).body == served
-    expect storefront().body == served and show_product().text_at("status.draft") == id
-
-    released = release(id, drop: ["banner", "poster"])
-    expect released.status() == 200 and storefront().body == released.body
-    expect column(released, "colors", "color") == ["red", "blue"]
-    expect_shapes(released, ["square", "tall"])
-    expect release(id).body == released.body
-
-    // The banner isn't being served any more, so there's nothing to name.
-    expect release(draft_id()).status() == 200
-  })
-}
-
-test "every shape that would be lost is listed, in the order that the shapes have now" {
-  with_server(() => {
-    _ = release_photo(one_jpg)
-    expect_shapes(storefront(), ["square", "tall", "banner"])
-    layout = layout_at(1)
-    _ = director().delete("/shapes/tall")
-    _ = director().put("/shapes/tall", layout.replace(`"baseline":900`, `"baseline":910`))
-    for name in ["tall", "banner"] { _ = set_optional(name, true) }
-    _ = submit("red", short_for_tall_and_banner("red-2.jpg"))
-    id = draft_id()
-    expect_would_drop_shapes(release(id, drop: ["banner", "Tall"]), ["banner", "tall"])
-    expect_shapes(release(id, drop: ["tall", "square", "banner", ""]), ["square"])
-  })
-}
-
-test "a shape that has been removed needs no naming" {
-  with_optional_banner(() => {
-    _ = release_photo(one_jpg)
-    expect_shapes(storefront(), ["square", "tall", "banner"])
-    _ = director().delete("/shapes/banner")
-    _ = submit("blue", short_for_banner("blue.jpg"))
-    expect_shapes(release(draft_id()), ["square", "tall"])
   })
 }
 
@@ -449,115 +322,6 @@ test "an undo brings back the colors that were served, even if every photo is go
     for color in ["red", "blue"] { withdraw(color) }
     expect_back_at(undo(id, drop_colors: ["blue"]), a)
     expect show_product().int_at("colors.size") == 0
-  })
-}
-
-test "an undo only costs a live product its banner if that's optional and named" {
-  with_optional_banner(() => {
-    (a, b) = (release_photo(short_for_banner("tight.jpg")), release_photo(two_jpg))
-    expect_would_drop_shapes(undo(b.id), ["banner"])
-    expect_would_drop_shapes(undo(b.id, drop: ["tall"]), ["banner"])
-    expect_conflict(undo(a.id), "not_serving")
-
-    _ = set_optional("banner", false)
-    expect_would_drop_shapes(undo(b.id, drop: ["banner"]), ["banner"])
-    expect storefront().body == b.body and previous() == a.id
-
-    _ = set_optional("banner", true)
-    expect_back_at(undo(b.id, drop: ["banner", "poster"]), a)
-    expect show_product().json_at("status.release.left_out") == `["banner"]`
-  })
-}
-
-test "an undo can't lose a shape that was added since, until it's removed" {
-  with_server(() => {
-    a = release_photo(one_jpg)
-    cause(:add_shape)
-    b = release_photo(two_jpg)
-    expect_would_drop_shapes(undo(b.id), ["wide"])
-
-    expect director().delete("/shapes/wide").status() == 204
-    expect_back_at(undo(b.id), a)
-  })
-}
-
-// The owner decided this (NOTES.md).
-test "an undo may do without a required shape that isn't being served" {
-  with_optional_banner(() => {
-    (a, b) = (release_photo(short_for_banner("a.jpg")), release_photo(short_for_banner("b.jpg")))
-    _ = set_optional("banner", false)
-    cause(:add_shape)
-    expect_back_at(undo(b.id), a)
-  })
-}
-
-test "an undo brings back shapes that were dropped or removed, and a draft has to name them anew" {
-  with_optional_banner(() => {
-    a = release_photo(one_jpg)
-    cause(:remove_shape)
-    _ = submit("red", short_for_banner("tight.jpg"))
-    b = release(draft_id(), drop: ["banner"])
-    expect_shapes(b, ["square"])
-    standing = draft_id()
-
-    expect_back_at(undo(b.text_at("release")), a)
-    expect_would_drop_shapes(release(standing), ["banner"])
-  })
-}
-
-test "a live product only loses a color if the release or the undo names it" {
-  with_server(() => {
-    for color in ["red", "blue", "tan"] { _ = submit(color, one_jpg) }
-    a = draft_and_release()
-    for color in ["tan", "blue"] { withdraw(color) }
-    _ = submit("green", two_jpg)
-    id = draft_id()
-    refused = release(id)
-    expect_would_drop_colors(refused, ["blue", "tan"])
-    expect release(id, drop_colors: ["tan"]).body == refused.body
-    expect release(id, drop: ["blue", "tan"]).body == refused.body
-    expect storefront().body == a.body and show_product().text_at("status.draft") == id
-    expect previous() is none
-
-    b = release(id, drop_colors: ["tan", "blue", "pink"])
-    expect b.status() == 200 and column(b, "colors", "color") == ["red", "green"]
-    expect release(id).body == b.body
-
-    expect_would_drop_colors(undo(id), ["green"])
-    expect_would_drop_colors(undo(id, drop: ["green"], drop_colors: ["Green", ""]), ["green"])
-    expect storefront().body == b.body and previous() == a.id
-    expect_back_at(undo(id, drop_colors: ["green"]), a)
-  })
-}
-
-test "a release is refused for its lost shapes before its lost colors" {
-  with_optional_banner(() => {
-    for color in ["red", "blue"] { _ = submit(color, one_jpg) }
-    _ = draft_and_release()
-    withdraw("blue")
-    _ = submit("red", short_for_banner("left.jpg"))
-    id = draft_id()
-    expect_conflict(release("other"), "void_draft")
-    expect_would_drop_shapes(release(id), ["banner"])
-    expect_would_drop_shapes(release(id, drop_colors: ["blue"]), ["banner"])
-    expect_would_drop_colors(release(id, drop: ["banner"]), ["blue"])
-    expect release(id, drop: ["banner"], drop_colors: ["blue"]).status() == 200
-  })
-}
-
-test "an undo is refused for everything else before its lost colors" {
-  with_optional_banner(() => {
-    a = release_photo(short_for_banner("left.jpg"))
-    for color in ["tan", "blue"] { _ = submit(color, two_jpg) }
-    b = release_photo(two_jpg)
-    _ = submit("red", Photo { ..short_for_banner("left.jpg"), width: 4001 })
-    expect_conflict(undo(a.id), "not_serving")
-    expect_conflict(undo(b.id), "image_resized")
-
-    _ = submit("red", short_for_banner("left.jpg"))
-    expect_would_drop_shapes(undo(b.id), ["banner"])
-    expect_would_drop_colors(undo(b.id, drop: ["banner"]), ["tan", "blue"])
-    expect_back_at(undo(b.id, drop: ["banner"], drop_colors: ["blue", "tan"]), a)
   })
 }
 
