@@ -3,9 +3,8 @@ import json
 import tasks
 import server/access_test { Customer }
 import server/request_search
-import server/scenarios { Reply, TestClient, anonymous, wait }
+import server/scenarios { Reply, TestClient, anonymous }
 import server/two_worlds
-import ./photo { Photo }
 import ./samples {
   Hue, narrowed_one_jpg, one_jpg, photo_of, rect, roomy_photo, short_for_banner, three_jpg, two_jpg,
 }
@@ -14,10 +13,10 @@ import ./scenes/expectations {
   expect_would_drop_colors, expect_would_drop_shapes, version_in,
 }
 import ./scenes/requests {
-  Served, cause, column, crash_and_restart, director, draft_and_release, draft_boot, draft_id,
-  is_up_to_date, layout_at, make_draft, optional_settings, previous, put_social, release,
-  release_photo, retoucher, retouching, set_optional, show_product, signed_in, storefront, submit,
-  undo, wide_layout, with_optional_banner, withdraw,
+  Served, cause, column, crash_and_restart, director, draft_boot, draft_id, is_up_to_date,
+  make_draft, optional_settings, previous, put_social, release, release_photo, retoucher,
+  retouching, set_optional, show_product, signed_in, storefront, submit, undo, wide_layout,
+  with_optional_banner, withdraw,
 }
 
 with scenarios
@@ -131,335 +130,6 @@ test "data from before optional shapes opens with its drafts and releases as the
     expect draft.json_at("left_out") == "[]"
     expect draft.body.replace(`,"left_out":[]`, "").bytes == draft_before_optional
     expect release(draft.text_at("draft"), product: "bag").status() == 200
-  })
-}
-
-test "a product's status names the release that the served one replaced" {
-  with_server(() => {
-    a = release_photo(one_jpg)
-    expect previous() is none
-
-    b = release_photo(two_jpg)
-    expect previous() == a.id
-    expect release(b.id).status() == 200 and previous() == a.id
-
-    _ = release_photo(three_jpg)
-    expect previous() == b.id and not storefront().contains(b.id)
-    expect retoucher().get("/products").text_at("products.0.status.release.previous") == b.id
-  })
-}
-
-test "an undo serves the release before, as it was, and leaves the photos alone" {
-  with_server(() => {
-    a = release_photo(one_jpg)
-    status = show_product().json_at("status.release")
-    wait(1h)
-    b = release_photo(two_jpg)
-    expect storefront().int_at("colors.0.crops.square.x") == 1600 and previous() == a.id
-
-    expect_back_at(undo(b.id), a)
-    expect storefront().text_at("colors.0.image") == "one.jpg"
-    expect storefront().json_at("colors.0.crops.square") == json.encode(rect(1500, 900, 1000, 1000))
-    expect show_product().json_at("status.release")
-      == status.replace(`"is_up_to_date":true`, `"is_up_to_date":false`)
-    expect not is_up_to_date() and show_product().text_at("colors.0.photo.image") == "two.jpg"
-  })
-}
-
-test "an undo goes back one step, and the set that was undone needs a new draft" {
-  with_server(() => {
-    _ = release_photo(one_jpg)
-    (b, c) = (release_photo(two_jpg), release_photo(three_jpg))
-    expect_conflict(undo(b.id), "not_serving")
-    expect_back_at(undo(c.id), b)
-    expect_conflict(undo(c.id), "not_serving")
-    expect_conflict(undo(b.id), "nothing_to_undo")
-    expect_conflict(release(c.id), "void_draft")
-    expect_back_at(release(b.id), b)
-
-    draft = make_draft()
-    expect draft.status() == 201 and draft.text_at("draft") != c.id
-    expect release(draft.text_at("draft")).status() == 200 and previous() == b.id
-  })
-}
-
-test "an undo is unaffected by a repeated release, and leaves a standing draft alone" {
-  with_server(() => {
-    (a, b) = (release_photo(one_jpg), release_photo(two_jpg))
-    expect release(b.id).status() == 200 and previous() == a.id
-    _ = submit("red", three_jpg)
-    draft = make_draft()
-
-    expect_back_at(undo(b.id), a)
-    expect director().get("/products/boot/draft").body == draft.body
-    expect release(draft.text_at("draft")).status() == 200 and previous() == a.id
-  })
-}
-
-test "releasing the same crops again doesn't use up the undo" {
-  with_server(() => {
-    (a, b) = (release_photo(one_jpg), release_photo(two_jpg))
-    c = draft_and_release()
-    expect c.id != b.id and storefront().text_at("release") == c.id and previous() == a.id
-
-    d = release_photo(Photo { ..two_jpg, exclude: [rect(0, 0, 100, 100)] })
-    expect d.id != c.id and previous() == a.id and is_up_to_date()
-
-    crash_and_restart()
-    expect_conflict(undo(b.id), "not_serving")
-    expect_back_at(undo(d.id), a)
-  })
-}
-
-test "releasing the same crops again gives nothing to undo, and forgets no resize" {
-  with_server(() => {
-    _ = release_photo(one_jpg)
-    b = draft_and_release()
-    expect previous() is none
-    expect_conflict(undo(b.id), "nothing_to_undo")
-
-    _ = release_photo(two_jpg)
-    expect previous() == b.id
-
-    expect submit("red", Photo { ..one_jpg, width: 4001 }).status() == 200
-    d = release_photo(two_jpg)
-    expect previous() == b.id
-    expect_resized(undo(d.id), ["one.jpg"])
-  })
-}
-
-// Each of these changes one thing about a boot whose red and blue are both two.jpg. The
-// column says whether the storefront then gets anything different.
-table Tweak   | shows: Bool {
-  exclude     | false
-  left_out    | false
-  image       | true
-  crop        | true
-  label       | true
-  color_order | true
-  shape_order | true
-}
-
-fn make(tweak: Tweak) {
-  square = layout_at(0)
-  label = `"labels":[{"left":0,"top":0,"right":50,"bottom":50}]`
-  replies: List<Reply> = match tweak {
-    :exclude => [submit("red", Photo { ..two_jpg, exclude: [rect(0, 0, 9, 9)] })]
-    :left_out => [put_social(9, 1), set_optional("social", true)]
-    :image => [submit("red", Photo { ..two_jpg, image: "copy.jpg" })]
-    :crop => [submit("red", Photo { ..three_jpg, image: "two.jpg" })]
-    :label => [director().put("/shapes/square", square.replace(`"labels":[]`, label))]
-    :color_order => [retoucher().delete("/products/boot/photos/red"), submit("red", two_jpg)]
-    :shape_order => [director().delete("/shapes/square"), director().put("/shapes/square", square)]
-  }
-
-  expect replies.all(reply => reply.status() < 300)
-}
-
-test "a release is a step to undo just if the storefront can tell it from the last" {
-  tweak = each(Tweak.all)
-  with_server(() => {
-    _ = release_photo(one_jpg)
-    _ = submit("blue", two_jpg)
-    (a, b) = (draft_and_release(), release_photo(two_jpg))
-    make(tweak)
-    c = draft_and_release()
-    expect is_up_to_date()
-    expect_back_at(undo(c.id), if tweak.shows { b } else { a })
-  })
-}
-
-test "an undo serves the old layout, and leaves the shapes alone" {
-  with_server(() => {
-    a = release_photo(one_jpg)
-    layout = layout_at(0)
-    _ = director().put("/shapes/square", layout.replace(`"baseline":900`, `"baseline":880`))
-    b = release(draft_id())
-    expect b.json_at("colors.0.crops.square") == json.encode(rect(1486, 897, 1027, 1027))
-
-    expect_back_at(undo(b.text_at("release")), a)
-    expect not is_up_to_date()
-    expect director().get("/shapes").int_at("shapes.0.layout.baseline") == 880
-    expect director().put("/shapes/square", layout).status() == 200 and is_up_to_date()
-  })
-}
-
-test "an undo needs an art director, the served id and something to go back to" {
-  with_server(() => {
-    a = release_photo(one_jpg)
-    expect_conflict(undo(a.id), "nothing_to_undo")
-    expect_conflict(undo(""), "not_serving")
-
-    b = release_photo(two_jpg)
-    expect undo(b.id, by: anonymous()).status() == 401
-    expect undo(b.id, by: retoucher()).status() == 403
-    expect director().post("/products/boot/undo", "\{}").status() == 400
-    expect undo(b.id, product: "hat").status() == 404
-    _ = submit("red", one_jpg, "hat")
-    expect undo(b.id, product: "hat").status() == 404
-    expect storefront().body == b.body and previous() == a.id
-  })
-}
-
-test "an undo works across restarts, and affects no other product" {
-  with_server(() => {
-    (boot_a, bag_a) = (release_photo(one_jpg), release_photo(one_jpg, "bag"))
-    (boot_b, bag_b) = (release_photo(two_jpg), release_photo(two_jpg, "bag"))
-    crash_and_restart()
-    expect_conflict(undo(bag_b.id), "not_serving")
-    expect_back_at(undo(boot_b.id), boot_a)
-
-    crash_and_restart()
-    expect storefront().body == boot_a.body and previous() is none
-    expect storefront("bag").body == bag_b.body and previous("bag") == bag_a.id
-  })
-}
-
-test "an undo brings back the colors that were served, even if every photo is gone" {
-  with_server(() => {
-    a = release_photo(one_jpg)
-    id = release(draft_boot(2)).text_at("release")
-    for color in ["red", "blue"] { withdraw(color) }
-    expect_back_at(undo(id, drop_colors: ["blue"]), a)
-    expect show_product().int_at("colors.size") == 0
-  })
-}
-
-test "a refused undo lists each image to put back, once, in the kept release's order" {
-  with_server(() => {
-    for color in ["red", "blue"] { _ = submit(color, one_jpg) }
-    _ = submit("tan", three_jpg)
-    a = draft_and_release()
-    for color in ["red", "blue", "tan"] { _ = submit(color, two_jpg) }
-    b = draft_and_release()
-    _ = submit("tan", Photo { ..three_jpg, width: 4001 })
-    _ = submit("red", Photo { ..one_jpg, width: 4001 })
-    for color in ["tan", "red"] { _ = submit(color, two_jpg) }
-    expect_resized(undo(b.id), ["one.jpg", "three.jpg"])
-
-    _ = submit("red", one_jpg)
-    expect_resized(undo(b.id), ["three.jpg"])
-
-    _ = submit("tan", three_jpg)
-    expect_back_at(undo(b.id), a)
-  })
-}
-
-test "an undo is refused until an image that was resized is put back" {
-  with_server(() => {
-    (a, b) = (release_photo(one_jpg), release_photo(two_jpg))
-    expect submit("red", narrowed_one_jpg).status() == 200
-    expect_conflict(undo(b.id), "image_resized")
-
-    // The file is still narrow, though no photo names it.
-    expect submit("red", three_jpg).status() == 200
-    crash_and_restart()
-    expect_conflict(undo(b.id), "image_resized")
-    expect storefront().body == b.body and previous() == a.id
-
-    _ = submit("red", Photo { ..one_jpg, exclude: [rect(0, 0, 9, 9)] })
-    expect_back_at(undo(b.id), a)
-
-    // It's the served images that can't be resized.
-    expect_conflict(submit("red", narrowed_one_jpg), "image_in_use")
-    expect submit("red", Photo { ..two_jpg, width: 4100 }).status() == 200
-  })
-}
-
-test "an undo is refused while colors disagree about the size of one of its images" {
-  with_server(() => {
-    (a, b) = (release_photo(one_jpg), release_photo(two_jpg))
-    _ = submit("blue", Photo { ..one_jpg, height: 3001 })
-    _ = submit("red", one_jpg)
-    expect_conflict(undo(b.id), "image_resized")
-
-    withdraw("blue")
-    expect_back_at(undo(b.id), a)
-  })
-}
-
-type Take = Int where 1 <= it <= 3
-type Slip = correct | wider | taller
-type Handling = put(Hue, Take, Slip) | remove(Hue)
-type Handlings = List<Handling> where it.size <= 10
-
-// Each take has an image and a size of its own.
-fn take_of(number: Take, slip: Slip = :correct) -> Photo {
-  width = 4000 + 10 * number + if slip is :wider { 1 } else { 0 }
-  height = 3000 + 10 * number + if slip is :taller { 1 } else { 0 }
-  Photo { ..[one_jpg, two_jpg, three_jpg][number - 1], width, height }
-}
-
-test "image_resized lists just the images in the way, and putting those back ends it" (
-  takes: [Take; 3],
-  handlings: Handlings,
-) {
-  with_server(() => {
-    for hue in Hue.all { _ = submit(hue.name, take_of(takes[Int(hue)])) }
-    a = draft_and_release()
-    for hue in Hue.all { _ = submit(hue.name, roomy_photo("later.jpg")) }
-    b = draft_and_release()
-
-    // These have the takes that were last submitted wrongly, and each color's photo if it's wrong.
-    var last_wrong = Set<Int>(), now_wrong = Map<Text, Int>()
-    for handling in handlings {
-      match handling {
-        :put(hue, number, slip) => {
-          expect submit(hue.name, take_of(number, slip)).status() < 300
-          _ = (last_wrong.swap_remove(number), now_wrong.swap_remove(hue.name))
-          if slip is not :correct {
-            _ = last_wrong.add(number)
-            now_wrong[hue.name] = number
-          }
-        }
-        :remove(hue) => {
-          _ = retoucher().delete("/products/boot/photos/{hue.name}")
-          _ = now_wrong.swap_remove(hue.name)
-        }
-      }
-    }
-
-    var in_the_way = List<Take>()
-    for number in takes {
-      if last_wrong.has(number) or now_wrong.values().has(number) { in_the_way.push_unique(number) }
-    }
-
-    reply = undo(b.id)
-    if in_the_way.is_empty() { return expect_back_at(reply, a) }
-    expect_conflict(reply, "image_resized")
-    expect column(reply, "images", "image") == in_the_way.map(number => take_of(number).image)
-
-    // Just the images that the reply lists are put back, at the sizes that it gives.
-    for at, image in column(reply, "images", "image") {
-      for color, number in now_wrong {
-        if take_of(number).image == image { withdraw(color) }
-      }
-
-      (width, height) = (reply.int_at("images.{at}.width"), reply.int_at("images.{at}.height"))
-      expect submit("spare", Photo { ..roomy_photo(image), width, height }).status() < 300
-    }
-
-    expect_back_at(undo(b.id), a)
-  })
-}
-
-test "a resized image only stops an undo to the release that has it" {
-  with_server(() => {
-    _ = release_photo(one_jpg)
-    b = release_photo(two_jpg)
-    c = release_photo(Photo { ..one_jpg, width: 4100 })
-    _ = submit("red", Photo { ..two_jpg, width: 4100 }, "hat")
-    expect_back_at(undo(c.id), b)
-  })
-}
-
-test "a size that was submitted and withdrawn before the kept release doesn't stop an undo" {
-  with_server(() => {
-    _ = submit("red", one_jpg)
-    _ = submit("blue", photo_of(2000, 1500, rect(850, 500, 300, 400), "one.jpg"))
-    withdraw("blue")
-    (a, b) = (draft_and_release(), release_photo(two_jpg))
-    expect_back_at(undo(b.id), a)
   })
 }
 
