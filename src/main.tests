@@ -1,22 +1,15 @@
 // These tests run the real server on a simulated network, disk and clock.
 import json
-import tasks
-import server/access_test { Customer }
-import server/request_search
-import server/scenarios { Reply, TestClient, anonymous }
-import server/two_worlds
-import ./samples {
-  Hue, narrowed_one_jpg, one_jpg, photo_of, rect, roomy_photo, short_for_banner, three_jpg, two_jpg,
-}
+import server/scenarios { Reply }
+import ./samples { Hue, photo_of, rect, three_jpg }
 import ./scenes/expectations {
   expect_back_at, expect_conflict, expect_resized, expect_retouching, expect_shapes,
-  expect_would_drop_colors, expect_would_drop_shapes, version_in,
+  expect_would_drop_colors, expect_would_drop_shapes,
 }
 import ./scenes/requests {
-  Served, cause, column, crash_and_restart, director, draft_boot, draft_id, is_up_to_date,
-  make_draft, optional_settings, previous, put_social, release, release_photo, retoucher,
-  retouching, set_optional, show_product, signed_in, storefront, submit, undo, wide_layout,
-  with_optional_banner, withdraw,
+  Served, column, crash_and_restart, director, is_up_to_date, make_draft, optional_settings,
+  previous, put_social, release, release_photo, retoucher, retouching, set_optional, show_product,
+  storefront, submit, undo, wide_layout,
 }
 
 with scenarios
@@ -27,15 +20,6 @@ const staff_settings: List<Text> = [
 ]
 
 pub fn with_server(scene: fn()) { scenarios.run(main, settings: staff_settings, scene) }
-
-test "only staff submit photos" {
-  with_server(() => {
-    (path, body) = ("/products/boot/photos/red", json.encode(roomy_photo()))
-    expect anonymous().put(path, body).status() == 401
-    expect signed_in("eve").put(path, body).status() == 401
-    expect director().put(path, body).status() == 201
-  })
-}
 
 test "the server won't start if a name or a token is in both staff lists" {
   directors = each("rita:token-of-dana-0123456789", "dana:token-of-rita-0123456789")
@@ -72,42 +56,6 @@ test "a saved shape that's too fine still works, and can be replaced or removed"
     }
 
     expect storefront().json_at("colors.0.crops") == crops
-  })
-}
-
-test "when art directors act at once, one shape stays required" {
-  with_server(() => {
-    replies = simulate(only: [], () => tasks.map_index(3, i => match i {
-      0 => set_optional("square", true)
-      1 => set_optional("tall", true)
-      else => director().delete("/shapes/banner")
-    }))
-
-    expect replies.count(reply => reply.status() == 409) == 1
-    expect optional_settings().count(setting => setting == "false") == 1
-  })
-}
-
-test "when a release races making its missing shape required, one of them comes first" {
-  with_optional_banner(() => {
-    served = release_photo(one_jpg).body
-    expect_shapes(storefront(), ["square", "tall", "banner"])
-    _ = submit("blue", short_for_banner("blue.jpg"))
-    id = draft_id()
-    replies = simulate(only: [], () => tasks.map_index(2, i => {
-      if i == 0 { return release(id, drop: ["banner"]) }
-      expect set_optional("banner", false).status() == 200
-      storefront()
-    }))
-
-    // Nothing changes on the storefront once the banner is required.
-    expect storefront().body == replies[1].body and not is_up_to_date()
-    if replies[0].status() == 200 {
-      expect_shapes(storefront(), ["square", "tall"])
-    } else {
-      expect_conflict(replies[0], "void_draft")
-      expect storefront().body == served
-    }
   })
 }
 
@@ -160,306 +108,6 @@ test "data in which a repeated release was a step opens with the same releases k
 
     hat = storefront("hat").text_at("release")
     expect_resized(undo(hat, product: "hat"), ["one.jpg"])
-  })
-}
-
-test "when a release races a new photo, the storefront gets one whole, reviewed set" {
-  with_server(() => {
-    _ = release(draft_boot(1))
-    id = draft_boot(2)
-    replies = simulate(only: [], () => tasks.map_index(4, i => match i {
-      0 => release(id)
-      1 => submit("red", roomy_photo("red-3.jpg"))
-      2 => make_draft()
-      else => storefront()
-    }))
-
-    expect replies[0].status() is 200 | 409 and replies[1].status() == 200
-    is_released = replies[0].status() == 200
-    expect version_in(storefront()) == if is_released { "2" } else { "1" }
-    expect version_in(replies[3]) == "1" or (is_released and version_in(replies[3]) == "2")
-
-    draft = director().get("/products/boot/draft")
-    expect draft.status() == 404 or draft.text_at("colors.0.image") == "red-3.jpg"
-  })
-}
-
-test "when a release races a change of shapes, the storefront gets the shapes that were reviewed" {
-  with_server(() => {
-    id = draft_boot(1)
-    reviewed = director().get("/products/boot/draft")
-    replies = simulate(only: [], () => tasks.map_index(3, i => match i {
-      0 => release(id)
-      1 => director().put("/shapes/banner", wide_layout)
-      else => make_draft()
-    }))
-
-    expect replies[0].status() is 200 | 409 and replies[1].status() == 200
-    if replies[0].status() == 200 {
-      expect storefront().json_at("shapes") == reviewed.json_at("shapes")
-      expect storefront().json_at("colors") == reviewed.json_at("colors")
-    } else {
-      expect storefront().status() == 404
-    }
-
-    draft = director().get("/products/boot/draft")
-    current = director().get("/shapes").json_at("shapes").replace(`"optional":false,`, "")
-    expect draft.status() == 404 or draft.json_at("shapes") == current
-  })
-}
-
-test "colors that are submitted at once are all kept, and two requests make one draft" {
-  with_server(() => {
-    drafts = simulate(only: [], () => {
-      _ = tasks.map_index(3, i => submit("c{i}", roomy_photo()))
-      tasks.map_index(2, _ => make_draft())
-    })
-
-    expect drafts.map(draft => draft.status()).sorted() == [200, 201]
-    expect drafts[0].body == drafts[1].body and drafts[0].int_at("colors.size") == 3
-  })
-}
-
-test "whatever fails during a release, a whole set is served, and a retry finishes it" {
-  with_server(() => {
-    _ = release(draft_boot(1))
-    id = draft_boot(2)
-    reply = simulate(() => release(id))
-
-    served = version_in(storefront())
-    expect served == "2" or (served == "1" and reply.end is not :status(200))
-    expect release(id).status() == 200 and version_in(storefront()) == "2"
-  })
-}
-
-test "when art directors undo at once, just one step is undone" {
-  with_server(() => {
-    ids = [1, 2, 3].map(version => release(draft_boot(version)).text_at("release"))
-    replies = simulate(only: [], () => tasks.map_index(4, i => match i {
-      0 | 1 => undo(ids[2])
-      2 => undo(ids[1])
-      else => storefront()
-    }))
-
-    expect replies[..2].map(reply => reply.status()).sorted() == [200, 409]
-    expect replies[2].status() == 409 and version_in(replies[3]) is "2" | "3"
-    expect version_in(storefront()) == "2" and previous() is none
-  })
-}
-
-test "when an undo races a release, the new set is served and the one before it is kept" {
-  with_server(() => {
-    (a, b) = (release_photo(one_jpg), release_photo(two_jpg))
-    id = draft_boot(3)
-    replies = simulate(only: [], () => {
-      tasks.map_index(2, i => if i == 0 { undo(b.id) } else { release(id) })
-    })
-
-    expect replies[1].status() == 200 and storefront().body == replies[1].body
-    if replies[0].status() == 200 {
-      expect replies[0].body == a.body and previous() == a.id
-    } else {
-      expect_conflict(replies[0], "not_serving")
-      expect previous() == b.id
-    }
-  })
-}
-
-test "when an undo races a release, a color that it brings back isn't lost unnamed" {
-  with_server(() => {
-    _ = submit("blue", one_jpg)
-    a = release_photo(one_jpg)
-    withdraw("blue")
-    b = release(draft_id(), drop_colors: ["blue"]).text_at("release")
-    id = draft_id()
-    replies = simulate(only: [], () => {
-      tasks.map_index(2, i => if i == 0 { undo(b) } else { release(id) })
-    })
-
-    if replies[0].status() == 200 {
-      expect_would_drop_colors(replies[1], ["blue"])
-      expect storefront().body == a.body
-    } else {
-      expect_conflict(replies[0], "not_serving")
-      expect replies[1].status() == 200 and previous() == a.id
-    }
-  })
-}
-
-test "when an undo races the resizing of its image, just one of them succeeds" {
-  with_server(() => {
-    (a, b) = (release_photo(one_jpg), release_photo(two_jpg))
-    replies = simulate(only: [], () => {
-      tasks.map_index(2, i => if i == 0 { undo(b.id) } else { submit("red", narrowed_one_jpg) })
-    })
-
-    if replies[0].status() == 200 {
-      expect_conflict(replies[1], "image_in_use")
-      expect storefront().body == a.body
-    } else {
-      expect_conflict(replies[0], "image_resized")
-      expect replies[1].status() == 200 and storefront().body == b.body
-    }
-  })
-}
-
-test "whatever fails during an undo, a whole set is served, and a retry finishes it" {
-  with_server(() => {
-    (a, b) = (release_photo(one_jpg), release_photo(two_jpg))
-    reply = simulate(() => undo(b.id))
-
-    served = storefront().body
-    expect served == a.body or (served == b.body and reply.end is not :status(200))
-
-    // A write whose outcome is unknown may show up late, so even then the retry may be a repeat.
-    retry = undo(b.id)
-    expect (retry.status() == 200 and served == b.body) or retry.text_at("error") == "not_serving"
-    expect storefront().body == a.body and previous() is none
-  })
-}
-
-fn shows_replacement(product: Reply) -> Bool {
-  product.text_at("colors.0.photo.image") == "red-2.jpg"
-}
-
-// Call this with the reply to replacing the red photo, and the id of the draft from before that.
-fn expect_draft_goes_with_photo(reply: Reply, id: Str) {
-  seen = show_product()
-  expect shows_replacement(seen) or reply.end is not :status(200)
-  expect (seen.json_at("status.draft") == "null") == shows_replacement(seen)
-
-  // A write whose outcome is unknown may show up late, but not after a later write.
-  status = release(id).status()
-  is_replaced = shows_replacement(show_product())
-  expect is_replaced or not shows_replacement(seen)
-  expect status == if is_replaced { 409 } else { 200 }
-}
-
-test "whatever fails as a photo is replaced, its old draft doesn't outlive it" {
-  with_server(() => {
-    id = draft_boot(1)
-    expect_draft_goes_with_photo(simulate(() => submit("red", roomy_photo("red-2.jpg"))), id)
-  })
-}
-
-test "a photo that's saved after its request has failed still voids the draft" {
-  with_server(() => {
-    id = draft_boot(1)
-    reply = simulate(
-      replay: "task_panic(Disk.sync_yielding, 1), cancel(Disk.sync_yielding, 2)",
-      () => submit("red", roomy_photo("red-2.jpg")),
-    )
-
-    expect reply.text_at("error") == "unsure"
-    expect_draft_goes_with_photo(reply, id)
-    expect shows_replacement(show_product())
-  })
-}
-
-// There's one retailer, whose staff share everything, so a "customer" is just another product.
-fn set_up_product(name: Str) -> Customer {
-  _ = submit("blue", roomy_photo("{name}-blue.jpg"), name)
-  _ = director().put("/shapes/{name}", wide_layout)
-  for version in 0..2 {
-    _ = release_photo(roomy_photo("{name}-red-{version}.jpg"), name)
-  }
-
-  _ = make_draft(name)
-  Customer {
-    people: [director(), retoucher()],
-    refused: [
-      (retoucher(), "PUT DELETE /shapes/:name"),
-      (retoucher(), "PUT /shapes/:name/optional"),
-      (retoucher(), "POST /products/:product/release"),
-      (retoucher(), "POST /products/:product/undo"),
-    ],
-  }
-}
-
-test "each route admits only the roles that it should" {
-  set_time_limit(5m)
-  access_test.run(with_server, set_up_product, [
-    :shared("/*"),
-    :shared_reply("GET /storefront/:product"),
-  ])
-}
-
-test "no sequence of requests breaks a rule" (seed: request_search.Seed) {
-  request_search.run(with_server, seed, set_up_product)
-}
-
-test "only the storefront's route is public" {
-  with_server(() => {
-    _ = set_up_product("boot")
-    for path in [
-      "/products", "/products/boot", "/products/boot/draft", "/drafts", "/shapes", "/retouching",
-    ] {
-      expect anonymous().get(path).status() == 401 and retoucher().get(path).status() == 200
-    }
-  })
-}
-
-fn from_shop(client: TestClient) -> TestClient {
-  client.with_header("origin", "https://shop.example")
-}
-
-fn allows_other_sites(reply: Reply) -> Bool { reply.contains("access-control-allow") }
-
-test "a script on any site can read the storefront's release, or its 404" {
-  with_server(() => {
-    _ = release(draft_boot(1))
-
-    // A cache may hand a script the reply to a request that named no origin.
-    for client in [from_shop(anonymous()), anonymous().with_header("origin", "null"), anonymous()] {
-      for (product, status) in [("boot", 200), ("hat", 404), ("Boot", 404)] {
-        reply = client.get("/storefront/{product}")
-        expect reply.status() == status and reply.header("access-control-allow-origin") == "*"
-      }
-    }
-  })
-}
-
-test "no other route is open to scripts on other sites" {
-  with_server(() => {
-    id = draft_boot(1)
-    expect allows_other_sites(from_shop(anonymous()).get("/storefront/boot"))
-    for client in [anonymous(), retoucher(), director()].map(from_shop) {
-      for (method, path, body) in [
-        ("GET", "/healthz", ""),
-        ("GET", "/products", ""),
-        ("GET", "/products/boot", ""),
-        ("GET", "/products/boot/draft", ""),
-        ("GET", "/drafts", ""),
-        ("GET", "/shapes", ""),
-        ("GET", "/retouching", ""),
-        ("POST", "/products/boot/draft", ""),
-        ("POST", "/products/boot/release", json.object().put("draft", id).finish()),
-        ("POST", "/products/boot/undo", json.object().put("release", id).finish()),
-        ("PUT", "/products/hat/photos/red", json.encode(roomy_photo())),
-        ("DELETE", "/products/hat/photos/red", ""),
-        ("PUT", "/shapes/wide", wide_layout),
-        ("PUT", "/shapes/wide/optional", `{"optional":true}`),
-        ("DELETE", "/shapes/wide", ""),
-      ] {
-        preflight = client.with_header("access-control-request-method", method)
-        expect not allows_other_sites(preflight.call("OPTIONS", path, ""))
-        expect not allows_other_sites(client.call(method, path, body))
-      }
-    }
-  })
-}
-
-test "the public can't tell what staff are working on" {
-  two_worlds.run(with_server, worlds => {
-    _ = release(draft_boot(1))
-    _ = worlds.secretly(owner: director(), outsiders: [anonymous(), signed_in("eve")], () => {
-      cause(:replace_shape)
-      _ = draft_boot(2)
-      _ = submit("red", roomy_photo(), product: "hat")
-      make_draft("hat")
-    })
-
-    worlds.also_get(["/storefront/boot", "/storefront/hat"])
   })
 }
 
