@@ -5,6 +5,7 @@ import ../main { with_server }
 import ../photo { Photo }
 import ../samples { photo_of, rect, roomy_photo }
 import ./expectations { expect_conflict }
+import ./model { expect_agreement }
 import ./requests {
   Upheaval, cause, crash_and_restart, director, draft_boot, draft_id, is_up_to_date, layout_at,
   make_draft, release, storefront, submit,
@@ -60,6 +61,19 @@ test "any change of photos or shapes voids the draft" {
     expect director().get("/drafts").int_at("drafts.size") == 0
     expect draft_id() != voided
   })
+}
+
+test "a draft stands again once the shapes are put back" {
+  expect_agreement([
+    :reshape(:wide, 2),
+    :release_latest(:boot),
+    :drop_shape(:wide),
+    :release_latest(:boot),
+  ])
+}
+
+test "a draft stays void once a newer one was made, even if the shapes are put back" {
+  expect_agreement([:reshape(:wide, 2), :draft(:boot), :drop_shape(:wide), :draft(:boot)])
 }
 
 test "a draft stays void if the shapes are put back in another order" {

@@ -2,6 +2,7 @@
 import server/scenarios { anonymous }
 import ../main { with_server }
 import ./expectations { expect_conflict }
+import ./model { expect_agreement }
 import ./requests {
   Upheaval, cause, director, draft_boot, draft_id, is_up_to_date, make_draft, release, retoucher,
   show_product, storefront, withdraw,
@@ -84,4 +85,15 @@ test "a released product that loses all of its photos is still served and listed
     expect show_product().int_at("colors.size") == 0
     expect_conflict(make_draft(), "no_photos")
   })
+}
+
+test "crops keep to their names when earlier shapes and colors are removed" {
+  expect_agreement([
+    :submit(:boot, :green, 1),
+    :withdraw(:boot, :red),
+    :reshape(:wide, 2),
+    :drop_shape(:square),
+    :draft(:boot),
+    :release_latest(:boot),
+  ])
 }
