@@ -4,6 +4,10 @@ import server/scenarios { Reply }
 import ../geometry { Rect }
 import ./requests { Served, column, previous, storefront }
 
+pub fn expect_exactly(reply: Reply, status: Int, body: Str) {
+  expect reply.status() == status and reply.body == body
+}
+
 pub fn expect_conflict(reply: Reply, code: Str) {
   expect reply.status() == 409 and reply.text_at("error") == code
 }

@@ -4,7 +4,7 @@ import ../main { with_server }
 import ../photo { Photo }
 import ../samples { one_jpg, short_for_banner, short_for_tall_and_banner, two_jpg }
 import ./expectations {
-  expect_back_at, expect_conflict, expect_shapes, expect_would_drop_colors,
+  expect_back_at, expect_conflict, expect_exactly, expect_shapes, expect_would_drop_colors,
   expect_would_drop_shapes,
 }
 import ./requests {
@@ -169,5 +169,44 @@ test "an undo is refused for everything else before its lost colors" {
     expect_would_drop_shapes(undo(b.id), ["banner"])
     expect_would_drop_colors(undo(b.id, drop: ["banner"]), ["tan", "blue"])
     expect_back_at(undo(b.id, drop: ["banner"], drop_colors: ["blue", "tan"]), a)
+  })
+}
+
+test "a release and an undo word their lost shapes differently, and their lost colors alike" {
+  undo_loses_shapes = `{"error":"would_drop_shapes","message":"the earlier release lacks served `
+    + `shapes, which have to be optional and named in drop","shapes":["banner"]}`
+  release_loses_shapes = `{"error":"would_drop_shapes","message":"the draft leaves out shapes that `
+    + `are being served, so name them all in drop","shapes":["banner"]}`
+  loses_colors = `{"error":"would_drop_colors","message":"colors that are being served would go, `
+    + `so name them all in drop_colors","colors":["blue"]}`
+  with_optional_banner(() => {
+    _ = release_photo(short_for_banner("left.jpg"))
+    for color in ["red", "blue"] { _ = submit(color, one_jpg) }
+    b = draft_and_release()
+    expect_exactly(undo(b.id), 409, undo_loses_shapes)
+    expect_exactly(undo(b.id, drop: ["banner"]), 409, loses_colors)
+
+    withdraw("blue")
+    _ = submit("red", short_for_banner("left.jpg"))
+    id = draft_id()
+    expect_exactly(release(id), 409, release_loses_shapes)
+    expect_exactly(release(id, drop: ["banner"]), 409, loses_colors)
+  })
+}
+
+test "a release or an undo that names its losses badly is told which field, and changes nothing" {
+  (field, value) = each(("drop", `"banner"`), ("drop_colors", "null"), ("drop_colours", `["blue"]`))
+  with_server(() => {
+    (a, b) = (release_photo(one_jpg), release_photo(two_jpg))
+    id = draft_id()
+    for refused in [
+      director().post("/products/boot/release", "\{\"draft\":\"{id}\",\"{field}\":{value}}"),
+      director().post("/products/boot/undo", "\{\"release\":\"{b.id}\",\"{field}\":{value}}"),
+    ] {
+      expect refused.status() == 400 and refused.text_at("field") == field
+    }
+
+    expect storefront().body == b.body and previous() == a.id
+    expect show_product().text_at("status.draft") == id
   })
 }

@@ -7,6 +7,7 @@ import ../photo { Photo }
 import ../samples {
   one_jpg, photo_of, rect, roomy_photo, short_for_banner, three_jpg, too_large_for_banner, two_jpg,
 }
+import ./expectations { expect_exactly }
 import ./requests { column, director, make_draft, retoucher, set_optional, submit, withdraw }
 
 with scenarios
@@ -188,5 +189,27 @@ test "a color that was widened points to the first of those that set the scale" 
       expect column(refused, "colors.{at}.shapes", "shape") == ["square", "tall", "banner"]
       expect_matching(refused, "colors.{at}.shapes", false, none)
     }
+  })
+}
+
+test "the two refusals have just these members, and the same shapes" {
+  extend = `"extend":{"left":600,"top":0,"right":0,"bottom":0}`
+  shapes = `"shapes":[{"shape":"banner",`
+    + extend
+    + `,"retouch":[],"widened_to_match":false,"matched_to":null}]`
+  needs_background = `{"error":"needs_background","message":"some photos need more background",`
+    + `"colors":[{"color":"red","image":"left.jpg",`
+    + "{extend},{shapes}"
+    + `}],"left_out":[]}`
+  too_large = `{"error":"too_large","message":"some images would be too large with the background `
+    + `that they need","colors":[{"color":"red","image":"left.jpg","width":100001,"height":3000,`
+    + shapes
+    + `}],"left_out":[]}`
+  with_server(() => {
+    _ = submit("red", short_for_banner("left.jpg"))
+    expect_exactly(make_draft(), 422, needs_background)
+
+    _ = submit("red", Photo { ..short_for_banner("left.jpg"), width: 99_401 })
+    expect_exactly(make_draft(), 422, too_large)
   })
 }

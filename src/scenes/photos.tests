@@ -3,11 +3,11 @@ import json
 import server/scenarios
 import ../main { with_server }
 import ../photo { Photo }
-import ../samples { rect, roomy_photo }
+import ../samples { one_jpg, rect, roomy_photo }
 import ./expectations { expect_conflict }
 import ./requests {
-  crash_and_restart, director, draft_boot, release, retoucher, show_product, submit, wide_layout,
-  withdraw,
+  column, crash_and_restart, director, draft_boot, release, retoucher, show_product, submit,
+  wide_layout, withdraw,
 }
 
 with scenarios
@@ -42,6 +42,15 @@ test "a name with a capital can't become a second color or shape" {
   })
 }
 
+test "a name has at most 64 letters, and a path can't have an encoded slash" {
+  with_server(() => {
+    expect submit("a".repeat(64), one_jpg).status() == 201
+    expect submit("a".repeat(65), one_jpg).status() == 404
+    refused = show_product("a%2Fb")
+    expect refused.status() == 400 and refused.text_at("error") == "odd_path"
+  })
+}
+
 test "impossible markings are refused, with the reason" {
   with_server(() => {
     for (good, bad, reason) in bad_markings {
@@ -58,6 +67,16 @@ test "an image's reference has at most 1,000 bytes" {
     expect submit("red", roomy_photo(longest)).status() == 201
     body = json.encode(roomy_photo(longest)).replace(longest, longest + "x")
     expect retoucher().put("/products/boot/photos/red", body).status() == 400
+  })
+}
+
+test "a photo has at most 50 excluded areas" {
+  with_server(() => {
+    most = Photo { ..one_jpg, exclude: List.filled_by(50, i => rect(10 * i, 0, 5, 5)) }
+    expect submit("red", most).status() == 201
+    body =
+      json.encode(most).replace(`"exclude":[`, `"exclude":[{"x":0,"y":9,"width":5,"height":5},`)
+    expect retoucher().put("/products/boot/photos/blue", body).status() == 400
   })
 }
 
@@ -105,5 +124,23 @@ test "an image that's being served can be marked again, but not resized" {
     expect submit("red", Photo { ..extended, image: "red-2.jpg" }).status() == 200
     expect submit("red", Photo { ..roomy_photo("red-1.jpg"), exclude: [rect(0, 0, 9, 9)] }).status()
       == 200
+  })
+}
+
+test "a page has 50 products, unless it's asked for 1 to 200" {
+  with_server(() => {
+    for i in 0..=50 { _ = submit("red", one_jpg, "p{i.zero_pad(2)}") }
+    first = retoucher().get("/products")
+    expect first.int_at("products.size") == 50
+    second = retoucher().get("/products?from={first.text_at("next")}")
+    expect column(second, "products", "product") == ["p50"]
+
+    whole = retoucher().get("/products?limit=200")
+    expect whole.int_at("products.size") == 51 and whole.json_at("next") == "null"
+    for list in ["products", "drafts", "retouching"] {
+      for limit in [0, 201] {
+        expect retoucher().get("/{list}?limit={limit}").status() == 400
+      }
+    }
   })
 }

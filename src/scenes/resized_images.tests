@@ -7,8 +7,8 @@ import ../samples {
 }
 import ./expectations { expect_back_at, expect_conflict, expect_resized }
 import ./requests {
-  column, crash_and_restart, draft_and_release, previous, release_photo, retoucher, storefront,
-  submit, undo, withdraw,
+  column, crash_and_restart, director, draft_and_release, layout_at, make_draft, previous,
+  ratio_json, release_photo, retoucher, set_optional, storefront, submit, undo, withdraw,
 }
 
 with scenarios
@@ -66,6 +66,24 @@ test "an undo is refused until an image that was resized is put back" {
     // It's the served images that can't be resized.
     expect_conflict(submit("red", narrowed_one_jpg), "image_in_use")
     expect submit("red", Photo { ..two_jpg, width: 4100 }).status() == 200
+  })
+}
+
+test "drafting and changing the shapes don't forget a resize, and any color can put it back" {
+  with_server(() => {
+    (a, b) = (release_photo(one_jpg), release_photo(two_jpg))
+    _ = submit("red", Photo { ..one_jpg, width: 4001 })
+    _ = submit("red", two_jpg)
+    wide = layout_at(0).replace(ratio_json(1, 1), ratio_json(16, 9))
+    expect director().put("/shapes/wide", wide).json_at("layout.ratio") == ratio_json(16, 9)
+    expect set_optional("wide", true).status() == 200 and make_draft().status() == 201
+    expect director().delete("/shapes/wide").status() == 204
+    crash_and_restart()
+    expect_resized(undo(b.id), ["one.jpg"])
+
+    expect submit("blue", one_jpg).status() == 201
+    withdraw("blue")
+    expect_back_at(undo(b.id), a)
   })
 }
 

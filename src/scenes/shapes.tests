@@ -4,8 +4,8 @@ import ../main { with_server }
 import ../samples { photo_of, rect }
 import ./expectations { expect_conflict }
 import ./requests {
-  crash_and_restart, director, draft_boot, make_draft, put_social, ratio_json, release, retoucher,
-  submit, wide_layout,
+  crash_and_restart, director, draft_boot, layout_at, make_draft, put_social, ratio_json, release,
+  retoucher, submit, wide_layout,
 }
 
 with scenarios
@@ -54,6 +54,15 @@ test "a shape that no product could fit is refused, with the reason" {
       reply = director().put("/shapes/wide", wide_layout.replace(good, bad))
       expect reply.status() == 400 and reply.contains(reason)
     }
+  })
+}
+
+test "a shape has at most 10 labels" {
+  (count, status) = each((10, 201), (11, 400))
+  with_server(() => {
+    labels = List.filled(count, `{"left":0,"top":0,"right":50,"bottom":50}`).join(",")
+    layout = layout_at(0).replace(`"labels":[]`, "\"labels\":[{labels}]")
+    expect director().put("/shapes/labeled", layout).status() == status
   })
 }
 

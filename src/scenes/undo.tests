@@ -4,11 +4,11 @@ import server/scenarios { Reply, anonymous, wait }
 import ../main { with_server }
 import ../photo { Photo }
 import ../samples { one_jpg, rect, three_jpg, two_jpg }
-import ./expectations { expect_back_at, expect_conflict, expect_resized }
+import ./expectations { expect_back_at, expect_conflict, expect_resized, expect_retouching }
 import ./requests {
   crash_and_restart, director, draft_and_release, draft_boot, draft_id, is_up_to_date, layout_at,
-  make_draft, previous, put_social, release, release_photo, retoucher, set_optional, show_product,
-  storefront, submit, undo, withdraw,
+  make_draft, previous, put_social, release, release_photo, retoucher, retouching, set_optional,
+  show_product, storefront, submit, undo, with_optional_banner, withdraw,
 }
 
 with scenarios
@@ -115,6 +115,19 @@ test "an undo serves the old layout, and leaves the shapes alone" {
     expect not is_up_to_date()
     expect director().get("/shapes").int_at("shapes.0.layout.baseline") == 880
     expect director().put("/shapes/square", layout).status() == 200 and is_up_to_date()
+  })
+}
+
+test "an undo goes by the markings that its set was made from, and the retouching list doesn't" {
+  with_optional_banner(() => {
+    a = release_photo(one_jpg)
+    _ = submit("red", Photo { ..one_jpg, exclude: [rect(500, 900, 100, 100)] })
+    b = release(draft_id(), drop: ["banner"]).text_at("release")
+
+    expect_back_at(undo(b), a)
+    expect storefront().json_at("colors.0.crops.banner") == json.encode(rect(500, 900, 3000, 1000))
+    expect not is_up_to_date() and show_product().json_at("status.release.left_out") == "[]"
+    expect_retouching(retouching(), [("boot", ["banner"], false)])
   })
 }
 
