@@ -1,4 +1,6 @@
 // The stored data, and the rules that every change to it has to follow.
+part state/photos, state/shapes, state/drafts
+
 import error
 import server/saved_state { Tx }
 import server/store
@@ -51,65 +53,6 @@ pub State is store.Tables
 
 pub const database = saved_state.Database<State>.new()
 
-spec fn State.colorways_of(self, product: Str) -> [Colorway] {
-  @products.row(product)?.colorways else []
-}
-
-spec fn State.photo_of(self, product: Str, color: Str) -> Photo? {
-  @colorways_of(product).first_where(colorway => colorway.color == color)?.photo
-}
-
-// The product's other colors, the other products and all of the releases are as they were.
-spec fn State.differs_only_in_color(self, was: State, product: Str, color: Str) -> Bool {
-  every other: Colorway {
-    other.color == color
-      or @colorways_of(product).has(other) == was.colorways_of(product).has(other)
-  }
-    and @products.differs_only_at(was.products, product)
-    and @drafts.differs_only_at(was.drafts, product)
-    and identical(@releases, was.releases)
-}
-
-// Adds a color, or replaces its photo. That voids the whole draft, since any one photo can set the
-// scale of the others. Returns whether the color is new.
-pub fn State.put_photo(edit self, product: Name, colorway: Colorway) -> Bool {
-  claim fails
-    == (((old @releases).row(product) is some(release) and release.set.contradicts(colorway.photo))
-      or ((old self).colorways_of(product).size >= max_colors
-        and (old self).photo_of(product, colorway.color) is none))
-  claim if succeeds {
-    @photo_of(product, colorway.color) == colorway.photo and @drafts.row(product) is none
-  }
-
-  claim if succeeds { @differs_only_in_color(old self, product, colorway.color) }
-  claim @kept.differs_only_at(old @kept, product) or identical(@kept, old @kept)
-  claim if succeeds and (old @kept).row(product) is some(was) {
-    @kept.row(product) is some(now) and now.has_noted(was, colorway.photo)
-  }
-
-  if @releases.get(product) is some(release) and release.set.contradicts(colorway.photo) {
-    fail error.conflict(
-      "that image is being served at another size, so give this one a new reference",
-      code: "image_in_use",
-    )
-  }
-
-  var colorways = @products.get(product)?.colorways else []
-  position = colorways.find_where(other => other.color == colorway.color)
-  if position is some(at) {
-    colorways[at] = colorway
-  } else if colorways.size < max_colors {
-    colorways.push(colorway)
-  } else {
-    fail error.conflict("a product has at most {max_colors} colors", code: "too_many_colors")
-  }
-
-  @products.put(product, Product { colorways })
-  @drafts.remove(product)
-  @note_size(product, colorway.photo)
-  position is none
-}
-
 // Records whether the photo resizes an image of the kept release, or puts one back.
 fn State.note_size(edit self, product: Name, photo: Photo) {
   is_resized = @kept.read(product, kept => kept.release.set.contradicts(photo)) else return
@@ -128,185 +71,6 @@ spec fn Kept.has_noted(self, was: Kept, photo: Photo) -> Bool {
   @resized.has(photo.image) == @release.set.contradicts(photo) and every other: ImageRef {
     other == photo.image or @resized.has(other) == was.resized.has(other)
   }
-}
-
-// Removes a color, which voids the draft too. The product goes with its last one, unless it's being
-// served, since staff would then lose sight of it.
-pub fn State.remove_photo(edit self, product: Name, color: Name) {
-  claim fails == ((old self).photo_of(product, color) is none)
-  claim if succeeds {
-    @photo_of(product, color) is none and @drafts.row(product) is none
-  }
-
-  claim if succeeds { @differs_only_in_color(old self, product, color) }
-  claim identical(@kept, old @kept)
-
-  var colorways = error.found(@products.get(product)).colorways
-  _ = colorways.remove(error.found(colorways.find_where(other => other.color == color)))
-  @drafts.remove(product)
-  if colorways.is_empty() and not @releases.has(product) {
-    @products.remove(product)
-  } else {
-    @products.put(product, Product { colorways })
-  }
-}
-
-pub fn State.is_optional(self, shape: Shape) -> Bool { @optional.has(shape.name) }
-
-fn State.optional_shapes(self) -> List<Shape> { @shapes.filter(shape => @is_optional(shape)) }
-fn State.required_shapes(self) -> List<Shape> { @shapes.filter(shape => not @is_optional(shape)) }
-
-// Whether a shape with some other name is required.
-fn State.requires_another(self, name: Name) -> Bool {
-  claim result == any other in @shapes { other.name != name and not @optional.has(other.name) }
-
-  @shapes.any(other => other.name != name and not @is_optional(other))
-}
-
-pub data RatioTooFine { nearest: Ratio }
-
-// Adds a shape, or replaces the one of that name. Returns whether it's new.
-pub fn State.put_shape(edit self, tx: Tx, shape: Shape) -> Bool {
-  claim succeeds
-    == (tx.role >= director_role
-      and not shape.layout.ratio.is_too_fine()
-      and ((old @shapes).size < max_shapes or (old @shapes).any(other => other.name == shape.name)))
-  claim if succeeds { @shapes.has(shape) }
-  claim every other in old @shapes { other.name == shape.name or @shapes.has(other) }
-  claim @optional == old @optional
-  claim if fails { identical(self, old self) }
-  claim if tx.role >= director_role and shape.layout.ratio.is_too_fine() {
-    fails RatioTooFine { nearest } and nearest == shape.layout.ratio.nearest_allowed()
-  }
-
-  check_director(tx)
-  ratio = shape.layout.ratio
-  if ratio.is_too_fine() { fail RatioTooFine { nearest: ratio.nearest_allowed() } }
-
-  position = @shapes.find_where(other => other.name == shape.name)
-  if position is some(at) {
-    @shapes[at] = shape
-  } else if @shapes.size < max_shapes {
-    @shapes.push(shape)
-  } else {
-    fail error.conflict("there can be at most {max_shapes} shapes", code: "too_many_shapes")
-  }
-
-  position is none
-}
-
-pub fn State.remove_shape(edit self, tx: Tx, name: Name) {
-  claim succeeds
-    == (tx.role >= director_role
-      and (old self).requires_another(name)
-      and (old @shapes).any(shape => shape.name == name))
-  claim if succeeds { @shapes.size == (old @shapes).size - 1 }
-  claim every other in old @shapes { other.name == name or @shapes.has(other) }
-  claim if succeeds { @optional == (old @optional).filter(other => other != name) }
-
-  check_director(tx)
-  at = error.found(@shapes.find_where(shape => shape.name == name))
-  if @shapes.size == 1 {
-    fail error.conflict("the last shape can't be removed", code: "last_shape")
-  }
-
-  if not @requires_another(name) { fail last_required_shape() }
-  _ = @shapes.remove(at)
-  @optional.retain(other => other != name)
-}
-
-// Makes a shape optional or required, and returns it.
-pub fn State.set_optional(edit self, tx: Tx, name: Name, is_optional: Bool) -> Shape {
-  claim succeeds
-    == (tx.role >= director_role
-      and (old @shapes).any(shape => shape.name == name)
-      and (not is_optional or (old self).requires_another(name)))
-  claim if succeeds {
-    result.name == name and @shapes.has(result) and @optional.has(name) == is_optional
-  }
-
-  claim every other: Name {
-    other == name or @optional.has(other) == (old @optional).has(other)
-  }
-
-  claim identical(self, State { ..old self, optional: @optional })
-
-  check_director(tx)
-  shape = error.found(@shapes.first_where(other => other.name == name))
-  if is_optional {
-    if not @requires_another(name) { fail last_required_shape() }
-    @optional.push_unique(name)
-  } else {
-    @optional.retain(other => other != name)
-  }
-
-  shape
-}
-
-// Whether the set was made from the product's photos and the shapes as they are now, and has each
-// one that's required.
-pub fn State.is_up_to_date(self, product: Str, set: CropSet) -> Bool {
-  // The rules rest on this function, so a slip here would loosen them unnoticed.
-  claim result == @is_current(product, set)
-
-  set.tried_shapes() == @shapes
-    and set.left_out().all(shape => @is_optional(shape))
-    and @products.get(product) is some(row)
-    and set.colorways == row.colorways
-}
-
-spec fn State.is_current(self, product: Str, set: CropSet) -> Bool {
-  set.tried_shapes() == @shapes
-    and every shape in @shapes { set.shapes.has(shape) or @optional.has(shape.name) }
-    and @products.row(product) is some(row)
-    and set.colorways == row.colorways
-}
-
-// A change of shapes affects every product, so the drafts that it voids are passed over here and
-// not removed.
-pub fn State.current_draft(self, product: Str) -> Draft? {
-  draft = try @drafts.get(product)
-  if @is_up_to_date(product, draft.set) { draft } else { none }
-}
-
-// A refusal's shortfall goes by the required shapes, and its list by the optional ones.
-pub type Drafting = made(Draft) | refused(Shortfall, List<LeftOut>)
-
-pub fn State.make_draft(edit self, edit tx: Tx, product: Name) -> Drafting {
-  spec photos = (old self).colorways_of(product)
-  spec required = (old @shapes).filter(shape => not (old @optional).has(shape.name))
-  spec optional = (old @shapes).filter(shape => (old @optional).has(shape.name))
-  claim fails == (photos.is_empty() or not have_one_size_per_image(photos))
-  claim if succeeds {
-    match result {
-      :made(draft) =>
-        @drafts.row(product) == draft and draft.set.is_tightest() and draft.set.has_all_it_could()
-      :refused(shortfall, left_out) =>
-        shortfall.explains(required, photos) and explains_each(left_out, optional, photos)
-    }
-  }
-
-  claim if succeeds and result is not :made(_) { identical(self, old self) }
-
-  // A release names its draft by this id, so using one again would release crops that nobody saw.
-  claim if succeeds and result is :made(draft) {
-    any Tx.new_id(_) returned id { id == draft.id }
-  }
-
-  colorways = error.found(@products.get(product)).colorways
-  if colorways.is_empty() {
-    fail error.conflict("the product has no photos", code: "no_photos")
-  }
-
-  check_image_sizes(colorways)
-  set = crop_set.derive(@shapes, colorways, @optional) else {
-    shortfall = shortfall_in(@required_shapes(), colorways) else panic("a required shape is short")
-    return :refused(shortfall, explain_each(@optional_shapes(), colorways))
-  }
-
-  draft = Draft { id: tx.new_id(), set, made_by: tx.user_id, made_at: tx.now }
-  @drafts.put(product, draft)
-  :made(draft)
 }
 
 pub data WouldDropShapes { shapes: List<Name> }
@@ -553,15 +317,6 @@ fn check_lost_colors(served: CropSet, next: CropSet, drop_colors: [Text]) {
   if not lost.all(color => drop_colors.has(color)) { fail WouldDropColors { colors: lost } }
 }
 
-// Colors are submitted one at a time, so they're free to disagree until they're drafted.
-fn check_image_sizes(colorways: [Colorway]) {
-  claim succeeds == have_one_size_per_image(colorways)
-
-  if colorways.any(one => colorways.any(other => one.photo.contradicts(other.photo))) {
-    fail error.conflict("two colors give the same image different sizes", code: "mixed_image_sizes")
-  }
-}
-
 // A route that takes a Director has already refused anyone else, but the rules' proofs can't see
 // that.
 fn check_director(tx: Tx) {
@@ -570,10 +325,6 @@ fn check_director(tx: Tx) {
 
 fn void_draft() -> error.Error {
   error.conflict("that isn't the product's current draft", code: "void_draft")
-}
-
-fn last_required_shape() -> error.Error {
-  error.conflict("at least one shape has to be required", code: "last_required_shape")
 }
 
 pub State is saved_state.Stored {
