@@ -215,18 +215,32 @@ test "just the release before the last change is kept" {
   }) is none
 
   expect broken_rule(before, director_role, state => state.releases.put("boot", next)) == rule
+}
+
+test "the kept release changes only with the served one" {
+  rule = "the kept release changes only with the served one"
+  before = released(["a.jpg", "b.jpg"])
+  served = before.boot_release()
   expect broken_rule(before, director_role, state => state.kept.remove("boot")) == rule
   for product in ["boot", "hat"] {
     expect broken_rule(before, director_role, state => {
       state.kept.put(product, Kept { release: served })
     }) == rule
   }
+
+  first = released(["b.jpg"])
+  expect broken_rule(first, director_role, state => {
+    state.kept.put("boot", Kept { release: first.boot_release() })
+  }) == rule
 }
 
 test "a release that changes nothing on the storefront leaves what's kept alone" {
   var before = released(each(["a.jpg", "b.jpg"][..], ["b.jpg"][..])), tx = tx_as(retoucher_role)
   _ = before.make_draft(edit tx, "boot")
-  (served, next) = (before.boot_release(), release_of(before.boot_draft()))
+  served = before.boot_release()
+
+  // Its id may repeat the served one's, so this makes sure that it's another release.
+  next = Release { ..release_of(before.boot_draft()), released_by: "another" }
   expect broken_rule(before, director_role, state => state.releases.put("boot", next)) is none
   expect broken_rule(before, director_role, state => {
     state.releases.put("boot", next)
