@@ -9,9 +9,7 @@ import ./access { Director }
 import ./names { Name }
 import ./set_view { ColorCrops, crops_by_color, look_alike, shows_set }
 import ./shape { Shape }
-import ./state {
-  ImageResized, ImageSize, Release, State, WouldDropColors, WouldDropShapes, database,
-}
+import ./state { Droppable, ImageResized, ImageSize, Release, State, WouldDrop, database }
 
 // There's no route for one color, since a page that made several requests could mix two releases.
 pub fn add_routes(edit router: http.Router<Text>) {
@@ -55,12 +53,9 @@ fn release_reply(product: Str, release: Release) -> ReleaseReply {
   }
 }
 
-// It names the draft, so that the art director can't release one that they haven't seen.
-data Approval is Json { draft: Text, drop: List<Text> = [], drop_colors: List<Text> = [] }
-
 data WouldDropShapesReply is Json {
   error: Text = "would_drop_shapes",
-  message: Text = "the draft leaves out shapes that are being served, so name them all in drop",
+  message: Text,
   shapes: List<Name>,
 }
 
@@ -70,20 +65,29 @@ data WouldDropColorsReply is Json {
   colors: List<Name>,
 }
 
+// A release and an undo explain their lost shapes differently.
+fn would_drop_reply(refusal: WouldDrop, shapes_message: Str) -> Response {
+  match refusal {
+    :shapes(shapes) =>
+      http.json(409, json.encode(WouldDropShapesReply { message: shapes_message, shapes }))
+    :colors(colors) => http.json(409, json.encode(WouldDropColorsReply { colors }))
+  }
+}
+
+// It names the draft, so that the art director can't release one that they haven't seen.
+data Approval is Json { draft: Text, drop: List<Text> = [], drop_colors: List<Text> = [] }
+
 fn release_draft(
   caller: Director,
   request: Request,
   product: Name,
   approval: Approval,
 ) -> Response {
-  Approval { draft, drop, drop_colors } = approval
+  droppable = Droppable { shapes: approval.drop, colors: approval.drop_colors }
   database.write(request, caller, (state, tx) => {
-    release = state.release(tx, product, draft, drop, drop_colors) catch refusal {
-      return match refusal {
-        WouldDropShapes { shapes } => http.json(409, json.encode(WouldDropShapesReply { shapes }))
-        WouldDropColors { colors } => http.json(409, json.encode(WouldDropColorsReply { colors }))
-        error.Error(other) => fail other
-      }
+    release = state.release(tx, product, approval.draft, droppable) catch WouldDrop(refusal) {
+      message = "the draft leaves out shapes that are being served, so name them all in drop"
+      return would_drop_reply(refusal, message)
     }
 
     http.json_of(200, release_reply(product, release))
@@ -101,16 +105,16 @@ data ImageResizedReply is Json {
 }
 
 fn undo_release(caller: Director, request: Request, product: Name, undo: Undo) -> Response {
+  droppable = Droppable { shapes: undo.drop, colors: undo.drop_colors }
   database.write(request, caller, (state, tx) => {
-    release = state.undo(tx, product, undo.release, undo.drop, undo.drop_colors) catch refusal {
+    release = state.undo(tx, product, undo.release, droppable) catch refusal {
       return match refusal {
         ImageResized { images } => http.json(409, json.encode(ImageResizedReply { images }))
-        WouldDropShapes { shapes } => {
+        WouldDrop(lost) => {
           message =
             "the earlier release lacks served shapes, which have to be optional and named in drop"
-          http.json(409, json.encode(WouldDropShapesReply { message, shapes }))
+          would_drop_reply(lost, message)
         }
-        WouldDropColors { colors } => http.json(409, json.encode(WouldDropColorsReply { colors }))
         error.Error(other) => fail other
       }
     }

@@ -1,37 +1,68 @@
 // The shapes and the colors that a release or an undo would take off the storefront.
 part of state
 
-pub data WouldDropShapes { shapes: List<Name> }
+// The names of those that an art director has agreed to lose. Any other text is ignored.
+pub data Droppable { shapes: [Text] = [], colors: [Text] = [] }
 
-pub data WouldDropColors { colors: List<Name> }
+// It lists all that would go, and not just those that weren't named, so that it can be sent back.
+pub type WouldDrop = shapes(List<Name>) | colors(List<Name>)
 
-// The refusal lists every color that would go, and not just those that weren't named, so that it
-// can be sent back as `drop_colors`.
-fn check_lost_colors(served: CropSet, next: CropSet, drop_colors: [Text]) {
-  lost = served.colorways.map(colorway => colorway.color).filter(color => not next.has_color(color))
-  if not lost.all(color => drop_colors.has(color)) { fail WouldDropColors { colors: lost } }
+// Refuses to serve `next` in place of `served` if that loses more than it may. A shape that has
+// been removed isn't a loss.
+fn State.check_losses(self, served: CropSet, next: CropSet, droppable: Droppable) {
+  claim succeeds == @may_replace(served, next, droppable)
+
+  shapes = @shapes
+    .map(shape => shape.name)
+    .filter(name => served.has_shape(name) and not next.has_shape(name))
+  if not shapes.all(name => @optional.has(name) and droppable.shapes.has(name)) {
+    fail WouldDrop.shapes(shapes)
+  }
+
+  colors =
+    served.colorways.map(colorway => colorway.color).filter(color => not next.has_color(color))
+  if not colors.all(color => droppable.colors.has(color)) { fail WouldDrop.colors(colors) }
 }
 
-spec fn names_lost_colors(served: CropSet, next: CropSet, drop_colors: [Text]) -> Bool {
-  every colorway in served.colorways {
-    drop_colors.has(colorway.color) or any other in next.colorways { other.color == colorway.color }
+// Each current shape that would be lost is optional and named, and each color is named.
+spec fn State.may_replace(self, served: CropSet, next: CropSet, droppable: Droppable) -> Bool {
+  every shape in @shapes {
+    (any other in next.shapes { other.name == shape.name })
+      or (every known in served.shapes { known.name != shape.name })
+      or (@optional.has(shape.name) and droppable.shapes.has(shape.name))
   }
+    and every colorway in served.colorways {
+      droppable.colors.has(colorway.color)
+        or any other in next.colorways { other.color == colorway.color }
+    }
 }
 
 // A live product loses no shape, unless it was named or has been removed.
-spec fn State.loses_only_named_shapes(self, was: State, product: Str, drop: [Text]) -> Bool {
+spec fn State.loses_only_named_shapes(
+  self,
+  was: State,
+  product: Str,
+  droppable: Droppable,
+) -> Bool {
   earlier = was.releases.row(product) else return true
   @releases.row(product) is some(now) and every served in earlier.set.shapes {
     now.set.has_shape(served.name)
-      or drop.has(served.name)
+      or droppable.shapes.has(served.name)
       or every shape in @shapes { shape.name != served.name }
   }
 }
 
 // Any color that the storefront had for the product and no longer has was named.
-spec fn State.loses_only_named_colors(self, was: State, product: Str, drop_colors: [Text]) -> Bool {
+spec fn State.loses_only_named_colors(
+  self,
+  was: State,
+  product: Str,
+  droppable: Droppable,
+) -> Bool {
   every color: Name {
-    @serves_color(product, color) or not was.serves_color(product, color) or drop_colors.has(color)
+    @serves_color(product, color)
+      or not was.serves_color(product, color)
+      or droppable.colors.has(color)
   }
 }
 

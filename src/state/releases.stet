@@ -2,27 +2,23 @@
 part of state
 
 // Puts that draft in place of the product's release, which is kept for an undo unless the two look
-// alike. `drop` has to name each served shape that the draft leaves out, and `drop_colors` each
-// served color that it lacks. Asking again for the one that's being served changes nothing.
+// alike. Asking again for the one that's being served changes nothing.
 pub fn State.release(
   edit self,
   tx: Tx,
   product: Name,
   draft_id: Str,
-  drop: [Text] = [],
-  drop_colors: [Text] = [],
+  droppable: Droppable = Droppable {},
 ) -> Release {
   claim if succeeds {
     result.id == draft_id and @releases.row(product) == some(result)
   }
 
   claim succeeds
-    == (tx.role >= director_role
-      and (old self).can_release(product, draft_id)
-      and (old self).names_each_loss(product, draft_id, drop, drop_colors))
+    == (tx.role >= director_role and (old self).can_release(product, draft_id, droppable))
   claim if fails { identical(self, old self) }
-  claim @loses_only_named_shapes(old self, product, drop)
-  claim @loses_only_named_colors(old self, product, drop_colors)
+  claim @loses_only_named_shapes(old self, product, droppable)
+  claim @loses_only_named_colors(old self, product, droppable)
   claim @releases.differs_only_at(old @releases, product) or identical(@releases, old @releases)
   claim @kept.differs_only_at(old @kept, product) or identical(@kept, old @kept)
   claim if succeeds and (old @releases).row(product) is some(was) {
@@ -43,9 +39,7 @@ pub fn State.release(
   check_image_sizes(draft.set.colorways)  // A saved draft may be older than this rule.
 
   if @releases.get(product) is some(serving) {
-    lost = draft.set.left_out().map(shape => shape.name).filter(name => serving.set.has_shape(name))
-    if not lost.all(name => drop.has(name)) { fail WouldDropShapes { shapes: lost } }
-    check_lost_colors(serving.set, draft.set, drop_colors)
+    @check_losses(serving.set, draft.set, droppable)
     if not look_alike(serving.set, draft.set) { @kept.put(product, Kept { release: serving }) }
   }
 
@@ -59,30 +53,15 @@ fn void_draft() -> error.Error {
   error.conflict("that isn't the product's current draft", code: "void_draft")
 }
 
-// It's the draft that's being served, or a current one that gives each image one size.
-spec fn State.can_release(self, product: Str, draft_id: Str) -> Bool {
-  (@releases.row(product) is some(serving) and serving.id == draft_id)
-    or (@drafts.row(product) is some(draft)
-      and draft.id == draft_id
-      and @is_current(product, draft.set)
-      and have_one_size_per_image(draft.set.colorways))
-}
-
-// `drop` has each served shape that this draft would take off the storefront, and `drop_colors`
-// each color.
-spec fn State.names_each_loss(
-  self,
-  product: Str,
-  draft_id: Str,
-  drop: [Text],
-  drop_colors: [Text],
-) -> Bool {
-  serving = @releases.row(product) else return true
-  draft = @drafts.row(product) else return true
-  if serving.id == draft_id { return true }
-  names_lost_colors(serving.set, draft.set, drop_colors) and every shape in @shapes {
-    draft.set.shapes.has(shape)
-      or drop.has(shape.name)
-      or every served in serving.set.shapes { served.name != shape.name }
-  }
+// It's the draft that's being served, or a current one that gives each image one size and loses no
+// more than it may.
+spec fn State.can_release(self, product: Str, draft_id: Str, droppable: Droppable) -> Bool {
+  if @releases.row(product)?.id == draft_id { return true }
+  draft = @drafts.row(product) else return false
+  draft.id == draft_id
+    and @is_current(product, draft.set)
+    and have_one_size_per_image(draft.set.colorways)
+    and if @releases.row(product) is some(serving) {
+      @may_replace(serving.set, draft.set, droppable)
+    }
 }

@@ -1,19 +1,16 @@
 // Going back to the kept release.
 part of state
 
-// Serves the kept release in place of the one that's named, and returns it. Each current shape that
-// this takes off the storefront has to be optional and named in `drop`, and each color has to be
-// named in `drop_colors`.
+// Serves the kept release in place of the one that's named, and returns it.
 pub fn State.undo(
   edit self,
   tx: Tx,
   product: Name,
   release_id: Str,
-  drop: [Text] = [],
-  drop_colors: [Text] = [],
+  droppable: Droppable = Droppable {},
 ) -> Release {
   claim succeeds
-    == (tx.role >= director_role and (old self).can_undo(product, release_id, drop, drop_colors))
+    == (tx.role >= director_role and (old self).can_undo(product, release_id, droppable))
   claim if fails { identical(self, old self) }
   claim if succeeds {
     (old @kept).row(product)?.release == result
@@ -30,8 +27,8 @@ pub fn State.undo(
   }
 
   claim identical(self, State { ..old self, releases: @releases, kept: @kept })
-  claim @loses_only_named_shapes(old self, product, drop)
-  claim @loses_only_named_colors(old self, product, drop_colors)
+  claim @loses_only_named_shapes(old self, product, droppable)
+  claim @loses_only_named_colors(old self, product, droppable)
 
   check_director(tx)
   serving = error.found(@releases.get(product))
@@ -47,26 +44,13 @@ pub fn State.undo(
   images = kept.images_to_put_back(@products.get(product)?.colorways else [])
   if not images.is_empty() { fail ImageResized { images } }
 
-  lost = @shapes
-    .map(shape => shape.name)
-    .filter(name => serving.set.has_shape(name) and not release.set.has_shape(name))
-  if not lost.all(name => @optional.has(name) and drop.has(name)) {
-    fail WouldDropShapes { shapes: lost }
-  }
-
-  check_lost_colors(serving.set, release.set, drop_colors)
+  @check_losses(serving.set, release.set, droppable)
   @releases.put(product, release)
   @kept.remove(product)
   release
 }
 
-spec fn State.can_undo(
-  self,
-  product: Str,
-  release_id: Str,
-  drop: [Text],
-  drop_colors: [Text],
-) -> Bool {
+spec fn State.can_undo(self, product: Str, release_id: Str, droppable: Droppable) -> Bool {
   serving = @releases.row(product) else return false
   kept = @kept.row(product) else return false
   serving.id == release_id
@@ -78,10 +62,5 @@ spec fn State.can_undo(
           or (known.photo.width, known.photo.height) == (current.photo.width, current.photo.height)
       }
     }
-    and every shape in @shapes {
-      (any other in kept.release.set.shapes { other.name == shape.name })
-        or (every served in serving.set.shapes { served.name != shape.name })
-        or (@optional.has(shape.name) and drop.has(shape.name))
-    }
-    and names_lost_colors(serving.set, kept.release.set, drop_colors)
+    and @may_replace(serving.set, kept.release.set, droppable)
 }
