@@ -3,12 +3,12 @@ part proofs/background
 
 import json { Json }
 import ./crop_set { has_background_for, have_background_at, is_impossible }
-import ./framing { Frame, Steps, frame_at, frames_nest, tightest_fit }
+import ./framing { Frame, Steps, frame_at, frames_nest }
 import ./geometry { Rect }
 import ./mending { are_mended, are_met, is_extended, is_mended, is_met, is_retouched }
 import ./names { Name }
 import ./photo { Colorway, ImageRef, Photo, have_distinct_colors }
-import ./scale { are_acceptable, are_tightest, matching_steps, scale_setter }
+import ./scale { are_acceptable, are_tightest, matching_steps, scale_setter, steps_alone }
 import ./shape { Layout, Shape }
 
 // Pixels to add on each side of an image.
@@ -212,7 +212,7 @@ fn shape_need(shape: Shape, color: Name, photo: Photo, steps: Steps, setter: Nam
   extend = overhang(photo, frame)
   retouch = photo.exclude.filter_map(area => part_in_frame(area, frame))
   if extend == Extension {} and retouch.is_empty() { return none }
-  widened_to_match = steps > tightest_fit(shape.layout, photo, 1)
+  widened_to_match = steps > steps_alone(shape.layout, photo)
   matched_to = if widened_to_match and setter != color { setter } else { none }
   ShapeNeed { shape: shape.name, extend, retouch, widened_to_match, matched_to }
 }

@@ -49,6 +49,9 @@ pub spec fn are_tightest(layout: Layout, colorways: [Colorway], steps: [Steps]) 
   }
 }
 
+// The size of crop that a color would get if there were no others to match.
+pub fn steps_alone(layout: Layout, photo: Photo) -> Steps { tightest_fit(layout, photo, 1) }
+
 // Returns the size of each color's crop. Each starts as tight as it can be, and only widens as far
 // as another color forces it to. Widening one may overshoot, since steps are whole, so this repeats
 // until none has to.
@@ -58,7 +61,7 @@ pub fn matching_steps(layout: Layout, colorways: [Colorway]) -> List<Steps> {
   claim terminates
   claim never panics
 
-  var steps: List<Steps> = colorways.map(colorway => tightest_fit(layout, colorway.photo, 1))
+  var steps: List<Steps> = colorways.map(colorway => steps_alone(layout, colorway.photo))
   loop {
     invariant are_tightest(layout, colorways, steps)
     invariant every i in 0..steps.size { steps[i] <= ample_steps(colorways[i].photo) }
@@ -94,7 +97,7 @@ pub fn scale_setter(layout: Layout, colorways: [Colorway]) -> Name? {
     }
   }
 
-  alone: List<Steps> = colorways.map(colorway => tightest_fit(layout, colorway.photo, 1))
+  alone: List<Steps> = colorways.map(colorway => steps_alone(layout, colorway.photo))
   colorways[try find_widest(colorways, alone)].color
 }
 
