@@ -72,63 +72,11 @@ pub fn needs(shapes: [Shape], colorways: [Colorway]) -> List<ColorNeed> {
     }
   }
 
-  steps_by_shape = shapes.map(shape => matching_steps(shape.layout, colorways))
-  setters = shapes.map(shape => scale_setter(shape.layout, colorways))
-  colors = List.filled_by(colorways.size, at => {
-    color_need(shapes, colorways[at], steps_by_shape.map(steps => steps[at]), setters)
-  })
-
-  asked = colors.filter(color => not color.shapes.is_empty())
-  prove every at, shape in shapes { setters[at] == scale_setter(shape.layout, colorways) }
-  prove every need in colors {
-    every one in need.shapes {
-      any at, shape in shapes {
-        one.shape == shape.name and one.points_to(setters[at], need.color)
-      }
-    }
-  }
-
-  prove every shape_at, shape in shapes {
-    every at, colorway in colorways {
-      is_short(shape.layout, colorways, at)
-        == not has_background_at(shape.layout, colorway.photo, steps_by_shape[shape_at][at])
-    }
-  } by {
-    tightest_decides(shape.layout, colorways, steps_by_shape[shape_at])
-  }
-
-  proof tightest_decide_all(shapes, colorways, steps_by_shape, colorways)
-  prove every at, colorway in colorways {
-    colors[at].shapes.is_empty() == has_room(shapes, steps_by_shape, at, colorway.photo)
-  }
-
-  prove every at, colorway in colorways {
-    every mended: Photo {
-      if is_mended(colorway.photo, mended) {
-        is_met(colors[at], colorway.photo, mended) == has_room(shapes, steps_by_shape, at, mended)
-      }
-    }
-  } by {
-    spec own_steps = steps_by_shape.map(steps => steps[at])
-    prove is_met(colors[at], colorway.photo, mended)
-      == has_background_in_all(shapes, mended, own_steps)
-    room_is_by_color(shapes, steps_by_shape, at)
-  }
-
-  prove every mended: List<Colorway> {
-    if are_mended(colorways, mended) {
-      can_be_cropped(shapes, mended) == are_met(asked, colorways, mended)
-    }
-  } by {
-    tightest_decide_all(shapes, colorways, steps_by_shape, mended)
-
-    // So the set can be made just when every color's need is met, listed or not.
-    prove can_be_cropped(shapes, mended)
-      == every at, colorway in colorways { is_met(colors[at], colorway.photo, mended[at].photo) }
-    only_listed_needs_count(colorways, colors, mended)
-  }
-
-  asked
+  scales = shapes.map(shape => scale_in(shape, colorways))
+  colors = List.filled_by(colorways.size, at => color_need(scales, colorways[at], at))
+  proof short_colors_have_needs(shapes, colorways, scales, colors)
+  proof needs_are_exact(shapes, colorways, scales, colors)
+  colors.filter(color => not color.shapes.is_empty())
 }
 
 // `derive` makes a set just when this is true.
@@ -149,39 +97,55 @@ spec fn has_background_at(layout: Layout, photo: Photo, steps: Steps) -> Bool {
   has_background_for(photo, frame_at(layout, photo, steps))
 }
 
-// `steps` has the size of this color's crop in each shape, and `setters` the color that set its
-// scale.
-fn color_need(shapes: [Shape], colorway: Colorway, steps: [Steps], setters: [Name?]) -> ColorNeed {
-  require steps.size == shapes.size, setters.size == shapes.size
+// The size of each color's crop in one shape, and the color that the others were widened to match.
+data ShapeScale { shape: Shape, steps: List<Steps>, setter: Name? }
+
+fn scale_in(shape: Shape, colorways: [Colorway]) -> ShapeScale {
+  steps = matching_steps(shape.layout, colorways)
+  ShapeScale { shape, steps, setter: scale_setter(shape.layout, colorways) }
+}
+
+// The photo has the background for that color's crop in every shape.
+spec fn has_room(scales: [ShapeScale], color_at: Int, photo: Photo) -> Bool {
+  every scale in scales { scale.has_room(color_at, photo) }
+}
+
+spec fn ShapeScale.has_room(self, color_at: Int, photo: Photo) -> Bool {
+  0 <= color_at < @steps.size and has_background_at(@shape.layout, photo, @steps[color_at])
+}
+
+// `color_at` is the color's position in the product.
+fn color_need(scales: [ShapeScale], colorway: Colorway, color_at: Size) -> ColorNeed {
+  require scales.all(scale => color_at < scale.steps.size)
   claim result.color == colorway.color and result.image == colorway.photo.image
-  claim result.shapes.is_empty() == has_background_in_all(shapes, colorway.photo, steps)
+  claim result.shapes.is_empty() == has_room(scales, color_at, colorway.photo)
   claim result.extend.only_adds()
   claim if result.shapes.is_empty() { result.extend == Extension {} }
   claim every one in result.shapes {
-    any at, shape in shapes {
-      one.shape == shape.name and one.points_to(setters[at], colorway.color)
+    any scale in scales {
+      one.shape == scale.shape.name and one.points_to(scale.setter, colorway.color)
     }
   }
 
   claim every mended: Photo {
     if is_mended(colorway.photo, mended) {
-      is_met(result, colorway.photo, mended) == has_background_in_all(shapes, mended, steps)
+      is_met(result, colorway.photo, mended) == has_room(scales, color_at, mended)
     }
   }
 
   Colorway { color, photo } = colorway
   var need = ColorNeed { color, image: photo.image, extend: Extension {}, shapes: [] }
-  for at, shape in shapes {
+  for at, scale in scales {
     invariant need.shapes.is_empty()
-      == every done in 0..at { has_background_at(shapes[done].layout, photo, steps[done]) }
+      == every done in 0..at { scales[done].has_room(color_at, photo) }
     invariant every mended: Photo {
       if is_mended(photo, mended) {
         is_met(need, photo, mended)
-          == every done in 0..at { has_background_at(shapes[done].layout, mended, steps[done]) }
+          == every done in 0..at { scales[done].has_room(color_at, mended) }
       }
     }
 
-    one = shape_need(shape, color, photo, steps[at], setters[at]) else continue
+    one = shape_need(scale, colorway, color_at) else continue
     need.extend = need.extend.covering(one.extend)
     need.shapes.push(one)
   }
@@ -189,30 +153,31 @@ fn color_need(shapes: [Shape], colorway: Colorway, steps: [Steps], setters: [Nam
   need
 }
 
-spec fn has_background_in_all(shapes: [Shape], photo: Photo, steps: [Steps]) -> Bool {
-  steps.size == shapes.size
-    and every at, shape in shapes { has_background_at(shape.layout, photo, steps[at]) }
-}
+// Returns none if the photo has all that its crop in this shape needs.
+fn shape_need(scale: ShapeScale, colorway: Colorway, color_at: Size) -> ShapeNeed? {
+  require color_at < scale.steps.size
+  claim (result is none) == scale.has_room(color_at, colorway.photo)
+  claim if result is some(need) {
+    need.shape == scale.shape.name and need.points_to(scale.setter, colorway.color)
+  }
 
-// Returns none if the photo has all that a crop of this size needs.
-fn shape_need(shape: Shape, color: Name, photo: Photo, steps: Steps, setter: Name?) -> ShapeNeed? {
-  claim (result is none) == has_background_at(shape.layout, photo, steps)
-  claim if result is some(need) { need.shape == shape.name and need.points_to(setter, color) }
   claim every mended: Photo {
-    if is_mended(photo, mended) {
-      has_background_at(shape.layout, mended, steps) == match result {
+    if is_mended(colorway.photo, mended) {
+      scale.has_room(color_at, mended) == match result {
         none => true
-        some(need) =>
-          is_extended(photo, mended, need.extend) and is_retouched(photo, mended, need.retouch)
+        some(need) => is_extended(colorway.photo, mended, need.extend)
+          and is_retouched(colorway.photo, mended, need.retouch)
       }
     }
   }
 
-  frame = frame_at(shape.layout, photo, steps)
+  Colorway { color, photo } = colorway
+  ShapeScale { shape, steps, setter } = scale
+  frame = frame_at(shape.layout, photo, steps[color_at])
   extend = overhang(photo, frame)
   retouch = photo.exclude.filter_map(area => part_in_frame(area, frame))
   if extend == Extension {} and retouch.is_empty() { return none }
-  widened_to_match = steps > steps_alone(shape.layout, photo)
+  widened_to_match = steps[color_at] > steps_alone(shape.layout, photo)
   matched_to = if widened_to_match and setter != color { setter } else { none }
   ShapeNeed { shape: shape.name, extend, retouch, widened_to_match, matched_to }
 }

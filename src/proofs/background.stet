@@ -1,6 +1,64 @@
 // Why looking at the tightest crops alone tells what a photo lacks.
 part of background
 
+proof fn short_colors_have_needs(
+  shapes: [Shape],
+  colorways: [Colorway],
+  scales: [ShapeScale],
+  colors: [ColorNeed],
+) {
+  require are_all_tightest(shapes, colorways, scales), colors.size == colorways.size
+  require every at, colorway in colorways {
+    colors[at].shapes.is_empty() == has_room(scales, at, colorway.photo)
+  }
+
+  claim can_be_cropped(shapes, colorways) == every need in colors { need.shapes.is_empty() }
+  claim every at in 0..colors.size {
+    colors[at].shapes.is_empty()
+      == every shape in shapes { not is_short(shape.layout, colorways, at) }
+  }
+
+  prove every shape_at, shape in shapes {
+    every at, colorway in colorways {
+      is_short(shape.layout, colorways, at) == not scales[shape_at].has_room(at, colorway.photo)
+    }
+  } by {
+    tightest_decides(shape.layout, colorways, scales[shape_at].steps)
+  }
+
+  tightest_decide_all(shapes, colorways, scales, colorways)
+}
+
+proof fn needs_are_exact(
+  shapes: [Shape],
+  colorways: [Colorway],
+  scales: [ShapeScale],
+  colors: [ColorNeed],
+) {
+  require are_all_tightest(shapes, colorways, scales), are_by_color(colors, colorways)
+  require every at, colorway in colorways {
+    every mended: Photo {
+      if is_mended(colorway.photo, mended) {
+        is_met(colors[at], colorway.photo, mended) == has_room(scales, at, mended)
+      }
+    }
+  }
+
+  claim every mended: List<Colorway> {
+    if are_mended(colorways, mended) {
+      can_be_cropped(shapes, mended)
+        == are_met(colors.filter(color => not color.shapes.is_empty()), colorways, mended)
+    }
+  } by {
+    tightest_decide_all(shapes, colorways, scales, mended)
+
+    // So the set can be made just when every color's need is met, listed or not.
+    prove can_be_cropped(shapes, mended)
+      == every at, colorway in colorways { is_met(colors[at], colorway.photo, mended[at].photo) }
+    only_listed_needs_count(colorways, colors, mended)
+  }
+}
+
 proof fn tightest_decides(layout: Layout, colorways: [Colorway], steps: List<Steps>) {
   require are_acceptable(layout, colorways, steps), are_tightest(layout, colorways, steps)
   claim every at in 0..colorways.size {
@@ -30,36 +88,11 @@ proof fn fewer_steps_need_less(layout: Layout, photo: Photo, steps: Steps) {
   }
 }
 
-spec fn are_all_tightest(
-  shapes: [Shape],
-  colorways: [Colorway],
-  steps_by_shape: [List<Steps>],
-) -> Bool {
-  steps_by_shape.size == shapes.size and every at, shape in shapes {
-    are_acceptable(shape.layout, colorways, steps_by_shape[at])
-      and are_tightest(shape.layout, colorways, steps_by_shape[at])
-  }
-}
-
-// The photo has the background for that color's crop in every shape.
-spec fn has_room(
-  shapes: [Shape],
-  steps_by_shape: [List<Steps>],
-  color_at: Int,
-  photo: Photo,
-) -> Bool {
-  steps_by_shape.size == shapes.size and every at, shape in shapes {
-    0 <= color_at < steps_by_shape[at].size
-      and has_background_at(shape.layout, photo, steps_by_shape[at][color_at])
-  }
-}
-
-proof fn room_is_by_color(shapes: [Shape], steps_by_shape: [List<Steps>], color_at: Int) {
-  require steps_by_shape.size == shapes.size
-  require every steps in steps_by_shape { 0 <= color_at < steps.size }
-  claim every photo: Photo {
-    has_room(shapes, steps_by_shape, color_at, photo)
-      == has_background_in_all(shapes, photo, steps_by_shape.map(steps => steps[color_at]))
+spec fn are_all_tightest(shapes: [Shape], colorways: [Colorway], scales: [ShapeScale]) -> Bool {
+  scales.size == shapes.size and every at, shape in shapes {
+    scales[at].shape == shape
+      and are_acceptable(shape.layout, colorways, scales[at].steps)
+      and are_tightest(shape.layout, colorways, scales[at].steps)
   }
 }
 
@@ -83,30 +116,31 @@ proof fn mending_keeps_sizes(
 proof fn tightest_decide_all(
   shapes: [Shape],
   colorways: [Colorway],
-  steps_by_shape: [List<Steps>],
+  scales: [ShapeScale],
   mended: [Colorway],
 ) {
-  require are_all_tightest(shapes, colorways, steps_by_shape), are_mended(colorways, mended)
+  require are_all_tightest(shapes, colorways, scales), are_mended(colorways, mended)
   claim can_be_cropped(shapes, mended)
-    == every at, colorway in mended { has_room(shapes, steps_by_shape, at, colorway.photo) }
+    == every at, colorway in mended { has_room(scales, at, colorway.photo) }
 
   prove every at, shape in shapes {
     is_impossible(shape.layout, mended)
-      == not have_background_at(shape.layout, mended, steps_by_shape[at])
+      == not have_background_at(shape.layout, mended, scales[at].steps)
   } by {
-    mending_keeps_sizes(shape.layout, colorways, steps_by_shape[at], mended)
-    tightest_decides(shape.layout, mended, steps_by_shape[at])
+    mending_keeps_sizes(shape.layout, colorways, scales[at].steps, mended)
+    tightest_decides(shape.layout, mended, scales[at].steps)
+  }
+}
+
+// Each color has a need, in order, and one that lists no shapes asks for nothing.
+spec fn are_by_color(colors: [ColorNeed], colorways: [Colorway]) -> Bool {
+  have_distinct_colors(colorways) and colors.size == colorways.size and every at, need in colors {
+    need.color == colorways[at].color and if need.shapes.is_empty() { need.extend == Extension {} }
   }
 }
 
 proof fn only_listed_needs_count(colorways: [Colorway], colors: [ColorNeed], mended: [Colorway]) {
-  require have_distinct_colors(colorways),
-    are_mended(colorways, mended),
-    colors.size == colorways.size
-  require every at, need in colors {
-    need.color == colorways[at].color and if need.shapes.is_empty() { need.extend == Extension {} }
-  }
-
+  require are_by_color(colors, colorways), are_mended(colorways, mended)
   claim are_met(colors.filter(color => not color.shapes.is_empty()), colorways, mended)
     == every at, colorway in colorways { is_met(colors[at], colorway.photo, mended[at].photo) }
 }
