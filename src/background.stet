@@ -44,7 +44,7 @@ pub ColorNeed is Json
 // Lists only the colors, and the shapes, that lack something.
 pub fn needs(shapes: [Shape], colorways: [Colorway]) -> List<ColorNeed> {
   proved require have_distinct_colors(colorways)
-  claim result.is_empty() == can_be_cropped(shapes, colorways)
+  claim result.is_empty() == can_all_be_made(shapes, colorways)
   claim every at, colorway in colorways {
     (any need in result { need.color == colorway.color })
       == any shape in shapes { is_short(shape.layout, colorways, at) }
@@ -68,7 +68,7 @@ pub fn needs(shapes: [Shape], colorways: [Colorway]) -> List<ColorNeed> {
   // Doing all that's asked is enough, and doing any less isn't.
   claim every mended: List<Colorway> {
     if are_mended(colorways, mended) {
-      can_be_cropped(shapes, mended) == are_met(result, colorways, mended)
+      can_all_be_made(shapes, mended) == are_met(result, colorways, mended)
     }
   }
 
@@ -79,8 +79,8 @@ pub fn needs(shapes: [Shape], colorways: [Colorway]) -> List<ColorNeed> {
   colors.filter(color => not color.shapes.is_empty())
 }
 
-// `derive` makes a set just when this is true.
-spec fn can_be_cropped(shapes: [Shape], colorways: [Colorway]) -> Bool {
+// None of these shapes lacks background. `derive` only needs that of the required ones.
+spec fn can_all_be_made(shapes: [Shape], colorways: [Colorway]) -> Bool {
   every shape in shapes { not is_impossible(shape.layout, colorways) }
 }
 

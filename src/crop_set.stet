@@ -19,7 +19,9 @@ pub type CropSet {
   pub readonly shapes: List<Shape>,
   pub readonly colorways: List<Colorway>,
   pub readonly crops: List<List<Rect>>,  // By shape and then by color, in the order of those lists.
-  tried: List<Shape>? = none,  // If any shape was left out, this has all of them in their order.
+  // All of the shapes that it was made from, in their order. It's none if none was left out, as in
+  // every set that was saved before shapes could be optional. Read it through `tried_shapes`.
+  tried: List<Shape>? = none,
 }
   claim @crops.size == @shapes.size
     and every at in 0..@shapes.size { are_sound(@shapes[at].layout, @colorways, @crops[at]) }

@@ -51,7 +51,7 @@ fn draft_reply(product: Str, draft: Draft) -> DraftReply {
   }
 }
 
-data ShortfallReply is Json {
+data NeedsBackgroundReply is Json {
   error: Text = "needs_background",
   message: Text = "some photos need more background",
   colors: List<ColorNeed>,
@@ -67,7 +67,7 @@ data TooLargeReply is Json {
 
 fn refusal_json(shortfall: Shortfall, left_out: [LeftOut]) -> Text {
   match shortfall {
-    :needs_background(Listed { colors }) => json.encode(ShortfallReply { colors, left_out })
+    :needs_background(Listed { colors }) => json.encode(NeedsBackgroundReply { colors, left_out })
     :too_large(Listed { colors }) => json.encode(TooLargeReply { colors, left_out })
   }
 }

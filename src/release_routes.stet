@@ -133,6 +133,8 @@ fn show_release(_: Anyone, request: Request, product: Name) -> ReleaseReply {
   claim saved_state.Database.read.calls.size <= 1
 
   database.read(request, state => {
+    // The claims above can't name the stored state, so they'd let this closure pass on another, or
+    // fail for a reason of its own. Repeating the claim of `storefront_reply` here rules that out.
     claim if state.releases.row(product) is some(release) {
       succeeds and result.shows(product, release)
     } else {

@@ -67,11 +67,15 @@ pub fn matching_steps(layout: Layout, colorways: [Colorway]) -> List<Steps> {
     invariant every i in 0..steps.size { steps[i] <= ample_steps(colorways[i].photo) }
     decreases steps.sum(one => max_steps - one)
 
-    widest = find_widest(colorways, steps) else return steps
-    (widest_photo, widest_steps) = (colorways[widest].photo, steps[widest])
+    smallest = find_smallest_looking(colorways, steps) else return steps
+    (smallest_photo, smallest_steps) = (colorways[smallest].photo, steps[smallest])
     widened: List<Steps> = List.filled_by(steps.size, i => {
       photo = colorways[i].photo
-      tightest_fit(layout, photo, max(steps[i], steps_to_match(photo, widest_photo, widest_steps)))
+      tightest_fit(
+        layout,
+        photo,
+        max(steps[i], steps_to_match(photo, smallest_photo, smallest_steps)),
+      )
     })
 
     if widened == steps { return steps }
@@ -98,7 +102,7 @@ pub fn scale_setter(layout: Layout, colorways: [Colorway]) -> Name? {
   }
 
   alone: List<Steps> = colorways.map(colorway => steps_alone(layout, colorway.photo))
-  colorways[try find_widest(colorways, alone)].color
+  colorways[try find_smallest_looking(colorways, alone)].color
 }
 
 // That color's product fills the smallest share of the crop that it would get alone, and no earlier
@@ -114,38 +118,38 @@ spec fn sets_scale(layout: Layout, colorways: [Colorway], at: Int) -> Bool {
 }
 
 // Returns the position of the first color whose product looks smallest in its crop.
-fn find_widest(colorways: [Colorway], steps: [Steps]) -> Size? {
+fn find_smallest_looking(colorways: [Colorway], steps: [Steps]) -> Size? {
   require steps.size == colorways.size
   claim (result is none) == steps.is_empty()
-  claim if result is some(widest) {
-    widest < steps.size and every i in 0..steps.size {
-      steps[i] * colorways[widest].photo.product_size()
-        <= steps[widest] * colorways[i].photo.product_size()
+  claim if result is some(smallest) {
+    smallest < steps.size and every i in 0..steps.size {
+      steps[i] * colorways[smallest].photo.product_size()
+        <= steps[smallest] * colorways[i].photo.product_size()
     }
   }
 
-  claim if result is some(widest) {
-    every i in 0..widest {
-      steps[i] * colorways[widest].photo.product_size()
-        < steps[widest] * colorways[i].photo.product_size()
+  claim if result is some(smallest) {
+    every i in 0..smallest {
+      steps[i] * colorways[smallest].photo.product_size()
+        < steps[smallest] * colorways[i].photo.product_size()
     }
   }
 
   if steps.is_empty() { return none }
-  var widest = 0
+  var smallest = 0
   for at in 1..steps.size {
     invariant every i in 0..at {
-      steps[i] * colorways[widest].photo.product_size()
-        <= steps[widest] * colorways[i].photo.product_size()
+      steps[i] * colorways[smallest].photo.product_size()
+        <= steps[smallest] * colorways[i].photo.product_size()
     }
 
-    if steps[at] * colorways[widest].photo.product_size()
-        > steps[widest] * colorways[at].photo.product_size() {
-      widest = at
+    if steps[at] * colorways[smallest].photo.product_size()
+        > steps[smallest] * colorways[at].photo.product_size() {
+      smallest = at
     }
   }
 
-  widest
+  smallest
 }
 
 // The fewest steps at which `photo`'s product looks no more than 1% larger than the other's.

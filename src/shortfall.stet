@@ -10,8 +10,11 @@ import ./photo { Colorway, have_distinct_colors }
 import ./shape { Shape }
 
 pub type Shortfall = needs_background(Listed<ColorNeed>) | too_large(Listed<Oversize>)
-pub data Listed<T> { colors: List<T> }
 pub Shortfall is Json { tag = :member("reason") }
+
+// A case can only be written beside a "reason" if it holds a record. This one gives its list the
+// name `colors`.
+pub data Listed<T> { colors: List<T> }
 
 pub spec fn Shortfall.explains(self, shapes: [Shape], colorways: [Colorway]) -> Bool {
   have_distinct_colors(colorways) and match self {

@@ -12,7 +12,7 @@ proof fn short_colors_have_needs(
     colors[at].shapes.is_empty() == has_room(scales, at, colorway.photo)
   }
 
-  claim can_be_cropped(shapes, colorways) == every need in colors { need.shapes.is_empty() }
+  claim can_all_be_made(shapes, colorways) == every need in colors { need.shapes.is_empty() }
   claim every at in 0..colors.size {
     colors[at].shapes.is_empty()
       == every shape in shapes { not is_short(shape.layout, colorways, at) }
@@ -46,14 +46,14 @@ proof fn needs_are_exact(
 
   claim every mended: List<Colorway> {
     if are_mended(colorways, mended) {
-      can_be_cropped(shapes, mended)
+      can_all_be_made(shapes, mended)
         == are_met(colors.filter(color => not color.shapes.is_empty()), colorways, mended)
     }
   } by {
     tightest_decide_all(shapes, colorways, scales, mended)
 
     // So the set can be made just when every color's need is met, listed or not.
-    prove can_be_cropped(shapes, mended)
+    prove can_all_be_made(shapes, mended)
       == every at, colorway in colorways { is_met(colors[at], colorway.photo, mended[at].photo) }
     only_listed_needs_count(colorways, colors, mended)
   }
@@ -120,7 +120,7 @@ proof fn tightest_decide_all(
   mended: [Colorway],
 ) {
   require are_all_tightest(shapes, colorways, scales), are_mended(colorways, mended)
-  claim can_be_cropped(shapes, mended)
+  claim can_all_be_made(shapes, mended)
     == every at, colorway in mended { has_room(scales, at, colorway.photo) }
 
   prove every at, shape in shapes {
