@@ -36,12 +36,5 @@ These fill in the details:
 - `drop` goes by name. A served shape that was removed, added again and then left out has to be named. Text that couldn't be a name is ignored like any other name, there and in `drop_colors`.
 - An undo can bring back a color or a shape that has since been removed.
 - The retouching list goes by background alone, so colors that give an image different sizes don't put a product on it.
-- A product goes with its last photo, unless it has a release. One with no photos can't have a draft (409 `no_photos`).
+- A product goes with its last photo, unless it has a release.
 - A shape that would be one too many, and whose ratio is too fine as well, gets `ratio_too_fine`.
-- Releasing the draft that's already being served succeeds and changes nothing, including what an undo goes back to. An older one can't be released again.
-- A photo is refused (409 `image_in_use`) if the product's released set has the same `image` at another size.
-- An excluded area can't overlap the product's rectangle, since no crop could then be made.
-- The last shape can't be removed (409 `last_shape`). Making it optional gets `last_required_shape`.
-- Only `GET /shapes` and the reply to changing the setting show `optional`.
-- A write that gets 500 `unsure` may still take effect, even after a read has shown the old data.
-- The server won't start if a name or a token is in both staff lists.

@@ -125,7 +125,7 @@ test "colors that share an image and need opposite sides can each extend their o
   })
 }
 
-// The owner decided this (NOTES.md).
+// The owner decided that rule 3 in NOTES.md holds of each request alone.
 test "each shape's background is asked for, even if one image couldn't hold it all" {
   with_server(() => {
     for name in ["tall", "banner"] { _ = director().delete("/shapes/{name}") }

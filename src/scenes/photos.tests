@@ -80,6 +80,14 @@ test "a photo has at most 50 excluded areas" {
   })
 }
 
+test "a body has at most 64 KiB" {
+  (size, status) = each((65_536, 201), (65_537, 413))
+  with_server(() => {
+    body = json.encode(one_jpg).pad_end(size)
+    expect retoucher().put("/products/boot/photos/red", body).status() == status
+  })
+}
+
 test "a product has at most 100 colors" {
   with_server(() => {
     for i in 0..100 { expect submit("c{i}", roomy_photo()).status() == 201 }
