@@ -133,7 +133,7 @@ An error's body is `{"error": code, "message": text}`, and some have more fields
 | 400 `odd_path` | Any request | The path has an encoded slash, `%2F` |
 | 401, 403 | A staff route | The token isn't known, or the route is for art directors |
 | 400 | Any request | The body or the query is malformed, or is over a limit that has no code below |
-| 404 | Any request | There's no such product, color, shape, draft or release |
+| 404 | Any request | There's no such product, color or shape, no draft to show, or no release to serve or undo |
 | 409 `image_in_use` | A photo | The product's released set has the same `image` at another size |
 | 409 `too_many_colors`, `too_many_shapes` | A photo, a shape | It would be one more than the limit |
 | 422 `ratio_too_fine` | A shape | Both of the ratio's lowest terms are over 25 |
@@ -160,14 +160,14 @@ An error's body is `{"error": code, "message": text}`, and some have more fields
 
 ## What's checked
 
-**These are proved,** trusting the libraries that store the data and send the replies:
+**These are proved** of the calculation and of the actions behind the routes, trusting the libraries that store the data and send the replies:
 - Every crop is inside its image and has exactly its shape's proportions. It shows the whole product, centered and on the baseline to within a pixel, and clear of the labels and of its color's excluded areas. The colors' scales match to within 1%, and no such crops show a product larger.
 - A draft is refused for background, or leaves out an optional shape, only if no such crops exist. A product's entry in the retouching list has just the shapes for which they don't.
-- The background that's asked for is enough, and a pixel less isn't. It fits within the limits, and `too_large` lists just the colors for which it wouldn't. A `matched_to` names the color that set the scale.
+- A color's `extend` and `retouch` are enough for the shapes that asked for them, and a pixel less isn't. Each such request fits within the limits, and `too_large` lists just the colors for which it wouldn't. A `matched_to` names the color that set the scale.
 - Changing a photo voids the draft. Only an art director can release one, and only whole, with the current photos and every required shape, and with one size for each image.
 - The storefront gets exactly the released crops, each under its own color and shape, and nothing that hasn't been released.
 - A live product loses no color and no current shape that wasn't named.
-- An undo serves exactly the set from before the storefront last changed, and touches no photo, shape, draft or other product.
+- A release that changes the storefront keeps the set that it replaces, and any other leaves the kept one alone. An undo serves exactly that set, and touches no photo, shape, draft or other product.
 - A well-formed release or undo is refused only for a reason that's given above, and then changes nothing. An undo is refused for each resized image that was noticed, but it's only tested that none is missed or forgotten.
 - Only an art director changes the shapes, one of them is always required, and no new ratio is too fine. `nearest` is the closest that's allowed.
 
