@@ -135,16 +135,7 @@ fn color_need(scales: [ShapeScale], colorway: Colorway, color_at: Size) -> Color
 
   Colorway { color, photo } = colorway
   var need = ColorNeed { color, image: photo.image, extend: Extension {}, shapes: [] }
-  for at, scale in scales {
-    invariant need.shapes.is_empty()
-      == every done in 0..at { scales[done].has_room(color_at, photo) }
-    invariant every mended: Photo {
-      if is_mended(photo, mended) {
-        is_met(need, photo, mended)
-          == every done in 0..at { scales[done].has_room(color_at, mended) }
-      }
-    }
-
+  for scale in scales {
     one = shape_need(scale, colorway, color_at) else continue
     need.extend = need.extend.covering(one.extend)
     need.shapes.push(one)

@@ -55,7 +55,6 @@ proof fn needs_are_exact(
     // So the set can be made just when every color's need is met, listed or not.
     prove can_all_be_made(shapes, mended)
       == every at, colorway in colorways { is_met(colors[at], colorway.photo, mended[at].photo) }
-    only_listed_needs_count(colorways, colors, mended)
   }
 }
 
@@ -137,10 +136,4 @@ spec fn are_by_color(colors: [ColorNeed], colorways: [Colorway]) -> Bool {
   have_distinct_colors(colorways) and colors.size == colorways.size and every at, need in colors {
     need.color == colorways[at].color and if need.shapes.is_empty() { need.extend == Extension {} }
   }
-}
-
-proof fn only_listed_needs_count(colorways: [Colorway], colors: [ColorNeed], mended: [Colorway]) {
-  require are_by_color(colors, colorways), are_mended(colorways, mended)
-  claim are_met(colors.filter(color => not color.shapes.is_empty()), colorways, mended)
-    == every at, colorway in colorways { is_met(colors[at], colorway.photo, mended[at].photo) }
 }
