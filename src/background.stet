@@ -98,7 +98,7 @@ spec fn has_background_at(layout: Layout, photo: Photo, steps: Steps) -> Bool {
 }
 
 // The size of each color's crop in one shape, and the color that the others were widened to match.
-data ShapeScale { shape: Shape, steps: List<Steps>, setter: Name? }
+data ShapeScale { shape: read Shape, steps: List<Steps>, setter: Name? }
 
 fn scale_in(shape: Shape, colorways: [Colorway]) -> ShapeScale {
   steps = matching_steps(shape.layout, colorways)
